@@ -1,0 +1,40 @@
+import ./words { plain_text }
+
+fn outline(text: Str, title: Str = "") -> List<Text> {
+  read_lines(title, text).map(line => {
+    "{line.source} {line.kind.name} {line.indent} {plain_text(line.words)}"
+  })
+}
+
+test "each mark gives its kind of line" {
+  expect outline("~ for Ann\n\n# I\nRain\n    on slate\n> and stone", title: "Roof") == [
+    "0 title 0 Roof",
+    "1 note 0 for Ann",
+    "3 section 0 I",
+    "4 verse 0 Rain",
+    "5 verse 4 on slate",
+    "6 step 0 and stone",
+  ]
+}
+
+test "pasted indents, blank rows and line endings are understood" {
+  expect outline("\ta\r\n\u{a0} \r\n\u{a0}\u{2003}b") == ["1 verse 2 a", "3 verse 3 b"]
+}
+
+test "a mark that's alone, escaped or joined to a word is the poet's" {
+  expect outline("~ \n\\> a\n#1 fan") == ["1 verse 0 ~", "2 verse 0 > a", "3 verse 0 #1 fan"]
+}
+
+test "a step with no verse before it is an ordinary line" {
+  expect outline("> a\n# II\n> b") == ["1 verse 0 a", "2 section 0 II", "3 verse 0 b"]
+}
+
+test "an empty poem has no lines" {
+  expect outline(each("", "\n\n", "  \n\t"), title: " ").is_empty()
+}
+
+test "numbers skip headings and blank rows, and count steps only if asked" {
+  lines = read_lines("Title", "a\n> b\n\n# II\nc")
+  expect line_numbers(lines, false) == [0, 1, 1, 1, 2]
+  expect line_numbers(lines, true) == [0, 1, 2, 2, 3]
+}

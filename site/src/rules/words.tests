@@ -1,0 +1,44 @@
+fn spelled(text: Str) -> List<Text> { read_words(text).map(word => plain_text([word])) }
+
+fn italics(text: Str) -> List<Text> {
+  joined(read_words(text)).filter(run => run.is_italic).map(run => run.text)
+}
+
+test "a gap inside a line keeps its size" {
+  expect plain_text(read_words("hwæt    we gardena")) == "hwæt    we gardena"
+  expect plain_text(read_words("a\tb ")) == "a    b"
+}
+
+test "a line can wrap after a dash or between ideographs, but not at a hyphen" {
+  expect spelled("lost—found, well-worn—”") == ["lost—", "found,", "well-worn—”"]
+  expect spelled("古池や、蛙") == ["古", "池", "や、", "蛙"]
+  expect spelled("St\u{a0}Ives bay") == ["St\u{a0}Ives", "bay"]
+}
+
+test "a pair of stars makes italics" {
+  expect italics("she said *not yet*, and un*done*") == ["not yet", "done"]
+  expect plain_text(read_words("she said *not yet*, and")) == "she said not yet, and"
+}
+
+test "any other star is the poet's" {
+  text = each("* * *", "2 * 3 * 4", "a note*", "*unclosed", "Lord B*** and Lady M***", "**", "*")
+  expect plain_text(read_words(text)) == text
+  expect italics(text).is_empty()
+}
+
+test "a backslash keeps a mark as it is, and otherwise stays itself" {
+  expect plain_text(read_words(`\*sigh\* a\b \\ c\`)) == `*sigh* a\b \ c\`
+}
+
+test "text without marks reads back exactly" (text: Text) {
+  unmarked = text.replace("*", "").replace("\\", "").replace("\t", " ")
+  expect plain_text(read_words(unmarked.trim())) == unmarked.trim()
+}
+
+test "nothing but marks and spaces is ever dropped" (text: Text) {
+  expect without_marks(plain_text(read_words(text))) == without_marks(text)
+}
+
+fn without_marks(text: Str) -> List<Char> {
+  text.char_list().filter(char => char is not '*' | '\\' | ' ' | '\t')
+}
