@@ -1,0 +1,94 @@
+// The size of a book's pages and type. The limits here leave room for verse however they're mixed.
+import json { Json }
+import ./length { Length, Tenths, from_millimeters, from_points, millimeter, whole_millimeters }
+import ./typeface { Font, Typeface }
+import ./verse { Kind }
+
+pub type PageSide = Tenths where 90 <= it <= 400, "Enter 90 to 400 mm."
+pub type SideMargin = Int where 10 <= it <= 35, "Enter 10 to 35 mm."
+pub type TopMargin = Int where 12 <= it <= 35, "Enter 12 to 35 mm."
+pub type BottomMargin = Int where 18 <= it <= 35, "Enter 18 to 35 mm."
+pub type TypeSize = Tenths where 7 <= it <= 18, "Enter 7 to 18 points."
+pub type LineSpacing = Int where 120 <= it <= 200, "Enter 120 to 200 percent."
+
+pub table Numbering | label: Str    | interval: Int? {
+  off               | "None"        | none
+  each_line         | "Every line"  | 1
+  fifth             | "Every fifth" | 5
+  tenth             | "Every tenth" | 10
+}
+
+pub Numbering is Json
+
+pub data Design {
+  width: PageSide = 129,
+  height: PageSide = 198,
+  inner: SideMargin = 17,
+  outer: SideMargin = 17,
+  top: TopMargin = 19,
+  bottom: BottomMargin = 24,
+  face: Typeface = :times,
+  size: TypeSize = 11,
+  spacing: LineSpacing = 130,
+  numbering: Numbering = :fifth,
+  counts_steps: Bool = false,
+  has_wrap_arrows: Bool = true,
+}
+
+pub Design is Json
+
+pub table Trim | label: Str  | width: PageSide | height: PageSide {
+  a_format     | "A format"  | 110             | 178
+  b_format     | "B format"  | 129             | 198
+  demy         | "Demy"      | 138             | 216
+  digest       | "US digest" | 139.7           | 215.9
+  a5           | "A5"        | 148             | 210
+  trade        | "US trade"  | 152.4           | 228.6
+  royal        | "Royal"     | 156             | 234
+  square       | "Square"    | 190             | 190
+}
+
+pub fn Design.trim(self) -> Trim? {
+  Trim.all.first_where(trim => trim.width == @width and trim.height == @height)
+}
+
+pub fn Design.page_width(self) -> Length { from_millimeters(@width) }
+pub fn Design.page_height(self) -> Length { from_millimeters(@height) }
+pub fn Design.em(self) -> Length { from_points(@size) }
+
+// The distance from one row to the next.
+pub fn Design.leading(self) -> Length { @em() * @spacing / 100 }
+
+// The width between the margins.
+pub fn Design.measure(self) -> Length {
+  claim result > 0
+
+  @page_width() - @side_margins()
+}
+
+fn Design.side_margins(self) -> Length { (@inner + @outer) * millimeter }
+
+// How many rows a page holds.
+pub fn Design.depth(self) -> Int {
+  claim result >= 1
+
+  (@page_height() - (@top + @bottom) * millimeter) / @leading()
+}
+
+// The narrowest page, in whole millimeters, that has room for `reach` between these margins.
+pub fn Design.width_for(self, reach: Length) -> Int {
+  claim (result - @inner - @outer) * millimeter >= reach
+  claim (result - 1 - @inner - @outer) * millimeter < reach
+
+  whole_millimeters(reach + @side_margins())
+}
+
+pub fn Design.font(self, kind: Kind) -> Font {
+  Font { face: @face, em: @em() * size_percent(kind) / 100, is_italic: kind == :note }
+}
+
+table size_percent(kind: Kind) -> Int {
+  :title                      => 125
+  :note                       => 90
+  :section or :verse or :step => 100
+}
