@@ -31,7 +31,7 @@ const helvetica_italic_widths = read_widths(helvetica_italic_file)
 // Italics inside a line that's all italic turn upright again.
 pub fn Font.slants(self, run: Run) -> Bool { @is_italic != run.is_italic }
 
-pub fn Font.width(self, run: Run) -> Length {
+pub fn Font.width(self, run: Run) -> Size {
   var thousandths = 0
   for char in run.text.chars {
     thousandths += listed_width(@face, @slants(run), Int(char)) else guessed_width(char)
@@ -40,7 +40,7 @@ pub fn Font.width(self, run: Run) -> Length {
   thousandths * @em / full_width
 }
 
-pub fn Font.space(self) -> Length { @width(Run { text: " " }) }
+pub fn Font.space(self) -> Size { @width(Run { text: " " }) }
 
 fn listed_width(face: Typeface, is_italic: Bool, code: Int) -> Int? {
   match (face, is_italic) {

@@ -1,0 +1,68 @@
+import ./design { PageSide }
+import ./length { Tenths }
+import ./typewriter { Sketch, typed, typewriter }
+import ./verse { read_lines }
+import ./words { plain_text }
+
+fn set(text: Str, design: Design) -> List<SetLine> { set_lines(read_lines("", text), design) }
+
+// Each row, after where it begins in tenths of a millimeter. An em is 42, and a character is 25.4.
+fn rows(text: Str) -> List<Text> {
+  set(text, typewriter()).flat_map(line => line.segments).map(segment => {
+    words = plain_text(segment.words.map(sized => sized.word))
+    "{(segment.x + 50) / 100} {if segment.is_wrap { "↪" } else { "" }}{words}"
+  })
+}
+
+test "two spaces indent by an em" { expect rows("a\n  b\n     c") == ["0 a", "42 b", "106 c"] }
+
+test "each step begins where the last ended, even after a stanza break" {
+  expect rows("down\n> the hall\n\n    > stairs") == ["0 down", "127 the hall", "356 stairs"]
+}
+
+test "a wrap hangs two ems in from its line" {
+  expect rows("the quick brown fox jumps over the dog")
+    == ["0 the quick brown fox jumps over", "85 ↪the dog"]
+}
+
+test "a wrap keeps clear of an indent that the poet uses" {
+  expect rows("the quick brown fox jumps over the dog\n    asleep")
+    == ["0 the quick brown fox jumps over", "127 ↪the dog", "85 asleep"]
+}
+
+test "a step after a wrap begins where the wrap ended" {
+  expect rows("the quick brown fox jumps over it\n> twice")[1..] == ["85 ↪it", "161 twice"]
+}
+
+test "a step with no room to hang wraps from the margin" {
+  expect rows("the quick brown fox jumps\n> over it")[1..] == ["660 over", "85 ↪it"]
+}
+
+test "the cure for a step makes room for the whole line" {
+  lines = set("the quick brown fox jumps\n> over it", typewriter())
+
+  // 33 characters take 83.8 mm, and the margins take 20.
+  expect typewriter().width_for(lines[1].reach) == 104
+}
+
+test "each cure works, and a millimeter less doesn't" (sketches: List<Sketch>, design: Design) {
+  text = typed(sketches)
+  for at, line in set(text, design) {
+    if not line.is_wrapped() { continue }
+    cure = Tenths.units(design.width_for(line.reach) * 10)
+    expect cure > design.width
+    if PageSide.of(cure) is some(width) {
+      expect not set(text, Design { ..design, width })[at].is_wrapped()
+    }
+
+    if PageSide.of(cure - 1) is some(width) {
+      expect set(text, Design { ..design, width })[at].is_wrapped()
+    }
+  }
+}
+
+test "every row lies between the margins" (sketches: List<Sketch>, design: Design) {
+  for segment in set(typed(sketches), design).flat_map(line => line.segments) {
+    expect segment.x >= 0 and segment.x + segment.width <= design.measure()
+  }
+}
