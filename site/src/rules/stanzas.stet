@@ -1,0 +1,74 @@
+// Gathers a poem's rows into stanzas.
+import ./setting { SetLine }
+import ./verse { Kind }
+import ./wrapping { Segment }
+
+// One row of a page. It `opens_line` if it has the first words of the poet's line.
+pub data Row { source: Size, kind: Kind, number: Int, opens_line: Bool, segment: Segment }
+
+// Whatever was typed between blank rows, of which `gap` come before it. A title is one by itself.
+pub data Stanza { gap: Size, rows: List<Row> } where rows.size > 0
+
+pub fn Stanza.is_heading(self) -> Bool { not @rows.any(row => row.kind.is_verse) }
+
+pub fn rows_of(line: SetLine) -> List<Row> {
+  claim result.map(row => row.segment) == line.segments
+  claim every i, row in result {
+    row.source == line.source and row.number == line.number and row.opens_line == (i == 0)
+  }
+
+  (source, kind, number) = (line.source, line.kind, line.number)
+  var rows = List<Row>()
+  for at, segment in line.segments {
+    rows.push(Row { source, kind, number, opens_line: at == 0, segment })
+  }
+
+  rows
+}
+
+pub fn stanzas_of(rows: [Row]) -> List<Stanza> {
+  claim result.flat_map(stanza => stanza.rows) == rows
+
+  // No stanza break is lost.
+  claim every stanza in result { is_unbroken(stanza.rows) }
+
+  // None is added, and each keeps its depth.
+  claim every i in 1..result.size { is_parted(result[i - 1], result[i]) }
+
+  var stanzas = List<Stanza>(), done = 0
+  while done < rows.size {
+    end = stanza_end(rows, done)
+    gap = if stanzas.last() is some(above) { gap_between(above.last_row(), rows[done]) } else { 0 }
+    stanzas.push(Stanza { gap, rows: rows[done..end] })
+    done = end
+  }
+
+  stanzas
+}
+
+spec fn is_unbroken(rows: [Row]) -> Bool {
+  every i in 1..rows.size { gap_between(rows[i - 1], rows[i]) == 0 }
+}
+
+spec fn is_parted(above: Stanza, below: Stanza) -> Bool {
+  below.gap > 0 and below.gap == gap_between(above.last_row(), below.rows[0])
+}
+
+fn Stanza.last_row(self) -> read Row { @rows[@rows.size - 1] }
+
+fn stanza_end(rows: [Row], start: Size) -> Size {
+  require start < rows.size
+  claim start < result <= rows.size and is_unbroken(rows[start..result])
+  claim result == rows.size or gap_between(rows[result - 1], rows[result]) > 0
+
+  var end = start + 1
+  while end < rows.size and gap_between(rows[end - 1], rows[end]) == 0 { end += 1 }
+  end
+}
+
+fn gap_between(above: Row, below: Row) -> Size {
+  claim if above.kind != :title { (result > 0) == (below.source > above.source + 1) }
+
+  blank_rows = max(0, below.source - above.source - 1)
+  if above.kind == :title and below.kind != :title { blank_rows + 1 } else { blank_rows }
+}
