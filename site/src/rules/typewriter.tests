@@ -45,3 +45,15 @@ pub fn typed(sketches: [Sketch]) -> Text {
 
   text
 }
+
+// Stanzas of these sizes, whose lines read "line 1", "line 2" and so on through the poem.
+pub fn stanzas_sized(sizes: [Int]) -> Text {
+  var text = "", count = 0
+  for size in sizes {
+    for number in count + 1..=count + size { text.add("line {number}\n") }
+    text.add("\n")
+    count += size
+  }
+
+  text
+}

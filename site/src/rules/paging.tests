@@ -1,0 +1,53 @@
+import ./setting { set_lines }
+import ./stanzas { rows_of, stanzas_of }
+import ./typewriter { stanzas_sized, typewriter }
+import ./verse { read_lines }
+
+// Each piece as "page:row+rows" on pages of ten rows, with "…" on the side where it's marked.
+fn pieces(text: Str, title: Str = "") -> Text {
+  rows = set_lines(read_lines(title, text), typewriter()).flat_map(rows_of)
+  placed = paginate(stanzas_of(rows), 10)
+  placed.flat_map(stanza => stanza.pieces).map(describe).join(" ")
+}
+
+fn describe(piece: Piece) -> Text {
+  place = "{piece.at.page}:{piece.at.row}+{piece.rows.size}"
+  "{if piece.is_continued { "…" } else { "" }}{place}{if piece.continues { "…" } else { "" }}"
+}
+
+fn lines(count: Int) -> Text { "a\n".repeat(count) }
+
+test "a stanza that just fits stays, and with one more row it moves whole" {
+  expect pieces(stanzas_sized([4, 5])) == "0:0+4 0:5+5"
+  expect pieces(stanzas_sized([4, 6])) == "0:0+4 1:0+6"
+}
+
+test "a stanza as deep as the page isn't split, even to stay with its title" {
+  expect pieces(lines(10), title: "Title") == "0:0+1 1:0+10"
+}
+
+test "a longer stanza starts where it is, and is marked at each split" {
+  expect pieces(stanzas_sized([4, 18, 2])) == "0:0+4 0:5+5… …1:0+10… …2:0+3 2:4+2"
+}
+
+test "a split leaves no line alone, at the foot or at the head" {
+  expect pieces(lines(11)) == "0:0+9… …1:0+2"
+  expect pieces(stanzas_sized([8, 12])) == "0:0+8 1:0+10… …2:0+2"
+}
+
+test "a split parts no line from its wrap or its step" {
+  tenth = each("the quick brown fox jumps over the dog\n", "down\n> a step\n")
+  expect pieces(lines(9) + tenth + lines(3)) == "0:0+9… …1:0+5"
+}
+
+test "one line that's deeper than a page is split between its wraps" {
+  expect pieces("abcdefghijklmnopqrst ".repeat(12)) == "0:0+10… …1:0+2"
+}
+
+test "a heading goes over the page with its stanza" {
+  expect pieces("{lines(5)}\n# II\n\n{lines(3)}") == "0:0+5 1:0+1 1:2+3"
+}
+
+test "a gap deeper than the page makes no blank page" {
+  expect pieces("a{"\n".repeat(40)}b") == "0:0+1 1:0+1"
+}
