@@ -1,0 +1,41 @@
+// All that an editor types and chooses. This is what's saved, and the book is worked out from it.
+import json { Json }
+import ./design { Design }
+import ./verse { read_lines }
+import ./words { plain_text, read_words }
+
+pub data Poem { key id: Int, title: Text = "", text: Text = "" }
+pub Poem is Json
+
+pub data Collection {
+  title: Text = "",
+  author: Text = "",
+  design: Design = Design {},
+  poems: List<Poem>,
+}
+  where every i in 0..poems.size {
+    every j in 0..i { poems[i].id != poems[j].id }
+  }
+
+pub Collection is Json
+
+// A poem without a title goes by its first line.
+pub fn Poem.name(self) -> Text {
+  if not @title.is_blank() { return plain_text(read_words(@title)) }
+  lines = read_lines("", @text)
+  first = lines.first_where(line => line.kind.is_verse) else return "Untitled"
+  "‘{plain_text(first.words)}’"
+}
+
+pub fn Collection.position(self, id: Int) -> Int? { @poems.find_where(poem => poem.id == id) }
+
+// Returns the new poem's id. A position past the end means the end.
+pub fn Collection.insert(edit self, position: Size, title: Str, text: Str) -> Int {
+  id = (@poems.map(poem => poem.id).max() else 0) + 1
+
+  // allow(slow-guard): A book has a few hundred poems at most.
+  @poems.insert(min(position, @poems.size), Poem { id, title, text })
+  id
+}
+
+pub fn Collection.remove(edit self, id: Int) { @poems.retain(poem => poem.id != id) }
