@@ -13,6 +13,7 @@ pub data Collection {
   design: Design = Design {},
   poems: List<Poem>,
 }
+  // allow(slow-guard): A book has a few hundred poems at most.
   where every i in 0..poems.size {
     every j in 0..i { poems[i].id != poems[j].id }
   }
@@ -32,8 +33,6 @@ pub fn Collection.position(self, id: Int) -> Int? { @poems.find_where(poem => po
 // Returns the new poem's id. A position past the end means the end.
 pub fn Collection.insert(edit self, position: Size, title: Str, text: Str) -> Int {
   id = (@poems.map(poem => poem.id).max() else 0) + 1
-
-  // allow(slow-guard): A book has a few hundred poems at most.
   @poems.insert(min(position, @poems.size), Poem { id, title, text })
   id
 }

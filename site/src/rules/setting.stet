@@ -101,7 +101,7 @@ fn set_line(line: Line, number: Int, from: Origin, indents: [Length], design: De
   }
 }
 
-fn size_word(word: Word, font: Font) -> SizedWord {
+pub fn size_word(word: Word, font: Font) -> SizedWord {
   SizedWord { word, gap: word.spaces * font.space(), width: word.runs.sum(run => font.width(run)) }
 }
 

@@ -1,4 +1,5 @@
 // A design whose sums can be done by hand, and poems to try on it.
+import ./collection { Collection }
 import ./design { Design, PageSide }
 
 // Each character is 2.54 mm wide, and each row is 6.35 mm deep. At its usual width, the page holds
@@ -56,4 +57,11 @@ pub fn stanzas_sized(sizes: [Int]) -> Text {
   }
 
   text
+}
+
+// The poems are called A, B, C and so on, and their ids count from 1.
+pub fn collection_of(texts: [Text]) -> Collection {
+  var collection = Collection { title: "Trials", design: typewriter(), poems: [] }
+  for at, text in texts { _ = collection.insert(at, "{Char(u8(65 + at % 26))}", text) }
+  collection
 }

@@ -1,0 +1,73 @@
+import ./typewriter { Sketch, collection_of, stanzas_sized, typed }
+import ./words { plain_text }
+
+fn outline(book: Book) -> Text {
+  names = book.pages.map(page => match page {
+    :blank => "-"
+    :title(..) => "title"
+    :contents(_) => "contents"
+    :verse(position, _) => book.poems[position].name
+  })
+
+  names.join(" ")
+}
+
+test "a poem of two pages waits for a left page, and a longer one doesn't" {
+  (short, two, three) = (stanzas_sized([4]), stanzas_sized([6, 6]), stanzas_sized([6, 6, 6]))
+  book = set_book(collection_of([short, two, "", three, two]))
+  expect outline(book) == "title - contents A - B B C D D D E E"
+  expect book.folios == [4, 6, 8, 9, 12]
+}
+
+test "long contents push the poems back" {
+  book = set_book(collection_of(List.filled(9, "a")))
+  expect outline(book) == "title - contents contents A B C D E F G H I"
+}
+
+test "a book with no poems is only its title page" {
+  book = set_book(collection_of([]))
+  expect outline(book) == "title" and book.last_spread() == 0 and book.folios_of(0) == [1]
+}
+
+test "a row of the editor leads to the page of its line" {
+  book = set_book(collection_of([stanzas_sized([6, 6])]))
+  expect [0, 6, 7, 8, 99].map(source => book.folio_of(0, source)) == [4, 4, 4, 5, 5]
+}
+
+// This has only what a reader has: the rows of each page, the wraps, and the continuation marks.
+fn read_back(book: Book) -> List<List<Text>> {
+  var stanzas = List<List<Text>>(), continues = false
+  for folio in 1..=book.pages.size {
+    var end: Int? = none
+    for piece in book.pieces_on(folio) {
+      if not continues and end != piece.at.row { stanzas.push([]) }
+      edit lines = stanzas[stanzas.size - 1]
+      for row in piece.rows {
+        words = plain_text(row.segment.words.map(sized => sized.word))
+        if row.opens_line { lines.push(words) } else { lines[lines.size - 1].add(" {words}") }
+      }
+
+      (end, continues) = (piece.at.row + piece.rows.size, piece.continues)
+    }
+  }
+
+  stanzas
+}
+
+test "the pages read back as the poet's words, lines and stanzas" (
+  sketches: List<Sketch>,
+  design: Design,
+) {
+  var expected: List<List<Text>> = [["A"]]
+  for at, sketch in sketches {
+    if at == 0 or sketch.blanks > 0 { expected.push([]) }
+    expected[expected.size - 1].push(sketch.words())
+  }
+
+  expect read_back(set_book(Collection { ..collection_of([typed(sketches)]), design })) == expected
+}
+
+test "any text at all can be set" (title: Text, text: Text, design: Design) {
+  book = set_book(Collection { ..collection_of([text]), title, design })
+  expect book.pages.size >= 4
+}
