@@ -13,7 +13,6 @@ pub data Collection {
   design: Design = Design {},
   poems: List<Poem>,
 }
-  // allow(slow-guard): A book has a few hundred poems at most.
   where every i in 0..poems.size {
     every j in 0..i { poems[i].id != poems[j].id }
   }
@@ -31,6 +30,7 @@ pub fn Poem.name(self) -> Text {
 pub fn Collection.position(self, id: Int) -> Int? { @poems.find_where(poem => poem.id == id) }
 
 // Returns the new poem's id. A position past the end means the end.
+// allow(slow-guard): A book has a few hundred poems at most.
 pub fn Collection.insert(edit self, position: Size, title: Str, text: Str) -> Int {
   id = (@poems.map(poem => poem.id).max() else 0) + 1
   @poems.insert(min(position, @poems.size), Poem { id, title, text })

@@ -1,8 +1,9 @@
 // The size of a book's pages and type. The limits here leave room for verse however they're mixed.
 import json { Json }
 import ./length { Length, Tenths, from_millimeters, from_points, millimeter, whole_millimeters }
+import ./spreads { is_left }
 import ./typeface { Font, Typeface }
-import ./verse { Kind }
+import ./verse { Kind, is_counted }
 
 pub type PageSide = Tenths where 90 <= it <= 400, "Enter 90 to 400 mm."
 pub type SideMargin = Int where 10 <= it <= 35, "Enter 10 to 35 mm."
@@ -91,4 +92,20 @@ table size_percent(kind: Kind) -> Int {
   :title                      => 125
   :note                       => 90
   :section or :verse or :step => 100
+}
+
+// Where the left margin is, from the page's left edge.
+pub fn Design.left(self, folio: Int) -> Length {
+  (if is_left(folio) { @outer } else { @inner }) * millimeter
+}
+
+// Where a row begins, from the page's top edge.
+pub fn Design.row_top(self, row: Int) -> Length { @top * millimeter + row * @leading() }
+
+// This puts the small letters in the middle of their row.
+pub fn Design.baseline(self, row: Int) -> Length { @row_top(row) + @leading() / 2 + @em() / 4 }
+
+pub fn Design.shows_number(self, kind: Kind, number: Int) -> Bool {
+  interval = @numbering.interval else return false
+  is_counted(kind, @counts_steps) and number % interval == 0
 }

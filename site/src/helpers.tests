@@ -1,0 +1,26 @@
+// Opens the page on a known book, and reads its pages back.
+import json
+import test_tabs { BrowserTab, css, open_tab }
+import ./rules/collection { Collection }
+import ./rules/typewriter { collection_of }
+
+pub const long_line = "the quick brown fox jumps over the dog"
+
+pub fn open_collection(collection: Collection) -> BrowserTab {
+  tab = open_tab("/")
+  tab.resize(1440, 900)
+  tab.store(:unsent, "collection", json.encode(collection))
+  tab.reload()
+  tab
+}
+
+// The pages hold 30 characters across and 10 rows down, and the poems are called A, B and so on.
+pub fn open_poems(texts: [Text]) -> BrowserTab { open_collection(collection_of(texts)) }
+
+pub fn on_page(folio: Int, selector: Str) -> Text {
+  css(".spread [aria-label='Page {folio}'] {selector}")
+}
+
+pub fn rows_on(tab: BrowserTab, folio: Int) -> List<Text> { tab.texts(on_page(folio, ".words")) }
+
+pub fn open_pages(tab: BrowserTab) -> Text { tab.texts(css(".page-turner output")).join("") }

@@ -1,0 +1,36 @@
+// Draws measured text in SVG, where the unit is a printer's point.
+import ./rules/length { Length, to_points }
+import ./rules/typeface { Font }
+import ./rules/words { joined }
+import ./rules/wrapping { Segment, span }
+
+pub fn points(length: Length) -> Text { to_points(length).to_fixed(2) }
+
+// Each run is given its measured width, so the page is true even on a device that lacks the face.
+pub view Words(segment: Segment, font: Font, baseline: Length) {
+  runs = joined(segment.words.map(sized => sized.word))
+  widths = runs.map(run => font.width(run) * segment.width / max(1, span(segment.words)))
+
+  <g class="words" font-size={points(font.em)}>
+    for at, run in runs key at {
+      <text
+        x={points(segment.x + widths[..at].sum())}
+        y={points(baseline)}
+        textLength={points(widths[at])}
+        lengthAdjust="spacingAndGlyphs"
+        class.italic={font.slants(run)}
+      >
+        {run.text}
+      </text>
+    }
+  </g>
+}
+
+// It's drawn and not typed, so that it can't be taken for one of the poet's characters.
+pub view WrapArrow(x: Length, baseline: Length, em: Length) {
+  <path
+    class="wrap-arrow"
+    transform="translate({points(x)} {points(baseline)}) scale({points(em)})"
+    d="M-1 -.62 v.2 q0 .2 .2 .2 h.48 m-.18 -.17 l.18 .17 l-.18 .17"
+  />
+}
