@@ -8,6 +8,7 @@
   --font-heading: "Iowan Old Style", "Palatino Linotype", Palatino, "Times New Roman", serif;
   --radius: 6px;
   --desk: light-dark(#ddd6ca, #171513);
+  --highlight: #e9b93a38;
 
   /* The book stays ink on paper in dark mode too. */
   --paper: #fffdf7;

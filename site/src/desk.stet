@@ -1,15 +1,47 @@
 // The page's state: the saved collection, the book that's set from it, and the editor's place.
 import storage
 import ./rules/book { set_book }
+import ./rules/collection { Place }
+import ./rules/spreads { spread_of }
 import ./sample { sample_collection }
 
-live saved = storage.slot("collection", sample_collection, area: :unsent)
+// This counts the changes that weren't typed in the editor, which then has to start afresh.
+pub var revision = 0
+
+live saved =
+  storage.slot("collection", sample_collection, area: :unsent, on.outside_change: @revision += 1)
 
 pub live collection = @saved.value
 pub live book = set_book(@collection)
 
-var turned_to = 2
+// The line that the editor is at, once they've chosen one.
+pub var place: Place? = none
 
-pub live spread = @turned_to.clamp(0, @book.last_spread())
+// Which poem is open. It's the first if the chosen one has gone.
+pub live position = @collection.poems.find_where(poem => poem.id == @place?.poem) else 0
+
+// The preview follows the editor's place, until they turn the pages themselves.
+var turned_to: Int? = none
+
+live followed = if @book.poems.is_empty() {
+  0
+} else {
+  spread_of(@book.folio_of(@position, @place?.source else 0))
+}
+
+pub live spread = (@turned_to else @followed).clamp(0, @book.last_spread())
 
 pub fn turn_to(wanted: Int) { @turned_to = wanted }
+
+pub fn move_to(wanted: Place) {
+  @place = wanted
+  @turned_to = none
+}
+
+pub fn retitle_poem(id: Int, title: Str) {
+  @saved.change(it => if it.position(id) is some(at) { it.poems[at].title = title })
+}
+
+pub fn rewrite_poem(id: Int, text: Str) {
+  @saved.change(it => if it.position(id) is some(at) { it.poems[at].text = text })
+}

@@ -19,6 +19,9 @@ pub data Collection {
 
 pub Collection is Json
 
+// A poem's id, and a row of its text, counted as `Line.source` is.
+pub data Place { poem: Int, source: Int }
+
 // A poem without a title goes by its first line.
 pub fn Poem.name(self) -> Text {
   if not @title.is_blank() { return plain_text(read_words(@title)) }
