@@ -16,5 +16,3 @@
   --pale-ink: #6f675c;
   --pencil: #b23a26;
 }
-
-.app { height: 100dvh; }

@@ -1,8 +1,10 @@
 // The page's state: the saved collection, the book that's set from it, and the editor's place.
 import storage
+import extra/sortable
 import ./rules/book { set_book }
 import ./rules/collection { Place }
 import ./rules/spreads { spread_of }
+import ./rules/verse { title_source }
 import ./sample { sample_collection }
 
 // This counts the changes that weren't typed in the editor, which then has to start afresh.
@@ -26,7 +28,7 @@ var turned_to: Int? = none
 live followed = if @book.poems.is_empty() {
   0
 } else {
-  spread_of(@book.folio_of(@position, @place?.source else 0))
+  spread_of(@book.folio_of(@position, @place?.source else title_source))
 }
 
 pub live spread = (@turned_to else @followed).clamp(0, @book.last_spread())
@@ -44,4 +46,28 @@ pub fn retitle_poem(id: Int, title: Str) {
 
 pub fn rewrite_poem(id: Int, text: Str) {
   @saved.change(it => if it.position(id) is some(at) { it.poems[at].text = text })
+}
+
+// Adds a poem and opens it.
+pub fn insert_poem(at: Size, title: Str, text: Str) {
+  id = @saved.change(it => it.insert(at, title, text))
+  move_to(Place { poem: id, source: title_source })
+}
+
+// Removes a poem and opens its neighbor.
+pub fn remove_poem(id: Int) {
+  at = @collection.position(id) else return
+  @saved.change(it => it.remove(id))
+  neighbor = @collection.poems.get(min(at, @collection.poems.size - 1)) else return
+  move_to(Place { poem: neighbor.id, source: title_source })
+}
+
+pub fn reorder(move: sortable.Move<Int>) {
+  @saved.change(it => {
+    var poems = it.poems
+    move.apply(edit poems, poem => poem.id)
+    it.poems = poems
+  })
+
+  move_to(Place { poem: move.id, source: title_source })
 }

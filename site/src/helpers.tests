@@ -24,3 +24,6 @@ pub fn on_page(folio: Int, selector: Str) -> Text {
 pub fn rows_on(tab: BrowserTab, folio: Int) -> List<Text> { tab.texts(on_page(folio, ".words")) }
 
 pub fn open_pages(tab: BrowserTab) -> Text { tab.texts(css(".page-turner output")).join("") }
+
+// Each poem's name and then its page, as the list beside the editor has them.
+pub fn contents(tab: BrowserTab) -> Text { tab.texts(css(".entry span")).join(" ") }

@@ -1,0 +1,68 @@
+// The list of poems, where they're opened, added, removed and put in order.
+import icons { Icon }
+import extra/sortable { Sortable }
+import widgets/toasts
+import ./desk
+import ./rules/collection { Place }
+import ./rules/verse { title_source }
+
+data Entry { id: Int, name: Text, folio: Int, is_open: Bool }
+
+live entries = List.filled_by(desk.book.poems.size, at => Entry {
+  id: desk.book.poems[at].id,
+  name: desk.book.poems[at].name,
+  folio: desk.book.folios[at],
+  is_open: at == desk.position,
+})
+
+fn add_poem() {
+  desk.insert_poem(desk.position + 1, "", "")
+  Window.focus("poem-title")
+}
+
+action remove_open_poem() {
+  overlap if running
+
+  at = desk.position
+  poem = copy desk.collection.poems.get(at) else return
+  desk.remove_poem(poem.id)
+  if await toasts.show_with_button("Removed {poem.name()}.", "Undo", duration: 20s) {
+    desk.insert_poem(at, poem.title, poem.text)
+  }
+}
+
+pub view Contents() {
+  <section class="contents" aria-label="Contents">
+    <Sortable
+      class="entries"
+      items={@entries}
+      id={entry => entry.id}
+      name={entry => entry.name}
+      label="Poems in order"
+      on.move={desk.reorder(value)}
+    >
+      view row(entry) {
+        <button
+          class="plain entry"
+          aria-current={if entry.is_open { "true" } else { "false" }}
+          on.click={desk.move_to(Place { poem: entry.id, source: title_source })}
+        >
+          <span class="name">{entry.name}</span>
+          <span class="muted number">{entry.folio}</span>
+        </button>
+      }
+    </Sortable>
+    <footer>
+      <button class="small" on.click={add_poem()}><Icon name={icons.plus}/>"New poem"</button>
+      <button
+        class="ghost icon small"
+        aria-label="Remove this poem"
+        data-tip="Remove this poem"
+        disabled={@entries.is_empty()}
+        on.click={remove_open_poem()}
+      >
+        <Icon name={icons.trash_2}/>
+      </button>
+    </footer>
+  </section>
+}

@@ -1,0 +1,49 @@
+import test_tabs { css }
+import ./helpers { contents, open_pages, open_poems }
+import ./rules/typewriter { stanzas_sized }
+
+with test_tabs
+
+test "choosing a poem opens it and its pages, and typing changes no other" {
+  tab = open_poems(["a", "b", "c"])
+  tab.click(css(".entry .name", text: "C"))
+  expect tab.value("Verse") == "c" and open_pages(tab) == "Page 6 of 6"
+  tab.type("Verse", "changed")
+  tab.click(css(".entry .name", text: "A"))
+  expect tab.value("Verse") == "a" and tab.value("Poem title") == "A"
+}
+
+test "a new poem comes after the open one, and goes by its first line until it has a title" {
+  tab = open_poems(["a", "b"])
+  tab.click("New poem")
+  expect tab.is_focused("Poem title") and contents(tab) == "A 4 Untitled 5 B 6"
+  tab.type("Verse", "Hope is")
+  expect contents(tab) == "A 4 ‘Hope is’ 5 B 6"
+}
+
+test "moving a poem can save a blank page" {
+  tab = open_poems(["a", stanzas_sized([6, 6])])
+  expect contents(tab) == "A 4 B 6"
+  tab.drag(css(".entry .name", text: "A"), css(".entry .name", text: "B"))
+  expect contents(tab) == "B 4 A 6" and tab.value("Verse") == "a"
+}
+
+test "a removed poem can be brought back to its place" {
+  tab = open_poems(["a", "b", "c"])
+  tab.click(css(".entry .name", text: "B"))
+  tab.click("Remove this poem")
+  expect contents(tab) == "A 4 C 5" and tab.value("Verse") == "c"
+  tab.click("Undo")
+  expect contents(tab) == "A 4 B 5 C 6" and tab.value("Verse") == "b"
+}
+
+test "an emptied book says how to begin, and its next poem starts blank" {
+  tab = open_poems(["a"])
+  tab.click("Remove this poem")
+  expect tab.has_text(css(".editor"), "no poems yet") and tab.is_disabled("Remove this poem")
+  expect open_pages(tab) == "Page 1 of 1"
+  tab.click("New poem")
+  expect tab.value("Verse") == ""
+  tab.click("Undo")
+  expect contents(tab) == "A 4 Untitled 5" and tab.value("Verse") == "a"
+}
