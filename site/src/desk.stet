@@ -3,6 +3,7 @@ import storage
 import extra/sortable
 import ./rules/book { set_book }
 import ./rules/collection { Place }
+import ./rules/design { Design }
 import ./rules/spreads { spread_of }
 import ./rules/verse { title_source }
 import ./sample { sample_collection }
@@ -71,3 +72,19 @@ pub fn reorder(move: sortable.Move<Int>) {
 
   move_to(Place { poem: move.id, source: title_source })
 }
+
+// Shows a line in the preview, and puts the caret at its end.
+pub fn edit_line(wanted: Place) {
+  poem = @collection.poems.first_where(it => it.id == wanted.poem) else return
+  if wanted.source == title_source {
+    Window.focus("poem-title")
+  } else {
+    Window.focus("verse")
+    Window.place_caret("verse", poem.text_through(wanted.source))
+    Window.scroll_into_view("row-{wanted.source}")
+  }
+
+  move_to(wanted)
+}
+
+pub fn set_design(design: Design) { @saved.change(it => it.design = design) }

@@ -34,7 +34,7 @@
   scroll-padding: 2rem 0 2rem calc(var(--gutter-width) + 1rem);
 }
 
-.manuscript :global(.viewer-frame) { border: 0; border-radius: 0; outline: 0; background: none; }
+.manuscript :global(.viewer-frame) { border: 0; border-radius: 0; outline: 0; background: none; box-shadow: none; }
 
 .manuscript :global(.code-field) {
   height: 100%;
@@ -46,7 +46,7 @@
 }
 
 .manuscript :global(.code-layers) { min-height: 100%; }
-.manuscript :global(textarea) { word-spacing: inherit; outline: 0; }
+.manuscript :global(textarea) { word-spacing: inherit; outline: 0; box-shadow: none; }
 .manuscript :global(textarea::selection) { color: transparent; }
 
 .gutter { position: sticky; left: 0; z-index: 1; border-right: 1px solid var(--border); background: var(--card); }

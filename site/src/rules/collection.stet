@@ -41,3 +41,8 @@ pub fn Collection.insert(edit self, position: Size, title: Str, text: Str) -> In
 }
 
 pub fn Collection.remove(edit self, id: Int) { @poems.retain(poem => poem.id != id) }
+
+// All the text up to the end of one row, which is how a caret is placed there.
+pub fn Poem.text_through(self, source: Size) -> Text {
+  @text.lines().first_items(source).map(row => "{row}").join("\n")
+}

@@ -1,0 +1,77 @@
+// Lists the lines that the page forced to wrap, and the page width that would cure each.
+import fields
+import ./book { Book }
+import ./collection { Place }
+import ./setting { SetLine }
+import ./words { plain_text }
+import ./wrapping { Segment, span }
+
+const words_before_wrap = 2
+
+pub data ForcedWrap {
+  place: Place,
+  poem: Text,
+  // Such as "line 12" or "title".
+  line: Text,
+  folio: Int,
+  // The last words that stayed on the line's own row, and then all of those that didn't.
+  kept: Text,
+  moved: Text,
+  is_squeezed: Bool,
+  // In millimeters. The line doesn't wrap on a page of this width or more.
+  cure: Int,
+}
+
+pub ForcedWrap is fields.Fields
+
+pub fn forced_wraps(book: Book) -> List<ForcedWrap> {
+  var wraps = List<ForcedWrap>()
+  for position, poem in book.poems {
+    for line in poem.lines {
+      if line.is_wrapped() { wraps.push(describe(line, position, book)) }
+    }
+  }
+
+  wraps
+}
+
+// The narrowest page, in millimeters, on which nothing in the book wraps.
+pub fn width_without_wraps(book: Book) -> Int {
+  var furthest = 0
+  for poem in book.poems {
+    for line in poem.lines { furthest = max(furthest, line.reach) }
+  }
+
+  book.design.width_for(furthest)
+}
+
+fn describe(line: SetLine, position: Int, book: Book) -> ForcedWrap {
+  poem = book.poems[position]
+  moved = line.segments.filter(segment => segment.is_wrap).flat_map(segment => segment.words)
+  ForcedWrap {
+    place: Place { poem: poem.id, source: line.source },
+    poem: poem.name,
+    line: line_name(line),
+    folio: book.folio_of(position, line.source),
+    kept: last_kept(line.segments[0]),
+    moved: plain_text(moved.map(sized => sized.word)),
+    is_squeezed: line.segments.any(segment => segment.width < span(segment.words)),
+    cure: book.design.width_for(line.reach),
+  }
+}
+
+fn line_name(line: SetLine) -> Text {
+  match line.kind {
+    :title => "title"
+    :section => "section heading"
+    :note => "epigraph"
+    :verse => "line {line.number}"
+    :step => "line {line.number}, step"
+  }
+}
+
+fn last_kept(first: Segment) -> Text {
+  if first.is_wrap { return "" }
+  text = plain_text(first.words.last_items(words_before_wrap).map(sized => sized.word))
+  if first.words.size > words_before_wrap { "…{text}" } else { text }
+}

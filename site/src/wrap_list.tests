@@ -1,0 +1,54 @@
+import test_tabs { css }
+import ./helpers { long_line, open_pages, open_poems, rows_on }
+import ./rules/typewriter { stanzas_sized }
+
+with test_tabs
+
+// A character takes 2.54 mm and the margins 20, so the long line's 38 need 116.5 mm. With an indent
+// of an em it needs 120.8, and the step's 33 characters need 103.8.
+fn poems() -> List<Text> {
+  ["a\n{long_line}\nthe quick brown fox jumps\n> over it", "{stanzas_sized([7])}  {long_line}\nend"]
+}
+
+test "every wrap is listed with its line, its page and its cure" {
+  tab = open_poems(poems())
+  expect tab.texts(css(".line-link")) == ["A, line 2", "A, line 3, step", "B, line 8"]
+  expect tab.texts(css(".excerpt")) == ["…jumps over the dog", "over it", "…fox jumps over the dog"]
+  expect tab.texts(css(".wraps td:nth-child(3)")) == ["4", "4", "7"]
+  expect tab.texts(css(".wraps .cure")) == ["117 mm", "104 mm", "121 mm"]
+  expect tab.texts(css(".report header .badge"))[0] == "3"
+}
+
+test "a wrap's link opens its poem and its page, with the caret on its line" {
+  tab = open_poems(poems())
+  tab.click("B, line 8")
+  expect open_pages(tab) == "Pages 6–7 of 7" and tab.is_focused("Verse")
+  tab.press("s")
+  expect rows_on(tab, 7) == ["the quick brown fox jumps", "over the dogs", "end"]
+}
+
+test "a link scrolls the editor to a line far down" {
+  tab = open_poems(["{stanzas_sized([90])}{long_line}"])
+  tab.click("A, line 91")
+  expect tab.bounding_box(css("#row-92")).overlaps(tab.bounding_box(css(".manuscript")))
+}
+
+test "a cure ends its own wrap and any smaller one, and can be undone" {
+  tab = open_poems(poems())
+  tab.click("Widen to 117 mm for A, line 2")
+  expect tab.texts(css(".line-link")) == ["B, line 8"] and rows_on(tab, 4).has(long_line)
+  tab.click("Undo")
+  expect tab.count(css(".line-link")) == 3
+}
+
+test "one width cures them all" {
+  tab = open_poems(poems())
+  tab.click("Widen to 121 mm for every line")
+  expect tab.is_visible("Nothing wraps. Every break is the poet’s own.")
+}
+
+test "a word too long for any page is flagged, and its cure can't be chosen" {
+  tab = open_poems(["o".repeat(200)])
+  expect tab.is_visible("A word is squeezed to fit") and rows_on(tab, 4)[1] == "o".repeat(200)
+  expect tab.texts(css("span.cure")) == ["528 mm"] and tab.count(css("button.cure")) == 0
+}
