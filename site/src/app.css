@@ -1,2 +1,4 @@
-.app { height: 100dvh; }
+.app { display: flex; flex-direction: column; height: 100dvh; }
+main { flex: 1; min-height: 0; }
+.open-tab { height: 100%; margin: 0; padding: 0; overflow: auto; }
 .poems { display: grid; grid-template: minmax(0, 1fr) / 12rem minmax(0, 1fr); height: 100%; }

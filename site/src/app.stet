@@ -1,10 +1,14 @@
 import extra/panes { Pane, Panes }
+import widgets/tabs
 import widgets/toasts
 import widgets/tooltips
 import ./contents { Contents }
+import ./design_panel { DesignPanel }
+import ./desk
 import ./editor { Editor }
 import ./preview { Preview }
 import ./report { Report }
+import ./top_bar { TopBar }
 
 const columns = [
   Pane { label: "Manuscript", size: 680, least: 480 },
@@ -17,21 +21,33 @@ const rows = [
 ]
 
 view Page() {
-  <main class="app">
-    <Panes panes={columns}>
-      view pane(index) {
-        if index == 0 { <Workbench/> } else { <Preview/> }
-      }
-    </Panes>
+  <div class="app">
+    <TopBar/>
+    <main>
+      <Panes panes={columns}>
+        view pane(index) {
+          if index == 0 { <Workbench/> } else { <Preview/> }
+        }
+      </Panes>
+    </main>
     <toasts.ToastList/>
     <tooltips.Tooltips/>
-  </main>
+  </div>
 }
 
 view Workbench() {
   <Panes panes={rows} is_stacked={true}>
     view pane(index) {
-      if index == 0 { <div class="poems"><Contents/><Editor/></div> } else { <Report/> }
+      if index == 0 { <OpenTab/> } else { <Report/> }
     }
   </Panes>
+}
+
+view OpenTab() {
+  <tabs.Panel id="work" class="open-tab">
+    match desk.tab {
+      :poems => <div class="poems"><Contents/><Editor/></div>
+      :design => <DesignPanel/>
+    }
+  </tabs.Panel>
 }

@@ -17,6 +17,15 @@ live saved =
 pub live collection = @saved.value
 pub live book = set_book(@collection)
 
+pub table Tab | label: Str {
+  poems       | "Poems"
+  design      | "Design"
+}
+
+pub var tab = Tab.poems
+
+pub fn show(wanted: Tab) { @tab = wanted }
+
 // The line that the editor is at, once they've chosen one.
 pub var place: Place? = none
 
@@ -76,6 +85,7 @@ pub fn reorder(move: sortable.Move<Int>) {
 // Shows a line in the preview, and puts the caret at its end.
 pub fn edit_line(wanted: Place) {
   poem = @collection.poems.first_where(it => it.id == wanted.poem) else return
+  show(:poems)
   if wanted.source == title_source {
     Window.focus("poem-title")
   } else {
@@ -88,3 +98,5 @@ pub fn edit_line(wanted: Place) {
 }
 
 pub fn set_design(design: Design) { @saved.change(it => it.design = design) }
+pub fn set_title(title: Str) { @saved.change(it => it.title = title) }
+pub fn set_author(author: Str) { @saved.change(it => it.author = author) }

@@ -5,7 +5,7 @@ import widgets/toasts
 import ./desk
 import ./rules/design { Design, PageSide }
 import ./rules/forced_wraps { ForcedWrap, forced_wraps, width_without_wraps }
-import ./rules/length { Tenths, inches_text, millimeter }
+import ./rules/length { inches_text, millimeter, whole }
 
 pub live wraps = forced_wraps(desk.book)
 
@@ -23,7 +23,7 @@ pub view WrapList() {
   live columns = [
     data_table.column("poem", "Line"),
     data_table.column("moved", "Where it wraps", sortable: false),
-    data_table.column("folio", "Page", width: 64, numeric: true),
+    data_table.column("folio", "Page", width: 76, numeric: true),
     data_table.column("cure", "Width to cure", width: 128, numeric: true),
   ]
 
@@ -78,7 +78,7 @@ view Excerpt(wrap: ForcedWrap) {
 }
 
 view Cure(millimeters: Int, purpose: Str) {
-  if PageSide.of(Tenths.units(millimeters * 10)) is some(width) {
+  if PageSide.of(whole(millimeters)) is some(width) {
     <button
       class="small cure"
       aria-label="Widen to {millimeters} mm for {purpose}"

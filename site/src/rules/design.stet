@@ -5,12 +5,12 @@ import ./spreads { is_left }
 import ./typeface { Font, Typeface }
 import ./verse { Kind, is_counted }
 
-pub type PageSide = Tenths where 90 <= it <= 400, "Enter 90 to 400 mm."
-pub type SideMargin = Int where 10 <= it <= 35, "Enter 10 to 35 mm."
-pub type TopMargin = Int where 12 <= it <= 35, "Enter 12 to 35 mm."
-pub type BottomMargin = Int where 18 <= it <= 35, "Enter 18 to 35 mm."
-pub type TypeSize = Tenths where 7 <= it <= 18, "Enter 7 to 18 points."
-pub type LineSpacing = Int where 120 <= it <= 200, "Enter 120 to 200 percent."
+pub type PageSide = Tenths where 90 <= it <= 400
+pub type SideMargin = Int where 10 <= it <= 35
+pub type TopMargin = Int where 12 <= it <= 35
+pub type BottomMargin = Int where 18 <= it <= 35
+pub type TypeSize = Tenths where 7 <= it <= 18
+pub type LineSpacing = Int where 120 <= it <= 200
 
 pub table Numbering | label: Str    | interval: Int? {
   off               | "None"        | none

@@ -11,7 +11,7 @@ a stair,
 > and then a stair,
 > and land.
 
-But if I run on too long for the narrow room you have rented me,
+But if I run on too long for the narrow room that you rented me,
     fold me under, and leave a sign
     that says: *the wall did this,*
     not I.

@@ -1,0 +1,156 @@
+// The book's title, size, margins and type. Each change shows in the preview at once.
+import widgets/toasts
+import ./desk { set_design }
+import ./rules/design { Design, Numbering, Trim }
+import ./rules/dimensions { Dimension }
+import ./rules/forced_wraps { width_without_wraps }
+import ./rules/length { Tenths, millimeter, tenths_text, whole }
+import ./rules/typeface { Typeface }
+
+live chosen = desk.collection.design
+
+pub view DesignPanel() {
+  <div class="design">
+    <TitleFields/>
+    <PageFields/>
+    <MarginFields/>
+    <TypeFields/>
+    <MarkFields/>
+  </div>
+}
+
+pub view TrimPicker() {
+  live roomy = whole(width_without_wraps(desk.book))
+
+  <select
+    aria-label="Book size"
+    value={@chosen.trim()}
+    on.change={
+      if value is some(trim) {
+        set_design(Design { ..@chosen, width: trim.width, height: trim.height })
+      }
+    }
+  >
+    if @chosen.trim() is none {
+      <option value="">"Custom, {size_text(@chosen.width, @chosen.height)}"</option>
+    }
+    for trim in Trim.all {
+      verdict = if trim.width >= @roomy { " (no wraps)" } else { "" }
+      <option value={trim.name}>
+        "{trim.label}, {size_text(trim.width, trim.height)}{verdict}"
+      </option>
+    }
+  </select>
+}
+
+fn size_text(width: Tenths, height: Tenths) -> Text {
+  "{tenths_text(width)} × {tenths_text(height)} mm"
+}
+
+view TitleFields() {
+  <fieldset on.input={desk.turn_to(0)}>
+    <legend>"Title page"</legend>
+    <label class="double">
+      "Book title" <input value={desk.collection.title} on.input={desk.set_title(value)}/>
+    </label>
+    <label class="double">
+      "Author" <input value={desk.collection.author} on.input={desk.set_author(value)}/>
+    </label>
+  </fieldset>
+}
+
+view PageFields() {
+  <fieldset>
+    <legend>"Page, in mm"</legend>
+    <NumberField dimension={:width}/>
+    <NumberField dimension={:height}/>
+    <p class="double muted room">
+      "Room for {@chosen.depth().with_noun("row", "rows")} of {@chosen.measure() / millimeter} mm"
+    </p>
+  </fieldset>
+}
+
+view MarginFields() {
+  <fieldset>
+    <legend>"Margins, in mm"</legend>
+    <NumberField dimension={:inner}/>
+    <NumberField dimension={:outer}/>
+    <NumberField dimension={:top}/>
+    <NumberField dimension={:bottom}/>
+  </fieldset>
+}
+
+view TypeFields() {
+  <fieldset>
+    <legend>"Type"</legend>
+    <label class="double">
+      "Typeface"
+      <select value={@chosen.face} on.change={set_design(Design { ..@chosen, face: value })}>
+        for face in Typeface.all { <option value={face.name}>{face.label}</option> }
+      </select>
+    </label>
+    <NumberField dimension={:size}/>
+    <NumberField dimension={:spacing}/>
+  </fieldset>
+}
+
+view MarkFields() {
+  <fieldset>
+    <legend>"Marks"</legend>
+    <label class="double">
+      "Line numbers"
+      <select
+        value={@chosen.numbering}
+        on.change={set_design(Design { ..@chosen, numbering: value })}
+      >
+        for numbering in Numbering.all {
+          <option value={numbering.name}>{numbering.label}</option>
+        }
+      </select>
+    </label>
+    <div class="double switches">
+      <label>
+        <input
+          type="checkbox"
+          role="switch"
+          checked={@chosen.counts_steps}
+          on.change={set_design(Design { ..@chosen, counts_steps: checked })}
+        />
+        "Count each step as a line"
+      </label>
+      <label>
+        <input
+          type="checkbox"
+          role="switch"
+          checked={@chosen.has_wrap_arrows}
+          on.change={set_design(Design { ..@chosen, has_wrap_arrows: checked })}
+        />
+        "Print an arrow at each wrap"
+      </label>
+    </div>
+  </fieldset>
+}
+
+view NumberField(dimension: Dimension) {
+  fn change(typed: Str) {
+    if Tenths.read(typed) is some(amount) and dimension.changed(@chosen, amount) is some(design) {
+      set_design(design)
+    } else {
+      precision = if dimension.is_whole { "in whole numbers" } else { "to one decimal place" }
+      toasts.show(
+        "{dimension.label}: enter {dimension.least} to {dimension.most}, {precision}.",
+        kind: :warning,
+      )
+    }
+  }
+
+  <label>
+    {dimension.label}
+    <input
+      type="number"
+      step="any"
+      value={tenths_text(dimension.amount_in(@chosen))}
+      on.change={change(value)}
+    />
+  </label>
+}

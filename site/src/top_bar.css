@@ -1,0 +1,17 @@
+header {
+  display: flex;
+  flex-wrap: wrap;
+  align-items: center;
+  min-height: 3.5rem;
+  padding-inline: 1rem;
+  border-bottom: 1px solid var(--border);
+}
+
+h1 { width: 12rem; margin: 0; font: 1.25rem var(--font-heading); white-space: nowrap; }
+h1 span { position: relative; }
+h1 span:first-child { top: -0.3em; }
+h1 span:last-child { top: 0.3em; color: var(--primary-text); font-style: italic; }
+
+.work { align-self: stretch; align-items: stretch; margin: 0; border: 0; box-shadow: none; }
+.work :global([role="tab"]) { height: auto; }
+.actions { display: flex; align-items: center; gap: 0.5rem; margin-left: auto; }

@@ -1,0 +1,22 @@
+// The bar along the top of the window.
+import widgets/tabs
+import ./design_panel { TrimPicker }
+import ./desk { Tab }
+
+pub view TopBar() {
+  <header>
+    // The name is itself a stepped line.
+    <h1><span>"Poetry "</span><span>"Page "</span><span>"Setter"</span></h1>
+    <tabs.Tabs
+      id="work"
+      class="work"
+      aria-label="Work on"
+      items={Tab.all}
+      selected={desk.tab}
+      on.select={desk.show(value)}
+    >
+      view label(tab) { {tab.label} }
+    </tabs.Tabs>
+    <div class="actions"><TrimPicker/></div>
+  </header>
+}
