@@ -1,10 +1,16 @@
 // Draws measured text in SVG, where the unit is a printer's point.
+import ./rules/design { Design }
 import ./rules/length { Length, to_points }
 import ./rules/typeface { Font }
 import ./rules/words { joined }
 import ./rules/wrapping { Segment, span }
 
 pub fn points(length: Length) -> Text { to_points(length).to_fixed(2) }
+
+// A whole page. The origin is on its left margin, which is where lines are measured from.
+pub fn view_box(design: Design, folio: Int) -> Text {
+  [0 - design.left(folio), 0, design.page_width(), design.page_height()].map(points).join(" ")
+}
 
 // Each run is given its measured width, so the page is true even on a device that lacks the face.
 pub view Words(segment: Segment, font: Font, baseline: Length) {

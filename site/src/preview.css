@@ -6,12 +6,9 @@
   background: var(--desk);
 }
 
-.stage {
-  flex: 1;
-  display: grid;
-  place-items: center;
-  container-type: size;
-}
+.table-top { flex: 1; min-height: 0; container-type: size; }
+.table-top :global(.zoomable-frame) { border-radius: 0; background: none; }
+.stage { display: grid; place-items: center; width: 100cqw; height: 100cqh; }
 
 /* The spread is as large as the stage allows, in the book's own proportions. */
 .spread {

@@ -1,13 +1,27 @@
 // The facing pages, and the controls that turn them.
 import icons { Icon }
+import extra/zoomable { Zoomable }
 import ./desk
 import ./rules/spreads { is_left }
 import ./sheet { Sheet }
+import ./thumbnails { Thumbnails }
 
 pub view Preview() {
   <section class="preview" aria-label="Preview">
-    <Spread/>
+    <div class="table-top">
+      <Zoomable
+        label="Facing pages"
+        most={4.0}
+        fills={true}
+        index={desk.spread}
+        count={desk.book.last_spread() + 1}
+        on.swipe={desk.turn_to(value)}
+      >
+        <Spread/>
+      </Zoomable>
+    </div>
     <PageTurner/>
+    <Thumbnails/>
   </section>
 }
 
@@ -17,7 +31,14 @@ view Spread() {
   <div class="stage">
     <div class="spread" style.--shape={F64(2 * design.page_width()) / F64(design.page_height())}>
       for folio in desk.book.folios_of(desk.spread) {
-        <div class="leaf" class.left={is_left(folio)}><Sheet book={desk.book} folio={folio}/></div>
+        <div class="leaf" class.left={is_left(folio)}>
+          <Sheet
+            book={desk.book}
+            folio={folio}
+            marked={desk.place}
+            on.pick={desk.edit_line(value)}
+          />
+        </div>
       }
     </div>
   </div>

@@ -1,4 +1,4 @@
-import test_tabs { css }
+import test_tabs { css, wait }
 import ./helpers { long_line, on_page, open_pages, open_poems, rows_on }
 import ./rules/typewriter { stanzas_sized }
 
@@ -49,4 +49,33 @@ test "the browser draws each row where a ruler says it should be" {
   }
 
   expect (boxes[4].width * scale - 76.2).abs() < 0.3
+}
+
+test "a click on a wrap marks its whole line, and puts the caret there" {
+  tab = open_poems(["a\nb", "c\n{long_line}\nd"])
+  tab.click(on_page(5, ".wrap .words"))
+  expect tab.texts(css(".marked .words")) == ["the quick brown fox jumps over", "the dog"]
+  tab.press("s")
+  expect tab.value("Verse") == "c\n{long_line}s\nd"
+}
+
+test "the thumbnails show where the wraps are, and turn the pages" {
+  tab = open_poems(["a", "b", "{long_line}\n{long_line}"])
+  expect tab.count(css(".thumbnail")) == 4 and tab.count(css(".thumbnail .wrapped")) == 1
+  strokes = tab.attribute(css("[aria-label='Turn to page 6'] .wrapped"), "d")
+  expect strokes?.count("M") == 2
+  tab.click("Turn to page 6")
+  expect open_pages(tab) == "Page 6 of 6"
+  expect tab.attribute("Turn to page 6", "aria-current") == "true"
+}
+
+test "the pages turn by the arrow keys, and can be enlarged" {
+  tab = open_poems(["a"])
+  tab.press_in(css(".zoomable-frame"), "left")
+  wait(1s)
+  expect open_pages(tab) == "Pages 2–3 of 4"
+  before = tab.bounding_box(css(".spread")).width
+  tab.click("Zoom in")
+  wait(1s)
+  expect (tab.bounding_box(css(".spread")).width - 2.0 * before).abs() < 1.0
 }

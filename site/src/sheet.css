@@ -31,3 +31,14 @@
 .folio { font-size: 9px; }
 .contents-folio { text-anchor: end; }
 .rule { stroke: var(--ink); stroke-width: 0.5; }
+
+/* The red and the highlights are for the editor, and aren't printed. */
+.band { fill: none; pointer-events: all; }
+
+@media screen {
+  g:has(> .band) { cursor: pointer; }
+  g:hover > .band { fill: #0000000b; }
+  g.marked > .band { fill: var(--highlight); }
+  .wrap { fill: var(--pencil); }
+  .wrap :global(.wrap-arrow) { stroke: var(--pencil); stroke-width: 0.07; }
+}

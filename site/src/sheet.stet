@@ -1,6 +1,7 @@
 // Draws one page of the book, for the preview and for paper.
-import ./lettering { Words, WrapArrow, points }
+import ./lettering { Words, WrapArrow, points, view_box }
 import ./rules/book { Book }
+import ./rules/collection { Place }
 import ./rules/design { Design }
 import ./rules/front_matter { ContentsRow, Display, heading_rows }
 import ./rules/length { Length, millimeter }
@@ -8,15 +9,14 @@ import ./rules/paging { Piece }
 import ./rules/spreads { is_left }
 import ./rules/stanzas { Row }
 
-pub view Sheet(book: Book, folio: Int) {
+// `on.pick` hears of a click on a line, and the `marked` line is highlighted.
+pub view Sheet(book: Book, folio: Int, marked: Place? = none, on.pick: Place) {
   page = book.page(folio) else return
   design = book.design
-  size = "{points(design.page_width())} {points(design.page_height())}"
 
-  // The origin is on the left margin, which is where lines are measured from.
   <svg
     class="sheet face-{design.face.name}"
-    viewBox="{points(0 - design.left(folio))} 0 {size}"
+    viewBox={view_box(design, folio)}
     role="group"
     aria-label="Page {folio}"
   >
@@ -24,9 +24,15 @@ pub view Sheet(book: Book, folio: Int) {
       :blank => {}
       :title(title, author) => <TitlePage title={title} author={author} design={design}/>
       :contents(rows) => <Contents rows={rows} folios={book.folios} design={design}/>
-      :verse(..) => {
+      :verse(position, _) => {
+        poem = book.poems[position].id
         for at, piece in book.pieces_on(folio) key at {
-          <Stanza piece={piece} design={design}/>
+          <Stanza
+            piece={piece}
+            design={design}
+            marked={if marked?.poem == poem { marked?.source } else { none }}
+            on.pick={on.pick(Place { poem, source: value })}
+          />
         }
         <Folio folio={folio} design={design}/>
       }
@@ -34,7 +40,7 @@ pub view Sheet(book: Book, folio: Int) {
   </svg>
 }
 
-view Stanza(piece: Piece, design: Design) {
+view Stanza(piece: Piece, design: Design, marked: Int?, on.pick: Int) {
   end = design.row_top(piece.at.row + piece.rows.size)
 
   <g class="stanza">
@@ -44,7 +50,13 @@ view Stanza(piece: Piece, design: Design) {
       </text>
     }
     for at, row in piece.rows key at {
-      <VerseRow row={row} baseline={design.baseline(piece.at.row + at)} design={design}/>
+      <VerseRow
+        row={row}
+        at={piece.at.row + at}
+        design={design}
+        is_marked={row.source == marked}
+        on.pick={on.pick(row.source)}
+      />
     }
     if piece.continues {
       <text class="continuation" y={points(end + 5 * millimeter)}>"[stanza continues]"</text>
@@ -52,8 +64,22 @@ view Stanza(piece: Piece, design: Design) {
   </g>
 }
 
-view VerseRow(row: Row, baseline: Length, design: Design) {
-  <g class="set-{row.kind.name}" class.wrap={row.segment.is_wrap}>
+view VerseRow(row: Row, at: Int, design: Design, is_marked: Bool, on.pick) {
+  baseline = design.baseline(at)
+
+  <g
+    class="set-{row.kind.name}"
+    class.wrap={row.segment.is_wrap}
+    class.marked={is_marked}
+    on.click={on.pick()}
+  >
+    <rect
+      class="band"
+      x={points(-2 * millimeter)}
+      y={points(design.row_top(at))}
+      width={points(design.measure() + 4 * millimeter)}
+      height={points(design.leading())}
+    />
     if row.opens_line and design.shows_number(row.kind, row.number) {
       <text class="line-number" x={points(-4 * millimeter)} y={points(baseline)}>{row.number}</text>
     }
