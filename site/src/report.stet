@@ -1,12 +1,63 @@
 // The pane that reports what the page did to the poems.
+import icons { Icon }
+import widgets/tabs
+import ./desk
+import ./rules/page_notes { page_notes }
+import ./rules/spreads { spread_of }
 import ./wrap_list { CureAll, WrapList }
 
+table Topic | label: Str     | all_clear: Str {
+  wraps     | "Forced wraps" | "Nothing wraps. Every break is the poet’s own."
+  pages     | "Page notes"   | "No stanza is split, and no poem needs a blank page before it."
+}
+
+live notes = page_notes(desk.book)
+
+fn count_of(topic: Topic) -> Int {
+  match topic {
+    :wraps => wrap_list.wraps.size
+    :pages => @notes.size
+  }
+}
+
 pub view Report() {
+  var topic = Topic.wraps
+
   <section class="report" aria-label="Report">
     <header>
-      <h2>"Forced wraps " <span class="badge">{wrap_list.wraps.size}</span></h2>
-      <CureAll/>
+      <tabs.Tabs
+        id="report"
+        class="topics"
+        aria-label="Report on"
+        items={Topic.all}
+        selected={@topic}
+        on.select={@topic = value}
+      >
+        view label(tab) { "{tab.label} " <span class="badge">{count_of(tab)}</span> }
+      </tabs.Tabs>
+      if @topic == :wraps { <CureAll/> }
     </header>
-    <div class="findings"><WrapList/></div>
+    <tabs.Panel id="report" class="findings">
+      if count_of(@topic) == 0 {
+        <p class="all-clear"><Icon name={icons.check}/>{@topic.all_clear}</p>
+      } else if @topic == :wraps {
+        <WrapList/>
+      } else {
+        <PageNotes/>
+      }
+    </tabs.Panel>
   </section>
+}
+
+view PageNotes() {
+  <ul class="notes">
+    for note in @notes key note.folio {
+      <li>
+        <button class="link" on.click={desk.turn_to(spread_of(note.folio))}>
+          "Page {note.folio}"
+        </button>
+        <span>{note.text}</span>
+      </li>
+    }
+  </ul>
 }

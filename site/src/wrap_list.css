@@ -8,6 +8,4 @@
 .moved :global(svg) { display: inline; width: 0.9em; height: 0.9em; margin-right: 0.2em; }
 .cure { font-variant-numeric: tabular-nums; white-space: nowrap; }
 
-.cure-all, .all-clear { display: flex; align-items: center; gap: 0.5rem; margin: 0; color: var(--muted-foreground); }
-.cure-all { font-size: 0.8125rem; }
-.all-clear { justify-content: center; padding: 2rem 1rem; }
+.cure-all { display: flex; align-items: center; gap: 0.5rem; margin: 0; color: var(--muted-foreground); font-size: 0.8125rem; }

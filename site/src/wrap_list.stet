@@ -34,22 +34,16 @@ pub view WrapList() {
     is_paged: false,
   )
 
-  if @wraps.is_empty() {
-    <p class="all-clear">
-      <Icon name={icons.check}/>"Nothing wraps. Every break is the poet’s own."
-    </p>
-  } else {
-    <data_table.Table table={@table} label="Forced wraps" class="wraps">
-      view cell(wrap, field) {
-        match field {
-          "poem" => <LineLink wrap={wrap}/>
-          "moved" => <Excerpt wrap={wrap}/>
-          "cure" => <Cure millimeters={wrap.cure} purpose="{wrap.poem}, {wrap.line}"/>
-          else => "{wrap.folio}"
-        }
+  <data_table.Table table={@table} label="Forced wraps" class="wraps">
+    view cell(wrap, field) {
+      match field {
+        "poem" => <LineLink wrap={wrap}/>
+        "moved" => <Excerpt wrap={wrap}/>
+        "cure" => <Cure millimeters={wrap.cure} purpose="{wrap.poem}, {wrap.line}"/>
+        else => "{wrap.folio}"
       }
-    </data_table.Table>
-  }
+    }
+  </data_table.Table>
 }
 
 pub view CureAll() {

@@ -1,0 +1,27 @@
+import test_tabs { css }
+import ./helpers { open_pages, open_poems }
+import ./rules/typewriter { stanzas_sized }
+
+with test_tabs
+
+test "a blank page, a split stanza and a lone title are each explained" {
+  tab = open_poems(["a", stanzas_sized([6, 6]), stanzas_sized([12]), stanzas_sized([10])])
+  tab.click("Page notes 3")
+  expect tab.texts(css(".notes li > *")) == [
+    "Page 5",
+    "Left blank, so that B is on one spread.",
+    "Page 8",
+    "A stanza of C is longer than a page, so it’s split after line 8.",
+    "Page 10",
+    "A heading of D ends the page, so that the stanza under it stays whole.",
+  ]
+
+  tab.click(css(".notes button", text: "Page 8"))
+  expect open_pages(tab) == "Pages 8–9 of 11"
+}
+
+test "a book with plain breaks has no notes" {
+  tab = open_poems([stanzas_sized([6, 6])])
+  tab.click("Page notes 0")
+  expect tab.is_visible("No stanza is split, and no poem needs a blank page before it.")
+}
