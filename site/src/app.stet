@@ -1,4 +1,5 @@
 import extra/panes { Pane, Panes }
+import widgets/dialog
 import widgets/tabs
 import widgets/toasts
 import widgets/tooltips
@@ -9,6 +10,9 @@ import ./editor { Editor }
 import ./preview { Preview }
 import ./report { Report }
 import ./top_bar { TopBar }
+
+// A whole book is never replaced without asking.
+claim before desk.replace_collection(_) { dialog.confirm returned true }
 
 const columns = [
   Pane { label: "Manuscript", size: 680, least: 480 },
@@ -23,6 +27,11 @@ const rows = [
 view Page() {
   <div class="app">
     <TopBar/>
+    if desk.is_unreadable {
+      <p class="alert warning" role="alert">
+        "The book kept in this browser couldn’t be read, so this is the sample."
+      </p>
+    }
     <main>
       <Panes panes={columns}>
         view pane(index) {
@@ -30,6 +39,7 @@ view Page() {
         }
       </Panes>
     </main>
+    <dialog.ConfirmDialog/>
     <toasts.ToastList/>
     <tooltips.Tooltips/>
   </div>

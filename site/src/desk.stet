@@ -2,7 +2,7 @@
 import storage
 import extra/sortable
 import ./rules/book { set_book }
-import ./rules/collection { Place }
+import ./rules/collection { Collection, Place }
 import ./rules/design { Design }
 import ./rules/spreads { spread_of }
 import ./rules/verse { title_source }
@@ -15,6 +15,7 @@ live saved =
   storage.slot("collection", sample_collection, area: :unsent, on.outside_change: @revision += 1)
 
 pub live collection = @saved.value
+pub live is_unreadable = @saved.is_unreadable
 pub live book = set_book(@collection)
 
 pub table Tab | label: Str {
@@ -100,3 +101,9 @@ pub fn edit_line(wanted: Place) {
 pub fn set_design(design: Design) { @saved.change(it => it.design = design) }
 pub fn set_title(title: Str) { @saved.change(it => it.title = title) }
 pub fn set_author(author: Str) { @saved.change(it => it.author = author) }
+
+pub fn replace_collection(replacement: Collection) {
+  @saved.set(replacement)
+  @revision += 1
+  (@place, @turned_to, @tab) = (none, none, :poems)
+}

@@ -71,6 +71,7 @@ view VerseRow(row: Row, at: Int, design: Design, is_marked: Bool, on.pick) {
     class="set-{row.kind.name}"
     class.wrap={row.segment.is_wrap}
     class.marked={is_marked}
+    role="presentation"
     on.click={on.pick()}
   >
     <rect

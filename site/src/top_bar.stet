@@ -2,6 +2,7 @@
 import widgets/tabs
 import ./design_panel { TrimPicker }
 import ./desk { Tab }
+import ./file_menu { FileMenu }
 
 pub view TopBar() {
   <header>
@@ -17,6 +18,6 @@ pub view TopBar() {
     >
       view label(tab) { {tab.label} }
     </tabs.Tabs>
-    <div class="actions"><TrimPicker/></div>
+    <div class="actions"><TrimPicker/><FileMenu/></div>
   </header>
 }
