@@ -2,3 +2,7 @@
 main { flex: 1; min-height: 0; }
 .open-tab { height: 100%; margin: 0; padding: 0; overflow: auto; }
 .poems { display: grid; grid-template: minmax(0, 1fr) / 12rem minmax(0, 1fr); height: 100%; }
+
+@media print {
+  .app { display: none; }
+}

@@ -8,6 +8,7 @@ import ./design_panel { DesignPanel }
 import ./desk
 import ./editor { Editor }
 import ./preview { Preview }
+import ./printout { Printout }
 import ./report { Report }
 import ./top_bar { TopBar }
 
@@ -43,6 +44,7 @@ view Page() {
     <toasts.ToastList/>
     <tooltips.Tooltips/>
   </div>
+  <Printout/>
 }
 
 view Workbench() {

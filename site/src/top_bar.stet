@@ -3,6 +3,7 @@ import widgets/tabs
 import ./design_panel { TrimPicker }
 import ./desk { Tab }
 import ./file_menu { FileMenu }
+import ./printout { PrintButton }
 
 pub view TopBar() {
   <header>
@@ -18,6 +19,6 @@ pub view TopBar() {
     >
       view label(tab) { {tab.label} }
     </tabs.Tabs>
-    <div class="actions"><TrimPicker/><FileMenu/></div>
+    <div class="actions"><TrimPicker/><FileMenu/><PrintButton/></div>
   </header>
 }

@@ -1,0 +1,19 @@
+import test_tabs { css }
+import ./helpers { open_poems }
+import ./rules/typewriter { stanzas_sized }
+
+test "a printout has every page at its real size, and none of the editor" with test_tabs {
+  tab = open_poems(["a", stanzas_sized([12])])
+  tab.set_printing(true)
+  expect tab.count(css(".printed")) == 7 and not tab.is_visible("New poem")
+  expect tab.texts(css(".printed .folio")) == ["4", "6", "7"]
+  expect tab.texts(css(".printed .continuation")) == ["[stanza continues]", "[stanza continued]"]
+
+  // The page is 97 by 100 mm, and a browser has 96 pixels to the inch.
+  for box in tab.bounding_boxes(css(".printed")) {
+    expect (box.width - 366.6).abs() < 0.1 and (box.height - 377.9).abs() < 0.1
+  }
+
+  tab.set_printing(false)
+  expect tab.count(css(".printed")) == 0 and tab.is_visible("New poem")
+}
