@@ -16,3 +16,7 @@
   --pale-ink: #6f675c;
   --pencil: #b23a26;
 }
+
+@media print {
+  html, body { background: none; }
+}

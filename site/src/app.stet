@@ -11,18 +11,16 @@ import ./preview { Preview }
 import ./printout { Printout }
 import ./report { Report }
 import ./top_bar { TopBar }
+import ./workspace
 
 // A whole book is never replaced without asking.
 claim before desk.replace_collection(_) { dialog.confirm returned true }
 
-const columns = [
-  Pane { label: "Manuscript", size: 680, least: 480 },
-  Pane { label: "Preview", least: 400 },
-]
+const columns = [Pane { label: "Manuscript", least: 480 }, Pane { label: "Preview", least: 400 }]
 
 const rows = [
   Pane { label: "Poems", least: 240 },
-  Pane { label: "Report", size: 232, least: 120, collapses: true },
+  Pane { label: "Report", size: 244, least: 120, collapses: true },
 ]
 
 view Page() {
@@ -34,17 +32,21 @@ view Page() {
       </p>
     }
     <main>
-      <Panes panes={columns}>
-        view pane(index) {
-          if index == 0 { <Workbench/> } else { <Preview/> }
-        }
-      </Panes>
+      if workspace.is_narrow { <OpenTab/> } else { <SideBySide/> }
     </main>
     <dialog.ConfirmDialog/>
     <toasts.ToastList/>
     <tooltips.Tooltips/>
   </div>
   <Printout/>
+}
+
+view SideBySide() {
+  <Panes panes={columns}>
+    view pane(index) {
+      if index == 0 { <Workbench/> } else { <Preview/> }
+    }
+  </Panes>
 }
 
 view Workbench() {
@@ -57,9 +59,11 @@ view Workbench() {
 
 view OpenTab() {
   <tabs.Panel id="work" class="open-tab">
-    match desk.tab {
+    match workspace.tab {
       :poems => <div class="poems"><Contents/><Editor/></div>
       :design => <DesignPanel/>
+      :pages => <Preview/>
+      :report => <Report/>
     }
   </tabs.Panel>
 }

@@ -10,3 +10,7 @@
 .number { font-size: 0.75rem; }
 
 footer { display: flex; justify-content: space-between; padding: 0.5rem; }
+
+@media (width < 600px) {
+  .contents { border-right: 0; border-bottom: 1px solid var(--border); }
+}

@@ -16,3 +16,7 @@ input:not([type="checkbox"]), select { width: 100%; color: var(--foreground); }
 .double { grid-column: span 2; }
 .room { margin: 0 0 0.4rem; font-size: 0.8125rem; }
 .switches { display: grid; gap: 0.375rem; }
+
+@media (width < 600px) {
+  fieldset { grid-template-columns: repeat(2, minmax(0, 1fr)); }
+}

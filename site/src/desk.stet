@@ -7,6 +7,7 @@ import ./rules/design { Design }
 import ./rules/spreads { spread_of }
 import ./rules/verse { title_source }
 import ./sample { sample_collection }
+import ./workspace
 
 // This counts the changes that weren't typed in the editor, which then has to start afresh.
 pub var revision = 0
@@ -17,15 +18,6 @@ live saved =
 pub live collection = @saved.value
 pub live is_unreadable = @saved.is_unreadable
 pub live book = set_book(@collection)
-
-pub table Tab | label: Str {
-  poems       | "Poems"
-  design      | "Design"
-}
-
-pub var tab = Tab.poems
-
-pub fn show(wanted: Tab) { @tab = wanted }
 
 // The line that the editor is at, once they've chosen one.
 pub var place: Place? = none
@@ -86,7 +78,7 @@ pub fn reorder(move: sortable.Move<Int>) {
 // Shows a line in the preview, and puts the caret at its end.
 pub fn edit_line(wanted: Place) {
   poem = @collection.poems.first_where(it => it.id == wanted.poem) else return
-  show(:poems)
+  workspace.show(:poems)
   if wanted.source == title_source {
     Window.focus("poem-title")
   } else {
@@ -105,5 +97,6 @@ pub fn set_author(author: Str) { @saved.change(it => it.author = author) }
 pub fn replace_collection(replacement: Collection) {
   @saved.set(replacement)
   @revision += 1
-  (@place, @turned_to, @tab) = (none, none, :poems)
+  (@place, @turned_to) = (none, none)
+  workspace.show(:poems)
 }

@@ -71,7 +71,7 @@
 
 .legend {
   display: grid;
-  grid-template-columns: repeat(auto-fill, minmax(8.5rem, 1fr));
+  grid-template-columns: repeat(auto-fill, minmax(8.125rem, 1fr));
   gap: 0.25rem 0.5rem;
   margin: 0;
   padding: 0.5rem 0.75rem;

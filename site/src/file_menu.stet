@@ -9,13 +9,14 @@ import widgets/toasts
 import ./desk
 import ./rules/collection { Collection, Poem }
 import ./sample { sample_collection }
+import ./workspace
 
 // Each file is one poem, which takes the file's name as its title.
 action add_poems(files: List<File>) {
   queue if running
 
   menus.close_popover()
-  desk.show(:poems)
+  workspace.show(:poems)
   for file in files {
     name = Files.name(file)
     if await Files.read_text(file) is some(text) {

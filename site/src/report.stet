@@ -4,6 +4,7 @@ import widgets/tabs
 import ./desk
 import ./rules/page_notes { page_notes }
 import ./rules/spreads { spread_of }
+import ./workspace
 import ./wrap_list { CureAll, WrapList }
 
 table Topic | label: Str     | all_clear: Str {
@@ -49,13 +50,16 @@ pub view Report() {
   </section>
 }
 
+fn show_page(folio: Int) {
+  desk.turn_to(spread_of(folio))
+  workspace.show(:pages)
+}
+
 view PageNotes() {
   <ul class="notes">
     for note in @notes key note.folio {
       <li>
-        <button class="link" on.click={desk.turn_to(spread_of(note.folio))}>
-          "Page {note.folio}"
-        </button>
+        <button class="link" on.click={show_page(note.folio)}>"Page {note.folio}"</button>
         <span>{note.text}</span>
       </li>
     }

@@ -1,9 +1,9 @@
 // The bar along the top of the window.
 import widgets/tabs
 import ./design_panel { TrimPicker }
-import ./desk { Tab }
 import ./file_menu { FileMenu }
 import ./printout { PrintButton }
+import ./workspace
 
 pub view TopBar() {
   <header>
@@ -13,9 +13,9 @@ pub view TopBar() {
       id="work"
       class="work"
       aria-label="Work on"
-      items={Tab.all}
-      selected={desk.tab}
-      on.select={desk.show(value)}
+      items={workspace.offered}
+      selected={workspace.tab}
+      on.select={workspace.show(value)}
     >
       view label(tab) { {tab.label} }
     </tabs.Tabs>

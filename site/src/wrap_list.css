@@ -8,4 +8,9 @@
 .moved :global(svg) { display: inline; width: 0.9em; height: 0.9em; margin-right: 0.2em; }
 .cure { font-variant-numeric: tabular-nums; white-space: nowrap; }
 
-.cure-all { display: flex; align-items: center; gap: 0.5rem; margin: 0; color: var(--muted-foreground); font-size: 0.8125rem; }
+.cure-all { display: flex; align-items: center; gap: 0.5rem; margin: 0.25rem 0; color: var(--muted-foreground); font-size: 0.8125rem; }
+
+@media (width < 600px) {
+  .wraps { padding-inline: 0.75rem; }
+  .wraps :global(td) { padding: 0; }
+}
