@@ -125,7 +125,7 @@ fn best_cut(rows: [Row], room: Int) -> Int {
 // It's worst to part a line from its wrap, then from its step, and then to leave a line alone.
 fn cost_of_cut(rows: [Row], at: Int) -> Int {
   if not rows[at].opens_line { return 3 }
-  if rows[at].kind == :step or rows[at - 1].kind == :section { return 2 }
+  if rows[at].kind == :step { return 2 }
   if is_one_line(rows[..at]) or is_one_line(rows[at..]) { 1 } else { 0 }
 }
 

@@ -51,3 +51,7 @@ test "a heading goes over the page with its stanza" {
 test "a gap deeper than the page makes no blank page" {
   expect pieces("a{"\n".repeat(40)}b") == "0:0+1 1:0+1"
 }
+
+test "a heading or a date doesn't make a stanza too long to keep whole" {
+  expect pieces("# II\n{lines(10)}~ 1923") == "0:0+1 1:0+10 2:0+1"
+}

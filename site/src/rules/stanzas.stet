@@ -6,7 +6,8 @@ import ./wrapping { Segment }
 // One row of a page. It `opens_line` if it has the first words of the poet's line.
 pub data Row { source: Size, kind: Kind, number: Int, opens_line: Bool, segment: Segment }
 
-// Whatever was typed between blank rows, of which `gap` come before it. A title is one by itself.
+// The verse between blank rows, of which `gap` come before it. A title, a section heading or an
+// epigraph is no part of that, and is kept as a stanza of its own.
 pub data Stanza { gap: Size, rows: List<Row> } where rows.size > 0
 
 pub fn Stanza.is_heading(self) -> Bool { not @rows.any(row => row.kind.is_verse) }
@@ -47,11 +48,12 @@ pub fn stanzas_of(rows: [Row]) -> List<Stanza> {
 }
 
 spec fn is_unbroken(rows: [Row]) -> Bool {
-  every i in 1..rows.size { gap_between(rows[i - 1], rows[i]) == 0 }
+  every i in 1..rows.size { not is_break(rows[i - 1], rows[i]) }
 }
 
 spec fn is_parted(above: Stanza, below: Stanza) -> Bool {
-  below.gap > 0 and below.gap == gap_between(above.last_row(), below.rows[0])
+  (last, first) = (above.last_row(), below.rows[0])
+  is_break(last, first) and below.gap == gap_between(last, first)
 }
 
 fn Stanza.last_row(self) -> read Row { @rows[@rows.size - 1] }
@@ -59,16 +61,24 @@ fn Stanza.last_row(self) -> read Row { @rows[@rows.size - 1] }
 fn stanza_end(rows: [Row], start: Size) -> Size {
   require start < rows.size
   claim start < result <= rows.size and is_unbroken(rows[start..result])
-  claim result == rows.size or gap_between(rows[result - 1], rows[result]) > 0
+  claim result == rows.size or is_break(rows[result - 1], rows[result])
 
   var end = start + 1
-  while end < rows.size and gap_between(rows[end - 1], rows[end]) == 0 { end += 1 }
+  while end < rows.size and not is_break(rows[end - 1], rows[end]) { end += 1 }
   end
 }
 
-fn gap_between(above: Row, below: Row) -> Size {
-  claim if above.kind != :title { (result > 0) == (below.source > above.source + 1) }
+fn is_break(above: Row, below: Row) -> Bool {
+  claim if above.kind.is_verse and below.kind.is_verse {
+    result == (below.source > above.source + 1)
+  }
 
+  claim if above.kind.is_verse != below.kind.is_verse { result }
+
+  gap_between(above, below) > 0 or above.kind.is_verse != below.kind.is_verse
+}
+
+fn gap_between(above: Row, below: Row) -> Size {
   blank_rows = max(0, below.source - above.source - 1)
   if above.kind == :title and below.kind != :title { blank_rows + 1 } else { blank_rows }
 }

@@ -16,8 +16,12 @@ test "a title stands a row above its poem" {
   expect shape("A title that is too long for the page", "a") == [(0, 2), (1, 1)]
 }
 
-test "wraps, steps and notes don't part a stanza" {
-  expect shape("", "the quick brown fox jumps over the dog\n> a\n~ aside\nb") == [(0, 5)]
+test "wraps and steps don't part a stanza" {
+  expect shape("", "the quick brown fox jumps over the dog\n> a\nb") == [(0, 4)]
+}
+
+test "a heading or a note that's typed against a stanza is no part of it" {
+  expect shape("", "# II\na\nb\n~ 1923") == [(0, 1), (0, 2), (0, 1)]
 }
 
 test "an empty poem has no stanzas" { expect shape("", "").is_empty() }
