@@ -4,7 +4,7 @@ import icons { Icon }
 import extra/code_view
 import ./desk
 import ./rules/collection { Place, Poem }
-import ./rules/verse { is_counted, title_source }
+import ./rules/verse { is_counted, title_source, with_plain_breaks }
 
 pub view Editor() {
   <section class="editor" aria-label="Poem">
@@ -19,6 +19,12 @@ pub view Editor() {
 
 view PoemFields(poem: Poem) {
   var text = poem.text
+
+  fn save() {
+    @text = with_plain_breaks(@text)
+    desk.rewrite_poem(poem.id, @text)
+    follow_caret()
+  }
 
   fn follow_caret() {
     if caret_row() is some(source) { desk.move_to(Place { poem: poem.id, source }) }
@@ -44,10 +50,7 @@ view PoemFields(poem: Poem) {
       autocapitalize="off"
       line_numbers={false}
       value={edit @text}
-      on.input={
-        desk.rewrite_poem(poem.id, @text)
-        follow_caret()
-      }
+      on.input={save()}
     />
   </div>
 }

@@ -48,3 +48,10 @@ test "two tabs that edit one poem each see the other's work" {
   expect second.value("Verse") == "from the first"
   expect rows_on(first, 4) == ["From the second", "from the first"]
 }
+
+test "a word processor's line breaks and invisible blank rows survive a paste" {
+  tab = open_poems([""])
+  tab.paste("Verse", "one\u{2028}two\u{b}three\n\u{200b}\nfour")
+  expect rows_on(tab, 4) == ["A", "one", "two", "three", "four"]
+  expect tab.count(on_page(4, ".stanza")) == 3
+}

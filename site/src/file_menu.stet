@@ -8,6 +8,7 @@ import widgets/menus
 import widgets/toasts
 import ./desk
 import ./rules/collection { Collection, Poem }
+import ./rules/verse { with_plain_breaks }
 import ./sample { sample_collection }
 import ./workspace
 
@@ -21,11 +22,7 @@ action add_poems(files: List<File>) {
     name = Files.name(file)
     if await Files.read_text(file) is some(text) {
       (title, _) = name.cut_last('.')
-      desk.insert_poem(
-        desk.collection.poems.size,
-        title,
-        text.replace("\r\n", "\n").replace("\r", "\n"),
-      )
+      desk.insert_poem(desk.collection.poems.size, title, with_plain_breaks(text))
     } else {
       toasts.show("{name} wasn’t added, since it isn’t plain UTF-8 text.", kind: :error)
     }

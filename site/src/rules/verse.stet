@@ -22,6 +22,16 @@ pub data Line {
 
 pub const title_source = 0
 
+// Word processors have other characters for a line break, and each one is the poet's.
+pub fn with_plain_breaks(text: Str) -> Text {
+  var plain: Text = text
+  for other in ["\r\n", "\r", "\u{b}", "\u{2028}", "\u{2029}"] {
+    plain = plain.replace(other, "\n")
+  }
+
+  plain
+}
+
 // Blank rows give no line, so a stanza break shows as a jump in `source`.
 pub fn read_lines(title: Str, text: Str) -> List<Line> {
   var lines = List<Line>()
@@ -45,7 +55,7 @@ fn read_line(row: Str, source: Size, follows_verse: Bool) -> Line {
   Line { source, kind, indent, words: read_words(text) }
 }
 
-pub fn split_indent(row: Str) -> (Size, Str) {
+fn split_indent(row: Str) -> (Size, Str) {
   var indent: Size = 0, rest = row
   for char in row.chars {
     indent += indent_of(char) else break
@@ -59,10 +69,11 @@ pub fn split_indent(row: Str) -> (Size, Str) {
 table indent_of(char: Char) -> Size? {
   ' ' or '\u{a0}' or '\u{2002}'    => 1
   '\t' or '\u{2003}' or '\u{3000}' => 2
+  '\u{200b}' or '\u{feff}'         => 0
   else                             => none
 }
 
-pub table mark_of(kind: Kind) -> Str {
+table mark_of(kind: Kind) -> Str {
   :step            => "> "
   :section         => "# "
   :note            => "~ "
