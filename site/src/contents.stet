@@ -32,6 +32,12 @@ action remove_open_poem() {
 }
 
 pub view Contents() {
+  task keep_in_sight {
+    restart on desk.position
+
+    if @entries.get(desk.position) is some(entry) { Window.scroll_into_view("entry-{entry.id}") }
+  }
+
   <section class="contents" aria-label="Contents">
     <Sortable
       class="entries"
@@ -43,6 +49,7 @@ pub view Contents() {
     >
       view row(entry) {
         <button
+          id="entry-{entry.id}"
           class="plain entry"
           aria-current={if entry.is_open { "true" } else { "false" }}
           on.click={desk.move_to(Place { poem: entry.id, source: title_source })}

@@ -1,5 +1,5 @@
 import test_tabs { css }
-import ./helpers { contents, open_pages, open_poems }
+import ./helpers { contents, long_line, open_pages, open_poems }
 import ./rules/typewriter { stanzas_sized }
 
 with test_tabs
@@ -46,4 +46,12 @@ test "an emptied book says how to begin, and its next poem starts blank" {
   expect tab.value("Verse") == ""
   tab.click("Undo")
   expect contents(tab) == "A 4 Untitled 5" and tab.value("Verse") == "a"
+}
+
+test "in a long book, the list and the thumbnails scroll to the open poem" {
+  tab = open_poems(List.filled(60, "a") + [long_line])
+  tab.click(css(".line-link"))
+  for (box, item) in [(".entries", ".entry"), ("nav", ".thumbnail")] {
+    expect tab.bounding_box(css("{item}[aria-current=true]")).overlaps(tab.bounding_box(css(box)))
+  }
 }

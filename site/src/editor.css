@@ -31,7 +31,7 @@
   grid-template-rows: minmax(max-content, 1fr);
   min-height: 0;
   overflow: auto;
-  scroll-padding: 2rem 0 2rem calc(var(--gutter-width) + 1rem);
+  scroll-padding: 2rem 2rem 2rem calc(var(--gutter-width) + 1rem);
 }
 
 .manuscript :global(.viewer-frame) { border: 0; border-radius: 0; outline: 0; background: none; box-shadow: none; }
@@ -45,6 +45,9 @@
   outline: 0;
 }
 
+/* The field's own width suits letters that are all as wide as each other, and these aren't. */
+.manuscript :global(:is(.code-layers, code)) { width: max-content; min-width: 100%; }
+.manuscript :global(.code-line) { padding-right: 1.5rem; }
 .manuscript :global(.code-layers) { min-height: 100%; }
 .manuscript :global(textarea) { word-spacing: inherit; outline: 0; box-shadow: none; }
 .manuscript :global(textarea::selection) { color: transparent; }

@@ -55,3 +55,9 @@ test "a word processor's line breaks and invisible blank rows survive a paste" {
   expect rows_on(tab, 4) == ["A", "one", "two", "three", "four"]
   expect tab.count(on_page(4, ".stanza")) == 3
 }
+
+test "the field is wide enough for a long line of capitals, so the caret stays on its letter" {
+  tab = open_poems(["WOW ".repeat(20)])
+  (field, letters) = (tab.bounding_box("Verse"), tab.bounding_box(css(".code-line span")))
+  expect field.x + field.width > letters.x + letters.width
+}

@@ -1,4 +1,4 @@
-.wraps { max-height: 100%; border: 0; border-radius: 0; font-size: 0.8125rem; }
+.wraps { max-height: 100%; margin: 0; padding: 0; border: 0; border-radius: 0; font-size: 0.8125rem; }
 .wraps :global(:is(td, th)) { height: auto; padding: 0.25rem 0.75rem; }
 .wraps :global(td) { white-space: normal; }
 
