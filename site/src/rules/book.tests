@@ -1,4 +1,4 @@
-import ./typewriter { Sketch, collection_of, stanzas_sized, typed }
+import ./typewriter { Letters, Sketch, collection_of, stanzas_sized, typed }
 import ./words { plain_text }
 
 fn outline(book: Book) -> Text {
@@ -65,6 +65,26 @@ test "the pages read back as the poet's words, lines and stanzas" (
   }
 
   expect read_back(set_book(Collection { ..collection_of([typed(sketches)]), design })) == expected
+}
+
+test "in a whole book, only long stanzas split and two-page poems face" (
+  poems: List<List<Letters>>,
+) {
+  book = set_book(collection_of(poems.map(sizes => stanzas_sized(sizes.map(size => Int(size))))))
+  for position, sizes in poems {
+    folios = List.filled_by(book.pages.size, at => at + 1).filter(folio => {
+      book.page(folio) is some(:verse(owner, _)) and owner == position
+    })
+
+    expect folios[0] == book.folios[position]
+    if folios.size == 2 { expect book.folios_of(spread_of(folios[0])) == folios }
+    pieces = folios.flat_map(folio => book.pieces_on(folio))
+    unmarked = pieces.filter(piece => not piece.continues and not piece.is_continued)
+
+    // The first is the title.
+    expect unmarked[1..].map(piece => Int(piece.rows.size))
+      == sizes.filter(size => size <= 10).map(size => Int(size))
+  }
 }
 
 test "any text at all can be set" (title: Text, text: Text, design: Design) {

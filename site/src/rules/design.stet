@@ -62,7 +62,7 @@ pub fn Design.leading(self) -> Length { @em() * @spacing / 100 }
 
 // The width between the margins.
 pub fn Design.measure(self) -> Length {
-  claim result > 0
+  claim result > 0 and result == @width.units * 100 - (@inner + @outer) * 1000
 
   @page_width() - @side_margins()
 }

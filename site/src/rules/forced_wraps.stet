@@ -26,13 +26,24 @@ pub ForcedWrap is fields.Fields
 
 pub fn forced_wraps(book: Book) -> List<ForcedWrap> {
   var wraps = List<ForcedWrap>()
-  for position, poem in book.poems {
-    for line in poem.lines {
-      if line.is_wrapped() { wraps.push(describe(line, position, book)) }
-    }
+  for position in 0..book.poems.size { wraps.append(wraps_in(position, book)) }
+  wraps
+}
+
+fn wraps_in(position: Size, book: Book) -> List<ForcedWrap> {
+  require position < book.poems.size
+
+  // Every line that has a wrap is listed once, with its own place and cure.
+  spec wrapped = book.poems[position].lines.filter(line => line.is_wrapped())
+  claim result.size == wrapped.size
+  claim every i, wrap in result {
+    is_linked =
+      wrap.place.poem == book.poems[position].id and wrap.place.source == wrapped[i].source
+    is_linked and wrap.cure == book.design.width_for(wrapped[i].reach)
   }
 
-  wraps
+  lines = book.poems[position].lines.filter(line => line.is_wrapped())
+  lines.map(line => describe(line, position, book))
 }
 
 // The narrowest page, in millimeters, on which nothing in the book wraps.

@@ -118,8 +118,12 @@ fn poets_indents(lines: [Line], design: Design) -> List<Length> {
 }
 
 // A wrap hangs from the start of its own line. If that would leave it less than a third of the
-// measure, it hangs from the margin instead.
+// measure, it hangs from the margin instead. Only if the poet's indents leave no clear place
+// there either may it come near one of them.
 fn hanging_indent(start: Length, indents: [Length], design: Design) -> Length {
+  claim result == design.measure() * 2 / 3
+    or every indent in indents { (result - indent).abs() >= design.em() }
+
   (em, deepest) = (design.em(), design.measure() * 2 / 3)
   from_start = clear_of(indents, start + hang_in_ems * em, em)
   if from_start <= deepest { return from_start }

@@ -10,13 +10,13 @@ pub fn first_folios(lengths: [Size], first: Size) -> List<Size> {
 
   // A reader never has to turn the leaf in a poem of two pages.
   claim every i in 0..lengths.size {
-    if lengths[i] == 2 { spread_of(result[i]) == (result[i] + 1) / 2 }
+    if lengths[i] == 2 { result[i] % 2 == 0 }
   }
 
   // The poems keep their order and share no page, and a page is left blank only for that reason.
   claim every i in 0..lengths.size {
     free = if i == 0 { first } else { result[i - 1] + lengths[i - 1] }
-    result[i] == free or (result[i] == free + 1 and lengths[i] == 2)
+    result[i] == free or (result[i] == free + 1 and lengths[i] == 2 and free % 2 == 1)
   }
 
   var folios = List<Size>(), next = first

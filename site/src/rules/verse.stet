@@ -110,6 +110,7 @@ pub fn line_numbers(lines: [Line], counts_steps: Bool) -> List<Int> {
 
 pub fn is_counted(kind: Kind, counts_steps: Bool) -> Bool {
   claim if kind == :verse { result }
+  claim if kind == :step { result == counts_steps }
   claim if not kind.is_verse { not result }
 
   kind == :verse or (kind == :step and counts_steps)
