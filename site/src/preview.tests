@@ -51,6 +51,23 @@ test "the browser draws each row where a ruler says it should be" {
   expect (boxes[4].width * scale - 76.2).abs() < 0.3
 }
 
+test "italics follow on from their neighbors, and a squeezed word stays between the margins" {
+  tab = open_poems(["ab *cde* f\n{"o".repeat(60)}"])
+  page = tab.bounding_box(on_page(4, ""))
+  scale = 97.0 / page.width
+
+  // Each run's left edge, its right edge, and the middle of its row. The verse is on the third.
+  expected = [(10.0, 17.62, 30.9), (17.62, 27.78, 30.9), (27.78, 30.32, 30.9), (10.0, 87.0, 37.2)]
+  boxes = tab.bounding_boxes(on_page(4, ".set-verse text"))
+  expect boxes.size == expected.size
+  for at, box in boxes {
+    (left, right, middle) = expected[at]
+    expect ((box.x - page.x) * scale - left).abs() < 0.3
+    expect ((box.x + box.width - page.x) * scale - right).abs() < 0.3
+    expect ((box.y + box.height / 2.0 - page.y) * scale - middle).abs() < 0.3
+  }
+}
+
 test "a click on a wrap marks its whole line, and puts the caret there" {
   tab = open_poems(["a\nb", "c\n{long_line}\nd"])
   tab.click(on_page(5, ".wrap .words"))

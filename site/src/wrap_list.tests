@@ -43,6 +43,7 @@ test "a cure ends its own wrap and any smaller one, and can be undone" {
 
 test "one width cures them all" {
   tab = open_poems(poems())
+  expect tab.attribute(css(".cure-all .cure"), "data-tip") == "Widen the page to 121 mm, or 4.77 in"
   tab.click("Widen to 121 mm for every line")
   expect tab.is_visible("Nothing wraps. Every break is the poet’s own.")
 }
