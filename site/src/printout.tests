@@ -1,6 +1,6 @@
 import test_tabs { css }
 import ./helpers { open_poems }
-import ./rules/typewriter { stanzas_sized }
+import ./rules/typewriter { Sketch, stanzas_sized, typed }
 
 test "a printout has every page at its real size, and none of the editor" with test_tabs {
   tab = open_poems(["a", stanzas_sized([12])])
@@ -16,4 +16,20 @@ test "a printout has every page at its real size, and none of the editor" with t
 
   tab.set_printing(false)
   expect tab.count(css(".printed")) == 0 and tab.is_visible("New poem")
+}
+
+test "a reader who joins each printed wrap to the row above gets the poet's lines" (
+  sketches: List<Sketch>,
+) with test_tabs {
+  set_time_limit(120s)
+  tab = open_poems([typed(sketches)])
+  tab.set_printing(true)
+  var text = "", is_after_arrow = false
+  for seen in tab.texts(css(".printed :is(.set-verse, .set-step) :is(.wrap-arrow, .words)")) {
+    // An arrow is drawn, so it has no text.
+    if not seen.is_empty() { text.add("{if is_after_arrow { " " } else { "\n" }}{seen}") }
+    is_after_arrow = seen.is_empty()
+  }
+
+  expect text == sketches.map(sketch => "\n{sketch.words()}").join("")
 }

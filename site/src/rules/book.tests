@@ -44,7 +44,12 @@ fn read_back(book: Book) -> List<List<Text>> {
       edit lines = stanzas[stanzas.size - 1]
       for row in piece.rows {
         words = plain_text(row.segment.words.map(sized => sized.word))
-        if row.opens_line { lines.push(words) } else { lines[lines.size - 1].add(" {words}") }
+        if row.segment.is_wrap {
+          expect not lines.is_empty()
+          lines[lines.size - 1].add(" {words}")
+        } else {
+          lines.push(words)
+        }
       }
 
       (end, continues) = (piece.at.row + piece.rows.size, piece.continues)

@@ -8,16 +8,17 @@ import ./wrapping { Segment, SizedWord, clear_of, span, wrap }
 
 const hang_in_ems = 2
 
-pub data SetLine {
-  source: Size,
-  kind: Kind,
-  number: Int,
+pub type SetLine {
+  pub readonly source: Size,
+  pub readonly kind: Kind,
+  pub readonly number: Int,
   // Where it begins, from the left margin.
-  start: Length,
+  pub readonly start: Length,
   // Where it would end on a page so wide that nothing wrapped.
-  reach: Length,
-  segments: List<Segment>,
+  pub readonly reach: Length,
+  pub readonly segments: List<Segment>,
 } where segments.size > 0
+  claim every i, segment in @segments { segment.is_wrap == (i > 0) }
 
 pub fn SetLine.words(self) -> List<Word> {
   @segments.flat_map(segment => segment.words).map(sized => sized.word)

@@ -4,7 +4,15 @@ import ./verse { Kind }
 import ./wrapping { Segment }
 
 // One row of a page. It `opens_line` if it has the first words of the poet's line.
-pub data Row { source: Size, kind: Kind, number: Int, opens_line: Bool, segment: Segment }
+pub type Row {
+  pub readonly source: Size,
+  pub readonly kind: Kind,
+  pub readonly number: Int,
+  pub readonly opens_line: Bool,
+  pub readonly segment: Segment,
+}
+  // The poet's break is never marked as the page's, nor the page's as the poet's.
+  claim @segment.is_wrap != @opens_line
 
 // The verse between blank rows, of which `gap` come before it. A title, a section heading or an
 // epigraph is no part of that, and is kept as a stanza of its own.

@@ -28,7 +28,8 @@ pub fn wrap(words: [SizedWord], start: Length, hang: Length, measure: Length) ->
     result[result.size - 1].is_wrap
   }
 
-  claim every i in 1..result.size { result[i].is_wrap }
+  // The first row is the poet's, and every other is the page's.
+  claim every i, segment in result { segment.is_wrap == (i > 0) }
   claim every segment in result { is_in_place(segment, start, hang, measure) }
 
   if start + span(words) <= measure { return [opening(words, start)] }
