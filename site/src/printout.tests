@@ -1,6 +1,7 @@
+import random
 import test_tabs { css }
 import ./helpers { open_poems }
-import ./rules/typewriter { Sketch, stanzas_sized, typed }
+import ./rules/typewriter { Letters, Sketch, stanzas_sized, typed }
 
 test "a printout has every page at its real size, and none of the editor" with test_tabs {
   tab = open_poems(["a", stanzas_sized([12])])
@@ -18,10 +19,21 @@ test "a printout has every page at its real size, and none of the editor" with t
   expect tab.count(css(".printed")) == 0 and tab.is_visible("New poem")
 }
 
-test "a reader who joins each printed wrap to the row above gets the poet's lines" (
-  sketches: List<Sketch>,
-) with test_tabs {
+// Opening a tab takes seconds, so these are drawn as one long poem and not as many short ones.
+fn drawn_lines(count: Size) -> List<Sketch> {
+  var rng = random.new(1)
+  List.filled_by(count, _ => Sketch {
+    blanks: rng.below(3),
+    indent: Letters.of(rng.below(70)),
+    is_step: rng.below(2) == 0,
+    first: 1 + rng.below(34),
+    rest: List.filled_by(rng.below(4), _ => Letters(1 + rng.below(34))),
+  })
+}
+
+test "joining each printed wrap to the row above gives the poet's lines" with test_tabs {
   set_time_limit(120s)
+  sketches = drawn_lines(300)
   tab = open_poems([typed(sketches)])
   tab.set_printing(true)
   var text = "", is_after_arrow = false
