@@ -70,10 +70,10 @@ view Gutter() {
       <span
         id="row-{line.source}"
         class.current={desk.place == Place { poem: poem.id, source: line.source }}
-        class.wrapped={line.is_wrapped()}
+        class.wrapped={line.is_forced()}
         style.--row={line.source - 1}
       >
-        if line.is_wrapped() { <Icon name={icons.corner_down_right}/> }
+        if line.is_forced() { <Icon name={icons.corner_down_right}/> }
         if is_counted(line.kind, desk.book.design.counts_steps) { "{line.number}" }
       </span>
     }

@@ -22,7 +22,7 @@ action widen(width: PageSide) {
 pub view WrapList() {
   live columns = [
     data_table.column("poem", "Line"),
-    data_table.column("moved", "Where it wraps", sortable: false),
+    data_table.column("wrapped", "Where it wraps", sortable: false),
     data_table.column("folio", "Page", width: 76, numeric: true),
     data_table.column("cure", "Width to cure", width: 128, numeric: true),
   ]
@@ -38,7 +38,7 @@ pub view WrapList() {
     view cell(wrap, field) {
       match field {
         "poem" => <LineLink wrap={wrap}/>
-        "moved" => <Excerpt wrap={wrap}/>
+        "wrapped" => <Excerpt wrap={wrap}/>
         "cure" => <Cure millimeters={wrap.cure} purpose="{wrap.poem}, {wrap.line}"/>
         else => "{wrap.folio}"
       }
@@ -64,10 +64,15 @@ view LineLink(wrap: ForcedWrap) {
 view Excerpt(wrap: ForcedWrap) {
   <span class="excerpt">
     "{wrap.kept} "
-    <span class="moved"><Icon name={icons.corner_down_right}/>{wrap.moved}</span>
+    if not wrap.wrapped.is_empty() {
+      <span class="wrapped"><Icon name={icons.corner_down_right}/>{wrap.wrapped}</span>
+    }
   </span>
+  if wrap.is_moved {
+    " " <span class="badge">"Moved left to fit"</span>
+  }
   if wrap.is_squeezed {
-    <span class="badge danger">"A word is squeezed to fit"</span>
+    " " <span class="badge danger">"A word is squeezed to fit"</span>
   }
 }
 

@@ -1,10 +1,10 @@
-// Lists the lines that the page forced to wrap, and the page width that would cure each.
+// Lists the lines that the page wrapped, moved or squeezed, and the width that would cure each.
 import fields
 import ./book { Book }
 import ./collection { Place }
 import ./setting { SetLine }
 import ./words { plain_text }
-import ./wrapping { Segment, span }
+import ./wrapping { Segment }
 
 const words_before_wrap = 2
 
@@ -16,9 +16,11 @@ pub data ForcedWrap {
   folio: Int,
   // The last words that stayed on the line's own row, and then all of those that didn't.
   kept: Text,
-  moved: Text,
+  wrapped: Text,
+  // The line begins left of where it should.
+  is_moved: Bool,
   is_squeezed: Bool,
-  // In millimeters. The line doesn't wrap on a page of this width or more.
+  // In millimeters. The line fits on a page of this width or more.
   cure: Int,
 }
 
@@ -33,16 +35,15 @@ pub fn forced_wraps(book: Book) -> List<ForcedWrap> {
 fn wraps_in(position: Size, book: Book) -> List<ForcedWrap> {
   require position < book.poems.size
 
-  // Every line that has a wrap is listed once, with its own place and cure.
-  spec wrapped = book.poems[position].lines.filter(line => line.is_wrapped())
-  claim result.size == wrapped.size
+  // Every line that didn't fit is listed once, with its own place and cure.
+  spec forced = book.poems[position].lines.filter(line => line.is_forced())
+  claim result.size == forced.size
   claim every i, wrap in result {
-    is_linked =
-      wrap.place.poem == book.poems[position].id and wrap.place.source == wrapped[i].source
-    is_linked and wrap.cure == book.design.width_for(wrapped[i].reach)
+    is_linked = wrap.place.poem == book.poems[position].id and wrap.place.source == forced[i].source
+    is_linked and wrap.cure == book.design.width_for(forced[i].reach)
   }
 
-  lines = book.poems[position].lines.filter(line => line.is_wrapped())
+  lines = book.poems[position].lines.filter(line => line.is_forced())
   lines.map(line => describe(line, position, book))
 }
 
@@ -58,15 +59,16 @@ pub fn width_without_wraps(book: Book) -> Int {
 
 fn describe(line: SetLine, position: Int, book: Book) -> ForcedWrap {
   poem = book.poems[position]
-  moved = line.segments.filter(segment => segment.is_wrap).flat_map(segment => segment.words)
+  wrapped = line.segments.filter(segment => segment.is_wrap).flat_map(segment => segment.words)
   ForcedWrap {
     place: Place { poem: poem.id, source: line.source },
     poem: poem.name,
     line: line_name(line),
     folio: book.folio_of(position, line.source),
     kept: last_kept(line.segments[0]),
-    moved: plain_text(moved.map(sized => sized.word)),
-    is_squeezed: line.segments.any(segment => segment.width < span(segment.words)),
+    wrapped: plain_text(wrapped.map(sized => sized.word)),
+    is_moved: line.is_moved(),
+    is_squeezed: line.is_squeezed(),
     cure: book.design.width_for(line.reach),
   }
 }
@@ -82,7 +84,6 @@ fn line_name(line: SetLine) -> Text {
 }
 
 fn last_kept(first: Segment) -> Text {
-  if first.is_wrap { return "" }
   text = plain_text(first.words.last_items(words_before_wrap).map(sized => sized.word))
   if first.words.size > words_before_wrap { "…{text}" } else { text }
 }

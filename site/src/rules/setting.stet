@@ -4,7 +4,7 @@ import ./length { Length }
 import ./typeface { Font }
 import ./verse { Kind, Line, is_counted, line_numbers }
 import ./words { Word }
-import ./wrapping { Segment, SizedWord, clear_of, span, wrap }
+import ./wrapping { Segment, SizedWord, clear_of, opens_in_place, span, wrap }
 
 const hang_in_ems = 2
 
@@ -12,7 +12,7 @@ pub type SetLine {
   pub readonly source: Size,
   pub readonly kind: Kind,
   pub readonly number: Int,
-  // Where it begins, from the left margin.
+  // Where it should begin, from the left margin.
   pub readonly start: Length,
   // Where it would end on a page so wide that nothing wrapped.
   pub readonly reach: Length,
@@ -24,7 +24,14 @@ pub fn SetLine.words(self) -> List<Word> {
   @segments.flat_map(segment => segment.words).map(sized => sized.word)
 }
 
-pub fn SetLine.is_wrapped(self) -> Bool { @segments[@segments.size - 1].is_wrap }
+// Whether the page had to do anything to make the line fit.
+pub fn SetLine.is_forced(self) -> Bool { @segments.size > 1 or @is_moved() or @is_squeezed() }
+
+pub fn SetLine.is_moved(self) -> Bool { @segments[0].x < @start }
+
+pub fn SetLine.is_squeezed(self) -> Bool {
+  @segments.any(segment => segment.width < span(segment.words))
+}
 
 fn SetLine.end(self) -> Length {
   last = @segments[@segments.size - 1]
@@ -41,7 +48,7 @@ pub fn set_lines(lines: [Line], design: Design) -> List<SetLine> {
     result[i].number == lines[..i + 1].count(line => is_counted(line.kind, design.counts_steps))
   }
 
-  // A step begins a space after the line above has ended, and any other line at its indent.
+  // A step aims for a space after the line above has ended, and any other line for its indent.
   claim every i in 0..lines.size {
     result[i].start
       == if i > 0 and lines[i].kind == :step {
@@ -51,7 +58,14 @@ pub fn set_lines(lines: [Line], design: Design) -> List<SetLine> {
       }
   }
 
-  // So a page with room for a line's reach is the cure for its wrap.
+  claim every line in result {
+    opens_in_place(line.segments[0], line.start, design.measure())
+  }
+
+  // A line counts as forced just when its words don't fit where it should begin.
+  claim every line in result { line.is_forced() == is_too_long(line, design.measure()) }
+
+  // So a page with room for a line's reach is its cure.
   claim every line in result { is_cured(line, design.measure()) }
 
   numbers = line_numbers(lines, design.counts_steps)
@@ -68,11 +82,17 @@ spec fn is_same_line(set: SetLine, line: Line) -> Bool {
   set.source == line.source and set.kind == line.kind and set.words() == line.words
 }
 
-spec fn is_cured(line: SetLine, measure: Length) -> Bool {
-  line.reach > measure or (not line.is_wrapped() and line.end() == line.reach)
+spec fn is_too_long(line: SetLine, measure: Length) -> Bool {
+  words = line.segments.flat_map(segment => segment.words)
+  first = words.first() else return false
+  line.start + words.sum(word => word.gap + word.width) - first.gap > measure
 }
 
-// Where a line begins on this page, and where it would if nothing above it had wrapped.
+spec fn is_cured(line: SetLine, measure: Length) -> Bool {
+  line.reach > measure or (not is_too_long(line, measure) and line.end() == line.reach)
+}
+
+// Where a line should begin on this page, and where it would if nothing above it had wrapped.
 data Origin { start: Length, unwrapped: Length }
 
 fn origin(line: Line, above: [SetLine], design: Design) -> Origin {
@@ -86,6 +106,8 @@ fn origin(line: Line, above: [SetLine], design: Design) -> Origin {
 
 fn set_line(line: Line, number: Int, from: Origin, indents: [Length], design: Design) -> SetLine {
   claim is_same_line(result, line) and result.number == number and result.start == from.start
+  claim opens_in_place(result.segments[0], from.start, design.measure())
+  claim result.is_forced() == is_too_long(result, design.measure())
   claim result.reach >= from.unwrapped
   claim if from.start == from.unwrapped { is_cured(result, design.measure()) }
 

@@ -38,6 +38,11 @@ test "a step with no room to hang wraps from the margin" {
   expect rows("the quick brown fox jumps\n> over it")[1..] == ["660 over", "85 ↪it"]
 }
 
+test "a step after a moved line begins where its last row ended" {
+  expect rows("the quick brown fox jumps over\n> the dog\n> twice")[1..]
+    == ["694 the", "85 ↪dog", "186 twice"]
+}
+
 test "the cure for a step makes room for the whole line" {
   lines = set("the quick brown fox jumps\n> over it", typewriter())
 
@@ -48,15 +53,15 @@ test "the cure for a step makes room for the whole line" {
 test "each cure works, and a millimeter less doesn't" (sketches: List<Sketch>, design: Design) {
   text = typed(sketches)
   for at, line in set(text, design) {
-    if not line.is_wrapped() { continue }
+    if not line.is_forced() { continue }
     cure = Tenths.units(design.width_for(line.reach) * 10)
     expect cure > design.width
     if PageSide.of(cure) is some(width) {
-      expect not set(text, Design { ..design, width })[at].is_wrapped()
+      expect not set(text, Design { ..design, width })[at].is_forced()
     }
 
     if PageSide.of(cure - 1) is some(width) {
-      expect set(text, Design { ..design, width })[at].is_wrapped()
+      expect set(text, Design { ..design, width })[at].is_forced()
     }
   }
 }

@@ -13,44 +13,55 @@ pub fn span(words: [SizedWord]) -> Length {
   words.sum(word => word.gap + word.width) - first.gap
 }
 
-// The line begins at `start`, and whatever doesn't fit hangs below it at `hang`.
+// The line begins as near `start` as it can, and whatever doesn't fit hangs below it at `hang`.
 pub fn wrap(words: [SizedWord], start: Length, hang: Length, measure: Length) -> List<Segment> {
-  require words.size > 0
+  require words.size > 0 and start >= 0
 
   // Every word is kept, whole and in order.
   claim result.flat_map(segment => segment.words) == words
   claim result.size > 0
 
-  // A line that fits is left alone, and one that doesn't is always marked as wrapped.
+  // A line that fits is left alone, and one that doesn't is always wrapped, moved or squeezed.
   claim if start + span(words) <= measure {
-    result.size == 1 and not result[0].is_wrap and result[0].width == span(words)
+    result.size == 1 and result[0].x == start and result[0].width == span(words)
   } else {
-    result[result.size - 1].is_wrap
+    result.size > 1 or result[0].x < start or result[0].width < span(words)
   }
 
   // The first row is the poet's, and every other is the page's.
   claim every i, segment in result { segment.is_wrap == (i > 0) }
-  claim every segment in result { is_in_place(segment, start, hang, measure) }
+  claim opens_in_place(result[0], start, measure)
+  claim every segment in result { is_in_place(segment, hang, measure) }
 
-  if start + span(words) <= measure { return [opening(words, start)] }
+  if start + span(words) <= measure { return [fitted(words, start, measure)] }
 
-  var segments = List<Segment>(), done = count_fitting(words, measure - start)
-  if done > 0 { segments.push(opening(words[..done], start)) }
-
+  var segments = List<Segment>(), done = 0
   while done < words.size {
-    count = max(1, count_fitting(words[done..], measure - hang))
-    segments.push(hanging(words[done..done + count], hang, measure))
+    invariant done == 0 or opens_in_place(segments[0], start, measure)
+
+    x = if done == 0 { start } else { hang }
+    count = max(1, count_fitting(words[done..], measure - x))
+    segments.push(fitted(words[done..done + count], x, measure, is_wrap: done > 0))
     done += count
   }
 
   segments
 }
 
+// A line begins at `start` if its first word fits there. Otherwise that word has the row to itself
+// and ends at the right margin, and is squeezed only if it's wider than the measure.
+pub spec fn opens_in_place(first: Segment, start: Length, measure: Length) -> Bool {
+  word = first.words.first() else return false
+  if start + word.width <= measure { return first.x == start and first.width == span(first.words) }
+  first.words.size == 1
+    and first.width == min(word.width, measure)
+    and first.x + first.width == measure
+}
+
 // Nothing passes the right margin, and a wrap leaves its hanging indent only to stay inside that.
-spec fn is_in_place(segment: Segment, start: Length, hang: Length, measure: Length) -> Bool {
+spec fn is_in_place(segment: Segment, hang: Length, measure: Length) -> Bool {
   end = segment.x + segment.width
-  if end > measure { return false }
-  if segment.is_wrap { segment.x == hang or end == measure } else { segment.x == start }
+  end <= measure and (not segment.is_wrap or segment.x == hang or end == measure)
 }
 
 fn count_fitting(words: [SizedWord], room: Length) -> Size {
@@ -68,15 +79,11 @@ fn count_fitting(words: [SizedWord], room: Length) -> Size {
   words.size
 }
 
-fn opening(words: [SizedWord], start: Length) -> Segment {
-  Segment { words, x: start, width: span(words), is_wrap: false }
-}
-
-// A word is never hyphenated or cut. If it's too wide to hang, it moves left, and if it's wider
-// than the measure itself, it's squeezed.
-fn hanging(words: [SizedWord], hang: Length, measure: Length) -> Segment {
+// A word is never hyphenated or cut. If it's too wide to begin at `x`, it moves left, and if it's
+// wider than the measure itself, it's squeezed.
+fn fitted(words: [SizedWord], x: Length, measure: Length, is_wrap: Bool = false) -> Segment {
   width = min(span(words), measure)
-  Segment { words, x: min(hang, measure - width), width, is_wrap: true }
+  Segment { words, x: min(x, measure - width), width, is_wrap }
 }
 
 // The first place from `least` on that's an em or more from each of the poet's own indents, so that

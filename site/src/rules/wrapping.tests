@@ -22,8 +22,13 @@ test "each wrapped row is filled before the next begins" {
   expect shape([9, 9, 6, 7, 4], 0, 20) == ["0+19", "wrap 6+14", "wrap 6+4"]
 }
 
-test "a line that begins too far right for its first word is all wrap" {
-  expect shape([5, 2], each(16, 500), 20) == ["wrap 6+8"]
+test "a first word moves left just far enough to fit, and the others wrap" {
+  expect shape([5, 2, 3], 14, 20) == ["14+5", "wrap 6+6"]
+  expect shape([5, 2, 3], each(15, 16, 500), 20) == ["15+5", "wrap 6+6"]
+}
+
+test "a first word that's wider than the page is squeezed, and is no wrap" {
+  expect shape([30, 2], each(0, 4, 500), 20) == ["0+20", "wrap 6+2"]
 }
 
 test "a wide word moves left, and one that's wider than the page is squeezed" {
