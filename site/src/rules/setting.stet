@@ -1,12 +1,11 @@
 // Sets a poem's lines across the page, with their indents, steps and wraps.
 import ./design { Design }
+import ./hanging { hanging_indent, hangs_in_place, indent_of, is_distinct, poets_indents }
 import ./length { Length }
 import ./typeface { Font }
 import ./verse { Kind, Line, is_counted, line_numbers }
 import ./words { Word }
-import ./wrapping { Segment, SizedWord, clear_of, opens_in_place, span, wrap }
-
-const hang_in_ems = 2
+import ./wrapping { Segment, SizedWord, is_wrapped, span, wrap }
 
 pub type SetLine {
   pub readonly source: Size,
@@ -14,6 +13,8 @@ pub type SetLine {
   pub readonly number: Int,
   // Where it should begin, from the left margin.
   pub readonly start: Length,
+  // Where its wraps should begin.
+  pub readonly hang: Length,
   // Where it would end on a page so wide that nothing wrapped.
   pub readonly reach: Length,
   pub readonly segments: List<Segment>,
@@ -58,9 +59,17 @@ pub fn set_lines(lines: [Line], design: Design) -> List<SetLine> {
       }
   }
 
+  // Its rows are placed from there and from its hanging indent, and each is as full as it can be.
   claim every line in result {
-    opens_in_place(line.segments[0], line.start, design.measure())
+    is_wrapped(line.segments, line.start, line.hang, design.measure())
   }
+
+  // That hanging indent keeps clear of the indents in this poem's verse.
+  claim every line in result { hangs_in_place(line.hang, line.start, lines, design) }
+  claim every line in result { is_distinct(line.hang, lines, design) }
+
+  // No word is set in a margin.
+  claim every line in result { is_between_margins(line, design.measure()) }
 
   // A line counts as forced just when its words don't fit where it should begin.
   claim every line in result { line.is_forced() == is_too_long(line, design.measure()) }
@@ -72,7 +81,9 @@ pub fn set_lines(lines: [Line], design: Design) -> List<SetLine> {
   indents = poets_indents(lines, design)
   var set = List<SetLine>()
   for at, line in lines {
-    set.push(set_line(line, numbers[at], origin(line, set, design), indents, design))
+    from = origin(line, set, design)
+    hang = hanging_indent(from.start, indents, design, proof_only(lines))
+    set.push(set_line(line, numbers[at], from, hang, design))
   }
 
   set
@@ -80,6 +91,10 @@ pub fn set_lines(lines: [Line], design: Design) -> List<SetLine> {
 
 spec fn is_same_line(set: SetLine, line: Line) -> Bool {
   set.source == line.source and set.kind == line.kind and set.words() == line.words
+}
+
+spec fn is_between_margins(line: SetLine, measure: Length) -> Bool {
+  every segment in line.segments { segment.x >= 0 and segment.x + segment.width <= measure }
 }
 
 spec fn is_too_long(line: SetLine, measure: Length) -> Bool {
@@ -104,21 +119,22 @@ fn origin(line: Line, above: [SetLine], design: Design) -> Origin {
   Origin { start: indent_of(line, design), unwrapped: indent_of(line, design) }
 }
 
-fn set_line(line: Line, number: Int, from: Origin, indents: [Length], design: Design) -> SetLine {
+fn set_line(line: Line, number: Int, from: Origin, hang: Length, design: Design) -> SetLine {
   claim is_same_line(result, line) and result.number == number and result.start == from.start
-  claim opens_in_place(result.segments[0], from.start, design.measure())
+  claim is_wrapped(result.segments, from.start, hang, design.measure()) and result.hang == hang
+  claim is_between_margins(result, design.measure())
   claim result.is_forced() == is_too_long(result, design.measure())
   claim result.reach >= from.unwrapped
   claim if from.start == from.unwrapped { is_cured(result, design.measure()) }
 
   font = design.font(line.kind)
   sized = line.words.map(word => size_word(word, font))
-  hang = hanging_indent(from.start, indents, design)
   SetLine {
     source: line.source,
     kind: line.kind,
     number,
     start: from.start,
+    hang,
     reach: from.unwrapped + span(sized),
     segments: wrap(sized, from.start, hang, design.measure()),
   }
@@ -126,29 +142,4 @@ fn set_line(line: Line, number: Int, from: Origin, indents: [Length], design: De
 
 pub fn size_word(word: Word, font: Font) -> SizedWord {
   SizedWord { word, gap: word.spaces * font.space(), width: word.runs.sum(run => font.width(run)) }
-}
-
-fn indent_of(line: Line, design: Design) -> Length { line.indent * design.em() / 2 }
-
-fn poets_indents(lines: [Line], design: Design) -> List<Length> {
-  var indents = List<Length>()
-  for line in lines {
-    indent = indent_of(line, design)
-    if line.kind == :verse and not indents.has(indent) { indents.push(indent) }
-  }
-
-  indents
-}
-
-// A wrap hangs from the start of its own line. If that would leave it less than a third of the
-// measure, it hangs from the margin instead. Only if the poet's indents leave no clear place
-// there either may it come near one of them.
-fn hanging_indent(start: Length, indents: [Length], design: Design) -> Length {
-  claim result == design.measure() * 2 / 3
-    or every indent in indents { (result - indent).abs() >= design.em() }
-
-  (em, deepest) = (design.em(), design.measure() * 2 / 3)
-  from_start = clear_of(indents, start + hang_in_ems * em, em)
-  if from_start <= deepest { return from_start }
-  min(clear_of(indents, hang_in_ems * em, em), deepest)
 }

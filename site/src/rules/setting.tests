@@ -30,6 +30,11 @@ test "a wrap keeps clear of an indent that the poet uses" {
     == ["0 the quick brown fox jumps over", "127 ↪the dog", "85 asleep"]
 }
 
+test "a wrap hangs at its limit if the poet's indents leave it no clear place" {
+  stairs = [3, 6, 9, 12, 15, 18, 21, 24].map(indent => "\n{" ".repeat(indent)}a").join("")
+  expect rows("the quick brown fox jumps over the dog{stairs}")[1] == "513 ↪the dog"
+}
+
 test "a step after a wrap begins where the wrap ended" {
   expect rows("the quick brown fox jumps over it\n> twice")[1..] == ["85 ↪it", "161 twice"]
 }

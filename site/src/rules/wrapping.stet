@@ -15,7 +15,7 @@ pub fn span(words: [SizedWord]) -> Length {
 
 // The line begins as near `start` as it can, and whatever doesn't fit hangs below it at `hang`.
 pub fn wrap(words: [SizedWord], start: Length, hang: Length, measure: Length) -> List<Segment> {
-  require words.size > 0 and start >= 0
+  require words.size > 0 and start >= 0 and hang >= 0
 
   // Every word is kept, whole and in order.
   claim result.flat_map(segment => segment.words) == words
@@ -30,14 +30,22 @@ pub fn wrap(words: [SizedWord], start: Length, hang: Length, measure: Length) ->
 
   // The first row is the poet's, and every other is the page's.
   claim every i, segment in result { segment.is_wrap == (i > 0) }
-  claim opens_in_place(result[0], start, measure)
+  claim is_wrapped(result, start, hang, measure)
   claim every segment in result { is_in_place(segment, hang, measure) }
 
   if start + span(words) <= measure { return [fitted(words, start, measure)] }
 
   var segments = List<Segment>(), done = 0
   while done < words.size {
-    invariant done == 0 or opens_in_place(segments[0], start, measure)
+    invariant (done == 0) == segments.is_empty() and is_wrapped(segments, start, hang, measure)
+    invariant if 0 < done < words.size {
+      is_full(
+        segments[segments.size - 1],
+        words[done],
+        aim(segments.size - 1, start, hang),
+        measure,
+      )
+    }
 
     x = if done == 0 { start } else { hang }
     count = max(1, count_fitting(words[done..], measure - x))
@@ -48,20 +56,40 @@ pub fn wrap(words: [SizedWord], start: Length, hang: Length, measure: Length) ->
   segments
 }
 
-// A line begins at `start` if its first word fits there. Otherwise that word has the row to itself
-// and ends at the right margin, and is squeezed only if it's wider than the measure.
-pub spec fn opens_in_place(first: Segment, start: Length, measure: Length) -> Bool {
-  word = first.words.first() else return false
-  if start + word.width <= measure { return first.x == start and first.width == span(first.words) }
-  first.words.size == 1
-    and first.width == min(word.width, measure)
-    and first.x + first.width == measure
+// The first row is placed from `start` and each wrap from `hang`, and no word wraps needlessly.
+pub spec fn is_wrapped(segments: [Segment], start: Length, hang: Length, measure: Length) -> Bool {
+  are_in_place = every i, segment in segments {
+    opens_in_place(segment, aim(i, start, hang), measure)
+  }
+
+  are_in_place and every i in 1..segments.size {
+    is_full(segments[i - 1], segments[i].words[0], aim(i - 1, start, hang), measure)
+  }
 }
 
-// Nothing passes the right margin, and a wrap leaves its hanging indent only to stay inside that.
+spec fn aim(row: Int, start: Length, hang: Length) -> Length {
+  if row == 0 { start } else { hang }
+}
+
+// A row begins at `x` if its first word fits there. Otherwise that word has the row to itself and
+// ends at the right margin, and is squeezed only if it's wider than the measure.
+spec fn opens_in_place(row: Segment, x: Length, measure: Length) -> Bool {
+  word = row.words.first() else return false
+  if x + word.width <= measure {
+    return row.x == x and row.width == span(row.words) and x + row.width <= measure
+  }
+
+  row.words.size == 1 and row.width == min(word.width, measure) and row.x + row.width == measure
+}
+
+spec fn is_full(row: Segment, next: SizedWord, x: Length, measure: Length) -> Bool {
+  x + span(row.words) + next.gap + next.width > measure
+}
+
+// Nothing passes either margin, and a wrap leaves its hanging indent only to stay inside that.
 spec fn is_in_place(segment: Segment, hang: Length, measure: Length) -> Bool {
   end = segment.x + segment.width
-  end <= measure and (not segment.is_wrap or segment.x == hang or end == measure)
+  segment.x >= 0 and end <= measure and (not segment.is_wrap or segment.x == hang or end == measure)
 }
 
 fn count_fitting(words: [SizedWord], room: Length) -> Size {
@@ -84,17 +112,4 @@ fn count_fitting(words: [SizedWord], room: Length) -> Size {
 fn fitted(words: [SizedWord], x: Length, measure: Length, is_wrap: Bool = false) -> Segment {
   width = min(span(words), measure)
   Segment { words, x: min(x, measure - width), width, is_wrap }
-}
-
-// The first place from `least` on that's an em or more from each of the poet's own indents, so that
-// a reader can't take a wrap for one of those.
-pub fn clear_of(indents: [Length], least: Length, em: Length) -> Length {
-  claim result >= least
-  claim every indent in indents { (result - indent).abs() >= em }
-
-  var x = least
-  loop {
-    near = indents.first_where(indent => (x - indent).abs() < em) else return x
-    x = near + em
-  }
 }

@@ -34,8 +34,3 @@ test "a first word that's wider than the page is squeezed, and is no wrap" {
 test "a wide word moves left, and one that's wider than the page is squeezed" {
   expect shape([9, 17, 30, 2], 0, 20) == ["0+9", "wrap 3+17", "wrap 0+20", "wrap 6+2"]
 }
-
-test "a hanging indent steps over the poet's indents, in whatever order they come" {
-  expect clear_of([0], 20, 10) == 20
-  expect clear_of([35, 0, 20, 90], 20, 10) == 45
-}
