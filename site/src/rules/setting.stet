@@ -1,5 +1,5 @@
 // Sets a poem's lines across the page, with their indents, steps and wraps.
-import ./design { Design }
+import ./design { Design, PageSide }
 import ./hanging { hanging_indent, hangs_in_place, indent_of, is_distinct, poets_indents }
 import ./length { Length }
 import ./typeface { Font }
@@ -43,6 +43,7 @@ pub fn set_lines(lines: [Line], design: Design) -> List<SetLine> {
   // Each of the poet's lines comes out as one line, with the same words.
   claim result.size == lines.size
   claim every i in 0..lines.size { is_same_line(result[i], lines[i]) }
+  claim every line in result { is_measured(line, design.font(line.kind)) }
 
   // Its number counts the poet's lines, whatever has wrapped.
   claim every i in 0..lines.size {
@@ -74,8 +75,17 @@ pub fn set_lines(lines: [Line], design: Design) -> List<SetLine> {
   // A line counts as forced just when its words don't fit where it should begin.
   claim every line in result { line.is_forced() == is_too_long(line, design.measure()) }
 
+  // Its reach is where it would end if neither it nor the lines that it steps from had to give way.
+  claim every i in 0..lines.size { result[i].reach == reach_of(lines, i, design) }
+
   // So a page with room for a line's reach is its cure.
   claim every line in result { is_cured(line, design.measure()) }
+
+  // On a page with less room it's forced, unless it's a step from a line that has too little also.
+  claim every i, line in result {
+    follows_a_long_line = i > 0 and line.kind == :step and result[i - 1].reach > design.measure()
+    line.reach <= design.measure() or line.is_forced() or follows_a_long_line
+  }
 
   numbers = line_numbers(lines, design.counts_steps)
   indents = poets_indents(lines, design)
@@ -91,6 +101,37 @@ pub fn set_lines(lines: [Line], design: Design) -> List<SetLine> {
 
 spec fn is_same_line(set: SetLine, line: Line) -> Bool {
   set.source == line.source and set.kind == line.kind and set.words() == line.words
+}
+
+// Each word, and the spaces before it, have their widths in this font.
+spec fn is_measured(line: SetLine, font: Font) -> Bool {
+  every sized in line.segments.flat_map(segment => segment.words) {
+    sized.gap == sized.word.spaces * font.exact_space()
+      and sized.width == width_of(sized.word, font)
+  }
+}
+
+spec fn width_of(word: Word, font: Font) -> Int { word.runs.sum(run => font.exact_width(run)) }
+
+// From the start of the first word to the end of the last, on one row.
+spec fn length_of(words: [Word], font: Font) -> Int {
+  opaque
+  first = words.first() else return 0
+  words.sum(word => word.spaces * font.exact_space() + width_of(word, font))
+    - first.spaces * font.exact_space()
+}
+
+pub spec fn reach_of(lines: [Line], at: Int, design: Design) -> Int {
+  require 0 <= at < lines.size
+
+  line = lines[at]
+  from = if at > 0 and line.kind == :step {
+    reach_of(lines, at - 1, design) + design.font(:step).exact_space()
+  } else {
+    line.indent * design.em() / 2
+  }
+
+  from + length_of(line.words, design.font(line.kind))
 }
 
 spec fn is_between_margins(line: SetLine, measure: Length) -> Bool {
@@ -124,8 +165,11 @@ fn set_line(line: Line, number: Int, from: Origin, hang: Length, design: Design)
   claim is_wrapped(result.segments, from.start, hang, design.measure()) and result.hang == hang
   claim is_between_margins(result, design.measure())
   claim result.is_forced() == is_too_long(result, design.measure())
-  claim result.reach >= from.unwrapped
-  claim if from.start == from.unwrapped { is_cured(result, design.measure()) }
+  claim is_measured(result, design.font(line.kind))
+  claim result.reach == from.unwrapped + length_of(line.words, design.font(line.kind))
+  claim if from.start == from.unwrapped {
+    is_cured(result, design.measure()) and result.is_forced() == (result.reach > design.measure())
+  }
 
   font = design.font(line.kind)
   sized = line.words.map(word => size_word(word, font))
@@ -141,5 +185,16 @@ fn set_line(line: Line, number: Int, from: Origin, hang: Length, design: Design)
 }
 
 pub fn size_word(word: Word, font: Font) -> SizedWord {
+  claim result.word == word and result.gap == word.spaces * font.exact_space()
+  claim result.width == width_of(word, font)
+
   SizedWord { word, gap: word.spaces * font.space(), width: word.runs.sum(run => font.width(run)) }
+}
+
+// A line's reach is the same on a page of any width.
+pub proof fn reach_ignores_the_page(lines: [Line], at: Int, design: Design, width: PageSide) {
+  require 0 <= at < lines.size
+  claim reach_of(lines, at, Design { ..design, width }) == reach_of(lines, at, design)
+
+  if at > 0 { reach_ignores_the_page(lines, at - 1, design, width) }
 }

@@ -32,13 +32,30 @@ const helvetica_italic_widths = read_widths(helvetica_italic_file)
 pub fn Font.slants(self, run: Run) -> Bool { @is_italic != run.is_italic }
 
 pub fn Font.width(self, run: Run) -> Size {
+  claim result == @exact_width(run)
+
   var thousandths = 0
   for char in run.text.chars {
+    invariant thousandths + @sum_of_widths(_rest.chars.remaining(), run)
+      == @sum_of_widths(run.text.chars.remaining(), run)
+
     thousandths += listed_width(@face, @slants(run), Int(char)) else guessed_width(char)
   }
 
   thousandths * @em / full_width
 }
+
+// The same width, for claims, whose sums can't overflow.
+pub spec fn Font.exact_width(self, run: Run) -> Int {
+  opaque
+  @sum_of_widths(run.text.chars.remaining(), run) * @em / full_width
+}
+
+spec fn Font.sum_of_widths(self, chars: [Char], run: Run) -> Int {
+  chars.sum(char => listed_width(@face, @slants(run), Int(char)) else guessed_width(char))
+}
+
+pub spec fn Font.exact_space(self) -> Int { @exact_width(Run { text: " " }) }
 
 pub fn Font.space(self) -> Size { @width(Run { text: " " }) }
 
