@@ -10,6 +10,9 @@ pub data Piece { at: Spot, rows: List<Row>, is_continued: Bool, continues: Bool 
 pub data Placed { pieces: List<Piece> } where pieces.size > 0
 
 pub fn Placed.end(self) -> Spot {
+  spec foot = @pieces[@pieces.size - 1]
+  claim result.page == foot.at.page and result.row == foot.at.row + foot.rows.size
+
   last = @pieces[@pieces.size - 1]
   Spot { page: last.at.page, row: last.at.row + last.rows.size }
 }
@@ -20,6 +23,29 @@ pub fn paginate(stanzas: [Stanza], depth: Int) -> List<Placed> {
   claim every i in 0..stanzas.size { keeps_the_rules(result[i].pieces, stanzas[i], depth) }
   claim every i in 1..stanzas.size {
     follows(result[i].pieces[0].at, result[i - 1].end(), stanzas[i].gap)
+  }
+
+  // The poem begins at the top of a page, and turns to a new one only for want of room.
+  claim if stanzas.size > 0 { result[0].pieces[0].at == Spot { page: 0, row: 0 } }
+  claim every i in 1..stanzas.size {
+    is_on_same_page(result[i - 1], result[i])
+      == (result[i - 1].end().row + stanzas[i].gap + room_needed(stanzas[i..], depth) <= depth)
+  }
+
+  claim every i in 0..stanzas.size { is_well_cut(result[i].pieces, stanzas[i].rows, depth) }
+
+  // So verse is never sent over the page when there's room for it,
+  claim every i in 1..stanzas.size {
+    has_room = result[i - 1].end().row + stanzas[i].gap + stanzas[i].rows.size <= depth
+    if has_room and not stanzas[i].is_heading() { is_on_same_page(result[i - 1], result[i]) }
+  }
+
+  // nor parted from its heading when one page could hold both.
+  claim every i in 1..stanzas.size {
+    both_fit = stanzas[i - 1].rows.size + stanzas[i].gap + stanzas[i].rows.size <= depth
+    if both_fit and stanzas[i - 1].is_heading() and not stanzas[i].is_heading() {
+      is_on_same_page(result[i - 1], result[i])
+    }
   }
 
   var placed = List<Placed>()
@@ -59,8 +85,82 @@ spec fn follows(start: Spot, end: Spot, gap: Int) -> Bool {
   start.page == end.page + 1 and start.row == 0
 }
 
+spec fn is_on_same_page(above: Placed, below: Placed) -> Bool {
+  below.pieces[0].at.page == above.end().page
+}
+
+// The rows that the first of these stanzas needs at the foot of a page. A heading needs room for
+// what's under it too, unless no page could hold that much.
+spec fn room_needed(stanzas: [Stanza], depth: Int) -> Int {
+  require stanzas.size > 0
+
+  together = room_together(stanzas, depth)
+  if together <= depth { together } else { room_alone(stanzas[0], depth) }
+}
+
+spec fn room_together(stanzas: [Stanza], depth: Int) -> Int {
+  require stanzas.size > 0
+  claim result >= room_alone(stanzas[0], depth)
+
+  alone = room_alone(stanzas[0], depth)
+  if stanzas.size == 1 or not stanzas[0].is_heading() { return alone }
+  alone + stanzas[1].gap + room_together(stanzas[1..], depth)
+}
+
+// All of a stanza that fits a page. A longer one needs its rows as far as the first clean cut, or
+// just one if a page has no such cut.
+spec fn room_alone(stanza: Stanza, depth: Int) -> Int {
+  claim result >= 1
+
+  if stanza.rows.size <= depth { stanza.rows.size } else { first_clean_cut(stanza.rows, 1, depth) }
+}
+
+spec fn first_clean_cut(rows: [Row], from: Int, depth: Int) -> Int {
+  require from >= 1 and depth < rows.size
+  decreases depth + 1 - from
+  claim result >= 1
+
+  if from > depth { return 1 }
+  if harm_of_cut(rows, from) == 0 { from } else { first_clean_cut(rows, from + 1, depth) }
+}
+
+// A page is turned only if the rest of the stanza won't fit, and then at the best place on it.
+spec fn is_well_cut(pieces: [Piece], rows: [Row], depth: Int) -> Bool {
+  every i, piece in pieces {
+    done = pieces[..i].sum(it => it.rows.size)
+    if piece.continues {
+      0 <= done <= rows.size and is_best_cut(rows[done..], piece.rows.size, depth - piece.at.row)
+    }
+  }
+}
+
+// Of the cuts that there's room for, it does the least harm, and of those it's the lowest.
+spec fn is_best_cut(rows: [Row], cut: Int, room: Int) -> Bool {
+  opaque
+  1 <= cut <= room < rows.size and every other in 1..=room {
+    (harm, other_harm) = (harm_of_cut(rows, cut), harm_of_cut(rows, other))
+    harm < other_harm or (harm == other_harm and cut >= other)
+  }
+}
+
+spec fn harm_of_cut(rows: [Row], at: Int) -> Int {
+  require 1 <= at < rows.size
+
+  is_line_alone =
+    rows[0].source == rows[at - 1].source or rows[at].source == rows[rows.size - 1].source
+  if rows[at].segment.is_wrap { return 3 }
+  if rows[at].kind == :step { return 2 }
+  if is_line_alone { 1 } else { 0 }
+}
+
 fn start_after(end: Spot, rest: [Stanza], depth: Int) -> Spot {
-  require rest.size > 0
+  require rest.size > 0 and depth >= 1
+  claim result
+    == if end.row + rest[0].gap + room_needed(rest, depth) <= depth {
+      Spot { page: end.page, row: end.row + rest[0].gap }
+    } else {
+      Spot { page: end.page + 1, row: 0 }
+    }
 
   (stanza, row) = (rest[0], end.row + rest[0].gap)
   with_headings = rows_through_headings(rest, depth)
@@ -70,8 +170,19 @@ fn start_after(end: Spot, rest: [Stanza], depth: Int) -> Spot {
 
 // A heading shouldn't end a page, so it asks for room for the start of the verse under it too.
 fn rows_through_headings(stanzas: [Stanza], depth: Int) -> Int {
+  require stanzas.size > 0
+  claim min(result, depth + 1) == min(room_together(stanzas, depth), depth + 1)
+
   var rows = 0
   for at, stanza in stanzas {
+    invariant room_together(stanzas, depth)
+      == rows
+        + if at == stanzas.size {
+          0
+        } else {
+          (if at > 0 { stanzas[at].gap } else { 0 }) + room_together(stanzas[at..], depth)
+        }
+
     rows += (if at > 0 { stanza.gap } else { 0 }) + opening_rows(stanza, depth)
     if not stanza.is_heading() or rows > depth { break }
   }
@@ -82,9 +193,12 @@ fn rows_through_headings(stanzas: [Stanza], depth: Int) -> Int {
 // The fewest rows of a stanza that may be left at the foot of a page.
 fn opening_rows(stanza: Stanza, depth: Int) -> Int {
   claim result >= 1 and (stanza.rows.size > depth or result == stanza.rows.size)
+  claim result == room_alone(stanza, depth)
 
   if stanza.rows.size <= depth { return stanza.rows.size }
-  for at in 1..=depth {
+  for at in 1..depth + 1 {
+    invariant first_clean_cut(stanza.rows, at, depth) == room_alone(stanza, depth)
+
     if cost_of_cut(stanza.rows, at) == 0 { return at }
   }
 
@@ -96,10 +210,13 @@ fn cut_up(stanza: Stanza, start: Spot, depth: Int) -> List<Piece> {
   require stanza.rows.size > depth or start.row + stanza.rows.size <= depth
   claim result.size > 0 and result[0].at == start
   claim keeps_the_rules(result, stanza, depth)
+  claim is_well_cut(result, stanza.rows, depth)
 
   rows = stanza.rows
   var pieces = List<Piece>(), at = start, done = 0
   while at.row + rows.size - done > depth {
+    invariant done == pieces.sum(piece => piece.rows.size) and is_well_cut(pieces, rows, depth)
+
     end = done + best_cut(rows[done..], depth - at.row)
     pieces.push(Piece { at, rows: rows[done..end], is_continued: done > 0, continues: true })
     (at, done) = (Spot { page: at.page + 1, row: 0 }, end)
@@ -112,7 +229,7 @@ fn cut_up(stanza: Stanza, start: Spot, depth: Int) -> List<Piece> {
 // How many rows to put on a page that can't hold them all.
 fn best_cut(rows: [Row], room: Int) -> Int {
   require 1 <= room < rows.size
-  claim 1 <= result <= room
+  claim 1 <= result <= room and is_best_cut(rows, result, room)
 
   var best = room
   for at in reverse 1..room {
@@ -124,6 +241,9 @@ fn best_cut(rows: [Row], room: Int) -> Int {
 
 // It's worst to part a line from its wrap, then from its step, and then to leave a line alone.
 fn cost_of_cut(rows: [Row], at: Int) -> Int {
+  require 1 <= at < rows.size
+  claim result == harm_of_cut(rows, at)
+
   if not rows[at].opens_line { return 3 }
   if rows[at].kind == :step { return 2 }
   if is_one_line(rows[..at]) or is_one_line(rows[at..]) { 1 } else { 0 }

@@ -18,7 +18,11 @@ pub type Row {
 // epigraph is no part of that, and is kept as a stanza of its own.
 pub data Stanza { gap: Size, rows: List<Row> } where rows.size > 0
 
-pub fn Stanza.is_heading(self) -> Bool { not @rows.any(row => row.kind.is_verse) }
+pub fn Stanza.is_heading(self) -> Bool {
+  claim result == every row in @rows { row.kind is :title | :section | :note }
+
+  not @rows.any(row => row.kind.is_verse)
+}
 
 pub fn rows_of(line: SetLine) -> List<Row> {
   claim result.map(row => row.segment) == line.segments
