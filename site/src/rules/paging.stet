@@ -10,11 +10,17 @@ pub data Piece { at: Spot, rows: List<Row>, is_continued: Bool, continues: Bool 
 pub data Placed { pieces: List<Piece> } where pieces.size > 0
 
 pub fn Placed.end(self) -> Spot {
-  spec foot = @pieces[@pieces.size - 1]
-  claim result.page == foot.at.page and result.row == foot.at.row + foot.rows.size
+  claim result.page == @last_page() and result.row == @end_row()
 
   last = @pieces[@pieces.size - 1]
   Spot { page: last.at.page, row: last.at.row + last.rows.size }
+}
+
+spec fn Placed.last_page(self) -> Int { @pieces[@pieces.size - 1].at.page }
+
+spec fn Placed.end_row(self) -> Int {
+  last = @pieces[@pieces.size - 1]
+  last.at.row + last.rows.size
 }
 
 pub fn paginate(stanzas: [Stanza], depth: Int) -> List<Placed> {
@@ -22,21 +28,21 @@ pub fn paginate(stanzas: [Stanza], depth: Int) -> List<Placed> {
   claim result.size == stanzas.size
   claim every i in 0..stanzas.size { keeps_the_rules(result[i].pieces, stanzas[i], depth) }
   claim every i in 1..stanzas.size {
-    follows(result[i].pieces[0].at, result[i - 1].end(), stanzas[i].gap)
+    follows(result[i].pieces[0].at, result[i - 1], stanzas[i].gap)
   }
 
   // The poem begins at the top of a page, and turns to a new one only for want of room.
   claim if stanzas.size > 0 { result[0].pieces[0].at == Spot { page: 0, row: 0 } }
   claim every i in 1..stanzas.size {
     is_on_same_page(result[i - 1], result[i])
-      == (result[i - 1].end().row + stanzas[i].gap + room_needed(stanzas[i..], depth) <= depth)
+      == (result[i - 1].end_row() + stanzas[i].gap + room_needed(stanzas[i..], depth) <= depth)
   }
 
   claim every i in 0..stanzas.size { is_well_cut(result[i].pieces, stanzas[i].rows, depth) }
 
   // So verse is never sent over the page when there's room for it,
   claim every i in 1..stanzas.size {
-    has_room = result[i - 1].end().row + stanzas[i].gap + stanzas[i].rows.size <= depth
+    has_room = result[i - 1].end_row() + stanzas[i].gap + stanzas[i].rows.size <= depth
     if has_room and not stanzas[i].is_heading() { is_on_same_page(result[i - 1], result[i]) }
   }
 
@@ -80,13 +86,13 @@ spec fn fill_pages(pieces: [Piece], depth: Int) -> Bool {
 }
 
 // A stanza begins after its whole gap, or at the top of the next page.
-spec fn follows(start: Spot, end: Spot, gap: Int) -> Bool {
-  if start.page == end.page { return start.row == end.row + gap }
-  start.page == end.page + 1 and start.row == 0
+spec fn follows(start: Spot, above: Placed, gap: Int) -> Bool {
+  if start.page == above.last_page() { return start.row == above.end_row() + gap }
+  start.page == above.last_page() + 1 and start.row == 0
 }
 
 spec fn is_on_same_page(above: Placed, below: Placed) -> Bool {
-  below.pieces[0].at.page == above.end().page
+  below.pieces[0].at.page == above.last_page()
 }
 
 // The rows that the first of these stanzas needs at the foot of a page. A heading needs room for

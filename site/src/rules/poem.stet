@@ -1,6 +1,7 @@
 // Takes one poem all the way from what was typed to its pages.
 import ./collection { Poem }
 import ./design { Design }
+import ./page_rules { are_neighbors, is_paged, paged_on, stanza_is_laid }
 import ./paging { Piece, paginate }
 import ./setting { SetLine, set_lines }
 import ./stanzas { Row, rows_of, stanzas_of }
@@ -9,7 +10,14 @@ import ./verse { read_lines }
 pub data SetPoem { key id: Int, name: Text, lines: List<SetLine>, pieces: List<Piece> }
 
 pub fn set_poem(poem: Poem, design: Design) -> SetPoem {
+  claim result.id == poem.id
+  claim result.lines == set_lines(read_lines(poem.title, poem.text), design)
   claim result.pieces.flat_map(piece => piece.rows) == result.lines.flat_map(rows_of)
+  claim is_paged(result.pieces, design.depth())
+
+  // The pages are `paginate`'s, so its rules for headings and for where to cut hold here too.
+  spec stanzas = stanzas_of(result.lines.flat_map(rows_of))
+  claim result.pieces == paginate(stanzas, design.depth()).flat_map(placed => placed.pieces)
 
   lines = set_lines(read_lines(poem.title, poem.text), design)
   pieces = pieces_of(lines.flat_map(rows_of), design.depth())
@@ -18,12 +26,25 @@ pub fn set_poem(poem: Poem, design: Design) -> SetPoem {
 
 fn pieces_of(rows: [Row], depth: Int) -> List<Piece> {
   claim result.flat_map(piece => piece.rows) == rows
+  claim is_paged(result, depth)
+  claim result == paginate(stanzas_of(rows), depth).flat_map(placed => placed.pieces)
 
   stanzas = stanzas_of(rows)
   var pieces = List<Piece>()
-  for at, placed in paginate(stanzas, depth) {
+  placements = paginate(stanzas, depth)
+  for at, placed in placements {
     invariant pieces.flat_map(piece => piece.rows) == stanzas[..at].flat_map(stanza => stanza.rows)
+    invariant is_paged(pieces, depth) and pieces.is_empty() == (at == 0)
+    invariant if at > 0 { pieces.last() == placements[at - 1].pieces.last() }
 
+    proof stanza_is_laid(placed.pieces, stanzas[at], depth)
+    prove if at > 0 {
+      are_neighbors(pieces[pieces.size - 1], placed.pieces[0], depth)
+    } by {
+      stanza_is_laid(placements[at - 1].pieces, stanzas[at - 1], depth)
+    }
+
+    proof paged_on(pieces, placed.pieces, depth)
     pieces.extend(placed.pieces)
   }
 

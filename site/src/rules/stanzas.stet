@@ -27,7 +27,8 @@ pub fn Stanza.is_heading(self) -> Bool {
 pub fn rows_of(line: SetLine) -> List<Row> {
   claim result.map(row => row.segment) == line.segments
   claim every i, row in result {
-    row.source == line.source and row.number == line.number and row.opens_line == (i == 0)
+    is_of_line = row.source == line.source and row.kind == line.kind and row.number == line.number
+    is_of_line and row.opens_line == (i == 0)
   }
 
   (source, kind, number) = (line.source, line.kind, line.number)
@@ -59,7 +60,7 @@ pub fn stanzas_of(rows: [Row]) -> List<Stanza> {
   stanzas
 }
 
-spec fn is_unbroken(rows: [Row]) -> Bool {
+pub spec fn is_unbroken(rows: [Row]) -> Bool {
   every i in 1..rows.size { not is_break(rows[i - 1], rows[i]) }
 }
 
