@@ -2,6 +2,7 @@
 import ./collection { Collection }
 import ./design { Design }
 import ./front_matter { ContentsRow, Display, contents_pages, display }
+import ./page_rules { is_in_page_order, is_paged }
 import ./paging { Piece }
 import ./poem { SetPoem, set_poem }
 import ./spreads { first_folios, spread_of }
@@ -13,29 +14,132 @@ pub type Page =
   // `position` is the poem's place in the book, and `part` counts its own pages from 0.
   | verse(position: Size, part: Size)
 
-pub data Book {
-  title: Text,
-  design: Design,
-  poems: List<SetPoem>,
+pub type Book {
+  pub readonly title: Text,
+  pub readonly design: Design,
+  pub readonly poems: List<SetPoem>,
   // The folio on which each poem begins.
-  folios: List<Size>,
-  pages: List<Page>,
+  pub readonly folios: List<Size>,
+  pub readonly pages: List<Page>,
 }
+  claim @folios.size == @poems.size and has_own_pages(@pages, @poems, @folios)
 
 pub fn set_book(collection: Collection) -> Book {
+  // The book has each poem once and in order, set to the chosen design.
+  claim result.design == collection.design and result.poems.size == collection.poems.size
+  claim every i, poem in result.poems { poem == set_poem(collection.poems[i], collection.design) }
+  claim every poem in result.poems { is_paged(poem.pieces, collection.design.depth()) }
+
+  // Turning its pages shows every piece of every poem, once and in order.
+  claim result.pages.flat_map(page => shown_on(page, result.poems))
+    == result.poems.flat_map(poem => poem.pieces)
+
+  // A reader never has to turn the leaf in a poem of two pages.
+  claim every i, poem in result.poems {
+    if poem.extent() == 2 { result.folios[i] / 2 == (result.folios[i] + 1) / 2 }
+  }
+
+  // Each poem begins on the first free page, unless a blank one keeps it on one spread.
+  spec front = front_pages(collection, result.poems).size
+  claim result.pages.size + 1 == free_after(result.poems, result.folios, front)
+  claim every i in 0..result.poems.size {
+    free = free_after(result.poems[..i], result.folios, front)
+    must_wait = result.poems[i].extent() == 2 and free % 2 == 1
+    if must_wait {
+      result.folios[i] == free + 1 and result.pages[free - 1] is :blank
+    } else {
+      result.folios[i] == free
+    }
+  }
+
   design = collection.design
   poems = collection.poems.map(poem => set_poem(poem, design))
   var pages = front_pages(collection, poems)
   folios = first_folios(poems.map(poem => poem.page_count()), pages.size + 1)
+  spec opening = pages.size
   for position, poem in poems {
-    while pages.size + 1 < folios[position] { pages.push(:blank) }
-    for part in 0..poem.page_count() { pages.push(:verse(position, part)) }
+    invariant pages.size + 1 == free_after(poems[..position], folios, opening)
+    invariant has_own_pages(pages, poems[..position], folios)
+    invariant pages.flat_map(page => shown_on(page, poems))
+      == poems[..position].flat_map(it => it.pieces)
+    invariant every i in 0..position {
+      every folio in free_after(poems[..i], folios, opening)..folios[i] {
+        pages[folio - 1] is :blank
+      }
+    }
+
+    spec before = pages
+    while pages.size + 1 < folios[position] {
+      invariant pages == before
+        or (pages == before + [Page.blank] and pages.size + 1 == folios[position])
+
+      pages.push(:blank)
+    }
+
+    spec padded = pages
+    for part in 0..poem.page_count() {
+      invariant pages.size == padded.size + part and pages[..padded.size] == padded
+      invariant every i in padded.size..pages.size {
+        pages[i] is :verse(owner, n) and owner == position and n == i - padded.size
+      }
+
+      invariant pages.flat_map(page => shown_on(page, poems))
+        == poems[..position].flat_map(it => it.pieces)
+          + poem.pieces.filter(piece => piece.at.page < part)
+
+      proof turn_a_page(poem.pieces, part)
+      pages.push(:verse(position, part))
+    }
   }
 
   Book { title: collection.title, design, poems, folios, pages }
 }
 
+// Each poem has the pages from its folio on, and no other page has any of it.
+spec fn has_own_pages(pages: [Page], poems: [SetPoem], folios: [Size]) -> Bool {
+  if poems.size > folios.size { return false }
+  has_each = every i, poem in poems {
+    1 <= folios[i]
+      and folios[i] + poem.extent() - 1 <= pages.size
+      and every at in folios[i] - 1..folios[i] + poem.extent() - 1 {
+        pages[at] is :verse(position, part) and position == i and part == at + 1 - folios[i]
+      }
+  }
+
+  has_each and every at, page in pages {
+    if page is :verse(position, part) {
+      position < poems.size
+        and part < poems[position].extent()
+        and at + 1 == folios[position] + part
+    }
+  }
+}
+
+// The first folio after the front pages and these poems.
+spec fn free_after(poems: [SetPoem], folios: [Size], front: Int) -> Int {
+  require poems.size <= folios.size
+
+  last = poems.last() else return front + 1
+  folios[poems.size - 1] + last.extent()
+}
+
+spec fn shown_on(page: Page, poems: [SetPoem]) -> [Piece] {
+  :verse(position, part) = page else return []
+  poem = poems.get(position) else return []
+  poem.pieces.filter(piece => piece.at.page == part)
+}
+
+proof fn turn_a_page(pieces: [Piece], page: Int) {
+  require is_in_page_order(pieces)
+  claim pieces.filter(piece => piece.at.page < page + 1)
+    == pieces.filter(piece => piece.at.page < page) + pieces.filter(piece => piece.at.page == page)
+
+  if pieces.size > 0 { turn_a_page(pieces[..pieces.size - 1], page) }
+}
+
 fn front_pages(collection: Collection, poems: [SetPoem]) -> List<Page> {
+  claim every page in result { page is not :verse(..) }
+
   design = collection.design
   title =
     Page.title(display(collection.title, 220, design), display(collection.author, 120, design))
@@ -45,14 +149,24 @@ fn front_pages(collection: Collection, poems: [SetPoem]) -> List<Page> {
 
 pub fn Book.page(self, folio: Int) -> read Page? { @pages.get(folio - 1) }
 
-pub fn Book.last_spread(self) -> Int { spread_of(@pages.size) }
+pub fn Book.last_spread(self) -> Int {
+  claim result == @pages.size / 2
+
+  spread_of(@pages.size)
+}
 
 // The first spread has no left page, and the last may have no right one.
 pub fn Book.folios_of(self, spread: Int) -> List<Int> {
+  claim every folio: Int {
+    result.has(folio) == (1 <= folio <= @pages.size and folio / 2 == spread)
+  }
+
   [spread * 2, spread * 2 + 1].filter(folio => 1 <= folio <= @pages.size)
 }
 
 pub fn Book.pieces_on(self, folio: Int) -> List<Piece> {
+  claim result == if 1 <= folio <= @pages.size { shown_on(@pages[folio - 1], @poems) } else { [] }
+
   some(:verse(position, part)) = @page(folio) else return []
   @poems[position].pieces.filter(piece => piece.at.page == part)
 }

@@ -65,6 +65,20 @@ spec fn blank_rows(above: Row, below: Row) -> Int {
   if above.kind == :title and below.kind != :title { typed + 1 } else { typed }
 }
 
+// No piece is on an earlier page than one before it.
+pub spec fn is_in_page_order(pieces: [Piece]) -> Bool {
+  every later in 0..pieces.size {
+    every earlier in 0..later { pieces[earlier].at.page <= pieces[later].at.page }
+  }
+}
+
+pub proof fn paged_is_in_order(pieces: [Piece], depth: Int) {
+  require is_paged(pieces, depth)
+  claim is_in_page_order(pieces)
+
+  prove every i in 1..pieces.size { pieces[i - 1].at.page <= pieces[i].at.page }
+}
+
 pub proof fn stanza_is_laid(pieces: [Piece], stanza: Stanza, depth: Int) {
   require keeps_the_rules(pieces, stanza, depth) and is_unbroken(stanza.rows)
   claim is_laid(pieces, depth)

@@ -1,13 +1,21 @@
 // Takes one poem all the way from what was typed to its pages.
 import ./collection { Poem }
 import ./design { Design }
-import ./page_rules { are_neighbors, is_paged, paged_on, stanza_is_laid }
+import ./page_rules {
+  are_neighbors, is_in_page_order, is_paged, paged_is_in_order, paged_on, stanza_is_laid,
+}
 import ./paging { Piece, paginate }
 import ./setting { SetLine, set_lines }
 import ./stanzas { Row, rows_of, stanzas_of }
 import ./verse { read_lines }
 
-pub data SetPoem { key id: Int, name: Text, lines: List<SetLine>, pieces: List<Piece> }
+pub type SetPoem {
+  pub readonly key id: Int,
+  pub readonly name: Text,
+  pub readonly lines: List<SetLine>,
+  pub readonly pieces: List<Piece>,
+}
+  claim is_in_page_order(@pieces)
 
 pub fn set_poem(poem: Poem, design: Design) -> SetPoem {
   claim result.id == poem.id
@@ -21,6 +29,7 @@ pub fn set_poem(poem: Poem, design: Design) -> SetPoem {
 
   lines = set_lines(read_lines(poem.title, poem.text), design)
   pieces = pieces_of(lines.flat_map(rows_of), design.depth())
+  proof paged_is_in_order(pieces, design.depth())
   SetPoem { id: poem.id, name: poem.name(), lines, pieces }
 }
 
@@ -52,7 +61,18 @@ fn pieces_of(rows: [Row], depth: Int) -> List<Piece> {
 }
 
 // An empty poem has a page too, so that there's somewhere to see it as it's typed.
-pub fn SetPoem.page_count(self) -> Size { (@pieces.last()?.at.page else 0) + 1 }
+pub fn SetPoem.page_count(self) -> Size {
+  claim result == @extent()
+
+  (@pieces.last()?.at.page else 0) + 1
+}
+
+// The same count, for claims.
+pub spec fn SetPoem.extent(self) -> Int {
+  claim result >= 1 and every piece in @pieces { piece.at.page < result }
+
+  if @pieces.is_empty() { 1 } else { @pieces[@pieces.size - 1].at.page + 1 }
+}
 
 // The page of the poem, from 0, that has this row of the editor, or else the last line above it.
 pub fn SetPoem.page_of(self, source: Int) -> Size {

@@ -2,7 +2,12 @@
 // the left.
 
 pub fn spread_of(folio: Int) -> Int { folio / 2 }
-pub fn is_left(folio: Int) -> Bool { folio % 2 == 0 }
+
+pub fn is_left(folio: Int) -> Bool {
+  claim if folio >= 0 { result == (folio / 2 == (folio + 1) / 2) }
+
+  folio % 2 == 0
+}
 
 // Takes each poem's count of pages, and the first folio that's free.
 pub fn first_folios(lengths: [Size], first: Size) -> List<Size> {
