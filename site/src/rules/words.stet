@@ -1,4 +1,5 @@
 // Reads the words of one line, with their italics and the spaces between them.
+import ./letters { is_gap, read_letters }
 
 const spaces_in_tab = 4
 
@@ -8,11 +9,9 @@ pub data Run { text: Text, is_italic: Bool = false }
 // A line may be wrapped between two words, and never inside one. `spaces` come before it.
 pub data Word { spaces: Size, runs: List<Run> }
 
-data Letter { char: Char, is_escaped: Bool = false, is_italic: Bool = false }
-
 pub fn read_words(text: Str) -> List<Word> {
   var words = List<Word>(), spaces: Size = 0, previous: Char = ' '
-  for letter in with_italics(unescaped(text)) {
+  for letter in read_letters(text) {
     if is_gap(letter.char) {
       spaces += if letter.char == '\t' { spaces_in_tab } else { 1 }
       continue
@@ -50,8 +49,6 @@ fn add_text(edit runs: List<Run>, text: Str, is_italic: Bool) {
   }
 }
 
-fn is_gap(char: Char) -> Bool { char is ' ' | '\t' }
-
 // Chinese and Japanese have no spaces, and a dash is often typed without any.
 fn can_wrap_between(before: Char, after: Char) -> Bool {
   if before == '—' { return after is 'a'..='z' | 'A'..='Z' }
@@ -59,45 +56,3 @@ fn can_wrap_between(before: Char, after: Char) -> Bool {
 }
 
 fn is_ideograph(char: Char) -> Bool { char is '\u{3041}'..='\u{30fa}' | '\u{3400}'..='\u{9fff}' }
-
-// A backslash makes the mark after it an ordinary character. Before anything else, it's kept.
-fn unescaped(text: Str) -> List<Letter> {
-  var letters = List<Letter>(), is_after_backslash = false
-  for char in text.chars {
-    is_escaped = is_after_backslash and char is '*' | '>' | '#' | '~' | '\\'
-    if is_escaped { _ = letters.pop() }
-    letters.push(Letter { char, is_escaped })
-    is_after_backslash = char == '\\' and not is_escaped
-  }
-
-  letters
-}
-
-// Only a pair of stars that hugs its words is a mark. Any other star is the poet's, and stays.
-fn with_italics(letters: [Letter]) -> List<Letter> {
-  var styled = List<Letter>(), opening: Int? = none
-  for at, letter in letters {
-    if is_lone_star(letters, at) {
-      if opening is some(start) and not is_gap(letters[at - 1].char) {
-        _ = styled.remove(start)
-        for index in start..styled.size { styled[index].is_italic = true }
-        opening = none
-        continue
-      }
-
-      if letters.get(at + 1) is some(next) and not is_gap(next.char) { opening = styled.size }
-    }
-
-    styled.push(letter)
-  }
-
-  styled
-}
-
-fn is_lone_star(letters: [Letter], at: Int) -> Bool {
-  is_star(letters, at) and not is_star(letters, at - 1) and not is_star(letters, at + 1)
-}
-
-fn is_star(letters: [Letter], at: Int) -> Bool {
-  letters.get(at) is some(letter) and letter.char == '*' and not letter.is_escaped
-}

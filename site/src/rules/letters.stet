@@ -1,0 +1,171 @@
+// Takes the marks out of one line: the backslashes that escape, and the stars around italics.
+
+pub data Letter { char: Char, is_escaped: Bool = false, is_italic: Bool = false }
+
+pub fn read_letters(text: Str) -> List<Letter> {
+  claim is_read_from(result, text)
+
+  with_italics(unescaped(text))
+}
+
+// Putting the marks back gives just what was typed, and each of them was a true mark.
+pub spec fn is_read_from(letters: [Letter], text: Str) -> Bool {
+  opaque
+  starred = with_stars(letters)
+  with_backslashes(starred) == text.chars.remaining()
+    and has_true_escapes(starred)
+    and has_true_italics(letters)
+}
+
+spec fn with_backslashes(letters: [Letter]) -> [Char] {
+  letters.flat_map(letter => if letter.is_escaped { ['\\', letter.char] } else { [letter.char] })
+}
+
+// Sets the letters upright, with a star wherever italics began or ended.
+spec fn with_stars(letters: [Letter]) -> [Letter] {
+  starred_so_far(letters) + if is_italic_at(letters, letters.size - 1) { [star] } else { [] }
+}
+
+spec fn starred_so_far(letters: [Letter]) -> [Letter] {
+  last = letters.last() else return []
+  before = letters[..letters.size - 1]
+  mark = if last.is_italic != is_italic_at(before, before.size - 1) { [star] } else { [] }
+  starred_so_far(before) + mark + [Letter { ..last, is_italic: false }]
+}
+
+const star = Letter { char: '*' }
+
+spec fn is_italic_at(letters: [Letter], at: Int) -> Bool {
+  0 <= at < letters.size and letters[at].is_italic
+}
+
+// A backslash was taken out just where a mark followed it.
+spec fn has_true_escapes(letters: [Letter]) -> Bool {
+  every i, letter in letters {
+    is_after_backslash = i > 0 and letters[i - 1].char == '\\' and not letters[i - 1].is_escaped
+    if letter.char is '*' | '>' | '#' | '~' | '\\' {
+      not is_after_backslash
+    } else {
+      not letter.is_escaped
+    }
+  }
+}
+
+// Each star that was taken out touched a letter of its italics, and touched no other star.
+spec fn has_true_italics(letters: [Letter]) -> Bool {
+  every i in 0..letters.size + 1 {
+    if is_italic_at(letters, i - 1) != is_italic_at(letters, i) {
+      inside = if is_italic_at(letters, i) { letters[i] } else { letters[i - 1] }
+      inside.char is not ' ' | '\t'
+        and not is_star_at(letters, i - 1)
+        and not is_star_at(letters, i)
+    }
+  }
+}
+
+spec fn is_star_at(letters: [Letter], at: Int) -> Bool {
+  0 <= at < letters.size and letters[at].char == '*' and not letters[at].is_escaped
+}
+
+pub fn is_gap(char: Char) -> Bool { char is ' ' | '\t' }
+
+// A backslash makes the mark after it an ordinary character. Before anything else, it's kept.
+fn unescaped(text: Str) -> List<Letter> {
+  claim with_backslashes(result) == text.chars.remaining() and has_true_escapes(result)
+  claim every letter in result { not letter.is_italic }
+
+  var letters = List<Letter>(), is_after_backslash = false
+  for char in text.chars {
+    invariant with_backslashes(letters) + _rest.chars.remaining() == text.chars.remaining()
+    invariant has_true_escapes(letters) and every letter in letters { not letter.is_italic }
+    invariant is_after_backslash == (letters.last() == Letter { char: '\\' })
+
+    is_escaped = is_after_backslash and char is '*' | '>' | '#' | '~' | '\\'
+    if is_escaped { _ = letters.pop() }
+    letters.push(Letter { char, is_escaped })
+    is_after_backslash = char == '\\' and not is_escaped
+  }
+
+  letters
+}
+
+// Only a pair of stars that hugs its words is a mark. Any other star is the poet's, and stays.
+fn with_italics(letters: [Letter]) -> List<Letter> {
+  proved require every letter in letters { not letter.is_italic }
+  claim with_stars(result) == letters and has_true_italics(result)
+
+  var styled = List<Letter>(), opening: Int? = none
+  for at, letter in letters {
+    invariant with_stars(styled) == letters[..at] and has_true_italics(styled)
+    invariant if is_italic_at(styled, styled.size - 1) {
+      is_star_at(letters, at - 1) and not is_star_at(letters, at)
+    }
+
+    invariant if at > 0 and not is_italic_at(styled, styled.size - 1) {
+      styled.last() == letters[at - 1]
+    }
+
+    invariant (at == 0) == styled.is_empty()
+    invariant if opening is some(start) {
+      from = at - (styled.size - start)
+      0 <= start < styled.size
+        and from >= 0
+        and styled[start..] == letters[from..at]
+        and styled[start] == star
+        and not is_star_at(styled, start - 1)
+        and not is_italic_at(styled, start - 1)
+        and from + 1 < letters.size
+        and not is_star_at(letters, from + 1)
+        and letters[from + 1].char is not ' ' | '\t'
+    }
+
+    if is_lone_star(letters, at) {
+      if opening is some(start) and not is_gap(letters[at - 1].char) {
+        spec before = styled
+        _ = styled.remove(start)
+        for index in start..styled.size {
+          invariant styled.size == before.size - 1 and styled[..start] == before[..start]
+          invariant every i in start..styled.size {
+            styled[i] == Letter { ..before[i + 1], is_italic: i < index }
+          }
+
+          styled[index].is_italic = true
+        }
+
+        proof closes_italics(before, start, styled)
+        opening = none
+        continue
+      }
+
+      if letters.get(at + 1) is some(next) and not is_gap(next.char) { opening = styled.size }
+    }
+
+    styled.push(letter)
+  }
+
+  styled
+}
+
+fn is_lone_star(letters: [Letter], at: Int) -> Bool {
+  is_star(letters, at) and not is_star(letters, at - 1) and not is_star(letters, at + 1)
+}
+
+fn is_star(letters: [Letter], at: Int) -> Bool {
+  letters.get(at) is some(letter) and letter.char == '*' and not letter.is_escaped
+}
+
+// Slanting all that follows a star, and taking that star out, is the same as typing a second one.
+proof fn closes_italics(before: [Letter], start: Int, after: [Letter]) {
+  require 0 <= start < after.size and before.size == after.size + 1
+  require before[start] == star and not is_italic_at(before, start - 1)
+  require after[..start] == before[..start]
+  require every i in start..after.size {
+    not before[i + 1].is_italic and after[i] == Letter { ..before[i + 1], is_italic: true }
+  }
+
+  claim starred_so_far(after) == starred_so_far(before)
+
+  if after.size > start + 1 {
+    closes_italics(before[..after.size], start, after[..after.size - 1])
+  }
+}

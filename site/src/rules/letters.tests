@@ -1,0 +1,66 @@
+fn reading(text: Str) -> Text {
+  read_letters(text).map(it => shown(it.char, it.is_italic)).join("")
+}
+
+fn shown(char: Char, is_italic: Bool) -> Text {
+  if is_italic { "({char})" } else { "{char}" }
+}
+
+// A slow reader, which swaps each escape for a stand-in and then looks back from each star.
+fn plain_reading(text: Str) -> Text {
+  stand_ins = text.replace(`\\`, "B").replace(`\*`, "S").replace(`\>`, "G")
+  chars = " {stand_ins} ".char_list()
+  lone = List.filled_by(chars.size, at => at).filter(at => {
+    chars[at] == '*' and chars[at - 1] != '*' and chars[at + 1] != '*'
+  })
+
+  var pairs = List<(Int, Int)>()
+  for close in lone.filter(at => chars[at - 1] != ' ') {
+    after = pairs.last()?.1 else 0
+    if lone.last_where(at => after < at < close and chars[at + 1] != ' ') is some(open) {
+      pairs.push((open, close))
+    }
+  }
+
+  var read = ""
+  for at in 1..chars.size - 1 {
+    if pairs.any(((open, close)) => at == open or at == close) { continue }
+    char: Char = match chars[at] {
+      'B' => '\\'
+      'S' => '*'
+      'G' => '>'
+      else => chars[at]
+    }
+
+    read.add(shown(char, pairs.any(((open, close)) => open < at < close)))
+  }
+
+  read
+}
+
+test reading {
+  `*a a* a`     => "(a)( )(a) a"
+  `*a *a*`      => "*a (a)"
+  `*a* a* *a`   => "(a) a* *a"
+  `*a * a*`     => "(a)( )(*)( )(a)"
+  `**a** *a**`  => "**a** *a**"
+  `*\**`        => "(*)"
+  `\\*a*`       => `\(a)`
+  `\\\*a* \a \` => `\*a* \a \`
+  `\#\~\>`      => "#~>"
+}
+
+test "every short line of stars, backslashes and spaces reads as it does the slow way" {
+  var lines: List<Text> = [""]
+  for _ in 0..6 {
+    lines = lines.flat_map(line => ["a", " ", "*", `\`, ">"].map(char => line + char))
+    for line in lines { expect (line, reading(line)) == (line, plain_reading(line)) }
+  }
+}
+
+type Key = letter | space | star | backslash
+
+test "so does a long one" (keys: List<Key>) {
+  line = keys.map(key => ["a", " ", "*", `\`][Int(key)]).join("")
+  expect reading(line) == plain_reading(line)
+}
