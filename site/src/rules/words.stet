@@ -1,5 +1,8 @@
 // Reads the words of one line, with their italics and the spaces between them.
-import ./letters { is_gap, read_letters }
+import ./letters { Letter, is_gap, is_read_from, read_letters }
+import ./spelling {
+  are_whole, are_words_of, blanks, letter_glyphs, run_glyphs, spaces_are_blanks, spell, word_glyphs,
+}
 
 const spaces_in_tab = 4
 
@@ -10,18 +13,63 @@ pub data Run { text: Text, is_italic: Bool = false }
 pub data Word { spaces: Size, runs: List<Run> }
 
 pub fn read_words(text: Str) -> List<Word> {
+  claim are_words_of(result, text)
+
+  letters = read_letters(text)
+  words = words_of(letters)
+  prove is_read_from(letters, text) and spell(words, letters)
+  words
+}
+
+fn words_of(letters: [Letter]) -> List<Word> {
+  claim spell(result, letters) and are_whole(result)
+
   var words = List<Word>(), spaces: Size = 0, previous: Char = ' '
-  for letter in read_letters(text) {
+  spec var first = 0
+  spec var end = 0
+  for at, letter in letters {
+    invariant 0 <= first <= end <= at and words.is_empty() == (end == 0)
+    invariant every i in 0..at {
+      if i < first or i >= end { letters[i].char is ' ' | '\t' }
+    }
+
+    invariant are_whole(words)
+    invariant if end > 0 {
+      first < end
+        and letters[first].char is not ' ' | '\t'
+        and letters[end - 1].char is not ' ' | '\t'
+        and words.flat_map(word_glyphs) == letters[first..end].flat_map(letter_glyphs)
+        and letters[end..at].flat_map(letter_glyphs) == blanks(spaces)
+        and words[words.size - 1].runs.flat_map(run_glyphs).last()?.code == Int(previous)
+    }
+
     if is_gap(letter.char) {
       spaces += if letter.char == '\t' { spaces_in_tab } else { 1 }
       continue
     }
 
+    spec first = if words.is_empty() { at } else { first }
+    spec before = words
+    prove if end > 0 {
+      letters[first..at + 1].flat_map(letter_glyphs)
+        == words.flat_map(word_glyphs) + blanks(spaces) + letter_glyphs(letter)
+    }
+
+    spec end = at + 1
     if words.is_empty() or spaces > 0 or can_wrap_between(previous, letter.char) {
       words.push(Word { spaces: if words.is_empty() { 0 } else { spaces }, runs: [] })
     }
 
+    prove if before.size > 0 {
+      words.flat_map(word_glyphs) == before.flat_map(word_glyphs) + blanks(spaces)
+    }
+
+    spec opened = words
+    proof utf8_one(Int(letter.char))
     add_text(edit words[words.size - 1].runs, "{letter.char}", letter.is_italic)
+    prove word_glyphs(words[words.size - 1])
+      == word_glyphs(opened[opened.size - 1]) + letter_glyphs(letter)
+    prove words.flat_map(word_glyphs) == opened.flat_map(word_glyphs) + letter_glyphs(letter)
     (spaces, previous) = (0, letter.char)
   }
 
@@ -30,10 +78,38 @@ pub fn read_words(text: Str) -> List<Word> {
 
 // Joins words into as few runs as their italics allow, without the spaces before the first.
 pub fn joined(words: [Word]) -> List<Run> {
+  // So what's drawn has every letter, slant and space of the words.
+  claim if words.size > 0 and words[0].runs.size > 0 {
+    blanks(words[0].spaces) + result.flat_map(run_glyphs) == words.flat_map(word_glyphs)
+  }
+
   var runs = List<Run>()
-  for word in words {
-    if edit runs.last() is some(last) { last.text.add(" ".repeat(word.spaces)) }
-    for run in word.runs { add_text(edit runs, run.text, run.is_italic) }
+  for at, word in words {
+    invariant if at == 0 {
+      runs.is_empty()
+    } else if words[0].runs.size > 0 {
+      runs.size > 0
+        and blanks(words[0].spaces) + runs.flat_map(run_glyphs) == words[..at].flat_map(word_glyphs)
+    }
+
+    spec before = runs
+    if edit runs.last() is some(last) {
+      proof spaces_are_blanks(last.text, word.spaces, last.is_italic)
+      last.text.add(" ".repeat(word.spaces))
+    }
+
+    spec spaced = runs
+    prove if before.size > 0 {
+      spaced.flat_map(run_glyphs) == before.flat_map(run_glyphs) + blanks(word.spaces)
+    }
+
+    for done, run in word.runs {
+      invariant runs.flat_map(run_glyphs)
+        == spaced.flat_map(run_glyphs) + word.runs[..done].flat_map(run_glyphs)
+      invariant if done > 0 or spaced.size > 0 { runs.size > 0 }
+
+      add_text(edit runs, run.text, run.is_italic)
+    }
   }
 
   runs
@@ -42,7 +118,12 @@ pub fn joined(words: [Word]) -> List<Run> {
 pub fn plain_text(words: [Word]) -> Text { joined(words).map(run => run.text).join("") }
 
 fn add_text(edit runs: List<Run>, text: Str, is_italic: Bool) {
+  claim runs.size > 0
+  claim runs.flat_map(run_glyphs)
+    == (old runs).flat_map(run_glyphs) + run_glyphs(Run { text, is_italic })
+
   if edit runs.last() is some(last) and last.is_italic == is_italic {
+    proof utf8_chars_join(last.text, text)
     last.text.add(text)
   } else {
     runs.push(Run { text, is_italic })

@@ -42,3 +42,23 @@ test "nothing but marks and spaces is ever dropped" (text: Text) {
 fn without_marks(text: Str) -> List<Char> {
   text.char_list().filter(char => char is not '*' | '\\' | ' ' | '\t')
 }
+
+type Key = letter | space | star | backslash | step | section | note | dash | ideograph
+
+// A stretch of a line as the poet means it, which may be in italics.
+data Phrase { keys: List<Key>, is_italic: Bool }
+
+test "escaped stars and backslashes all come back, in italics or out" (phrases: List<Phrase>) {
+  var typed = "", meant = "", slanted = List<Text>()
+  for phrase in phrases {
+    keys = phrase.keys.map(key => ["a", " ", "*", `\`, ">", "#", "~", "—", "池"][Int(key)])
+    escaped = keys.map(key => if `*\>#~`.contains(key) { `\` + key } else { key }).join("")
+    star = if phrase.is_italic { "*" } else { "" }
+    typed.add("{star}({escaped}){star},")
+    meant.add("({keys.join("")}),")
+    if phrase.is_italic { slanted.push("({keys.join("")})") }
+  }
+
+  expect plain_text(read_words(typed)) == meant
+  expect italics(typed) == slanted
+}

@@ -1,0 +1,74 @@
+// What it means for words to be the poet's, for the claims on reading and joining them.
+import ./letters { Letter, is_read_from }
+import ./words { Run, Word }
+
+// The words have all that was typed but its marks, with the same italics and the same spaces
+// between them. No word is cut in two.
+pub spec fn are_words_of(words: [Word], text: Str) -> Bool {
+  opaque
+  are_whole(words)
+    and any letters: List<Letter> { is_read_from(letters, text) and spell(words, letters) }
+}
+
+// A character as it's printed, by its code point. A space has no slant.
+pub spec data Glyph { code: Int, is_italic: Bool }
+
+pub spec fn spell(words: [Word], letters: [Letter]) -> Bool {
+  opaque
+  first = letters.find_where(letter => letter.char is not ' ' | '\t') else return words.is_empty()
+  last = letters.find_last_where(letter => letter.char is not ' ' | '\t') else return false
+  words.flat_map(word_glyphs) == letters[first..last + 1].flat_map(letter_glyphs)
+}
+
+pub spec fn letter_glyphs(letter: Letter) -> [Glyph] {
+  if letter.char == '\t' { blanks(4) } else { [glyph(Int(letter.char), letter.is_italic)] }
+}
+
+pub spec fn word_glyphs(word: Word) -> [Glyph] {
+  blanks(word.spaces) + word.runs.flat_map(run_glyphs)
+}
+
+pub spec fn run_glyphs(run: Run) -> [Glyph] {
+  utf8_chars(run.text).map(code => glyph(code, run.is_italic))
+}
+
+spec fn glyph(code: Int, is_italic: Bool) -> Glyph {
+  Glyph { code, is_italic: is_italic and code != ' ' }
+}
+
+pub spec fn blanks(count: Int) -> [Glyph] {
+  decreases count
+  claim result.size == max(count, 0) and every it in result { it == glyph(' ', false) }
+
+  if count <= 0 { [] } else { blanks(count - 1) + [glyph(' ', false)] }
+}
+
+// A word has letters and no gap, and ends only at a space, after a dash or before an ideograph.
+pub spec fn are_whole(words: [Word]) -> Bool {
+  (every word in words { is_solid(word.runs.flat_map(run_glyphs)) }) and every i in 1..words.size {
+    words[i].spaces > 0
+      or may_part(words[i - 1].runs.flat_map(run_glyphs), words[i].runs.flat_map(run_glyphs))
+  }
+}
+
+spec fn is_solid(word: [Glyph]) -> Bool {
+  word.size > 0 and every it in word { it.code != ' ' and it.code != '\t' }
+}
+
+spec fn may_part(before: [Glyph], after: [Glyph]) -> Bool {
+  last = before.last() else return false
+  first = after.first() else return false
+  last.code == '—' or 0x3041 <= first.code <= 0x30fa or 0x3400 <= first.code <= 0x9fff
+}
+
+pub proof fn spaces_are_blanks(text: Str, count: Int, is_italic: Bool) {
+  require count >= 0
+  claim is_utf8(text.bytes + " ".bytes.repeat(count))
+  claim utf8_chars(text.bytes + " ".bytes.repeat(count)).map(code => glyph(code, is_italic))
+    == utf8_chars(text).map(code => glyph(code, is_italic)) + blanks(count)
+
+  if count > 0 {
+    spaces_are_blanks(text, count - 1, is_italic)
+    utf8_push(text.bytes + " ".bytes.repeat(count - 1), ' ')
+  }
+}
