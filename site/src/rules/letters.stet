@@ -3,22 +3,31 @@
 pub data Letter { char: Char, is_escaped: Bool = false, is_italic: Bool = false }
 
 pub fn read_letters(text: Str) -> List<Letter> {
-  claim is_read_from(result, text)
+  claim is_read_from(result, utf8_chars(text))
+  claim text.is_blank() or any letter in result { letter.char is not ' ' | '\t' }
 
-  with_italics(unescaped(text))
+  letters = with_italics(unescaped(text))
+  prove if every letter in letters { letter.char is ' ' | '\t' } { text.is_blank() } by {
+    gaps_are_blank(letters)
+  }
+
+  letters
 }
 
-// Putting the marks back gives just what was typed, and each of them was a true mark.
-pub spec fn is_read_from(letters: [Letter], text: Str) -> Bool {
+// Putting the marks back gives just what was typed, and each of them was a true mark. Claims take
+// a text as its code points.
+pub spec fn is_read_from(letters: [Letter], typed: [Int]) -> Bool {
   opaque
   starred = with_stars(letters)
-  with_backslashes(starred) == text.chars.remaining()
-    and has_true_escapes(starred)
-    and has_true_italics(letters)
+  with_backslashes(starred) == typed and has_true_escapes(starred) and has_true_italics(letters)
 }
 
-spec fn with_backslashes(letters: [Letter]) -> [Char] {
-  letters.flat_map(letter => if letter.is_escaped { ['\\', letter.char] } else { [letter.char] })
+spec fn with_backslashes(letters: [Letter]) -> [Int] {
+  letters.flat_map(letter => if letter.is_escaped {
+    [Int('\\'), Int(letter.char)]
+  } else {
+    [Int(letter.char)]
+  })
 }
 
 // Sets the letters upright, with a star wherever italics began or ended.
@@ -71,12 +80,12 @@ pub fn is_gap(char: Char) -> Bool { char is ' ' | '\t' }
 
 // A backslash makes the mark after it an ordinary character. Before anything else, it's kept.
 fn unescaped(text: Str) -> List<Letter> {
-  claim with_backslashes(result) == text.chars.remaining() and has_true_escapes(result)
+  claim with_backslashes(result) == utf8_chars(text) and has_true_escapes(result)
   claim every letter in result { not letter.is_italic }
 
   var letters = List<Letter>(), is_after_backslash = false
   for char in text.chars {
-    invariant with_backslashes(letters) + _rest.chars.remaining() == text.chars.remaining()
+    invariant with_backslashes(letters) + utf8_chars(_rest) == utf8_chars(text)
     invariant has_true_escapes(letters) and every letter in letters { not letter.is_italic }
     invariant is_after_backslash == (letters.last() == Letter { char: '\\' })
 
@@ -168,4 +177,19 @@ proof fn closes_italics(before: [Letter], start: Int, after: [Letter]) {
   if after.size > start + 1 {
     closes_italics(before[..after.size], start, after[..after.size - 1])
   }
+}
+
+proof fn gaps_are_blank(letters: [Letter]) {
+  require every letter in letters { letter.char is ' ' | '\t' }
+  require has_true_italics(letters) and has_true_escapes(with_stars(letters))
+  claim with_backslashes(with_stars(letters)).all(is_blank_char)
+
+  prove every i in 0..letters.size { not letters[i].is_italic }
+
+  upright_has_no_stars(letters)
+}
+
+proof fn upright_has_no_stars(letters: [Letter]) {
+  require every letter in letters { not letter.is_italic }
+  claim starred_so_far(letters) == letters
 }

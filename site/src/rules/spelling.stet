@@ -4,10 +4,10 @@ import ./words { Run, Word }
 
 // The words have all that was typed but its marks, with the same italics and the same spaces
 // between them. No word is cut in two.
-pub spec fn are_words_of(words: [Word], text: Str) -> Bool {
+pub spec fn are_words_of(words: [Word], typed: [Int]) -> Bool {
   opaque
   are_whole(words)
-    and any letters: List<Letter> { is_read_from(letters, text) and spell(words, letters) }
+    and any letters: List<Letter> { is_read_from(letters, typed) and spell(words, letters) }
 }
 
 // A character as it's printed, by its code point. A space has no slant.

@@ -1,4 +1,5 @@
 // Reads a typed poem into the poet's lines, and numbers them.
+import ./spelling { are_words_of }
 import ./words { Word, read_words }
 
 // A step is verse that carries on one row down from where the line before it ended. A note is a
@@ -34,21 +35,79 @@ pub fn with_plain_breaks(text: Str) -> Text {
 
 // Blank rows give no line, so a stanza break shows as a jump in `source`.
 pub fn read_lines(title: Str, text: Str) -> List<Line> {
+  // There's one line for the title and for each row that shows anything, in order, and no other.
+  spec rows = text.lines()
+  claim result.map(line => Int(line.source))
+    == (if title.is_blank() { [] } else { [0] })
+      + range_list(1, rows.size + 1).filter(source => not rows[source - 1].is_blank())
+  claim every later in 0..result.size {
+    every earlier in 0..later { result[earlier].source < result[later].source }
+  }
+
+  // Each has the words, the indent and the kind that were typed there.
+  claim every i, line in result {
+    is_as_typed(line, title, rows, i > 0 and result[i - 1].kind.is_verse)
+  }
+
   var lines = List<Line>()
   if not title.is_blank() {
     lines.push(Line { source: title_source, kind: :title, words: read_words(title) })
   }
 
   for index, row in text.lines() {
+    if row.is_blank() { continue }
     follows_verse = lines.last() is some(last) and last.kind.is_verse
-    line = read_line(row, index + 1, follows_verse)
-    if not line.words.is_empty() { lines.push(line) }
+    lines.push(read_line(row, index + 1, follows_verse))
   }
 
   lines
 }
 
+spec fn is_as_typed(line: Line, title: Str, rows: [Str], follows_verse: Bool) -> Bool {
+  if line.words.is_empty() or line.source > rows.size { return false }
+  if line.source > 0 {
+    return is_line_of(line, utf8_chars(rows[line.source - 1]), follows_verse)
+  }
+
+  line.kind == :title and line.indent == 0 and are_words_of(line.words, utf8_chars(title))
+}
+
+// A row is an indent that prints nothing, then perhaps a mark and a space, and then the words.
+spec fn is_line_of(line: Line, row: [Int], follows_verse: Bool) -> Bool {
+  opaque
+  start = row.find_where(code => spaces_in(code) is none) else return false
+  (indent, rest) = (row[..start], row[start..])
+  marked = kind_marked(rest)
+  line.indent == indent.sum(code => spaces_in(code) else 0)
+    and indent.all(is_blank_char)
+    and line.kind == (if marked == :step and not follows_verse { Kind.verse } else { marked })
+    and are_words_of(line.words, if marked == :verse { rest } else { rest[2..] })
+}
+
+spec fn spaces_in(code: Int) -> Int? {
+  match code {
+    ' ' | 0xa0 | 0x2002 => 1
+    '\t' | 0x2003 | 0x3000 => 2
+    0x200b | 0xfeff => 0
+    else => none
+  }
+}
+
+spec fn kind_marked(rest: [Int]) -> Kind {
+  if rest.size < 2 or rest[1] != ' ' or rest[2..].all(is_blank_char) { return :verse }
+  match rest[0] {
+    '>' => :step
+    '#' => :section
+    '~' => :note
+    else => :verse
+  }
+}
+
 fn read_line(row: Str, source: Size, follows_verse: Bool) -> Line {
+  proved require not row.is_blank()
+  claim result.source == source and result.words.size > 0
+  claim is_line_of(result, utf8_chars(row), follows_verse)
+
   (indent, rest) = split_indent(row)
   (marked, text) = split_mark(rest)
   kind = if marked == :step and not follows_verse { Kind.verse } else { marked }
@@ -56,10 +115,23 @@ fn read_line(row: Str, source: Size, follows_verse: Bool) -> Line {
 }
 
 fn split_indent(row: Str) -> (Size, Str) {
+  spec typed = utf8_chars(row)
+  spec start = typed.find_where(code => spaces_in(code) is none) else typed.size
+  claim result.0 == typed[..start].sum(code => spaces_in(code) else 0)
+  claim utf8_chars(result.1) == typed[start..]
+
   var indent: Size = 0, rest = row
+  spec var done = 0
   for char in row.chars {
+    invariant rest == _rest
+      and 0 <= done <= utf8_chars(row).size
+      and utf8_chars(rest) == utf8_chars(row)[done..]
+    invariant every code in utf8_chars(row)[..done] { spaces_in(code) is not none }
+    invariant indent == utf8_chars(row)[..done].sum(code => spaces_in(code) else 0)
+
     indent += indent_of(char) else break
     _ = rest.next_char()
+    spec done += 1
   }
 
   (indent, rest)
@@ -82,6 +154,9 @@ table mark_of(kind: Kind) -> Str {
 
 // A mark with no words after it is the poet's own character.
 fn split_mark(text: Str) -> (Kind, Str) {
+  claim result.0 == kind_marked(utf8_chars(text))
+  claim utf8_chars(result.1) == utf8_chars(text)[if result.0 == :verse { 0 } else { 2 }..]
+
   for kind in [Kind.step, Kind.section, Kind.note] {
     if text.strip_prefix(mark_of(kind)) is some(rest) and not rest.is_blank() {
       return (kind, rest)

@@ -21,6 +21,11 @@ test "pasted indents, blank rows and line endings are understood" {
   expect outline("\ta\r\n\u{a0} \r\n\u{a0}\u{2003}b") == ["1 verse 2 a", "3 verse 3 b"]
 }
 
+test "a row that shows nothing is a stanza break, whatever space it has" {
+  space = each("\u{2009}", " \u{202f}", "\u{2060}", "\u{c}", "\r\r")
+  expect outline("a\n{space}\nb") == ["1 verse 0 a", "3 verse 0 b"]
+}
+
 test "a mark that's alone, escaped or joined to a word is the poet's" {
   expect outline("~ \n\\> a\n#1 fan") == ["1 verse 0 ~", "2 verse 0 > a", "3 verse 0 #1 fan"]
 }

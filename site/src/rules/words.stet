@@ -13,11 +13,12 @@ pub data Run { text: Text, is_italic: Bool = false }
 pub data Word { spaces: Size, runs: List<Run> }
 
 pub fn read_words(text: Str) -> List<Word> {
-  claim are_words_of(result, text)
+  claim are_words_of(result, utf8_chars(text))
+  claim if not text.is_blank() { result.size > 0 }
 
   letters = read_letters(text)
   words = words_of(letters)
-  prove is_read_from(letters, text) and spell(words, letters)
+  prove is_read_from(letters, utf8_chars(text)) and spell(words, letters)
   words
 }
 
