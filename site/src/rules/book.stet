@@ -6,6 +6,7 @@ import ./page_rules { is_in_page_order, is_paged }
 import ./paging { Piece }
 import ./poem { SetPoem, set_poem }
 import ./spreads { first_folios, spread_of }
+import ./stanzas { has_opening }
 
 pub type Page =
   | blank
@@ -172,5 +173,18 @@ pub fn Book.pieces_on(self, folio: Int) -> List<Piece> {
 }
 
 pub fn Book.folio_of(self, position: Int, source: Int) -> Int {
+  require 0 <= position < @poems.size
+  claim if any line in @poems[position].lines { line.source == source } {
+    @opens_on(result, position, source)
+  }
+
   @folios[position] + @poems[position].page_of(source)
+}
+
+// That page belongs to this poem, and shows the first row of the line that was typed at `source`.
+pub spec fn Book.opens_on(self, folio: Int, position: Int, source: Int) -> Bool {
+  page = @pages.get(folio - 1) else return false
+  page is :verse(owner, _)
+    and owner == position
+    and any piece in shown_on(page, @poems) { has_opening(piece.rows, source) }
 }

@@ -2,9 +2,10 @@
 import fields
 import ./book { Book }
 import ./collection { Place }
+import ./poem { SetPoem }
 import ./setting { SetLine }
 import ./words { plain_text }
-import ./wrapping { Segment }
+import ./wrapping { Segment, exact_span }
 
 const words_before_wrap = 2
 
@@ -27,21 +28,51 @@ pub data ForcedWrap {
 pub ForcedWrap is fields.Fields
 
 pub fn forced_wraps(book: Book) -> List<ForcedWrap> {
+  // Every line that didn't fit is listed once, in the book's order, and no other is.
+  claim result.map(wrap => wrap.place) == book.poems.flat_map(forced_places)
+
+  // Each entry is true of its line.
+  claim every wrap in result { is_true_entry(wrap, book) }
+
   var wraps = List<ForcedWrap>()
-  for position in 0..book.poems.size { wraps.append(wraps_in(position, book)) }
+  for position in 0..book.poems.size {
+    invariant wraps.map(wrap => wrap.place) == book.poems[..position].flat_map(forced_places)
+    invariant every wrap in wraps { is_true_entry(wrap, book) }
+
+    wraps.append(wraps_in(position, book))
+  }
+
   wraps
+}
+
+spec fn forced_places(poem: SetPoem) -> [Place] {
+  poem.lines
+    .filter(line => line.gave_way())
+    .map(line => Place { poem: poem.id, source: line.source })
+}
+
+pub spec fn is_true_entry(wrap: ForcedWrap, book: Book) -> Bool {
+  opaque
+  any position, poem in book.poems {
+    any line in poem.lines { line.gave_way() and describes(wrap, line, position, book) }
+  }
+}
+
+// It leads to the line and to its page, and its cure is the least width with room for its reach.
+pub spec fn describes(wrap: ForcedWrap, line: SetLine, position: Int, book: Book) -> Bool {
+  poem = book.poems.get(position) else return false
+  room = (wrap.cure - book.design.inner - book.design.outer) * 1000
+  wrap.place == Place { poem: poem.id, source: line.source }
+    and book.opens_on(wrap.folio, position, line.source)
+    and room - 1000 < line.reach <= room
+    and wrap.is_moved == (line.segments[0].x < line.start)
+    and wrap.is_squeezed == line.segments.any(segment => segment.width < exact_span(segment.words))
 }
 
 fn wraps_in(position: Size, book: Book) -> List<ForcedWrap> {
   require position < book.poems.size
-
-  // Every line that didn't fit is listed once, with its own place and cure.
-  spec forced = book.poems[position].lines.filter(line => line.is_forced())
-  claim result.size == forced.size
-  claim every i, wrap in result {
-    is_linked = wrap.place.poem == book.poems[position].id and wrap.place.source == forced[i].source
-    is_linked and wrap.cure == book.design.width_for(forced[i].reach)
-  }
+  claim result.map(wrap => wrap.place) == forced_places(book.poems[position])
+  claim every wrap in result { is_true_entry(wrap, book) }
 
   lines = book.poems[position].lines.filter(line => line.is_forced())
   lines.map(line => describe(line, position, book))
@@ -58,6 +89,10 @@ pub fn width_without_wraps(book: Book) -> Int {
 }
 
 fn describe(line: SetLine, position: Int, book: Book) -> ForcedWrap {
+  require 0 <= position < book.poems.size
+  proved require book.poems[position].lines.has(line)
+  claim describes(result, line, position, book)
+
   poem = book.poems[position]
   wrapped = line.segments.filter(segment => segment.is_wrap).flat_map(segment => segment.words)
   ForcedWrap {

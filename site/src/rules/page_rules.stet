@@ -1,7 +1,7 @@
 // What a reader may rely on in a poem's finished pages. It's stated from the rows alone, and takes
 // nobody's word for where the stanzas are.
 import ./paging { Piece, Spot, keeps_the_rules }
-import ./stanzas { Row, Stanza, is_unbroken }
+import ./stanzas { Row, Stanza, has_opening, is_in_typed_order, is_unbroken }
 
 pub spec fn is_paged(pieces: [Piece], depth: Int) -> Bool {
   opaque
@@ -120,4 +120,30 @@ pub proof fn paged_on(pieces: [Piece], more: [Piece], depth: Int) {
   }
 
   claim is_paged(pieces + more, depth)
+}
+
+pub proof fn opens_in_a_piece(pieces: [Piece], source: Int) {
+  claim if has_opening(pieces.flat_map(piece => piece.rows), source) {
+    any piece in pieces { has_opening(piece.rows, source) }
+  }
+
+  if pieces.size > 0 { opens_in_a_piece(pieces[..pieces.size - 1], source) }
+}
+
+pub proof fn opens_in_order(pieces: [Piece]) {
+  require is_in_typed_order(pieces.flat_map(piece => piece.rows))
+  claim every later in 0..pieces.size {
+    every earlier in 0..later { opens_after(pieces[earlier], pieces[later]) }
+  } by {
+    is_slice(pieces, earlier)
+    is_slice(pieces, later)
+    prove pieces[..earlier].sum(piece => piece.rows.size) + pieces[earlier].rows.size
+      <= pieces[..later].sum(piece => piece.rows.size)
+  }
+}
+
+spec fn opens_after(earlier: Piece, later: Piece) -> Bool {
+  every above in earlier.rows {
+    every below in later.rows { not below.opens_line or above.source < below.source }
+  }
 }

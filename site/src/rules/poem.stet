@@ -2,11 +2,12 @@
 import ./collection { Poem }
 import ./design { Design }
 import ./page_rules {
-  are_neighbors, is_in_page_order, is_paged, paged_is_in_order, paged_on, stanza_is_laid,
+  are_neighbors, is_in_page_order, is_paged, opens_in_a_piece, opens_in_order, paged_is_in_order,
+  paged_on, stanza_is_laid,
 }
 import ./paging { Piece, paginate }
 import ./setting { SetLine, set_lines }
-import ./stanzas { Row, rows_of, stanzas_of }
+import ./stanzas { Row, all_rows, has_opening, is_in_typed_order, rows_of, stanzas_of }
 import ./verse { read_lines }
 
 pub type SetPoem {
@@ -15,7 +16,10 @@ pub type SetPoem {
   pub readonly lines: List<SetLine>,
   pub readonly pieces: List<Piece>,
 }
-  claim is_in_page_order(@pieces)
+  claim is_in_page_order(@pieces) and is_in_typed_order(@pieces.flat_map(piece => piece.rows))
+  claim every line in @lines {
+    has_opening(@pieces.flat_map(piece => piece.rows), line.source)
+  }
 
 pub fn set_poem(poem: Poem, design: Design) -> SetPoem {
   claim result.id == poem.id
@@ -28,7 +32,7 @@ pub fn set_poem(poem: Poem, design: Design) -> SetPoem {
   claim result.pieces == paginate(stanzas, design.depth()).flat_map(placed => placed.pieces)
 
   lines = set_lines(read_lines(poem.title, poem.text), design)
-  pieces = pieces_of(lines.flat_map(rows_of), design.depth())
+  pieces = pieces_of(all_rows(lines), design.depth())
   proof paged_is_in_order(pieces, design.depth())
   SetPoem { id: poem.id, name: poem.name(), lines, pieces }
 }
@@ -76,6 +80,12 @@ pub spec fn SetPoem.extent(self) -> Int {
 
 // The page of the poem, from 0, that has this row of the editor, or else the last line above it.
 pub fn SetPoem.page_of(self, source: Int) -> Size {
+  claim if any line in @lines { line.source == source } {
+    any piece in @pieces { piece.at.page == result and has_opening(piece.rows, source) }
+  }
+
+  proof opens_in_a_piece(@pieces, source)
+  proof opens_in_order(@pieces)
   piece = @pieces.last_where(it => it.rows.any(row => row.opens_line and row.source <= source))
     else return 0
   piece.at.page

@@ -5,7 +5,7 @@ import ./length { Length }
 import ./typeface { Font }
 import ./verse { Kind, Line, is_counted, line_numbers }
 import ./words { Word }
-import ./wrapping { Segment, SizedWord, is_wrapped, span, wrap }
+import ./wrapping { Segment, SizedWord, exact_span, is_wrapped, span, wrap }
 
 pub type SetLine {
   pub readonly source: Size,
@@ -26,7 +26,18 @@ pub fn SetLine.words(self) -> List<Word> {
 }
 
 // Whether the page had to do anything to make the line fit.
-pub fn SetLine.is_forced(self) -> Bool { @segments.size > 1 or @is_moved() or @is_squeezed() }
+pub fn SetLine.is_forced(self) -> Bool {
+  claim result == @gave_way()
+
+  @segments.size > 1 or @is_moved() or @is_squeezed()
+}
+
+// The same, for claims.
+pub spec fn SetLine.gave_way(self) -> Bool {
+  @segments.size > 1
+    or @segments[0].x < @start
+    or @segments[0].width < exact_span(@segments[0].words)
+}
 
 pub fn SetLine.is_moved(self) -> Bool { @segments[0].x < @start }
 

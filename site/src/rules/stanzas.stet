@@ -40,6 +40,42 @@ pub fn rows_of(line: SetLine) -> List<Row> {
   rows
 }
 
+pub fn all_rows(lines: [SetLine]) -> List<Row> {
+  proved require every later in 0..lines.size {
+    every earlier in 0..later { lines[earlier].source < lines[later].source }
+  }
+
+  claim result == lines.flat_map(rows_of)
+  claim is_in_typed_order(result)
+  claim every line in lines { has_opening(result, line.source) }
+
+  var rows = List<Row>()
+  for at, line in lines {
+    invariant rows == lines[..at].flat_map(rows_of) and is_in_typed_order(rows)
+    invariant every row in rows { at > 0 and row.source <= lines[at - 1].source }
+    invariant every i in 0..at { has_opening(rows, lines[i].source) }
+
+    spec before = rows.size
+    rows.append(rows_of(line))
+    prove rows[before].opens_line and rows[before].source == line.source
+  }
+
+  rows
+}
+
+// A line opens after every row of the lines that were typed above it, and before all the rest.
+pub spec fn is_in_typed_order(rows: [Row]) -> Bool {
+  every later in 0..rows.size {
+    every earlier in 0..later {
+      not rows[later].opens_line or rows[earlier].source < rows[later].source
+    }
+  }
+}
+
+pub spec fn has_opening(rows: [Row], source: Int) -> Bool {
+  any row in rows { row.opens_line and row.source == source }
+}
+
 pub fn stanzas_of(rows: [Row]) -> List<Stanza> {
   claim result.flat_map(stanza => stanza.rows) == rows
 

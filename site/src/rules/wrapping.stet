@@ -9,8 +9,16 @@ pub data SizedWord { word: Word, gap: Size, width: Size }
 pub data Segment { words: List<SizedWord>, x: Length, width: Length, is_wrap: Bool }
 
 pub fn span(words: [SizedWord]) -> Length {
+  claim result == exact_span(words)
+
   first = words.first() else return 0
   words.sum(word => word.gap + word.width) - first.gap
+}
+
+// The words' widths, and the gaps between them.
+pub spec fn exact_span(words: [SizedWord]) -> Int {
+  if words.is_empty() { return 0 }
+  words[0].width + words[1..].sum(word => word.gap + word.width)
 }
 
 // The line begins as near `start` as it can, and whatever doesn't fit hangs below it at `hang`.
