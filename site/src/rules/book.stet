@@ -28,6 +28,7 @@ pub type Book {
 pub fn set_book(collection: Collection) -> Book {
   // The book has each poem once and in order, set to the chosen design.
   claim result.design == collection.design and result.poems.size == collection.poems.size
+  claim every poem in collection.poems { set_poem(poem, collection.design) returns _ }
   claim every i, poem in result.poems { poem == set_poem(collection.poems[i], collection.design) }
   claim every poem in result.poems { is_paged(poem.pieces, collection.design.depth()) }
 

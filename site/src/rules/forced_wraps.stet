@@ -45,7 +45,7 @@ pub fn forced_wraps(book: Book) -> List<ForcedWrap> {
   wraps
 }
 
-spec fn forced_places(poem: SetPoem) -> [Place] {
+pub spec fn forced_places(poem: SetPoem) -> [Place] {
   poem.lines
     .filter(line => line.gave_way())
     .map(line => Place { poem: poem.id, source: line.source })
@@ -80,6 +80,15 @@ fn wraps_in(position: Size, book: Book) -> List<ForcedWrap> {
 
 // The narrowest page, in millimeters, on which nothing in the book wraps.
 pub fn width_without_wraps(book: Book) -> Int {
+  spec room = (result - book.design.inner - book.design.outer) * 1000
+  claim every poem in book.poems {
+    every line in poem.lines { line.reach <= room }
+  }
+
+  claim room == 0 or any poem in book.poems {
+    any line in poem.lines { line.reach > room - 1000 }
+  }
+
   var furthest = 0
   for poem in book.poems {
     for line in poem.lines { furthest = max(furthest, line.reach) }

@@ -23,6 +23,8 @@ pub type SetPoem {
 
 pub fn set_poem(poem: Poem, design: Design) -> SetPoem {
   claim result.id == poem.id
+  claim read_lines(poem.title, poem.text) returns _
+  claim set_lines(read_lines(poem.title, poem.text), design) returns _
   claim result.lines == set_lines(read_lines(poem.title, poem.text), design)
   claim result.pieces.flat_map(piece => piece.rows) == result.lines.flat_map(rows_of)
   claim is_paged(result.pieces, design.depth())

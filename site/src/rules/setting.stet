@@ -32,7 +32,7 @@ pub fn SetLine.is_forced(self) -> Bool {
   @segments.size > 1 or @is_moved() or @is_squeezed()
 }
 
-// The same, for claims.
+// The same as `is_forced`, for claims.
 pub spec fn SetLine.gave_way(self) -> Bool {
   @segments.size > 1
     or @segments[0].x < @start
@@ -84,7 +84,7 @@ pub fn set_lines(lines: [Line], design: Design) -> List<SetLine> {
   claim every line in result { is_between_margins(line, design.measure()) }
 
   // A line counts as forced just when its words don't fit where it should begin.
-  claim every line in result { line.is_forced() == is_too_long(line, design.measure()) }
+  claim every line in result { line.gave_way() == is_too_long(line, design.measure()) }
 
   // Its reach is where it would end if neither it nor the lines that it steps from had to give way.
   claim every i in 0..lines.size { result[i].reach == reach_of(lines, i, design) }
@@ -95,7 +95,7 @@ pub fn set_lines(lines: [Line], design: Design) -> List<SetLine> {
   // On a page with less room it's forced, unless it's a step from a line that has too little also.
   claim every i, line in result {
     follows_a_long_line = i > 0 and line.kind == :step and result[i - 1].reach > design.measure()
-    line.reach <= design.measure() or line.is_forced() or follows_a_long_line
+    line.reach <= design.measure() or line.gave_way() or follows_a_long_line
   }
 
   numbers = line_numbers(lines, design.counts_steps)
@@ -175,11 +175,11 @@ fn set_line(line: Line, number: Int, from: Origin, hang: Length, design: Design)
   claim is_same_line(result, line) and result.number == number and result.start == from.start
   claim is_wrapped(result.segments, from.start, hang, design.measure()) and result.hang == hang
   claim is_between_margins(result, design.measure())
-  claim result.is_forced() == is_too_long(result, design.measure())
+  claim result.gave_way() == is_too_long(result, design.measure())
   claim is_measured(result, design.font(line.kind))
   claim result.reach == from.unwrapped + length_of(line.words, design.font(line.kind))
   claim if from.start == from.unwrapped {
-    is_cured(result, design.measure()) and result.is_forced() == (result.reach > design.measure())
+    is_cured(result, design.measure()) and result.gave_way() == (result.reach > design.measure())
   }
 
   font = design.font(line.kind)
