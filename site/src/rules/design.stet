@@ -55,10 +55,20 @@ pub fn Design.trim(self) -> Trim? {
 
 pub fn Design.page_width(self) -> Length { from_millimeters(@width) }
 pub fn Design.page_height(self) -> Length { from_millimeters(@height) }
-pub fn Design.em(self) -> Length { from_points(@size) }
+
+pub fn Design.em(self) -> Length {
+  // The size is in tenths of a point, and 720 of those make an inch.
+  claim result * 720 <= @size.units * 25_400 < (result + 1) * 720
+
+  from_points(@size)
+}
 
 // The distance from one row to the next.
-pub fn Design.leading(self) -> Length { @em() * @spacing / 100 }
+pub fn Design.leading(self) -> Length {
+  claim result * 100 <= @em() * @spacing < (result + 1) * 100
+
+  @em() * @spacing / 100
+}
 
 // The width between the margins.
 pub fn Design.measure(self) -> Length {
@@ -73,6 +83,10 @@ fn Design.side_margins(self) -> Length { (@inner + @outer) * millimeter }
 pub fn Design.depth(self) -> Int {
   claim result >= 1
 
+  // That many end above the bottom margin, and one more wouldn't.
+  spec room = @height.units * 100 - (@top + @bottom) * 1000
+  claim result * @leading() <= room < (result + 1) * @leading()
+
   (@page_height() - (@top + @bottom) * millimeter) / @leading()
 }
 
@@ -85,6 +99,9 @@ pub fn Design.width_for(self, reach: Length) -> Int {
 }
 
 pub fn Design.font(self, kind: Kind) -> Font {
+  claim result.face == @face
+  claim if kind.is_verse { result.em == @em() and not result.is_italic }
+
   Font { face: @face, em: @em() * size_percent(kind) / 100, is_italic: kind == :note }
 }
 
@@ -106,6 +123,14 @@ pub fn Design.row_top(self, row: Int) -> Length { @top * millimeter + row * @lea
 pub fn Design.baseline(self, row: Int) -> Length { @row_top(row) + @leading() / 2 + @em() / 4 }
 
 pub fn Design.shows_number(self, kind: Kind, number: Int) -> Bool {
+  claim result
+    == (is_counted(kind, @counts_steps) and match @numbering {
+      :off => false
+      :each_line => true
+      :fifth => number % 5 == 0
+      :tenth => number % 10 == 0
+    })
+
   interval = @numbering.interval else return false
   is_counted(kind, @counts_steps) and number % interval == 0
 }

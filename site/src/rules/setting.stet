@@ -46,6 +46,9 @@ pub fn SetLine.is_squeezed(self) -> Bool {
 }
 
 fn SetLine.end(self) -> Length {
+  spec foot = @segments[@segments.size - 1]
+  claim result == foot.x + foot.width
+
   last = @segments[@segments.size - 1]
   last.x + last.width
 }

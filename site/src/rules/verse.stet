@@ -25,13 +25,21 @@ pub const title_source = 0
 
 // Word processors have other characters for a line break, and each one is the poet's.
 pub fn with_plain_breaks(text: Str) -> Text {
+  // It changes nothing but line breaks.
+  claim utf8_chars(result).filter(is_in_a_row) == utf8_chars(text).filter(is_in_a_row)
+
   var plain: Text = text
   for other in ["\r\n", "\r", "\u{b}", "\u{2028}", "\u{2029}"] {
+    invariant utf8_chars(plain).filter(is_in_a_row) == utf8_chars(text).filter(is_in_a_row)
+
+    proof utf8_chars_replaced(plain, other, "\n", is_in_a_row)
     plain = plain.replace(other, "\n")
   }
 
   plain
 }
+
+spec fn is_in_a_row(code: Int) -> Bool { code is not '\n' | '\r' | 0xb | 0x2028 | 0x2029 }
 
 // Blank rows give no line, so a stanza break shows as a jump in `source`.
 pub fn read_lines(title: Str, text: Str) -> List<Line> {

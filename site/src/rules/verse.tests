@@ -43,3 +43,17 @@ test "numbers skip headings and blank rows, and count steps only if asked" {
   expect line_numbers(lines, false) == [0, 1, 1, 1, 2]
   expect line_numbers(lines, true) == [0, 1, 2, 2, 3]
 }
+
+type Ending = unix | windows | old_mac | soft | line_separator | paragraph_separator
+
+test "each kind of line ending becomes one plain break" (rows: List<(Bool, Ending)>) {
+  var typed = "", plain = ""
+  for (has_words, ending) in rows {
+    // A space keeps one row's CR apart from the next one's LF, with which it would be one ending.
+    row = if has_words { "a" } else if typed.ends_with("\r") and ending == :unix { " " } else { "" }
+    typed.add(row + ["\n", "\r\n", "\r", "\u{b}", "\u{2028}", "\u{2029}"][Int(ending)])
+    plain.add("{row}\n")
+  }
+
+  expect with_plain_breaks(typed) == plain
+}
