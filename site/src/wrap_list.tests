@@ -27,6 +27,16 @@ test "a wrap's link opens its poem and its page, with the caret on its line" {
   expect rows_on(tab, 7) == ["the quick brown fox jumps", "over the dogs", "end"]
 }
 
+// A title's characters take 3.175 mm.
+test "a wrapped title is listed, and its link leads to the title's field" {
+  tab = open_poems(["a"])
+  tab.type("Poem title", long_line)
+  tab.click("Verse")
+  expect tab.texts(css(".wraps .cure")) == ["141 mm"]
+  tab.click("{long_line}, title")
+  expect tab.is_focused("Poem title")
+}
+
 test "a link scrolls the editor to a line far down" {
   tab = open_poems(["{stanzas_sized([90])}{long_line}"])
   tab.click("A, line 91")

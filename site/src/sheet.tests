@@ -1,0 +1,92 @@
+// Reads printed pages with a ruler, to see that each mark is beside what it's about.
+import test_tabs { BrowserTab, css }
+import ./helpers { long_line, open_collection }
+import ./rules/collection { Collection, Poem }
+import ./rules/typewriter { stanzas_sized, typewriter }
+
+with test_tabs
+
+fn print_poem(title: Str, text: Str) -> BrowserTab {
+  design = Design { ..typewriter(), numbering: :each_line }
+  tab = open_collection(Collection { design, poems: [Poem { id: 1, title, text }] })
+  tab.set_printing(true)
+  tab
+}
+
+// `row` is the one that its middle is in, from 0. The edges are in millimeters from the margin.
+data Seen { text: Text, row: Int, left: F64, right: F64 }
+
+// The margins are 10 mm at the side and 15 at the top, and each row takes 6.35.
+fn seen_on(tab: BrowserTab, folio: Int, selector: Str) -> List<Seen> {
+  sheet = ".printed [aria-label='Page {folio}']"
+  page = tab.bounding_box(css(sheet))
+  scale = 97.0 / page.width
+  texts = tab.texts(css("{sheet} {selector}"))
+  var seen = List<Seen>()
+  for at, box in tab.bounding_boxes(css("{sheet} {selector}")) {
+    row = (((box.y + box.height / 2.0 - page.y) * scale - 15.0) / 6.35).floor()
+    left = (box.x - page.x) * scale - 10.0
+    right = left + box.width * scale
+    seen.push(Seen {
+      text: texts[at],
+      row: row.to_int() else panic("it's on the page"),
+      left,
+      right,
+    })
+  }
+
+  seen
+}
+
+fn rows_seen(tab: BrowserTab, folio: Int, selector: Str) -> List<Text> {
+  seen_on(tab, folio, selector).map(seen => "{seen.row}: {seen.text}")
+}
+
+test "a stanza of three pages is marked just above and below its rows on each" {
+  tab = print_poem("A", stanzas_sized([3, 17, 2]))
+  expect rows_seen(tab, 4, ".continuation") == ["10: [stanza continues]"]
+  expect rows_seen(tab, 5, ".continuation") == ["-1: [stanza continued]", "10: [stanza continues]"]
+  expect rows_seen(tab, 6, ".continuation") == ["-1: [stanza continued]"]
+  expect rows_seen(tab, 6, ".words")
+    == ["0: line 18", "1: line 19", "2: line 20", "4: line 21", "5: line 22"]
+}
+
+test "a number is in the margin of its line's first row, and an arrow is just before its wrap" {
+  tab = print_poem("A", "one\n> a step\n\n\n      {long_line}\nthree")
+  expect rows_seen(tab, 4, ".words") == [
+    "0: A",
+    "2: one",
+    "3: a step",
+    "6: the quick brown fox jumps",
+    "7: over the dog",
+    "8: three",
+  ]
+
+  expect rows_seen(tab, 4, ".line-number") == ["2: 1", "6: 2", "8: 3"]
+  expect seen_on(tab, 4, ".line-number").all(number => -10.0 < number.left and number.right < 0.0)
+
+  // The line is three ems in and its wrap is five, at 4.23 mm each.
+  (arrows, wrap) = (seen_on(tab, 4, ".wrap-arrow"), seen_on(tab, 4, ".wrap .words")[0])
+  expect arrows.map(arrow => arrow.row) == [7] and (wrap.left - 21.17).abs() < 0.3
+  expect 16.5 < arrows[0].left and arrows[0].right < wrap.left
+}
+
+test "each kind of line is drawn in the size that it was measured in" {
+  letters = "abcdefghij"
+  tab = print_poem(letters, "~ {letters}\n# {letters}\n{letters}\n> {letters}")
+  expected = [
+    ("title", "15.00", 31.75), ("note", "10.80", 22.86), ("section", "12.00", 25.4),
+    ("verse", "12.00", 25.4), ("step", "12.00", 25.4),
+  ]
+  for (kind, points, width) in expected {
+    words = seen_on(tab, 4, ".set-{kind} .words")[0]
+    expect tab.attribute(css(".printed .set-{kind} .words"), "font-size") == points
+    expect (words.right - words.left - width).abs() < 0.3
+  }
+}
+
+test "a long title has one folio in the contents, beside its last row" {
+  tab = print_poem(long_line, "a")
+  expect rows_seen(tab, 3, ".words") == ["2: the quick brown fox jumps", "3: over the dog"]
+  expect rows_seen(tab, 3, ".contents-folio") == ["3: 4"]
+}
