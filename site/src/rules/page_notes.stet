@@ -1,6 +1,7 @@
 // Explains each page break that an editor might wonder about.
 import ./book { Book }
 import ./paging { Piece }
+import ./poem { SetPoem }
 
 pub data PageNote { folio: Int, text: Text }
 
@@ -17,7 +18,7 @@ pub fn page_notes(book: Book) -> List<PageNote> {
 
     for folio in first..first + poem.page_count() - 1 {
       pieces = book.pieces_on(folio)
-      if pieces.last() is some(last) and explain_break(last, poem.name) is some(text) {
+      if pieces.last() is some(last) and explain_break(last, poem) is some(text) {
         notes.push(PageNote { folio, text })
       }
     }
@@ -27,12 +28,19 @@ pub fn page_notes(book: Book) -> List<PageNote> {
 }
 
 // `last` ends a page in the middle of a poem. A plain break between stanzas needs no note.
-fn explain_break(last: Piece, poem: Str) -> Text? {
+fn explain_break(last: Piece, poem: SetPoem) -> Text? {
   if last.continues {
     number = (try last.rows.last()).number
-    return "A stanza of {poem} is longer than a page, so it’s split after line {number}."
+    return "A stanza of {poem.name} is longer than a page, so it’s split after line {number}."
   }
 
-  if last.rows.any(row => row.kind.is_verse) { return none }
-  "A heading of {poem} ends the page, so that the stanza under it stays whole."
+  if has_verse(last) { return none }
+  under = poem.pieces.first_where(piece => piece.at.page > last.at.page and has_verse(piece))
+  if under?.continues == true {
+    return "A heading of {poem.name} ends the page, since the long stanza under it can’t begin well there."
+  }
+
+  "A heading of {poem.name} ends the page, so that the stanza under it stays whole."
 }
+
+fn has_verse(piece: Piece) -> Bool { piece.rows.any(row => row.kind.is_verse) }
