@@ -35,12 +35,7 @@ pub fn forced_wraps(book: Book) -> List<ForcedWrap> {
   claim every wrap in result { is_true_entry(wrap, book) }
 
   var wraps = List<ForcedWrap>()
-  for position in 0..book.poems.size {
-    invariant wraps.map(wrap => wrap.place) == book.poems[..position].flat_map(forced_places)
-    invariant every wrap in wraps { is_true_entry(wrap, book) }
-
-    wraps.append(wraps_in(position, book))
-  }
+  for position in 0..book.poems.size { wraps.append(wraps_in(position, book)) }
 
   wraps
 }

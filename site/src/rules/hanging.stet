@@ -52,9 +52,7 @@ pub fn poets_indents(poem: [Line], design: Design) -> List<Length> {
   claim are_indents_of(result, poem, design)
 
   var indents = List<Length>()
-  for at, line in poem {
-    invariant are_indents_of(indents, poem[..at], design)
-
+  for line in poem {
     indent = indent_of(line, design)
     if line.kind == :verse and not indents.has(indent) { indents.push(indent) }
   }

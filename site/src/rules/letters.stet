@@ -1,5 +1,7 @@
 // Takes the marks out of one line: the backslashes that escape, and the stars around italics.
 
+part proofs/letters
+
 pub data Letter { char: Char, is_escaped: Bool = false, is_italic: Bool = false }
 
 pub fn read_letters(text: Str) -> List<Letter> {
@@ -110,10 +112,6 @@ fn with_italics(letters: [Letter]) -> List<Letter> {
       is_star_at(letters, at - 1) and not is_star_at(letters, at)
     }
 
-    invariant if at > 0 and not is_italic_at(styled, styled.size - 1) {
-      styled.last() == letters[at - 1]
-    }
-
     invariant (at == 0) == styled.is_empty()
     invariant if opening is some(start) {
       from = at - (styled.size - start)
@@ -132,14 +130,7 @@ fn with_italics(letters: [Letter]) -> List<Letter> {
       if opening is some(start) and not is_gap(letters[at - 1].char) {
         spec before = styled
         _ = styled.remove(start)
-        for index in start..styled.size {
-          invariant styled.size == before.size - 1 and styled[..start] == before[..start]
-          invariant every i in start..styled.size {
-            styled[i] == Letter { ..before[i + 1], is_italic: i < index }
-          }
-
-          styled[index].is_italic = true
-        }
+        for index in start..styled.size { styled[index].is_italic = true }
 
         proof closes_italics(before, start, styled)
         opening = none
@@ -161,35 +152,4 @@ fn is_lone_star(letters: [Letter], at: Int) -> Bool {
 
 fn is_star(letters: [Letter], at: Int) -> Bool {
   letters.get(at) is some(letter) and letter.char == '*' and not letter.is_escaped
-}
-
-// Slanting all that follows a star, and taking that star out, is the same as typing a second one.
-proof fn closes_italics(before: [Letter], start: Int, after: [Letter]) {
-  require 0 <= start < after.size and before.size == after.size + 1
-  require before[start] == star and not is_italic_at(before, start - 1)
-  require after[..start] == before[..start]
-  require every i in start..after.size {
-    not before[i + 1].is_italic and after[i] == Letter { ..before[i + 1], is_italic: true }
-  }
-
-  claim starred_so_far(after) == starred_so_far(before)
-
-  if after.size > start + 1 {
-    closes_italics(before[..after.size], start, after[..after.size - 1])
-  }
-}
-
-proof fn gaps_are_blank(letters: [Letter]) {
-  require every letter in letters { letter.char is ' ' | '\t' }
-  require has_true_italics(letters) and has_true_escapes(with_stars(letters))
-  claim with_backslashes(with_stars(letters)).all(is_blank_char)
-
-  prove every i in 0..letters.size { not letters[i].is_italic }
-
-  upright_has_no_stars(letters)
-}
-
-proof fn upright_has_no_stars(letters: [Letter]) {
-  require every letter in letters { not letter.is_italic }
-  claim starred_so_far(letters) == letters
 }

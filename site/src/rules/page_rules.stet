@@ -1,7 +1,9 @@
 // What a reader may rely on in a poem's finished pages. It's stated from the rows alone, and takes
 // nobody's word for where the stanzas are.
 import ./paging { Piece, Spot, keeps_the_rules }
-import ./stanzas { Row, Stanza, has_opening, is_in_typed_order, is_unbroken }
+import ./stanzas { Row, Stanza, is_in_typed_order, is_unbroken }
+
+part proofs/page_rules
 
 pub spec fn is_paged(pieces: [Piece], depth: Int) -> Bool {
   opaque
@@ -69,81 +71,5 @@ spec fn blank_rows(above: Row, below: Row) -> Int {
 pub spec fn is_in_page_order(pieces: [Piece]) -> Bool {
   every later in 0..pieces.size {
     every earlier in 0..later { pieces[earlier].at.page <= pieces[later].at.page }
-  }
-}
-
-pub proof fn paged_is_in_order(pieces: [Piece], depth: Int) {
-  require is_paged(pieces, depth)
-  claim is_in_page_order(pieces)
-
-  prove every i in 1..pieces.size { pieces[i - 1].at.page <= pieces[i].at.page }
-}
-
-pub proof fn stanza_is_laid(pieces: [Piece], stanza: Stanza, depth: Int) {
-  require keeps_the_rules(pieces, stanza, depth) and is_unbroken(stanza.rows)
-  claim is_laid(pieces, depth)
-  claim pieces[0].rows[0] == stanza.rows[0]
-  claim pieces[pieces.size - 1].rows.last() == stanza.rows.last()
-
-  is_slice(pieces, 0)
-  is_slice(pieces, pieces.size - 1)
-  prove every i in 0..pieces.size { is_sound(pieces[i], depth) } by { is_slice(pieces, i) }
-  prove every i in 1..pieces.size { are_neighbors(pieces[i - 1], pieces[i], depth) } by {
-    is_slice(pieces, i - 1)
-    is_slice(pieces, i)
-  }
-
-  prove splits_only_long_stanzas(pieces, depth)
-}
-
-proof fn is_slice(pieces: [Piece], at: Int) {
-  require 0 <= at < pieces.size
-
-  spec rows = pieces.flat_map(piece => piece.rows)
-  spec from = pieces[..at].sum(piece => piece.rows.size)
-  claim rows.size == pieces.sum(piece => piece.rows.size)
-  claim 0 <= from and from + pieces[at].rows.size <= rows.size
-  claim every i, row in pieces[at].rows { row == rows[from + i] }
-
-  prove rows
-    == pieces[..at].flat_map(piece => piece.rows)
-      + pieces[at].rows
-      + pieces[at + 1..].flat_map(piece => piece.rows)
-}
-
-pub proof fn paged_on(pieces: [Piece], more: [Piece], depth: Int) {
-  require is_paged(pieces, depth) and is_laid(more, depth)
-  require if pieces.last() is some(last) {
-    are_neighbors(last, more[0], depth)
-  } else {
-    more[0].at == Spot { page: 0, row: 0 }
-  }
-
-  claim is_paged(pieces + more, depth)
-}
-
-pub proof fn opens_in_a_piece(pieces: [Piece], source: Int) {
-  claim if has_opening(pieces.flat_map(piece => piece.rows), source) {
-    any piece in pieces { has_opening(piece.rows, source) }
-  }
-
-  if pieces.size > 0 { opens_in_a_piece(pieces[..pieces.size - 1], source) }
-}
-
-pub proof fn opens_in_order(pieces: [Piece]) {
-  require is_in_typed_order(pieces.flat_map(piece => piece.rows))
-  claim every later in 0..pieces.size {
-    every earlier in 0..later { opens_after(pieces[earlier], pieces[later]) }
-  } by {
-    is_slice(pieces, earlier)
-    is_slice(pieces, later)
-    prove pieces[..earlier].sum(piece => piece.rows.size) + pieces[earlier].rows.size
-      <= pieces[..later].sum(piece => piece.rows.size)
-  }
-}
-
-spec fn opens_after(earlier: Piece, later: Piece) -> Bool {
-  every above in earlier.rows {
-    every below in later.rows { not below.opens_line or above.source < below.source }
   }
 }

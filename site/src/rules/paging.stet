@@ -202,9 +202,7 @@ fn opening_rows(stanza: Stanza, depth: Int) -> Int {
   claim result == room_alone(stanza, depth)
 
   if stanza.rows.size <= depth { return stanza.rows.size }
-  for at in 1..depth + 1 {
-    invariant first_clean_cut(stanza.rows, at, depth) == room_alone(stanza, depth)
-
+  for at in 1..=depth {
     if cost_of_cut(stanza.rows, at) == 0 { return at }
   }
 

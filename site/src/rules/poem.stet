@@ -2,8 +2,8 @@
 import ./collection { Poem }
 import ./design { Design }
 import ./page_rules {
-  are_neighbors, is_in_page_order, is_paged, opens_in_a_piece, opens_in_order, paged_is_in_order,
-  paged_on, stanza_is_laid,
+  are_neighbors, is_in_page_order, is_paged, opens_in_order, paged_is_in_order, paged_on,
+  stanza_is_laid,
 }
 import ./paging { Piece, paginate }
 import ./setting { SetLine, set_lines }
@@ -23,9 +23,13 @@ pub type SetPoem {
 
 pub fn set_poem(poem: Poem, design: Design) -> SetPoem {
   claim result.id == poem.id
+
+  // These calls return, so a proof may rely on all that they claim.
   claim read_lines(poem.title, poem.text) returns _
   claim set_lines(read_lines(poem.title, poem.text), design) returns _
   claim result.lines == set_lines(read_lines(poem.title, poem.text), design)
+
+  // The pages have every row of those lines, and keep the rules on stanzas and their marks.
   claim result.pieces.flat_map(piece => piece.rows) == result.lines.flat_map(rows_of)
   claim is_paged(result.pieces, design.depth())
 
@@ -55,8 +59,6 @@ fn pieces_of(rows: [Row], depth: Int) -> List<Piece> {
     proof stanza_is_laid(placed.pieces, stanzas[at], depth)
     prove if at > 0 {
       are_neighbors(pieces[pieces.size - 1], placed.pieces[0], depth)
-    } by {
-      stanza_is_laid(placements[at - 1].pieces, stanzas[at - 1], depth)
     }
 
     proof paged_on(pieces, placed.pieces, depth)
@@ -86,7 +88,6 @@ pub fn SetPoem.page_of(self, source: Int) -> Size {
     any piece in @pieces { piece.at.page == result and has_opening(piece.rows, source) }
   }
 
-  proof opens_in_a_piece(@pieces, source)
   proof opens_in_order(@pieces)
   piece = @pieces.last_where(it => it.rows.any(row => row.opens_line and row.source <= source))
     else return 0

@@ -50,11 +50,7 @@ pub fn all_rows(lines: [SetLine]) -> List<Row> {
   claim every line in lines { has_opening(result, line.source) }
 
   var rows = List<Row>()
-  for at, line in lines {
-    invariant rows == lines[..at].flat_map(rows_of) and is_in_typed_order(rows)
-    invariant every row in rows { at > 0 and row.source <= lines[at - 1].source }
-    invariant every i in 0..at { has_opening(rows, lines[i].source) }
-
+  for line in lines {
     spec before = rows.size
     rows.append(rows_of(line))
     prove rows[before].opens_line and rows[before].source == line.source

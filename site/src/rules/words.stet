@@ -1,5 +1,5 @@
 // Reads the words of one line, with their italics and the spaces between them.
-import ./letters { Letter, is_gap, is_read_from, read_letters }
+import ./letters { Letter, is_gap, read_letters }
 import ./spelling {
   are_whole, are_words_of, blanks, letter_glyphs, run_glyphs, spaces_are_blanks, spell, word_glyphs,
 }
@@ -16,16 +16,15 @@ pub fn read_words(text: Str) -> List<Word> {
   claim are_words_of(result, utf8_chars(text))
   claim if not text.is_blank() { result.size > 0 }
 
-  letters = read_letters(text)
-  words = words_of(letters)
-  prove is_read_from(letters, utf8_chars(text)) and spell(words, letters)
-  words
+  words_of(read_letters(text))
 }
 
 fn words_of(letters: [Letter]) -> List<Word> {
   claim spell(result, letters) and are_whole(result)
 
   var words = List<Word>(), spaces: Size = 0, previous: Char = ' '
+
+  // The words so far spell `letters[first..end]`, and only gaps have come before or since.
   spec var first = 0
   spec var end = 0
   for at, letter in letters {

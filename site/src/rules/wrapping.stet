@@ -45,7 +45,6 @@ pub fn wrap(words: [SizedWord], start: Length, hang: Length, measure: Length) ->
 
   var segments = List<Segment>(), done = 0
   while done < words.size {
-    invariant (done == 0) == segments.is_empty() and is_wrapped(segments, start, hang, measure)
     invariant if 0 < done < words.size {
       is_full(
         segments[segments.size - 1],

@@ -55,16 +55,10 @@ proof fn is_empty_if_all_fit(today: Book, other: Book, left: [ForcedWrap]) {
     every line in poem.lines { line.reach <= measure }
   }
 
-  if left.size > 0 {
-    prove is_true_entry(left[0], other)
-    prove any p, poem in today.poems {
-      any i, line in poem.lines { line.reach > measure }
-    }
-  } else {
+  if left.is_empty() {
     prove every p, poem in today.poems {
       every i, line in poem.lines { line.reach <= measure }
     } by {
-      prove forced_places(other.poems[p]).is_empty()
       if line.reach > measure { has_a_forced_line(other.poems[p].lines, i, measure) }
     }
   }
