@@ -35,8 +35,8 @@ fn explain_break(last: Piece, poem: SetPoem) -> Text? {
   }
 
   if has_verse(last) { return none }
-  under = poem.pieces.first_where(piece => piece.at.page > last.at.page and has_verse(piece))
-  if under?.continues == true {
+  if poem.pieces.first_where(it => it.at.page > last.at.page and has_verse(it)) is some(under)
+      and under.continues {
     return "A heading of {poem.name} ends the page, since the long stanza under it can’t begin well there."
   }
 
