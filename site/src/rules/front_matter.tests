@@ -21,3 +21,27 @@ test "the contents keep the stars that the poet escaped" {
   expect plain_text(entry(book_of(`\*sigh\*`, "a"))) == "*sigh*"
   expect plain_text(entry(book_of("", `f\*ck and sh\*t`))) == "‘f*ck and sh*t’"
 }
+
+type Key = letter | space | star | backslash | section | dash
+
+test "an entry has the letters and italics that its poem opens with" (
+  keys: List<Key>,
+  is_titled: Bool,
+) {
+  typed = "a" + keys.map(key => ["a", " ", "*", `\`, "#", "—"][Int(key)]).join("")
+  book = if is_titled { book_of(typed, "b") } else { book_of("", "~ for Ann\n{typed}\nb") }
+  opening = slants(book.poems[0].lines[if is_titled { 0 } else { 1 }].words())
+  expect slants(entry(book)) == if is_titled { opening } else { "‘{opening}’" }
+}
+
+// Each italic letter is in brackets.
+fn slants(words: [Word]) -> Text {
+  var text = ""
+  for run in joined(words) {
+    for char in run.text.chars {
+      text.add(if run.is_italic and char != ' ' { "({char})" } else { "{char}" })
+    }
+  }
+
+  text
+}
