@@ -10,7 +10,7 @@ data Entry { id: Int, name: Text, folio: Int, is_open: Bool }
 
 live entries = List.filled_by(desk.book.poems.size, at => Entry {
   id: desk.book.poems[at].id,
-  name: desk.book.poems[at].name,
+  name: desk.book.poems[at].name(),
   folio: desk.book.folios[at],
   is_open: at == desk.position,
 })

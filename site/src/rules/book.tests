@@ -6,7 +6,7 @@ fn outline(book: Book) -> Text {
     :blank => "-"
     :title(..) => "title"
     :contents(_) => "contents"
-    :verse(position, _) => book.poems[position].name
+    :verse(position, _) => book.poems[position].name()
   })
 
   names.join(" ")

@@ -2,7 +2,7 @@
 import json { Json }
 import ./design { Design }
 import ./verse { read_lines }
-import ./words { plain_text, read_words }
+import ./words { Run, Word, plain_text, read_words }
 
 pub data Poem { key id: Int, title: Text = "", text: Text = "" }
 pub Poem is Json
@@ -23,12 +23,17 @@ pub Collection is Json
 pub data Place { poem: Int, source: Int }
 
 // A poem without a title goes by its first line.
-pub fn Poem.name(self) -> Text {
-  if not @title.is_blank() { return plain_text(read_words(@title)) }
+pub fn Poem.name_words(self) -> List<Word> {
+  if not @title.is_blank() { return read_words(@title) }
   lines = read_lines("", @text)
-  first = lines.first_where(line => line.kind.is_verse) else return "Untitled"
-  "‘{plain_text(first.words)}’"
+  first = lines.first_where(line => line.kind.is_verse) else return read_words("Untitled")
+  var words = copy first.words
+  words[0].runs.insert(0, Run { text: "‘" })
+  words[words.size - 1].runs.push(Run { text: "’" })
+  words
 }
+
+pub fn Poem.name(self) -> Text { plain_text(@name_words()) }
 
 pub fn Collection.position(self, id: Int) -> Int? { @poems.find_where(poem => poem.id == id) }
 

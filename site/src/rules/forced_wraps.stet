@@ -101,7 +101,7 @@ fn describe(line: SetLine, position: Int, book: Book) -> ForcedWrap {
   wrapped = line.segments.filter(segment => segment.is_wrap).flat_map(segment => segment.words)
   ForcedWrap {
     place: Place { poem: poem.id, source: line.source },
-    poem: poem.name,
+    poem: poem.name(),
     line: line_name(line),
     folio: book.folio_of(position, line.source),
     kept: last_kept(line.segments[0]),

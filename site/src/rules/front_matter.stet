@@ -4,7 +4,7 @@ import ./length { Length }
 import ./poem { SetPoem }
 import ./setting { size_word }
 import ./typeface { Font }
-import ./words { read_words }
+import ./words { Word, read_words }
 import ./wrapping { Segment, wrap }
 
 // The heading of the contents, and the blank row under it.
@@ -19,7 +19,7 @@ pub data Display { font: Font, segments: List<Segment> }
 // Centers the text, in type of `percent` times the book's size.
 pub fn display(text: Str, percent: Int, design: Design) -> Display {
   font = Font { face: design.face, em: design.em() * percent / 100 }
-  var segments = wrap_text(text, font, 0, design.measure())
+  var segments = wrap_words(read_words(text), font, 0, design.measure())
   for edit segment in segments { segment.x = (design.measure() - segment.width) / 2 }
   Display { font, segments }
 }
@@ -28,7 +28,7 @@ pub fn contents_pages(poems: [SetPoem], design: Design) -> List<List<ContentsRow
   room = max(design.measure() - folio_room_in_ems * design.em(), design.measure() / 2)
   var rows = List<ContentsRow>()
   for position, poem in poems {
-    segments = wrap_text(poem.name, design.font(:verse), design.em(), room)
+    segments = wrap_words(poem.name_words, design.font(:verse), design.em(), room)
     for at, segment in segments {
       rows.push(ContentsRow { position, segment, has_folio: at == segments.size - 1 })
     }
@@ -39,7 +39,7 @@ pub fn contents_pages(poems: [SetPoem], design: Design) -> List<List<ContentsRow
   pages
 }
 
-fn wrap_text(text: Str, font: Font, hang: Length, measure: Length) -> List<Segment> {
-  sized = read_words(text).map(word => size_word(word, font))
+fn wrap_words(words: [Word], font: Font, hang: Length, measure: Length) -> List<Segment> {
+  sized = words.map(word => size_word(word, font))
   if sized.is_empty() { [] } else { wrap(sized, 0, hang, measure) }
 }

@@ -12,7 +12,7 @@ pub fn page_notes(book: Book) -> List<PageNote> {
     if book.page(first - 1) is some(:blank) {
       notes.push(PageNote {
         folio: first - 1,
-        text: "Left blank, so that {poem.name} is on one spread.",
+        text: "Left blank, so that {poem.name()} is on one spread.",
       })
     }
 
@@ -31,16 +31,16 @@ pub fn page_notes(book: Book) -> List<PageNote> {
 fn explain_break(last: Piece, poem: SetPoem) -> Text? {
   if last.continues {
     number = (try last.rows.last()).number
-    return "A stanza of {poem.name} is longer than a page, so it’s split after line {number}."
+    return "A stanza of {poem.name()} is longer than a page, so it’s split after line {number}."
   }
 
   if has_verse(last) { return none }
   if poem.pieces.first_where(it => it.at.page > last.at.page and has_verse(it)) is some(under)
       and under.continues {
-    return "A heading of {poem.name} ends the page, since the long stanza under it can’t begin well there."
+    return "A heading of {poem.name()} ends the page, since the long stanza under it can’t begin well there."
   }
 
-  "A heading of {poem.name} ends the page, so that the stanza under it stays whole."
+  "A heading of {poem.name()} ends the page, so that the stanza under it stays whole."
 }
 
 fn has_verse(piece: Piece) -> Bool { piece.rows.any(row => row.kind.is_verse) }

@@ -9,10 +9,11 @@ import ./paging { Piece, paginate }
 import ./setting { SetLine, set_lines }
 import ./stanzas { Row, all_rows, has_opening, is_in_typed_order, rows_of, stanzas_of }
 import ./verse { read_lines }
+import ./words { Word, plain_text }
 
 pub type SetPoem {
   pub readonly key id: Int,
-  pub readonly name: Text,
+  pub readonly name_words: List<Word>,
   pub readonly lines: List<SetLine>,
   pub readonly pieces: List<Piece>,
 }
@@ -40,7 +41,7 @@ pub fn set_poem(poem: Poem, design: Design) -> SetPoem {
   lines = set_lines(read_lines(poem.title, poem.text), design)
   pieces = pieces_of(all_rows(lines), design.depth())
   proof paged_is_in_order(pieces, design.depth())
-  SetPoem { id: poem.id, name: poem.name(), lines, pieces }
+  SetPoem { id: poem.id, name_words: poem.name_words(), lines, pieces }
 }
 
 fn pieces_of(rows: [Row], depth: Int) -> List<Piece> {
@@ -67,6 +68,8 @@ fn pieces_of(rows: [Row], depth: Int) -> List<Piece> {
 
   pieces
 }
+
+pub fn SetPoem.name(self) -> Text { plain_text(@name_words) }
 
 // An empty poem has a page too, so that there's somewhere to see it as it's typed.
 pub fn SetPoem.page_count(self) -> Size {
