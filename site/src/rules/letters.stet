@@ -1,4 +1,5 @@
 // Takes the marks out of one line: the backslashes that escape, and the stars around italics.
+import ./spaces { is_space }
 
 part proofs/letters
 
@@ -67,7 +68,7 @@ spec fn has_true_italics(letters: [Letter]) -> Bool {
   every i in 0..letters.size + 1 {
     if is_italic_at(letters, i - 1) != is_italic_at(letters, i) {
       inside = if is_italic_at(letters, i) { letters[i] } else { letters[i - 1] }
-      inside.char is not ' ' | '\t'
+      not is_space(Int(inside.char))
         and not is_star_at(letters, i - 1)
         and not is_star_at(letters, i)
     }

@@ -1,5 +1,6 @@
 // What it means for words to be the poet's, for the claims on reading and joining them.
 import ./letters { Letter, is_read_from }
+import ./spaces { is_space, is_tie }
 import ./words { Run, Word }
 
 // The words have all that was typed but its marks, with the same italics and the same spaces
@@ -7,6 +8,7 @@ import ./words { Run, Word }
 pub spec fn are_words_of(words: [Word], typed: [Int]) -> Bool {
   opaque
   are_whole(words)
+    and have_bare_ends(words)
     and any letters: List<Letter> { is_read_from(letters, typed) and spell(words, letters) }
 }
 
@@ -52,7 +54,16 @@ pub spec fn are_whole(words: [Word]) -> Bool {
 }
 
 spec fn is_solid(word: [Glyph]) -> Bool {
-  word.size > 0 and every it in word { it.code != ' ' and it.code != '\t' }
+  word.size > 0 and every it in word { is_tie(it.code) or not is_space(it.code) }
+}
+
+// No word begins or ends with a space of any kind, so no row does.
+pub spec fn have_bare_ends(words: [Word]) -> Bool {
+  every word in words { is_bare(word.runs.flat_map(run_glyphs)) }
+}
+
+spec fn is_bare(word: [Glyph]) -> Bool {
+  word.size > 0 and not is_space(word[0].code) and not is_space(word[word.size - 1].code)
 }
 
 spec fn may_part(before: [Glyph], after: [Glyph]) -> Bool {

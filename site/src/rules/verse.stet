@@ -1,4 +1,5 @@
 // Reads a typed poem into the poet's lines, and numbers them.
+import ./spaces { is_space }
 import ./spelling { are_words_of }
 import ./words { Word, read_words }
 
@@ -87,7 +88,8 @@ spec fn is_line_of(line: Line, row: [Int], follows_verse: Bool) -> Bool {
   (indent, rest) = (row[..start], row[start..])
   marked = kind_marked(rest)
   line.indent == indent.sum(code => spaces_in(code) else 0)
-    and indent.all(is_blank_char)
+    and indent.all(is_space)
+    and not is_space(rest[0])
     and line.kind == (if marked == :step and not follows_verse { Kind.verse } else { marked })
     and are_words_of(line.words, if marked == :verse { rest } else { rest[2..] })
 }

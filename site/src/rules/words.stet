@@ -1,7 +1,8 @@
 // Reads the words of one line, with their italics and the spaces between them.
 import ./letters { Letter, is_gap, read_letters }
 import ./spelling {
-  are_whole, are_words_of, blanks, letter_glyphs, run_glyphs, spaces_are_blanks, spell, word_glyphs,
+  are_whole, are_words_of, blanks, have_bare_ends, letter_glyphs, run_glyphs, spaces_are_blanks,
+  spell, word_glyphs,
 }
 
 const spaces_in_tab = 4
@@ -20,7 +21,7 @@ pub fn read_words(text: Str) -> List<Word> {
 }
 
 fn words_of(letters: [Letter]) -> List<Word> {
-  claim spell(result, letters) and are_whole(result)
+  claim spell(result, letters) and are_whole(result) and have_bare_ends(result)
 
   var words = List<Word>(), spaces: Size = 0, previous: Char = ' '
 
