@@ -1,5 +1,5 @@
 // Takes the marks out of one line: the backslashes that escape, and the stars around italics.
-import ./spaces { is_space }
+import ./spaces { is_space, space_of }
 
 part proofs/letters
 
@@ -7,10 +7,10 @@ pub data Letter { char: Char, is_escaped: Bool = false, is_italic: Bool = false 
 
 pub fn read_letters(text: Str) -> List<Letter> {
   claim is_read_from(result, utf8_chars(text))
-  claim text.is_blank() or any letter in result { letter.char is not ' ' | '\t' }
+  claim text.is_blank() or any letter in result { not is_space(Int(letter.char)) }
 
   letters = with_italics(unescaped(text))
-  prove if every letter in letters { letter.char is ' ' | '\t' } { text.is_blank() } by {
+  prove if every letter in letters { is_space(Int(letter.char)) } { text.is_blank() } by {
     gaps_are_blank(letters)
   }
 
@@ -79,8 +79,6 @@ spec fn is_star_at(letters: [Letter], at: Int) -> Bool {
   0 <= at < letters.size and letters[at].char == '*' and not letters[at].is_escaped
 }
 
-pub fn is_gap(char: Char) -> Bool { char is ' ' | '\t' }
-
 // A backslash makes the mark after it an ordinary character. Before anything else, it's kept.
 fn unescaped(text: Str) -> List<Letter> {
   claim with_backslashes(result) == utf8_chars(text) and has_true_escapes(result)
@@ -124,11 +122,11 @@ fn with_italics(letters: [Letter]) -> List<Letter> {
         and not is_italic_at(styled, start - 1)
         and from + 1 < letters.size
         and not is_star_at(letters, from + 1)
-        and letters[from + 1].char is not ' ' | '\t'
+        and not is_space(Int(letters[from + 1].char))
     }
 
     if is_lone_star(letters, at) {
-      if opening is some(start) and not is_gap(letters[at - 1].char) {
+      if opening is some(start) and shows_at(letters, at - 1) {
         spec before = styled
         _ = styled.remove(start)
         for index in start..styled.size { styled[index].is_italic = true }
@@ -138,13 +136,18 @@ fn with_italics(letters: [Letter]) -> List<Letter> {
         continue
       }
 
-      if letters.get(at + 1) is some(next) and not is_gap(next.char) { opening = styled.size }
+      if shows_at(letters, at + 1) { opening = styled.size }
     }
 
     styled.push(letter)
   }
 
   styled
+}
+
+// Whether there's a letter there, and not a space.
+pub fn shows_at(letters: [Letter], at: Int) -> Bool {
+  letters.get(at) is some(letter) and space_of(letter.char) is none
 }
 
 fn is_lone_star(letters: [Letter], at: Int) -> Bool {

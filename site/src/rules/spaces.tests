@@ -38,3 +38,8 @@ test "any space before a line is an indent, which a wrap avoids and a mark may f
   expect rows("{full_row} it\n{"\u{2007}".repeat(4)}in\n\u{c}> step")
     == ["0 {full_row}", "127 ↪it", "85 in", "161 step"]
 }
+
+test "a no-break or thin space still ties its neighbors, and a joiner stays on its word" {
+  tied = "St{each("\u{a0}", "\u{2009}", "\u{202f}")}Ives\u{200d}"
+  expect rows("the quick brown fox jumps {tied}") == ["0 the quick brown fox jumps", "85 ↪{tied}"]
+}

@@ -17,13 +17,35 @@ pub spec data Glyph { code: Int, is_italic: Bool }
 
 pub spec fn spell(words: [Word], letters: [Letter]) -> Bool {
   opaque
-  first = letters.find_where(letter => letter.char is not ' ' | '\t') else return words.is_empty()
-  last = letters.find_last_where(letter => letter.char is not ' ' | '\t') else return false
-  words.flat_map(word_glyphs) == letters[first..last + 1].flat_map(letter_glyphs)
+  first = letters.find_where(letter => not is_space(Int(letter.char))) else return words.is_empty()
+  last = letters.find_last_where(letter => not is_space(Int(letter.char))) else return false
+  words.flat_map(word_glyphs) == glyphs_between(letters, first, last + 1)
 }
 
-pub spec fn letter_glyphs(letter: Letter) -> [Glyph] {
-  if letter.char == '\t' { blanks(4) } else { [glyph(Int(letter.char), letter.is_italic)] }
+pub spec fn glyphs_between(letters: [Letter], from: Int, to: Int) -> [Glyph] {
+  range_list(from, to).flat_map(at => glyphs_at(letters, at))
+}
+
+// A space is printed as plain ones, unless it's a tie with no other space beside it.
+pub spec fn glyphs_at(letters: [Letter], at: Int) -> [Glyph] {
+  letter = letters.get(at) else return []
+  code = Int(letter.char)
+  is_kept =
+    not is_space(code) or (is_tie(code) and is_inked(letters, at - 1) and is_inked(letters, at + 1))
+  if is_kept { [glyph(code, letter.is_italic)] } else { blanks(spaces_for(code)) }
+}
+
+pub spec fn is_inked(letters: [Letter], at: Int) -> Bool {
+  0 <= at < letters.size and not is_space(Int(letters[at].char))
+}
+
+spec fn spaces_for(code: Int) -> Int {
+  match code {
+    '\t' | 0x2001 | 0x2003 | 0x3000 => 4
+    0x2000 | 0x2002 => 2
+    0x200b | 0x2060 | 0xfeff => 0
+    else => 1
+  }
 }
 
 pub spec fn word_glyphs(word: Word) -> [Glyph] {

@@ -1,5 +1,5 @@
 // Reads a typed poem into the poet's lines, and numbers them.
-import ./spaces { is_space }
+import ./spaces { is_space, space_of }
 import ./spelling { are_words_of }
 import ./words { Word, read_words }
 
@@ -95,11 +95,11 @@ spec fn is_line_of(line: Line, row: [Int], follows_verse: Bool) -> Bool {
 }
 
 spec fn spaces_in(code: Int) -> Int? {
+  if not is_space(code) { return none }
   match code {
-    ' ' | 0xa0 | 0x2002 => 1
-    '\t' | 0x2003 | 0x3000 => 2
-    0x200b | 0xfeff => 0
-    else => none
+    '\t' | 0x2001 | 0x2003 | 0x3000 => 2
+    0x200b | 0x2060 | 0xfeff | '\n'..='\r' | 0x85 | 0x2028 | 0x2029 => 0
+    else => 1
   }
 }
 
@@ -139,20 +139,12 @@ fn split_indent(row: Str) -> (Size, Str) {
     invariant every code in utf8_chars(row)[..done] { spaces_in(code) is not none }
     invariant indent == utf8_chars(row)[..done].sum(code => spaces_in(code) else 0)
 
-    indent += indent_of(char) else break
+    indent += space_of(char)?.indent else break
     _ = rest.next_char()
     spec done += 1
   }
 
   (indent, rest)
-}
-
-// Poems that are pasted from elsewhere are often indented with no-break, en or em spaces.
-table indent_of(char: Char) -> Size? {
-  ' ' or '\u{a0}' or '\u{2002}'    => 1
-  '\t' or '\u{2003}' or '\u{3000}' => 2
-  '\u{200b}' or '\u{feff}'         => 0
-  else                             => none
 }
 
 table mark_of(kind: Kind) -> Str {

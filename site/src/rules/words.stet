@@ -1,11 +1,10 @@
 // Reads the words of one line, with their italics and the spaces between them.
-import ./letters { Letter, is_gap, read_letters }
+import ./letters { Letter, read_letters, shows_at }
+import ./spaces { is_space, space_of }
 import ./spelling {
-  are_whole, are_words_of, blanks, have_bare_ends, letter_glyphs, run_glyphs, spaces_are_blanks,
-  spell, word_glyphs,
+  are_whole, are_words_of, blanks, have_bare_ends, glyphs_at, glyphs_between, is_inked, run_glyphs,
+  spaces_are_blanks, spell, word_glyphs,
 }
-
-const spaces_in_tab = 4
 
 // A stretch of text that's all upright or all italic.
 pub data Run { text: Text, is_italic: Bool = false }
@@ -31,29 +30,37 @@ fn words_of(letters: [Letter]) -> List<Word> {
   for at, letter in letters {
     invariant 0 <= first <= end <= at and words.is_empty() == (end == 0)
     invariant every i in 0..at {
-      if i < first or i >= end { letters[i].char is ' ' | '\t' }
+      if i < first or i >= end { not is_inked(letters, i) }
     }
 
     invariant are_whole(words)
     invariant if end > 0 {
       first < end
-        and letters[first].char is not ' ' | '\t'
-        and letters[end - 1].char is not ' ' | '\t'
-        and words.flat_map(word_glyphs) == letters[first..end].flat_map(letter_glyphs)
-        and letters[end..at].flat_map(letter_glyphs) == blanks(spaces)
+        and is_inked(letters, first)
+        and previous == letters[end - 1].char
+        and words.flat_map(word_glyphs) == glyphs_between(letters, first, end)
+        and glyphs_between(letters, end, at) == blanks(spaces)
         and words[words.size - 1].runs.flat_map(run_glyphs).last()?.code == Int(previous)
     }
 
-    if is_gap(letter.char) {
-      spaces += if letter.char == '\t' { spaces_in_tab } else { 1 }
+    // A word ends with a tie only until the letter after it has been read.
+    invariant if end > 0 {
+      word = words[words.size - 1].runs.flat_map(run_glyphs)
+      have_bare_ends(words[..words.size - 1])
+        and not is_space(word[0].code)
+        and (is_inked(letters, end - 1) or (end == at and is_inked(letters, at)))
+    }
+
+    if gap_at(letters, at) is some(gap) {
+      spaces += gap
       continue
     }
 
     spec first = if words.is_empty() { at } else { first }
     spec before = words
     prove if end > 0 {
-      letters[first..at + 1].flat_map(letter_glyphs)
-        == words.flat_map(word_glyphs) + blanks(spaces) + letter_glyphs(letter)
+      glyphs_between(letters, first, at + 1)
+        == words.flat_map(word_glyphs) + blanks(spaces) + glyphs_at(letters, at)
     }
 
     spec end = at + 1
@@ -69,12 +76,19 @@ fn words_of(letters: [Letter]) -> List<Word> {
     proof utf8_one(Int(letter.char))
     add_text(edit words[words.size - 1].runs, "{letter.char}", letter.is_italic)
     prove word_glyphs(words[words.size - 1])
-      == word_glyphs(opened[opened.size - 1]) + letter_glyphs(letter)
-    prove words.flat_map(word_glyphs) == opened.flat_map(word_glyphs) + letter_glyphs(letter)
+      == word_glyphs(opened[opened.size - 1]) + glyphs_at(letters, at)
+    prove words.flat_map(word_glyphs) == opened.flat_map(word_glyphs) + glyphs_at(letters, at)
     (spaces, previous) = (0, letter.char)
   }
 
   words
+}
+
+// How many plain spaces a letter is set as, or none if it's part of a word.
+fn gap_at(letters: [Letter], at: Int) -> Size? {
+  space = try space_of(letters[at].char)
+  if space == :tie and shows_at(letters, at - 1) and shows_at(letters, at + 1) { return none }
+  space.gap
 }
 
 // Joins words into as few runs as their italics allow, without the spaces before the first.

@@ -30,17 +30,36 @@ test "a backslash keeps a mark as it is, and otherwise stays itself" {
   expect plain_text(read_words(`\*sigh\* a\b \\ c\`)) == `*sigh* a\b \ c\`
 }
 
-test "text without marks reads back exactly" (text: Text) {
-  unmarked = text.replace("*", "").replace("\\", "").replace("\t", " ")
-  expect plain_text(read_words(unmarked.trim())) == unmarked.trim()
+test "text without marks reads back exactly, but for the kind of its spaces" (text: Text) {
+  unmarked = text.replace("*", "").replace("\\", "")
+  expect plain_text(read_words(unmarked)) == with_plain_spaces(unmarked).trim()
 }
+
+fn with_plain_spaces(text: Str) -> Text {
+  chars = " {text} ".char_list()
+  var plain = ""
+  for at in 1..chars.size - 1 {
+    is_alone = not is_a_space(chars[at - 1]) and not is_a_space(chars[at + 1])
+    plain.add(match chars[at] {
+      '\u{a0}' | '\u{2006}'..='\u{200a}' | '\u{202f}' if is_alone => "{chars[at]}"
+      '\t' | '\u{2001}' | '\u{2003}' | '\u{3000}' => "    "
+      '\u{2000}' | '\u{2002}' => "  "
+      '\u{200b}' | '\u{2060}' | '\u{feff}' => ""
+      else => if is_a_space(chars[at]) { " " } else { "{chars[at]}" }
+    })
+  }
+
+  plain
+}
+
+fn is_a_space(char: Char) -> Bool { "{char}".is_blank() and char is not '\u{200c}' | '\u{200d}' }
 
 test "nothing but marks and spaces is ever dropped" (text: Text) {
   expect without_marks(plain_text(read_words(text))) == without_marks(text)
 }
 
 fn without_marks(text: Str) -> List<Char> {
-  text.char_list().filter(char => char is not '*' | '\\' | ' ' | '\t')
+  text.char_list().filter(char => char is not '*' | '\\' and not is_a_space(char))
 }
 
 type Key = letter | space | star | backslash | step | section | note | dash | ideograph

@@ -18,7 +18,7 @@ proof fn closes_italics(before: [Letter], start: Int, after: [Letter]) {
 }
 
 proof fn gaps_are_blank(letters: [Letter]) {
-  require every letter in letters { letter.char is ' ' | '\t' }
+  require every letter in letters { is_space(Int(letter.char)) }
   require has_true_italics(letters) and has_true_escapes(with_stars(letters))
   claim with_backslashes(with_stars(letters)).all(is_blank_char)
 
