@@ -57,3 +57,8 @@ test "each kind of line ending becomes one plain break" (rows: List<(Bool, Endin
 
   expect with_plain_breaks(typed) == plain
 }
+
+test "a row with only a direction mark or a soft hyphen is a stanza break" {
+  unseen = each("\u{200e}", " \u{200f} ", "\u{ad}", "\u{202a}\u{202c}", "\u{2800}")
+  expect outline("a\n{unseen}\nb") == ["1 verse 0 a", "3 verse 0 b"]
+}
