@@ -1,4 +1,5 @@
 // Reads a typed poem into the poet's lines, and numbers them.
+import unicode
 import ./spaces { is_space, space_of }
 import ./spelling { are_words_of }
 import ./words { Word, read_words }
@@ -48,7 +49,7 @@ pub fn read_lines(title: Str, text: Str) -> List<Line> {
   spec rows = text.lines()
   claim result.map(line => Int(line.source))
     == (if title.is_blank() { [] } else { [0] })
-      + range_list(1, rows.size + 1).filter(source => not rows[source - 1].is_blank())
+      + range_list(1, rows.size + 1).filter(source => shows_anything(rows[source - 1]))
   claim every later in 0..result.size {
     every earlier in 0..later { result[earlier].source < result[later].source }
   }
@@ -64,12 +65,20 @@ pub fn read_lines(title: Str, text: Str) -> List<Line> {
   }
 
   for index, row in text.lines() {
-    if row.is_blank() { continue }
+    if not shows_anything(row) { continue }
     follows_verse = lines.last() is some(last) and last.kind.is_verse
     lines.push(read_line(row, index + 1, follows_verse))
   }
 
   lines
+}
+
+// Pasted rows can have direction marks and the like, and some sites hold one open with a blank
+// braille cell.
+fn shows_anything(row: Str) -> Bool { not row.is_blank() and row.chars.any(is_seen) }
+
+fn is_seen(char: Char) -> Bool {
+  space_of(char) is none and not unicode.is_default_ignorable(char) and char != '\u{2800}'
 }
 
 spec fn is_as_typed(line: Line, title: Str, rows: [Str], follows_verse: Bool) -> Bool {

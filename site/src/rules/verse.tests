@@ -62,3 +62,11 @@ test "a row with only a direction mark or a soft hyphen is a stanza break" {
   unseen = each("\u{200e}", " \u{200f} ", "\u{ad}", "\u{202a}\u{202c}", "\u{2800}")
   expect outline("a\n{unseen}\nb") == ["1 verse 0 a", "3 verse 0 b"]
 }
+
+test "any letter, mark or sign that's printed makes its row a line" {
+  for code in 0..0x3100 {
+    char = Char.of(u32(code)) else continue
+    is_printed = unicode.is_printable(char) and not unicode.is_default_ignorable(char)
+    if is_printed and char is not ' ' | '\u{2800}' { expect outline("\u{200e} {char}").size == 1 }
+  }
+}
