@@ -1,4 +1,5 @@
-// Pasted poems have spaces of many kinds, which look just like plain ones in the editor.
+// Pasted poems have spaces of many kinds, and characters that take no room. None stands out in the
+// editor.
 import ./setting { set_lines }
 import ./typewriter { typewriter }
 import ./verse { read_lines }
@@ -42,4 +43,15 @@ test "any space before a line is an indent, which a wrap avoids and a mark may f
 test "a no-break or thin space still ties its neighbors, and a joiner stays on its word" {
   tied = "St{each("\u{a0}", "\u{2009}", "\u{202f}")}Ives\u{200d}"
   expect rows("the quick brown fox jumps {tied}") == ["0 the quick brown fox jumps", "85 ↪{tied}"]
+}
+
+// A Mac gives file names in this form, where が is か and a combining mark.
+test "a kana isn't parted from its voicing mark, which takes no room" {
+  full = "{"あ".repeat(17)}か\u{3099}"
+  expect rows("{full}あ") == ["0 {full}", "85 ↪あ"]
+}
+
+test "soft hyphens don't make a line wrap" {
+  line = "the qu\u{ad}ick br\u{ad}own fox jumps o\u{ad}ver"
+  expect rows(line) == ["0 {line}"]
 }
