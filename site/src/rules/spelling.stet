@@ -91,7 +91,8 @@ spec fn is_bare(word: [Glyph]) -> Bool {
 spec fn may_part(before: [Glyph], after: [Glyph]) -> Bool {
   last = before.last() else return false
   first = after.first() else return false
-  last.code == '—' or 0x3041 <= first.code <= 0x30fa or 0x3400 <= first.code <= 0x9fff
+  is_kana = 0x3041 <= first.code <= 0x3096 or 0x309d <= first.code <= 0x30fa
+  last.code == '—' or is_kana or 0x3400 <= first.code <= 0x9fff
 }
 
 pub proof fn spaces_are_blanks(text: Str, count: Int, is_italic: Bool) {

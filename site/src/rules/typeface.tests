@@ -1,3 +1,5 @@
+import unicode
+
 fn width(face: Typeface, text: Str, is_italic: Bool = false) -> Length {
   Font { face, em: 1000 }.width(Run { text, is_italic })
 }
@@ -19,4 +21,15 @@ test "a combining accent takes no room, and an ideograph takes an em" {
 test "italics in an italic font are measured upright" {
   font = Font { face: :times, em: 2000, is_italic: true }
   expect font.width(Run { text: "W", is_italic: true }) == 2 * 944
+}
+
+test "what's set over a letter, or isn't printed, takes no room in any face" {
+  for code in 0..0x10000 {
+    char = Char.of(u32(code)) else continue
+    is_unseen = unicode.is_default_ignorable(char) and unicode.category(char) == :format
+    if unicode.mark_category(char) != :nonspacing_mark and not is_unseen { continue }
+    for face in Typeface.all {
+      expect (code, width(face, "a{char}")) == (code, width(face, "a"))
+    }
+  }
 }

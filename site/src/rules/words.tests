@@ -1,3 +1,5 @@
+import unicode
+
 fn spelled(text: Str) -> List<Text> { read_words(text).map(word => plain_text([word])) }
 
 fn italics(text: Str) -> List<Text> {
@@ -80,4 +82,12 @@ test "escaped stars and backslashes all come back, in italics or out" (phrases: 
 
   expect plain_text(read_words(typed)) == meant
   expect italics(typed) == slanted
+}
+
+test "no combining mark is parted from what it's on" {
+  for code in 0..0x10000 {
+    char = Char.of(u32(code)) else continue
+    if unicode.mark_category(char) is none { continue }
+    for base in ["a", "—", "か", "池", "。"] { expect spelled("{base}{char}") == ["{base}{char}"] }
+  }
 }
