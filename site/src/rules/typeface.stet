@@ -1,6 +1,7 @@
 // Measures text from tables, and not in the browser, so that a book breaks in the same places on
 // every device. These three faces have the same widths wherever they're installed.
 import json { Json }
+import unicode
 import ./length { Length }
 import ./words { Run }
 
@@ -39,7 +40,7 @@ pub fn Font.width(self, run: Run) -> Size {
     invariant thousandths + @sum_of_widths(_rest.chars.remaining(), run)
       == @sum_of_widths(run.text.chars.remaining(), run)
 
-    thousandths += listed_width(@face, @slants(run), Int(char)) else guessed_width(char)
+    thousandths += char_width(@face, @slants(run), char)
   }
 
   thousandths * @em / full_width
@@ -52,12 +53,23 @@ pub spec fn Font.exact_width(self, run: Run) -> Int {
 }
 
 spec fn Font.sum_of_widths(self, chars: [Char], run: Run) -> Int {
-  chars.sum(char => listed_width(@face, @slants(run), Int(char)) else guessed_width(char))
+  chars.sum(char => char_width(@face, @slants(run), char))
 }
 
 pub spec fn Font.exact_space(self) -> Int { @exact_width(Run { text: " " }) }
 
 pub fn Font.space(self) -> Size { @width(Run { text: " " }) }
+
+fn char_width(face: Typeface, is_italic: Bool, char: Char) -> Int {
+  if takes_no_room(char) { return 0 }
+  listed_width(face, is_italic, Int(char)) else guessed_width(char)
+}
+
+// A mark is set over its letter, and a soft hyphen or a direction mark isn't printed. Testing for
+// ASCII first saves looking most characters up.
+fn takes_no_room(char: Char) -> Bool {
+  char > '~' and unicode.category(char) is :nonspacing_mark | :enclosing_mark | :format
+}
 
 fn listed_width(face: Typeface, is_italic: Bool, code: Int) -> Int? {
   match (face, is_italic) {
@@ -72,8 +84,7 @@ fn listed_width(face: Typeface, is_italic: Bool, code: Int) -> Int? {
 // The preview stretches each run to its measured width, so a poor guess can't cross a margin.
 fn guessed_width(char: Char) -> Int {
   match char {
-    '\u{300}'..='\u{36f}' | '\u{200b}'..='\u{200f}' | '\u{fe00}'..='\u{fe0f}' | '\u{feff}' => 0
-    '\u{2003}' | '\u{2e80}'..='\u{10ffff}' => full_width
+    '\u{2e80}'..='\u{10ffff}' => full_width
     else => typewriter_width
   }
 }

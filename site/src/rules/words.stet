@@ -148,7 +148,11 @@ fn add_text(edit runs: List<Run>, text: Str, is_italic: Bool) {
 // Chinese and Japanese have no spaces, and a dash is often typed without any.
 fn can_wrap_between(before: Char, after: Char) -> Bool {
   if before == '—' { return after is 'a'..='z' | 'A'..='Z' }
-  is_ideograph(after) and (is_ideograph(before) or before is '、' | '。' | '，')
+  is_ideograph(after)
+    and (is_ideograph(before) or before is '、' | '。' | '，' | '\u{3099}'..='\u{309c}')
 }
 
-fn is_ideograph(char: Char) -> Bool { char is '\u{3041}'..='\u{30fa}' | '\u{3400}'..='\u{9fff}' }
+// The voicing marks, from U+3099 to U+309C, belong to the kana before them.
+fn is_ideograph(char: Char) -> Bool {
+  char is '\u{3041}'..='\u{3096}' | '\u{309d}'..='\u{30fa}' | '\u{3400}'..='\u{9fff}'
+}
