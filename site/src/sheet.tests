@@ -71,6 +71,11 @@ test "a number is in the margin of its line's first row, and an arrow is just be
   expect 16.5 < arrows[0].left and arrows[0].right < wrap.left
 }
 
+test "the wraps of an epigraph and of a heading have their arrows too" {
+  tab = print_poem("A", "~ {long_line}\n~ asleep\n# {long_line}")
+  expect rows_seen(tab, 4, ".wrap-arrow + .words") == ["3: the dog", "6: the dog"]
+}
+
 test "each kind of line is drawn in the size that it was measured in" {
   letters = "abcdefghij"
   tab = print_poem(letters, "~ {letters}\n# {letters}\n{letters}\n> {letters}")

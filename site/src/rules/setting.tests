@@ -30,6 +30,11 @@ test "a wrap keeps clear of an indent that the poet uses" {
     == ["0 the quick brown fox jumps over", "127 ↪the dog", "85 asleep"]
 }
 
+test "an epigraph's wrap keeps clear of the epigraph's own indents" {
+  expect rows("~ the quick brown fox jumps over the dog\n    ~ asleep")
+    == ["0 the quick brown fox jumps over", "127 ↪the dog", "85 asleep"]
+}
+
 test "a wrap hangs at its limit if the poet's indents leave it no clear place" {
   stairs = [3, 6, 9, 12, 15, 18, 21, 24].map(indent => "\n{" ".repeat(indent)}a").join("")
   expect rows("the quick brown fox jumps over the dog{stairs}")[1] == "513 ↪the dog"
