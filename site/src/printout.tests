@@ -34,10 +34,10 @@ fn drawn_lines(count: Size) -> List<Sketch> {
 test "joining each printed wrap to the row above gives the poet's lines" with test_tabs {
   set_time_limit(120s)
   sketches = drawn_lines(300)
-  tab = open_poems([typed(sketches)])
+  tab = open_poems([typed(sketches).replace("> ", each("> ", "~ ", "# "))])
   tab.set_printing(true)
   var text = "", is_after_arrow = false
-  for seen in tab.texts(css(".printed :is(.set-verse, .set-step) :is(.wrap-arrow, .words)")) {
+  for seen in tab.texts(css(".printed .stanza > :not(.set-title) :is(.wrap-arrow, .words)")) {
     // An arrow is drawn, so it has no text.
     if not seen.is_empty() { text.add("{if is_after_arrow { " " } else { "\n" }}{seen}") }
     is_after_arrow = seen.is_empty()

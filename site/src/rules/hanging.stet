@@ -23,10 +23,10 @@ pub spec fn is_distinct(hang: Length, poem: [Line], design: Design) -> Bool {
     or is_crowded(2 * design.em(), design.measure() * 2 / 3 + 1, poem, design)
 }
 
-// No line of verse is indented to within an em of `x`.
+// No line is indented to within an em of `x`. A step has no indent, since it follows on.
 spec fn is_clear(x: Length, poem: [Line], design: Design) -> Bool {
   every line in poem {
-    if line.kind == :verse { (x - line.indent * design.em() / 2).abs() >= design.em() }
+    if line.kind != :step { (x - line.indent * design.em() / 2).abs() >= design.em() }
   }
 }
 
