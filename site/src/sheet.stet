@@ -84,7 +84,8 @@ view VerseRow(row: Row, at: Int, design: Design, is_marked: Bool, on.pick) {
     if row.opens_line and design.shows_number(row.kind, row.number) {
       <text class="line-number" x={points(-4 * millimeter)} y={points(baseline)}>{row.number}</text>
     }
-    if row.segment.is_wrap and row.kind.is_verse and design.has_wrap_arrows {
+    // A title is one line, so it has no break of the poet's to be told from.
+    if row.segment.is_wrap and row.kind != :title and design.has_wrap_arrows {
       <WrapArrow x={row.segment.x} baseline={baseline} em={design.em()}/>
     }
     <Words segment={row.segment} font={design.font(row.kind)} baseline={baseline}/>

@@ -36,12 +36,12 @@ spec fn is_crowded(from: Length, to: Length, poem: [Line], design: Design) -> Bo
 
 spec fn are_indents_of(indents: [Length], poem: [Line], design: Design) -> Bool {
   has_each = every line in poem {
-    if line.kind == :verse { indents.has(line.indent * design.em() / 2) }
+    if line.kind != :step { indents.has(line.indent * design.em() / 2) }
   }
 
   has_each and every indent in indents {
     any line in poem {
-      line.kind == :verse and indent == line.indent * design.em() / 2
+      line.kind != :step and indent == line.indent * design.em() / 2
     }
   }
 }
@@ -54,7 +54,7 @@ pub fn poets_indents(poem: [Line], design: Design) -> List<Length> {
   var indents = List<Length>()
   for line in poem {
     indent = indent_of(line, design)
-    if line.kind == :verse and not indents.has(indent) { indents.push(indent) }
+    if line.kind != :step and not indents.has(indent) { indents.push(indent) }
   }
 
   indents

@@ -79,7 +79,7 @@ pub fn set_lines(lines: [Line], design: Design) -> List<SetLine> {
     is_wrapped(line.segments, line.start, line.hang, design.measure())
   }
 
-  // That hanging indent keeps clear of the indents in this poem's verse.
+  // That hanging indent keeps clear of the indents in this poem.
   claim every line in result { hangs_in_place(line.hang, line.start, lines, design) }
   claim every line in result { is_distinct(line.hang, lines, design) }
 
