@@ -56,6 +56,13 @@ test "a word processor's line breaks and invisible blank rows survive a paste" {
   expect tab.count(on_page(4, ".stanza")) == 3
 }
 
+test "a pasted page break or next-line character parts two lines, and adds no blank row" {
+  tab = open_poems([""])
+  tab.paste("Verse", "one\u{85}two\u{c}three\n\u{c}four")
+  expect rows_on(tab, 4) == ["A", "one", "two", "three", "four"]
+  expect tab.value("Verse") == "one\ntwo\nthree\nfour"
+}
+
 test "the field is wide enough for a long line of capitals, so the caret stays on its letter" {
   tab = open_poems(["WOW ".repeat(20)])
   (field, letters) = (tab.bounding_box("Verse"), tab.bounding_box(css(".code-line span")))

@@ -34,6 +34,22 @@ test "a saved copy opens in another browser, with its design" {
   expect rows_on(other, 4) == ["A", "the quick brown fox jumps over", "it"]
 }
 
+test "a book that's opened, or was kept, has its line breaks whatever their kind" {
+  book = `{"poems":[{"id":1,"text":"one\rtwo\u2028three\u0085four"}]}`
+  tab = open_poems(["a"])
+  if each(true, false) {
+    tab.add_file("old.json", "application/json", book.bytes)
+    tab.click("File")
+    tab.type(book_chooser, "old.json")
+    tab.click("Replace")
+  } else {
+    tab.store(:unsent, "collection", book)
+    tab.reload()
+  }
+
+  expect rows_on(tab, 4) == ["one", "two", "three", "four"]
+}
+
 test "a file that isn't a book changes nothing" {
   tab = open_poems(["a"])
   tab.add_file("package.json", "application/json", `{"name":"x"}`.bytes)
