@@ -29,6 +29,7 @@ pub const title_source = 0
 pub fn with_plain_breaks(text: Str) -> Text {
   // It changes nothing but line breaks.
   claim utf8_chars(result).filter(is_in_a_row) == utf8_chars(text).filter(is_in_a_row)
+  claim has_plain_breaks(result)
 
   var plain: Text = text
   for other in ["\r\n", "\r", "\u{b}", "\u{2028}", "\u{2029}"] {
@@ -41,7 +42,13 @@ pub fn with_plain_breaks(text: Str) -> Text {
   plain
 }
 
-spec fn is_in_a_row(code: Int) -> Bool { code is not '\n' | '\r' | 0xb | 0x2028 | 0x2029 }
+// No line break is left that reading would take for a space.
+pub spec fn has_plain_breaks(text: Str) -> Bool {
+  every code in utf8_chars(text) { code == '\n' or is_in_a_row(code) }
+}
+
+// The others are the characters at which Unicode says that a line must break.
+spec fn is_in_a_row(code: Int) -> Bool { code is not '\n'..='\r' | 0x85 | 0x2028 | 0x2029 }
 
 // Blank rows give no line, so a stanza break shows as a jump in `source`.
 pub fn read_lines(title: Str, text: Str) -> List<Line> {
