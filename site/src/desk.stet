@@ -2,7 +2,7 @@
 import storage
 import extra/sortable
 import ./rules/book { set_book }
-import ./rules/collection { Collection, Place }
+import ./rules/collection { Collection, Place, read_collection }
 import ./rules/design { Design }
 import ./rules/spreads { spread_of }
 import ./rules/verse { title_source }
@@ -13,7 +13,7 @@ import ./workspace
 pub var revision = 0
 
 live saved =
-  storage.slot("collection", sample_collection, area: :unsent, on.outside_change: @revision += 1)
+  storage.slot("collection", sample_collection, from_text: read_collection, area: :unsent, on.outside_change: @revision += 1)
 
 pub live collection = @saved.value
 pub live is_unreadable = @saved.is_unreadable

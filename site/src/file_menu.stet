@@ -7,7 +7,7 @@ import widgets/dialog
 import widgets/menus
 import widgets/toasts
 import ./desk
-import ./rules/collection { Collection, Poem }
+import ./rules/collection { Collection, Poem, read_collection }
 import ./rules/verse { with_plain_breaks }
 import ./sample { sample_collection }
 import ./workspace
@@ -40,8 +40,7 @@ action open_book(file: File) {
   queue if running
 
   menus.close_popover()
-  if await Files.read_text(file) is some(text)
-      and json.try_decode<Collection>(text) is some(opened) {
+  if await Files.read_text(file) is some(text) and read_collection(text) is some(opened) {
     ask_to_replace(opened)
   } else {
     toasts.show("{Files.name(file)} isn’t a book that was saved from this page.", kind: :error)

@@ -1,7 +1,7 @@
 // All that an editor types and chooses. This is what's saved, and the book is worked out from it.
 import json { Json }
 import ./design { Design }
-import ./verse { read_lines }
+import ./verse { has_plain_breaks, read_lines, with_plain_breaks }
 import ./words { Run, Word, plain_text, read_words }
 
 pub data Poem { key id: Int, title: Text = "", text: Text = "" }
@@ -18,6 +18,17 @@ pub data Collection {
   }
 
 pub Collection is Json
+
+// Reads a book from a file, or from what the browser kept.
+pub fn read_collection(saved: Str) -> Collection? {
+  claim if result is some(collection) {
+    every poem in collection.poems { has_plain_breaks(poem.text) }
+  }
+
+  collection = try json.try_decode<Collection>(saved)
+  poems = collection.poems.map(poem => Poem { ..poem, text: with_plain_breaks(poem.text) })
+  Collection { ..collection, poems }
+}
 
 // A poem's id, and a row of its text, counted as `Line.source` is.
 pub data Place { poem: Int, source: Int }

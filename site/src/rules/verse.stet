@@ -31,15 +31,38 @@ pub fn with_plain_breaks(text: Str) -> Text {
   claim utf8_chars(result).filter(is_in_a_row) == utf8_chars(text).filter(is_in_a_row)
   claim has_plain_breaks(result)
 
-  var plain: Text = text
-  for other in ["\r\n", "\r", "\u{b}", "\u{2028}", "\u{2029}"] {
-    invariant utf8_chars(plain).filter(is_in_a_row) == utf8_chars(text).filter(is_in_a_row)
+  var plain = "", previous: Char = '\n', is_row_empty = true, is_page_turned = false
+  for char in text.chars {
+    invariant (utf8_chars(plain) + utf8_chars(_rest)).filter(is_in_a_row)
+      == utf8_chars(text).filter(is_in_a_row)
+    invariant has_plain_breaks(plain)
 
-    proof utf8_chars_replaced(plain, other, "\n", is_in_a_row)
-    plain = plain.replace(other, "\n")
+    match char {
+      '\n' if previous == '\r' => {}
+      // A page break usually comes with a line break of its own, and mustn't make a blank row.
+      '\u{c}' => is_page_turned = not is_row_empty
+      '\n' | '\r' | '\u{b}' | '\u{85}' | '\u{2028}' | '\u{2029}' => {
+        add_char(edit plain, '\n')
+        (is_row_empty, is_page_turned) = (true, false)
+      }
+      else => {
+        if is_page_turned { add_char(edit plain, '\n') }
+        add_char(edit plain, char)
+        (is_row_empty, is_page_turned) = (false, false)
+      }
+    }
+
+    previous = char
   }
 
   plain
+}
+
+fn add_char(edit text: Text, char: Char) {
+  claim utf8_chars(text) == utf8_chars(old text) + [Int(char)]
+
+  proof utf8_push(text, Int(char))
+  text.push_char(char)
 }
 
 // No line break is left that reading would take for a space.
