@@ -63,6 +63,15 @@ test "a pasted page break or next-line character parts two lines, and adds no bl
   expect tab.value("Verse") == "one\ntwo\nthree\nfour"
 }
 
+test "a paste from a word processor can be undone, like any other" {
+  tab = open_poems(["first\nlast"])
+  tab.press_in("Verse", "ctrl+a")
+  tab.paste("Verse", "one{each("\u{b}", "\u{2028}", "\n")}two")
+  expect tab.value("Verse") == "one\ntwo"
+  tab.press("ctrl+z")
+  expect tab.value("Verse") == "first\nlast" and rows_on(tab, 4) == ["A", "first", "last"]
+}
+
 test "the field is wide enough for a long line of capitals, so the caret stays on its letter" {
   tab = open_poems(["WOW ".repeat(20)])
   (field, letters) = (tab.bounding_box("Verse"), tab.bounding_box(css(".code-line span")))
