@@ -51,8 +51,18 @@ view PoemFields(poem: Poem) {
       line_numbers={false}
       value={edit @text}
       on.input={save()}
+      on.paste={paste_plainly(event)}
     />
   </div>
+}
+
+// Mending the breaks afterward would spoil the browser's undo, so they're mended on the way in.
+fn paste_plainly(paste: TextEvent) {
+  plain = with_plain_breaks(paste.text)
+
+  // The field takes care of Windows line endings itself.
+  if plain == paste.text.replace("\r\n", "\n") { return }
+  if document.exec_command(:insert_text, plain) { paste.prevent_default() }
 }
 
 // Gives none unless the verse has the focus.
