@@ -1,5 +1,5 @@
 import ./book { set_book }
-import ./typewriter { collection_of }
+import ./typewriter { Sketch, collection_of, typed }
 
 // The first line takes eight rows, and the title two, so a second line would be left alone.
 test "a stanza that's split isn't said to stay whole" {
@@ -24,4 +24,21 @@ test "an epigraph isn't called a stanza" {
     == ["A heading or an epigraph of A is longer than a page, so it’s split."]
   expect notes_on("~ a\n".repeat(10))
     == ["A heading of A ends the page, since there’s no room for the heading or epigraph under it."]
+}
+
+test "each split has a note, and each note is true of the page after it" (sketches: List<Sketch>) {
+  book = set_book(collection_of([typed(sketches).replace("> ", each("> ", "~ "))]))
+  notes = page_notes(book)
+  for folio in book.folios[0]..book.pages.size {
+    said = notes.first_where(note => note.folio == folio)?.text else ""
+    above = book.pieces_on(folio).flat_map(piece => piece.rows).last() else panic("it has rows")
+    below = book.pieces_on(folio + 1)[0]
+    (is_verse, is_same_line) = (below.rows[0].kind.is_verse, below.rows[0].number == above.number)
+    splits_verse = below.is_continued and is_verse
+    expect said.contains("it’s split") == below.is_continued
+    expect said.ends_with("after line {above.number}.") == (splits_verse and not is_same_line)
+    expect said.ends_with("inside line {above.number}.") == (splits_verse and is_same_line)
+    if said.contains("stays whole") { expect is_verse and not below.continues }
+    if said.contains("long stanza") { expect is_verse and below.continues }
+  }
 }
