@@ -1,7 +1,6 @@
 // Explains each page break that an editor might wonder about.
 import ./book { Book }
 import ./paging { Piece }
-import ./poem { SetPoem }
 
 pub data PageNote { folio: Int, text: Text }
 
@@ -17,8 +16,8 @@ pub fn page_notes(book: Book) -> List<PageNote> {
     }
 
     for folio in first..first + poem.page_count() - 1 {
-      pieces = book.pieces_on(folio)
-      if pieces.last() is some(last) and explain_break(last, poem) is some(text) {
+      above = book.pieces_on(folio).last() else panic("no page of a long poem is empty")
+      if explain_break(above, book.pieces_on(folio + 1)[0], poem.name()) is some(text) {
         notes.push(PageNote { folio, text })
       }
     }
@@ -27,20 +26,26 @@ pub fn page_notes(book: Book) -> List<PageNote> {
   notes
 }
 
-// `last` ends a page in the middle of a poem. A plain break between stanzas needs no note.
-fn explain_break(last: Piece, poem: SetPoem) -> Text? {
-  if last.continues {
-    number = (try last.rows.last()).number
-    return "A stanza of {poem.name()} is longer than a page, so it’s split after line {number}."
+// `above` ends a page, and `below` begins the next. A plain break between stanzas needs no note.
+fn explain_break(above: Piece, below: Piece, name: Str) -> Text? {
+  (last, next) = (above.rows[above.rows.size - 1], below.rows[0])
+  if above.continues {
+    if not last.kind.is_verse {
+      return "A heading or an epigraph of {name} is longer than a page, so it’s split."
+    }
+
+    place = if next.number == last.number { "inside" } else { "after" }
+    return "A stanza of {name} is longer than a page, so it’s split {place} line {last.number}."
   }
 
-  if has_verse(last) { return none }
-  if poem.pieces.first_where(it => it.at.page > last.at.page and has_verse(it)) is some(under)
-      and under.continues {
-    return "A heading of {poem.name()} ends the page, since the long stanza under it can’t begin well there."
+  if last.kind.is_verse { return none }
+  reason = if not next.kind.is_verse {
+    "since there’s no room for the heading or epigraph under it"
+  } else if below.continues {
+    "since the long stanza under it can’t begin well there"
+  } else {
+    "so that the stanza under it stays whole"
   }
 
-  "A heading of {poem.name()} ends the page, so that the stanza under it stays whole."
+  "A heading of {name} ends the page, {reason}."
 }
-
-fn has_verse(piece: Piece) -> Bool { piece.rows.any(row => row.kind.is_verse) }
