@@ -51,6 +51,16 @@ test "a cure ends its own wrap and any smaller one, and can be undone" {
   expect tab.count(css(".line-link")) == 3
 }
 
+test "undoing a cure doesn't resize a book that was opened since" {
+  tab = open_poems(poems())
+  tab.click("Widen to 117 mm for A, line 2")
+  tab.click("File")
+  tab.click("Open the sample book")
+  tab.click("Replace")
+  tab.click("Undo")
+  expect tab.value("Book size") == "b_format"
+}
+
 test "one width cures them all" {
   tab = open_poems(poems())
   expect tab.attribute(css(".cure-all .cure"), "data-tip") == "Widen the page to 121 mm, or 4.77 in"
