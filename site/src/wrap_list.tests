@@ -1,4 +1,4 @@
-import test_tabs { css }
+import test_tabs { css, open_tab }
 import ./helpers { long_line, open_pages, open_poems, rows_on }
 import ./rules/typewriter { stanzas_sized }
 
@@ -59,6 +59,33 @@ test "undoing a cure doesn't resize a book that was opened since" {
   tab.click("Replace")
   tab.click("Undo")
   expect tab.value("Book size") == "b_format"
+}
+
+type Meanwhile = verse | height | width | trim | other_tab
+
+test "undoing a cure takes back only that, whatever was chosen since" {
+  tab = open_poems(poems())
+  tab.click("Widen to 117 mm for A, line 2")
+  meanwhile = Meanwhile.all[each(0..Meanwhile.all.size)]
+  match meanwhile {
+    :verse => tab.type("Verse", long_line)
+    :height | :width => {
+      tab.click("Design")
+      tab.type(if meanwhile == :height { "Height" } else { "Width" }, "105")
+      tab.press("enter")
+    }
+    :trim => tab.type("Book size", "A format, 110 × 178 mm")
+    :other_tab => open_tab("/").type("Book size", "A format, 110 × 178 mm")
+  }
+
+  tab.click("Undo")
+  tab.click("Design")
+  expect (tab.value("Width"), tab.value("Height")) == match meanwhile {
+    :verse => ("97", "100")
+    :height => ("97", "105")
+    :width => ("105", "100")
+    :trim | :other_tab => ("110", "178")
+  }
 }
 
 test "one width cures them all" {
