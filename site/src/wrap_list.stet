@@ -12,10 +12,15 @@ pub live wraps = forced_wraps(desk.book)
 action widen(width: PageSide) {
   restart if running
 
-  before = desk.collection.design.width
+  (before, revision) = (desk.collection.design.width, desk.revision)
   desk.set_design(Design { ..desk.collection.design, width })
-  if await toasts.show_with_button("The page is now {width.to_int(:down)} mm wide.", "Undo") {
+  is_undone =
+    await toasts.show_with_button("The page is now {width.to_int(:down)} mm wide.", "Undo")
+  if not is_undone { return }
+  if desk.collection.design.width == width and desk.revision == revision {
     desk.set_design(Design { ..desk.collection.design, width: before })
+  } else {
+    toasts.show("The book has changed since, so its width is left as it is.")
   }
 }
 
