@@ -40,6 +40,26 @@ test "an indent that's made with Tab is saved" {
   expect tab.value("Verse") == "  a"
 }
 
+test "the page warns for as long as what's typed isn't being kept" {
+  warning = "This browser isn’t keeping your changes. To be safe, choose File and save a copy."
+  tab = open_poems(["a"])
+  tab.set_storage_full(true)
+  tab.type("Verse", "b")
+  if tab.is_visible("Dismiss") { tab.click("Dismiss") }
+  tab.type("Verse", "c")
+  expect tab.is_visible(warning)
+
+  tab.click("File")
+  tab.click("Save a copy of the book")
+  expect tab.downloads()[0].text().contains(`"text":"c"`)
+
+  tab.set_storage_full(false)
+  tab.type("Poem title", "B")
+  expect not tab.is_visible(warning)
+  tab.reload()
+  expect tab.value("Verse") == "c"
+}
+
 test "two tabs that edit one poem each see the other's work" {
   first = open_poems(["a"])
   second = open_tab("/")
