@@ -31,6 +31,11 @@ view Page() {
         "The book kept in this browser couldn’t be read, so this is the sample."
       </p>
     }
+    if desk.is_unsaved {
+      <p class="alert warning" role="alert">
+        "This browser isn’t keeping your changes. To be safe, choose File and save a copy."
+      </p>
+    }
     <main>
       if workspace.is_narrow { <OpenTab/> } else { <SideBySide/> }
     </main>

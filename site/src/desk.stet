@@ -13,10 +13,11 @@ import ./workspace
 pub var revision = 0
 
 live saved =
-  storage.slot("collection", sample_collection, from_text: read_collection, area: :unsent, on.outside_change: @revision += 1)
+  storage.slot("collection", sample_collection, from_text: read_collection, area: :unsent, shows_notice: false, on.outside_change: @revision += 1)
 
 pub live collection = @saved.value
 pub live is_unreadable = @saved.is_unreadable
+pub live is_unsaved = @saved.has_failed
 pub live book = set_book(@collection)
 
 // The line that the editor is at, once they've chosen one.

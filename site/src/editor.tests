@@ -45,7 +45,7 @@ test "the page warns for as long as what's typed isn't being kept" {
   tab = open_poems(["a"])
   tab.set_storage_full(true)
   tab.type("Verse", "b")
-  if tab.is_visible("Dismiss") { tab.click("Dismiss") }
+  expect tab.is_visible(warning) and tab.count(css(".alert button")) == 0
   tab.type("Verse", "c")
   expect tab.is_visible(warning)
 

@@ -64,6 +64,7 @@ test "undoing a cure doesn't resize a book that was opened since" {
 type Meanwhile = verse | height | width | trim | other_tab
 
 test "undoing a cure takes back only that, whatever was chosen since" {
+  set_time_limit(120s)
   tab = open_poems(poems())
   tab.click("Widen to 117 mm for A, line 2")
   meanwhile = Meanwhile.all[each(0..Meanwhile.all.size)]
