@@ -2,7 +2,7 @@
 import test_tabs { BrowserTab, css }
 import ./helpers { long_line, open_collection }
 import ./rules/collection { Collection, Poem }
-import ./rules/typewriter { stanzas_sized, typewriter }
+import ./rules/typewriter { collection_of, stanzas_sized, typewriter }
 
 with test_tabs
 
@@ -94,4 +94,15 @@ test "a long title has one folio in the contents, beside its last row" {
   tab = print_poem(long_line, "a")
   expect rows_seen(tab, 3, ".words") == ["2: the quick brown fox jumps", "3: over the dog"]
   expect rows_seen(tab, 3, ".contents-folio") == ["3: 4"]
+}
+
+const long_title =
+  "The Collected Poems of the Late Lamented Bard of the Northern Marshes, with Notes"
+
+test "a long title and its author end above the title page's bottom margin" {
+  tab = open_collection(Collection { ..collection_of(["a"]), title: long_title, author: "Ann Lee" })
+  tab.set_printing(true)
+  seen = seen_on(tab, 1, ".words")
+  expect seen.map(row => row.text).join(" ") == "{long_title} Ann Lee"
+  expect seen[seen.size - 1].row < 10
 }
