@@ -106,3 +106,27 @@ test "a long title and its author end above the title page's bottom margin" {
   expect seen.map(row => row.text).join(" ") == "{long_title} Ann Lee"
   expect seen[seen.size - 1].row < 10
 }
+
+test "nothing is printed off any page, with the largest type on the smallest one" {
+  set_time_limit(120s)
+  (side, top, bottom) = each((10, 12, 18), (35, 35, 35))
+  smallest = Design { ..typewriter(90), height: 90, size: 18, spacing: 120, numbering: :each_line }
+  tab = open_collection(Collection {
+    title: long_title,
+    author: long_line,
+    design: Design { ..smallest, inner: side, outer: side, top, bottom },
+    poems: [
+      Poem { id: 1, title: "A long one", text: "~ for Ann\n{long_line}\n> a\n{"b\n".repeat(6)}" },
+    ],
+  })
+
+  tab.set_printing(true)
+  for at, page in tab.bounding_boxes(css(".printed")) {
+    marks = css(".printed [aria-label='Page {at + 1}'] :is(text, path)")
+    if tab.count(marks) == 0 { continue }
+    for box in tab.bounding_boxes(marks) {
+      expect page.x <= box.x and box.x + box.width <= page.x + page.width
+      expect page.y <= box.y and box.y + box.height <= page.y + page.height
+    }
+  }
+}
