@@ -104,26 +104,19 @@ view Folio(folio: Int, design: Design) {
 }
 
 view TitlePage(title: Display, author: Display, design: Design) {
-  top = design.page_height() / 4
-  rule = top + title.segments.size * display_leading(title) + 2 * design.em()
+  rule = author.top - design.em()
 
-  <DisplayLines display={title} top={top}/>
+  <DisplayLines display={title}/>
   <path
     class="rule"
     d="M{points(design.measure() / 2 - design.em())} {points(rule)} h{points(2 * design.em())}"
   />
-  <DisplayLines display={author} top={rule + design.em()}/>
+  <DisplayLines display={author}/>
 }
 
-fn display_leading(display: Display) -> Length { display.font.em * 6 / 5 }
-
-view DisplayLines(display: Display, top: Length) {
+view DisplayLines(display: Display) {
   for at, segment in display.segments key at {
-    <Words
-      segment={segment}
-      font={display.font}
-      baseline={top + (at + 1) * display_leading(display)}
-    />
+    <Words segment={segment} font={display.font} baseline={display.baseline(at)}/>
   }
 }
 

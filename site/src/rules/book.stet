@@ -1,7 +1,7 @@
 // Puts a collection's pages in order.
 import ./collection { Collection }
 import ./design { Design }
-import ./front_matter { ContentsRow, Display, contents_pages, display }
+import ./front_matter { ContentsRow, Display, contents_pages, title_page }
 import ./page_rules { is_in_page_order, is_paged }
 import ./paging { Piece }
 import ./poem { SetPoem, set_poem }
@@ -143,10 +143,10 @@ fn front_pages(collection: Collection, poems: [SetPoem]) -> List<Page> {
   claim every page in result { page is not :verse(..) }
 
   design = collection.design
-  title =
-    Page.title(display(collection.title, 220, design), display(collection.author, 120, design))
-  if poems.is_empty() { return [title] }
-  [title, Page.blank] + contents_pages(poems, design).map(rows => Page.contents(rows))
+  (title, author) = title_page(collection.title, collection.author, design)
+  first = Page.title(title, author)
+  if poems.is_empty() { return [first] }
+  [first, Page.blank] + contents_pages(poems, design).map(rows => Page.contents(rows))
 }
 
 pub fn Book.page(self, folio: Int) -> read Page? { @pages.get(folio - 1) }

@@ -1,6 +1,6 @@
 // Sets the title page and the table of contents.
 import ./design { Design }
-import ./length { Length }
+import ./length { Length, millimeter }
 import ./poem { SetPoem }
 import ./setting { size_word }
 import ./typeface { Font }
@@ -14,14 +14,33 @@ const folio_room_in_ems = 3
 // The last row of each entry has the poem's folio.
 pub data ContentsRow { position: Size, segment: Segment, has_folio: Bool }
 
-pub data Display { font: Font, segments: List<Segment> }
+// Centered rows, which begin at `top` from the page's top edge.
+pub data Display { font: Font, segments: List<Segment>, top: Length }
 
-// Centers the text, in type of `percent` times the book's size.
-pub fn display(text: Str, percent: Int, design: Design) -> Display {
-  font = Font { face: design.face, em: design.em() * percent / 100 }
-  var segments = wrap_words(read_words(text), font, 0, design.measure())
+pub fn Display.baseline(self, row: Int) -> Length { @top + (row + 1) * (@font.em * 6 / 5) }
+
+fn Display.foot(self) -> Length { @baseline(@segments.size - 1) }
+
+// Sets the title and the author, in smaller type if they'd otherwise pass the bottom margin.
+pub fn title_page(title: Str, author: Str, design: Design) -> (Display, Display) {
+  (title_words, author_words) = (read_words(title), read_words(author))
+  bottom = design.page_height() - design.bottom * millimeter
+
+  // This ends, since even the smallest page has room for the three ems between them.
+  var em = design.em()
+  loop {
+    above = display(title_words, em * 220 / 100, design.page_height() / 4, design)
+    below = display(author_words, em * 120 / 100, above.foot() + 3 * design.em(), design)
+    if below.foot() <= bottom { return (above, below) }
+    em = em * 95 / 100
+  }
+}
+
+fn display(words: [Word], em: Length, top: Length, design: Design) -> Display {
+  font = Font { face: design.face, em }
+  var segments = wrap_words(words, font, 0, design.measure())
   for edit segment in segments { segment.x = (design.measure() - segment.width) / 2 }
-  Display { font, segments }
+  Display { font, segments, top }
 }
 
 pub fn contents_pages(poems: [SetPoem], design: Design) -> List<List<ContentsRow>> {

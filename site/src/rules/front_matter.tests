@@ -45,3 +45,15 @@ fn slants(words: [Word]) -> Text {
 
   text
 }
+
+test "any title and author fit their page, with all their words" (
+  title: List<Text>,
+  author: Text,
+  design: Design,
+) {
+  (above, below) = title_page(title.join(" "), author, design)
+  expect below.foot() <= design.page_height() - design.bottom * millimeter
+  for (set, typed) in [(above, title.join(" ")), (below, author)] {
+    expect set.segments.flat_map(row => row.words).map(sized => sized.word) == read_words(typed)
+  }
+}
