@@ -1,4 +1,4 @@
-import test_tabs { css, open_tab }
+import test_tabs { becomes_true, css, open_tab }
 import ./helpers { long_line, open_pages, open_poems, rows_on }
 import ./rules/typewriter { stanzas_sized }
 
@@ -100,4 +100,12 @@ test "a word too long for any page is flagged, and its cure can't be chosen" {
   tab = open_poems(["o".repeat(200)])
   expect tab.is_visible("A word is squeezed to fit") and rows_on(tab, 4)[1] == "o".repeat(200)
   expect tab.texts(css("span.cure")) == ["528 mm"] and tab.count(css("button.cure")) == 0
+}
+
+test "the keyboard reaches each tip in the list, such as why a cure can't be chosen" {
+  tab = open_poems(["{long_line}\n{"o".repeat(200)}"])
+  expect tab.count(css(".report [data-tip]")) == 3
+  expect tab.count(css(".report [data-tip]:not(button, [tabindex='0'])")) == 0
+  tab.press_in("A, line 2", "tab")
+  expect becomes_true(2s, () => tab.is_visible("That’s wider than any page here can be."))
 }
