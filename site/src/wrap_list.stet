@@ -92,6 +92,8 @@ view Cure(millimeters: Int, purpose: Str) {
       "{millimeters} mm"
     </button>
   } else {
-    <span class="cure" data-tip="That’s wider than any page here can be.">"{millimeters} mm"</span>
+    <span class="cure" tabindex="0" data-tip="That’s wider than any page here can be.">
+      "{millimeters} mm"
+    </span>
   }
 }
