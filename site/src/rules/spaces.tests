@@ -1,5 +1,4 @@
-// Pasted poems have spaces of many kinds, and characters that take no room. None stands out in the
-// editor.
+// Pasted poems have spaces of many kinds, and characters that take no room.
 import ./setting { set_lines }
 import ./typewriter { typewriter }
 import ./verse { read_lines }
