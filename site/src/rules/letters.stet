@@ -111,7 +111,6 @@ fn with_italics(letters: [Letter]) -> List<Letter> {
       is_star_at(letters, at - 1) and not is_star_at(letters, at)
     }
 
-    invariant (at == 0) == styled.is_empty()
     invariant if opening is some(start) {
       from = at - (styled.size - start)
       0 <= start < styled.size

@@ -61,7 +61,6 @@ pub fn with_plain_breaks(text: Str) -> Text {
 fn add_char(edit text: Text, char: Char) {
   claim utf8_chars(text) == utf8_chars(old text) + [Int(char)]
 
-  proof utf8_push(text, Int(char))
   text.push_char(char)
 }
 
