@@ -12,8 +12,14 @@ import ./workspace
 // This counts the changes that weren't typed in the editor, which then has to start afresh.
 pub var revision = 0
 
-live saved =
-  storage.slot("collection", sample_collection, from_text: read_collection, area: :unsent, shows_notice: false, on.outside_change: @revision += 1)
+live saved = storage.slot(
+  "collection",
+  sample_collection,
+  from_text: read_collection,
+  area: :unsent,
+  shows_notice: false,
+  on.outside_change: @revision += 1,
+)
 
 pub live collection = @saved.value
 pub live is_unreadable = @saved.is_unreadable

@@ -42,12 +42,15 @@ pub fn with_plain_breaks(text: Str) -> Text {
       // A page break usually comes with a line break of its own, and mustn't make a blank row.
       '\u{c}' => is_page_turned = not is_row_empty
       '\n' | '\r' | '\u{b}' | '\u{85}' | '\u{2028}' | '\u{2029}' => {
-        add_char(edit plain, '\n')
+        proof utf8_push(plain, '\n')
+        plain.push_char('\n')
         (is_row_empty, is_page_turned) = (true, false)
       }
       else => {
-        if is_page_turned { add_char(edit plain, '\n') }
-        add_char(edit plain, char)
+        proof utf8_push(plain, '\n')
+        if is_page_turned { plain.push_char('\n') }
+        proof utf8_push(plain, Int(char))
+        plain.push_char(char)
         (is_row_empty, is_page_turned) = (false, false)
       }
     }
@@ -56,12 +59,6 @@ pub fn with_plain_breaks(text: Str) -> Text {
   }
 
   plain
-}
-
-fn add_char(edit text: Text, char: Char) {
-  claim utf8_chars(text) == utf8_chars(old text) + [Int(char)]
-
-  text.push_char(char)
 }
 
 // No line break is left that reading would take for a space.

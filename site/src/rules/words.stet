@@ -2,7 +2,7 @@
 import ./letters { Letter, read_letters, shows_at }
 import ./spaces { is_space, space_of }
 import ./spelling {
-  are_whole, are_words_of, blanks, have_bare_ends, glyphs_at, glyphs_between, is_inked, run_glyphs,
+  are_whole, are_words_of, blanks, glyphs_at, glyphs_between, have_bare_ends, is_inked, run_glyphs,
   spaces_are_blanks, spell, word_glyphs,
 }
 
