@@ -2,6 +2,7 @@
 import json
 import test_tabs { BrowserTab, css, open_tab }
 import ./rules/collection { Collection }
+import ./rules/design { Design }
 import ./rules/typewriter { collection_of }
 
 pub const long_line = "the quick brown fox jumps over the dog"
@@ -16,6 +17,11 @@ pub fn open_collection(collection: Collection) -> BrowserTab {
 
 // The pages hold 30 characters across and 10 rows down, and the poems are called A, B and so on.
 pub fn open_poems(texts: [Text]) -> BrowserTab { open_collection(collection_of(texts)) }
+
+// The design as it comes has 95 mm between its margins, and an em of 3.88 mm.
+pub fn open_in_b_format(text: Str) -> BrowserTab {
+  open_collection(Collection { ..collection_of([text]), design: Design {} })
+}
 
 pub fn on_page(folio: Int, selector: Str) -> Text {
   css(".spread [aria-label='Page {folio}'] {selector}")

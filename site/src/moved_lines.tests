@@ -1,18 +1,10 @@
 // A line whose first word doesn't fit where it should begin, in each place that shows the line.
 import test_tabs { BrowserTab, css }
-import ./helpers { on_page, open_collection, open_poems, rows_on }
-import ./rules/collection { Collection }
-import ./rules/design { Design }
-import ./rules/typewriter { collection_of }
+import ./helpers { on_page, open_in_b_format, open_poems, rows_on }
 
 with test_tabs
 
 const filament = "It launch’d forth filament, filament, filament, out of itself,"
-
-// The design as it comes has 95 mm between its margins, and an em of 3.88 mm.
-fn open_in_b_format(text: Str) -> BrowserTab {
-  open_collection(Collection { ..collection_of([text]), design: Design {} })
-}
 
 // Where a row begins and ends, in millimeters from the left margin.
 fn edges(tab: BrowserTab, row: Str) -> (Text, Text) {
