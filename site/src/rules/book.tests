@@ -1,4 +1,4 @@
-import ./typewriter { Letters, Sketch, collection_of, stanzas_sized, typed }
+import ./typewriter { Few, Letters, Sketch, collection_of, stanzas_sized, typed }
 import ./words { plain_text }
 
 fn outline(book: Book) -> Text {
@@ -95,4 +95,47 @@ test "in a whole book, only long stanzas split and two-page poems face" (
 test "any text at all can be set" (title: Text, text: Text, design: Design) {
   book = set_book(Collection { ..collection_of([text]), title, design })
   expect book.pages.size >= 4
+}
+
+table Typed  | row: Str {
+  line       | "a"
+  wrapping   | "the quick brown fox jumps over the dog"
+  step       | "> a"
+  tilde      | "~ a"
+  long_tilde | "~ the quick brown fox jumps over the dog"
+  heading    | "# a"
+  blank      | ""
+}
+
+// The first and last rows of the stanza that has this one. A stanza is all that lies between two
+// lines of verse with no blank row or heading between them.
+fn stanza_around(rows: [Typed], at: Int) -> (Int, Int)? {
+  from = (rows[..at + 1].find_last_where(row => row is :blank | :heading) else -1) + 1
+  to = at + (rows[at..].find_where(row => row is :blank | :heading) else rows.size - at)
+  verse = List
+    .filled_by(rows.size, i => i)
+    .filter(i => { from <= i < to and rows[i] is :line | :wrapping | :step })
+
+  (first, last) = (try verse.first(), try verse.last())
+  if first <= at <= last { (first, last) } else { none }
+}
+
+test "a page turns inside a stanza only if it's too long, and is marked just then" (
+  stretches: List<(Typed, Few)>,
+) {
+  rows = stretches.flat_map(((row, more)) => List.filled(1 + more, row))
+  text = rows.map(it => it.row).join("\n")
+  pieces = set_book(collection_of([text])).poems[0].pieces
+
+  // The first piece is the title.
+  set = pieces[1..].flat_map(piece => piece.rows)
+  for at in 2..pieces.size {
+    (above, below) = (pieces[at - 1], pieces[at])
+    before = stanza_around(rows, above.rows[above.rows.size - 1].source - 1)
+    after = stanza_around(rows, below.rows[0].source - 1)
+    (first, last) = before else after else continue
+    is_split = before == after and above.at.page != below.at.page
+    expect (above.continues, below.is_continued) == (is_split, is_split)
+    if is_split { expect set.count(row => first < row.source <= last + 1) > 10 }
+  }
 }
