@@ -30,16 +30,17 @@ pub fn page_notes(book: Book) -> List<PageNote> {
 fn explain_break(above: Piece, below: Piece, name: Str) -> Text? {
   (last, next) = (above.rows[above.rows.size - 1], below.rows[0])
   if above.continues {
-    if not last.kind.is_verse {
+    if not last.kind.is_in_stanza {
       return "A heading or an epigraph of {name} is longer than a page, so it’s split."
     }
 
-    place = if next.number == last.number { "inside" } else { "after" }
+    // A direction has the count of the lines above it, but is no part of the last of them.
+    place = if next.kind.is_verse and next.number == last.number { "inside" } else { "after" }
     return "A stanza of {name} is longer than a page, so it’s split {place} line {last.number}."
   }
 
-  if last.kind.is_verse { return none }
-  reason = if not next.kind.is_verse {
+  if last.kind.is_in_stanza { return none }
+  reason = if not next.kind.is_in_stanza {
     "since there’s no room for the heading or epigraph under it"
   } else if below.continues {
     "since the long stanza under it can’t begin well there"

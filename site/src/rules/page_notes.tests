@@ -19,6 +19,11 @@ test "a split among a line's wraps, or its steps, is said to be inside it" {
   expect notes_on(text) == ["A stanza of A is longer than a page, so it’s split inside line 1."]
 }
 
+test "a split among directions, or just after them, is said to be after the line above them" {
+  text = "a\na\n" + "~ a\n".repeat(each(6, 7, 12)) + "a\n".repeat(3)
+  expect notes_on(text) == ["A stanza of A is longer than a page, so it’s split after line 2."]
+}
+
 test "an epigraph isn't called a stanza" {
   expect notes_on("~ a\n".repeat(12))
     == ["A heading or an epigraph of A is longer than a page, so it’s split."]
@@ -33,12 +38,13 @@ test "each split has a note, and each note is true of the page after it" (sketch
     said = notes.first_where(note => note.folio == folio)?.text else ""
     above = book.pieces_on(folio).flat_map(piece => piece.rows).last() else panic("it has rows")
     below = book.pieces_on(folio + 1)[0]
-    (is_verse, is_same_line) = (below.rows[0].kind.is_verse, below.rows[0].number == above.number)
-    splits_verse = below.is_continued and is_verse
+    next = below.rows[0]
+    is_same_line = next.kind != :direction and next.number == above.number
+    splits_verse = below.is_continued and next.kind.is_in_stanza
     expect said.contains("it’s split") == below.is_continued
     expect said.ends_with("after line {above.number}.") == (splits_verse and not is_same_line)
     expect said.ends_with("inside line {above.number}.") == (splits_verse and is_same_line)
-    if said.contains("stays whole") { expect is_verse and not below.continues }
-    if said.contains("long stanza") { expect is_verse and below.continues }
+    if said.contains("stays whole") { expect next.kind.is_verse and not below.continues }
+    if said.contains("long stanza") { expect next.kind.is_verse and below.continues }
   }
 }

@@ -40,7 +40,7 @@ pub spec fn are_neighbors(above: Piece, below: Piece, depth: Int) -> Bool {
   row = above.at.row + above.rows.size + blank_rows(last, first)
   if below.at.page == above.at.page { return not is_split and below.at.row == row }
 
-  is_whole_verse = first.kind.is_verse and not is_split and not below.continues
+  is_whole_verse = first.kind.is_in_stanza and not is_split and not below.continues
   below.at.page == above.at.page + 1
     and below.at.row == 0
     and (not is_whole_verse or row + below.rows.size > depth)
@@ -58,7 +58,7 @@ spec fn splits_only_long_stanzas(pieces: [Piece], depth: Int) -> Bool {
 }
 
 spec fn is_same_stanza(above: Row, below: Row) -> Bool {
-  blank_rows(above, below) == 0 and above.kind.is_verse == below.kind.is_verse
+  blank_rows(above, below) == 0 and above.kind.is_in_stanza == below.kind.is_in_stanza
 }
 
 // As many as the poet typed, and one more under the title.

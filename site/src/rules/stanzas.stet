@@ -14,14 +14,14 @@ pub type Row {
   // The poet's break is never marked as the page's, nor the page's as the poet's.
   claim @segment.is_wrap != @opens_line
 
-// The verse between blank rows, of which `gap` come before it. A title, a section heading or an
-// epigraph is no part of that, and is kept as a stanza of its own.
+// The verse between blank rows, of which `gap` come before it, with any directions inside it. A
+// title, a section heading or an epigraph is no part of that, and is kept as a stanza of its own.
 pub data Stanza { gap: Size, rows: List<Row> } where rows.size > 0
 
 pub fn Stanza.is_heading(self) -> Bool {
   claim result == every row in @rows { row.kind is :title | :section | :note }
 
-  not @rows.any(row => row.kind.is_verse)
+  not @rows.any(row => row.kind.is_in_stanza)
 }
 
 pub fn rows_of(line: SetLine) -> List<Row> {
@@ -114,13 +114,13 @@ fn stanza_end(rows: [Row], start: Size) -> Size {
 }
 
 fn is_break(above: Row, below: Row) -> Bool {
-  claim if above.kind.is_verse and below.kind.is_verse {
+  claim if above.kind.is_in_stanza and below.kind.is_in_stanza {
     result == (below.source > above.source + 1)
   }
 
-  claim if above.kind.is_verse != below.kind.is_verse { result }
+  claim if above.kind.is_in_stanza != below.kind.is_in_stanza { result }
 
-  gap_between(above, below) > 0 or above.kind.is_verse != below.kind.is_verse
+  gap_between(above, below) > 0 or above.kind.is_in_stanza != below.kind.is_in_stanza
 }
 
 fn gap_between(above: Row, below: Row) -> Size {

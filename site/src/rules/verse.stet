@@ -5,13 +5,15 @@ import ./spelling { are_words_of }
 import ./words { Word, read_words }
 
 // A step is verse that carries on one row down from where the line before it ended. A note is a
-// dedication, an epigraph or a date.
-pub table Kind | is_verse: Bool {
-  title        | false
-  section      | false
-  note         | false
-  verse        | true
-  step         | true
+// dedication, an epigraph or a date. A direction is typed and set as a note is, but inside a
+// stanza.
+pub table Kind | is_verse: Bool | is_in_stanza: Bool {
+  title        | false          | false
+  section      | false          | false
+  note         | false          | false
+  direction    | false          | true
+  verse        | true           | true
+  step         | true           | true
 }
 
 pub data Line {
@@ -82,8 +84,11 @@ pub fn read_lines(title: Str, text: Str) -> List<Line> {
 
   // Each has the words, the indent and the kind that were typed there.
   claim every i, line in result {
-    is_as_typed(line, title, rows, i > 0 and result[i - 1].kind.is_verse)
+    is_as_typed(undirected(line), title, rows, i > 0 and result[i - 1].kind.is_verse)
   }
+
+  // A `~` line is a direction just when it's inside a stanza.
+  claim has_true_directions(result)
 
   var lines = List<Line>()
   if not title.is_blank() {
@@ -96,7 +101,69 @@ pub fn read_lines(title: Str, text: Str) -> List<Line> {
     lines.push(read_line(row, index + 1, follows_verse))
   }
 
+  with_directions(lines)
+}
+
+fn with_directions(typed: [Line]) -> List<Line> {
+  proved require every line in typed { line.kind != :direction }
+  claim result.size == typed.size and every i, line in result { undirected(line) == typed[i] }
+  claim has_true_directions(result)
+
+  // `above` is the last line of verse, so long as only notes have come directly under it.
+  var lines = List<Line>(), above: Int? = none
+  for at, line in typed {
+    invariant lines.size == at and every i, it in lines { undirected(it) == typed[i] }
+    invariant has_true_directions(lines)
+    invariant if above is some(verse) { has_notes_under(lines, verse, at) }
+    invariant every verse in 0..at {
+      if has_notes_under(lines, verse, at) { above == verse }
+    }
+
+    if at > 0 and line.source != typed[at - 1].source + 1 { above = none }
+    if line.kind.is_verse {
+      for inside in (above else at) + 1..at { lines[inside].kind = :direction }
+      above = at
+    } else if line.kind != :note {
+      above = none
+    }
+
+    lines.push(line)
+  }
+
   lines
+}
+
+spec fn undirected(line: Line) -> Line {
+  if line.kind == :direction { Line { ..line, kind: :note } } else { line }
+}
+
+// Each direction has more of its stanza directly above and below, and no notes have verse there.
+spec fn has_true_directions(lines: [Line]) -> Bool {
+  are_inside = every at, line in lines {
+    if line.kind == :direction { goes_on(lines, at) and goes_on(lines, at + 1) }
+  }
+
+  are_inside and every below in 0..lines.size {
+    every above in 0..below - 1 {
+      is_verse_next = lines[below].kind.is_verse and is_next_row(lines, below)
+      not (has_notes_under(lines, above, below) and is_verse_next)
+    }
+  }
+}
+
+spec fn goes_on(lines: [Line], at: Int) -> Bool {
+  is_next_row(lines, at) and lines[at - 1].kind.is_in_stanza and lines[at].kind.is_in_stanza
+}
+
+// It's a line of verse, and each row under it is a note, up to `end`.
+spec fn has_notes_under(lines: [Line], verse: Int, end: Int) -> Bool {
+  0 <= verse < end <= lines.size
+    and lines[verse].kind.is_verse
+    and every at in verse + 1..end { lines[at].kind == :note and is_next_row(lines, at) }
+}
+
+spec fn is_next_row(lines: [Line], at: Int) -> Bool {
+  0 < at < lines.size and lines[at].source == lines[at - 1].source + 1
 }
 
 // Pasted rows can have direction marks and the like, and some sites hold one open with a blank
@@ -183,10 +250,10 @@ fn split_indent(row: Str) -> (Size, Str) {
 }
 
 table mark_of(kind: Kind) -> Str {
-  :step            => "> "
-  :section         => "# "
-  :note            => "~ "
-  :title or :verse => ""
+  :step               => "> "
+  :section            => "# "
+  :note or :direction => "~ "
+  :title or :verse    => ""
 }
 
 // A mark with no words after it is the poet's own character.

@@ -34,6 +34,20 @@ test "a step with no verse before it is an ordinary line" {
   expect outline("> a\n# II\n> b") == ["1 verse 0 a", "2 section 0 II", "3 verse 0 b"]
 }
 
+fn kinds(text: Str) -> Text {
+  read_lines("Title", text)[1..].map(line => line.kind.name).join(" ")
+}
+
+test kinds {
+  "a\n~ b\nc"               => "verse direction verse"
+  "a\n> b\n~ c\n  ~ d\n> e" => "verse step direction direction verse"
+  "~ a\nb\n~ c"             => "note verse note"
+  "a\n\n~ b\nc"             => "verse note verse"
+  "a\n~ b\n\u{200e}\nc"     => "verse note verse"
+  "a\n~ b\n\n~ c\nd"        => "verse note note verse"
+  "a\n~ b\n# c\n~ d\ne"     => "verse note section note verse"
+}
+
 test "an empty poem has no lines" {
   expect outline(each("", "\n\n", "  \n\t"), title: " ").is_empty()
 }
