@@ -30,6 +30,7 @@ pub view Sheet(book: Book, folio: Int, marked: Place? = none, on.pick: Place) {
           <Stanza
             piece={piece}
             design={design}
+            has_arrows={book.poems[position].has_arrows}
             marked={if marked?.poem == poem { marked?.source } else { none }}
             on.pick={on.pick(Place { poem, source: value })}
           />
@@ -40,7 +41,7 @@ pub view Sheet(book: Book, folio: Int, marked: Place? = none, on.pick: Place) {
   </svg>
 }
 
-view Stanza(piece: Piece, design: Design, marked: Int?, on.pick: Int) {
+view Stanza(piece: Piece, design: Design, has_arrows: Bool, marked: Int?, on.pick: Int) {
   end = design.row_top(piece.at.row + piece.rows.size)
 
   <g class="stanza">
@@ -54,6 +55,7 @@ view Stanza(piece: Piece, design: Design, marked: Int?, on.pick: Int) {
         row={row}
         at={piece.at.row + at}
         design={design}
+        has_arrows={has_arrows}
         is_marked={row.source == marked}
         on.pick={on.pick(row.source)}
       />
@@ -64,7 +66,7 @@ view Stanza(piece: Piece, design: Design, marked: Int?, on.pick: Int) {
   </g>
 }
 
-view VerseRow(row: Row, at: Int, design: Design, is_marked: Bool, on.pick) {
+view VerseRow(row: Row, at: Int, design: Design, has_arrows: Bool, is_marked: Bool, on.pick) {
   baseline = design.baseline(at)
 
   <g
@@ -85,7 +87,7 @@ view VerseRow(row: Row, at: Int, design: Design, is_marked: Bool, on.pick) {
       <text class="line-number" x={points(-4 * millimeter)} y={points(baseline)}>{row.number}</text>
     }
     // A title is one line, so it has no break of the poet's to be told from.
-    if row.segment.is_wrap and row.kind != :title and design.has_wrap_arrows {
+    if row.segment.is_wrap and row.kind != :title and has_arrows {
       <WrapArrow x={row.segment.x} baseline={baseline} em={design.em()}/>
     }
     <Words segment={row.segment} font={design.font(row.kind)} baseline={baseline}/>

@@ -1,4 +1,5 @@
 // Takes one poem all the way from what was typed to its pages.
+import ./arrows { are_wraps_distinct, keeps_arrows }
 import ./collection { Poem }
 import ./design { Design }
 import ./page_rules {
@@ -16,6 +17,7 @@ pub type SetPoem {
   pub readonly name_words: List<Word>,
   pub readonly lines: List<SetLine>,
   pub readonly pieces: List<Piece>,
+  pub readonly has_arrows: Bool,
 }
   claim is_in_page_order(@pieces) and is_in_typed_order(@pieces.flat_map(piece => piece.rows))
   claim every line in @lines {
@@ -38,10 +40,14 @@ pub fn set_poem(poem: Poem, design: Design) -> SetPoem {
   spec stanzas = stanzas_of(result.lines.flat_map(rows_of))
   claim result.pieces == paginate(stanzas, design.depth()).flat_map(placed => placed.pieces)
 
+  // A wrap goes without its arrow only if it can't be taken for the poet's break.
+  claim result.has_arrows or are_wraps_distinct(result.lines, design)
+
   lines = set_lines(read_lines(poem.title, poem.text), design)
   pieces = pieces_of(all_rows(lines), design.depth())
   proof paged_is_in_order(pieces, design.depth())
-  SetPoem { id: poem.id, name_words: poem.name_words(), lines, pieces }
+  has_arrows = keeps_arrows(lines, design)
+  SetPoem { id: poem.id, name_words: poem.name_words(), lines, pieces, has_arrows }
 }
 
 fn pieces_of(rows: [Row], depth: Int) -> List<Piece> {
