@@ -36,3 +36,10 @@ test "a poem keeps its arrows if a row has moved left, though that row has none"
   expect rows_on(tab, 4) == ["A", line, "unremembered", "boats"]
   expect_arrows(tab, 4, ["boats"])
 }
+
+test "a title has no arrows, even in a poem that keeps them" {
+  tab = open_without_arrows(["Now\n> and then the long step\n{evening}"])
+  tab.type("Poem title", "The long evening light goes over the water and the boats")
+  expect tab.count(on_page(4, ".set-title.wrap")) == 1
+  expect_arrows(tab, 4, ["come home along the channel"])
+}

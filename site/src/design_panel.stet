@@ -122,11 +122,13 @@ view MarkFields() {
         <input
           type="checkbox"
           role="switch"
+          aria-describedby="arrows-hint"
           checked={@chosen.has_wrap_arrows}
           on.change={set_design(Design { ..@chosen, has_wrap_arrows: checked })}
         />
         "Print an arrow at each wrap"
       </label>
+      <small id="arrows-hint" class="muted">"Arrows stay where a wrap could be mistaken."</small>
     </div>
   </fieldset>
 }

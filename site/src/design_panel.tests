@@ -67,7 +67,7 @@ test "an impossible or missing width changes nothing" {
 }
 
 test "the marks follow their settings" {
-  tab = open_poems(["a\n> b\n{long_line}\nc"])
+  tab = open_poems(["downward\n> b\n{long_line}\nc"])
   tab.click("Design")
   tab.type("Line numbers", "Every line")
   expect tab.texts(on_page(4, ".line-number")) == ["1", "2", "3"]
@@ -77,6 +77,7 @@ test "the marks follow their settings" {
   tab.type("Line numbers", "None")
   tab.click("Print an arrow at each wrap")
   expect tab.count(css(".line-number, .wrap-arrow")) == 0
+  expect tab.texts(css(".switches small")) == ["Arrows stay where a wrap could be mistaken."]
   tab.type("Typeface", "Times")
   expect rows_on(tab, 4).has(long_line)
 }
