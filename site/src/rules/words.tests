@@ -28,6 +28,22 @@ test "any other star is the poet's" {
   expect italics(text).is_empty()
 }
 
+test "stars inside words don't pair with each other" {
+  text = each("d*mn and bl*st", "5*3*2", "un*believ*able")
+  expect plain_text(read_words(text)) == text and italics(text).is_empty()
+}
+
+test "one may still pair with a star at a word's edge, and Japanese has no edges" {
+  (typed, printed, slanted) = each(
+    ("un*done*", "undone", "done"),
+    ("*Odyssey*s", "Odysseys", "Odyssey"),
+    ("静かな*夜*に", "静かな夜に", "夜"),
+    ("d*mn and bl*st *now*", "d*mn and bl*st now", "now"),
+  )
+
+  expect plain_text(read_words(typed)) == printed and italics(typed) == [slanted]
+}
+
 test "a backslash keeps a mark as it is, and otherwise stays itself" {
   expect plain_text(read_words(`\*sigh\* a\b \\ c\`)) == `*sigh* a\b \ c\`
 }
