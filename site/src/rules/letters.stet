@@ -1,4 +1,5 @@
 // Takes the marks out of one line: the backslashes that escape, and the stars around italics.
+import unicode
 import ./spaces { is_space, space_of }
 
 part proofs/letters
@@ -22,7 +23,10 @@ pub fn read_letters(text: Str) -> List<Letter> {
 pub spec fn is_read_from(letters: [Letter], typed: [Int]) -> Bool {
   opaque
   starred = with_stars(letters)
-  with_backslashes(starred) == typed and has_true_escapes(starred) and has_true_italics(letters)
+  with_backslashes(starred) == typed
+    and has_true_escapes(starred)
+    and has_true_italics(letters)
+    and keeps_inner_stars(letters)
 }
 
 spec fn with_backslashes(letters: [Letter]) -> [Int] {
@@ -75,6 +79,29 @@ spec fn has_true_italics(letters: [Letter]) -> Bool {
   }
 }
 
+// No italics both begin and end inside a word, where stars stand for letters.
+spec fn keeps_inner_stars(letters: [Letter]) -> Bool {
+  every to in 0..letters.size {
+    every from in 0..to {
+      not (is_italic_span(letters, from, to)
+        and is_mid_word(letters, from)
+        and is_mid_word(letters, to))
+    }
+  }
+}
+
+spec fn is_italic_span(letters: [Letter], from: Int, to: Int) -> Bool {
+  not is_italic_at(letters, from - 1)
+    and not is_italic_at(letters, to)
+    and every at in from..to { is_italic_at(letters, at) }
+}
+
+spec fn is_mid_word(letters: [Letter], at: Int) -> Bool {
+  0 < at < letters.size
+    and is_letter_or_digit(letters[at - 1].char)
+    and is_letter_or_digit(letters[at].char)
+}
+
 spec fn is_star_at(letters: [Letter], at: Int) -> Bool {
   0 <= at < letters.size and letters[at].char == '*' and not letters[at].is_escaped
 }
@@ -103,6 +130,7 @@ fn unescaped(text: Str) -> List<Letter> {
 fn with_italics(letters: [Letter]) -> List<Letter> {
   proved require every letter in letters { not letter.is_italic }
   claim with_stars(result) == letters and has_true_italics(result)
+  claim keeps_inner_stars(result)
 
   var styled = List<Letter>(), opening: Int? = none
   for at, letter in letters {
@@ -147,6 +175,25 @@ fn with_italics(letters: [Letter]) -> List<Letter> {
 // Whether there's a letter there, and not a space.
 pub fn shows_at(letters: [Letter], at: Int) -> Bool {
   letters.get(at) is some(letter) and space_of(letter.char) is none
+}
+
+// A letter or a digit, or an accent on one. Chinese and Japanese have no spaces, so most of their
+// italics have a character on each side of both stars.
+fn is_letter_or_digit(char: Char) -> Bool {
+  (unicode.is_word_char(char) or unicode.category(char) == :other_number)
+    and not unicode.is_default_ignorable(char)
+    and not is_chinese_or_japanese(char)
+}
+
+// These are the blocks of the ideographs, the kana and bopomofo, and of the marks that go with
+// them.
+fn is_chinese_or_japanese(char: Char) -> Bool {
+  match char {
+    '\u{2e80}'..='\u{312f}' | '\u{3190}'..='\u{9fff}' | '\u{f900}'..='\u{faff}' => true
+    '\u{ff66}'..='\u{ff9f}' | '\u{16fe2}'..='\u{16fe3}' | '\u{16ff0}'..='\u{16fff}' => true
+    '\u{1aff0}'..='\u{1b16f}' | '\u{20000}'..='\u{3ffff}' => true
+    else => false
+  }
 }
 
 fn is_lone_star(letters: [Letter], at: Int) -> Bool {

@@ -1,3 +1,5 @@
+import unicode
+
 fn reading(text: Str) -> Text {
   read_letters(text).map(it => shown(it.char, it.is_italic)).join("")
 }
@@ -14,11 +16,13 @@ fn plain_reading(text: Str) -> Text {
     chars[at] == '*' and chars[at - 1] != '*' and chars[at + 1] != '*'
   })
 
+  // Of these lines' characters, only "a" is a letter.
+  inner = lone.filter(at => chars[at - 1] == 'a' and chars[at + 1] == 'a')
   var pairs = List<(Int, Int)>()
   for close in lone.filter(at => chars[at - 1] != ' ') {
     after = pairs.last()?.1 else 0
     if lone.last_where(at => after < at < close and chars[at + 1] != ' ') is some(open) {
-      pairs.push((open, close))
+      if not (inner.has(open) and inner.has(close)) { pairs.push((open, close)) }
     }
   }
 
@@ -55,6 +59,28 @@ test "every short line of stars, backslashes and spaces reads as it does the slo
   for _ in 0..6 {
     lines = lines.flat_map(line => ["a", " ", "*", `\`, ">"].map(char => line + char))
     for line in lines { expect (line, reading(line)) == (line, plain_reading(line)) }
+  }
+}
+
+test "two stars are both kept between letters or digits, unless those are Chinese or Japanese" {
+  for code in 0x80..0x40000 {
+    char = Char.of(u32(code)) else continue
+    if not unicode.is_printable(char) or unicode.is_default_ignorable(char) { continue }
+    script = unicode.script(char)
+
+    // A letter that several scripts share could be either.
+    if script is :common | :inherited and unicode.is_word_char(char) { continue }
+    is_kept = unicode.is_word_char(char) and script is not :han | :hiragana | :katakana | :bopomofo
+    if unicode.category(char) == :other_number { continue }
+    expect (code, read_letters("{char}*{char}*{char}").size) == (code, if is_kept { 5 } else { 3 })
+  }
+}
+
+test "an accent counts with its letter, and a Japanese mark or an emoji's doesn't" {
+  kept = each("e\u{301}", "שָׁ", "की", "٣", "x²", "ʻa")
+  expect reading("{kept}*a*a") == "{kept}*a*a"
+  for other in ["ー", "々", "ｰ", "か\u{3099}", "葛\u{e0100}", "❤\u{fe0f}", "-", "_", "’"] {
+    expect reading("{other}*a*a") == "{other}(a)a"
   }
 }
 

@@ -41,7 +41,8 @@ pub fn set_poem(poem: Poem, design: Design) -> SetPoem {
   claim result.pieces == paginate(stanzas, design.depth()).flat_map(placed => placed.pieces)
 
   // Wraps go without arrows just when they're off, and none can be taken for the poet's break.
-  claim result.has_arrows == (design.has_wrap_arrows or not are_wraps_distinct(result.lines, design))
+  claim result.has_arrows
+    == (design.has_wrap_arrows or not are_wraps_distinct(result.lines, design))
 
   lines = set_lines(read_lines(poem.title, poem.text), design)
   pieces = pieces_of(all_rows(lines), design.depth())
