@@ -81,6 +81,7 @@ spec fn has_true_italics(letters: [Letter]) -> Bool {
 
 // No italics both begin and end inside a word, where stars stand for letters.
 spec fn keeps_inner_stars(letters: [Letter]) -> Bool {
+  opaque
   every to in 0..letters.size {
     every from in 0..to {
       not (is_italic_span(letters, from, to)
@@ -126,7 +127,8 @@ fn unescaped(text: Str) -> List<Letter> {
   letters
 }
 
-// Only a pair of stars that hugs its words is a mark. Any other star is the poet's, and stays.
+// Only a pair of stars that hugs its words is a mark, and not if both are inside words. Any other
+// star is the poet's, and stays.
 fn with_italics(letters: [Letter]) -> List<Letter> {
   proved require every letter in letters { not letter.is_italic }
   claim with_stars(result) == letters and has_true_italics(result)
@@ -135,6 +137,8 @@ fn with_italics(letters: [Letter]) -> List<Letter> {
   var styled = List<Letter>(), opening: Int? = none
   for at, letter in letters {
     invariant with_stars(styled) == letters[..at] and has_true_italics(styled)
+    invariant keeps_inner_stars(styled)
+    invariant if at < letters.size { keeps_inner_stars(styled + [letters[at]]) }
     invariant if is_italic_at(styled, styled.size - 1) {
       is_star_at(letters, at - 1) and not is_star_at(letters, at)
     }
@@ -153,12 +157,15 @@ fn with_italics(letters: [Letter]) -> List<Letter> {
     }
 
     if is_lone_star(letters, at) {
-      if opening is some(start) and shows_at(letters, at - 1) {
+      if opening is some(start)
+          and shows_at(letters, at - 1)
+          and not (is_in_word(styled, start) and is_in_word(letters, at)) {
         spec before = styled
         _ = styled.remove(start)
         for index in start..styled.size { styled[index].is_italic = true }
 
         proof closes_italics(before, start, styled)
+        proof closes_at_an_edge(before, start, styled, letters[at + 1..])
         opening = none
         continue
       }
@@ -167,6 +174,7 @@ fn with_italics(letters: [Letter]) -> List<Letter> {
     }
 
     styled.push(letter)
+    proof goes_on_upright(styled, letters[at + 1..])
   }
 
   styled
@@ -177,7 +185,13 @@ pub fn shows_at(letters: [Letter], at: Int) -> Bool {
   letters.get(at) is some(letter) and space_of(letter.char) is none
 }
 
-// A letter or a digit, or an accent on one. Chinese and Japanese have no spaces, so most of their
+fn is_in_word(letters: [Letter], at: Int) -> Bool {
+  0 < at < letters.size - 1
+    and is_letter_or_digit(letters[at - 1].char)
+    and is_letter_or_digit(letters[at + 1].char)
+}
+
+// An accent counts too. Chinese and Japanese have no spaces, so most of their
 // italics have a character on each side of both stars.
 fn is_letter_or_digit(char: Char) -> Bool {
   (unicode.is_word_char(char) or unicode.category(char) == :other_number)
@@ -189,9 +203,9 @@ fn is_letter_or_digit(char: Char) -> Bool {
 // them.
 fn is_chinese_or_japanese(char: Char) -> Bool {
   match char {
-    '\u{2e80}'..='\u{312f}' | '\u{3190}'..='\u{9fff}' | '\u{f900}'..='\u{faff}' => true
-    '\u{ff66}'..='\u{ff9f}' | '\u{16fe2}'..='\u{16fe3}' | '\u{16ff0}'..='\u{16fff}' => true
-    '\u{1aff0}'..='\u{1b16f}' | '\u{20000}'..='\u{3ffff}' => true
+    '\u{2e80}'..='\u{302d}' | '\u{3030}'..='\u{312f}' | '\u{3190}'..='\u{9fff}' => true
+    '\u{f900}'..='\u{faff}' | '\u{ff66}'..='\u{ff9f}' | '\u{16fe2}'..='\u{16fe3}' => true
+    '\u{16ff0}'..='\u{16fff}' | '\u{1aff0}'..='\u{1b16f}' | '\u{20000}'..='\u{3ffff}' => true
     else => false
   }
 }

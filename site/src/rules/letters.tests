@@ -51,6 +51,9 @@ test reading {
   `*\**`        => "(*)"
   `\\*a*`       => `\(a)`
   `\\\*a* \a \` => `\*a* \a \`
+  `a*a*a*`      => "a*a(a)"
+  `*a*a a*`     => "(a)a a*"
+  `*a\*a a*`    => "(a)(*)(a)( )(a)"
   `\#\~\>`      => "#~>"
 }
 

@@ -17,6 +17,28 @@ proof fn closes_italics(before: [Letter], start: Int, after: [Letter]) {
   }
 }
 
+// The only new italics are those from `start` on, and they don't both begin and end in a word.
+proof fn closes_at_an_edge(before: [Letter], start: Int, after: [Letter], rest: [Letter]) {
+  require 0 <= start < after.size and before.size == after.size + 1 and keeps_inner_stars(before)
+  require after[..start] == before[..start] and not is_italic_at(before, start - 1)
+  require every i in start..after.size { after[i].is_italic }
+  require rest.size == 0
+    or not (is_mid_word(after, start) and is_mid_word(after + [rest[0]], after.size))
+  claim keeps_inner_stars(after)
+  claim if rest.size > 0 { keeps_inner_stars(after + [rest[0]]) }
+
+  prove every to in 0..start {
+    every from in 0..to {
+      if is_italic_span(after, from, to) { is_italic_span(before, from, to) }
+    }
+  }
+}
+
+proof fn goes_on_upright(styled: [Letter], rest: [Letter]) {
+  require keeps_inner_stars(styled) and not is_italic_at(styled, styled.size - 1)
+  claim if rest.size > 0 { keeps_inner_stars(styled + [rest[0]]) }
+}
+
 proof fn gaps_are_blank(letters: [Letter]) {
   require every letter in letters { is_space(Int(letter.char)) }
   require has_true_italics(letters) and has_true_escapes(with_stars(letters))
