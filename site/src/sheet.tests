@@ -130,3 +130,33 @@ test "nothing is printed off any page, with the largest type on the smallest one
     }
   }
 }
+
+// Which place a word has from the left. Each stretch of Hebrew ones is turned round.
+fn place_of(word: Int, are_hebrew: [Bool]) -> Int {
+  if not are_hebrew[word] { return word }
+  first = (are_hebrew[..word].find_last_where(it => not it) else -1) + 1
+  end = word + (are_hebrew[word..].find_where(it => not it) else are_hebrew.size - word)
+  first + end - 1 - word
+}
+
+test "in every mix of four English and Hebrew words, italics leave each one in its place" {
+  var text = "", places = List<Int>()
+  for mix in 0..16 {
+    are_hebrew = [1, 2, 4, 8].map(bit => mix / bit % 2 == 1)
+    for italic in 0..4 {
+      for word, is_hebrew in are_hebrew {
+        star = if word == italic { "*" } else { "" }
+        text.add(if is_hebrew { "{star}א{star}בג " } else { "{star}a{star}bc " })
+      }
+
+      // A word and its space take four characters, and a Hebrew one begins at its right.
+      text.add("\n")
+      places.push(4 * place_of(italic, are_hebrew) + if are_hebrew[italic] { 2 } else { 0 })
+    }
+  }
+
+  tab = print_poem("A", text)
+  folios = List.filled_by(tab.count(css(".printed")) - 3, at => at + 4)
+  seen = folios.flat_map(folio => seen_on(tab, folio, ".italic"))
+  expect seen.map(letter => (letter.left / 2.54).round()) == places.map(place => F64(place))
+}
