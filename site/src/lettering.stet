@@ -3,7 +3,7 @@ import ./rules/design { Design }
 import ./rules/length { Length, to_points }
 import ./rules/typeface { Font }
 import ./rules/words { joined }
-import ./rules/wrapping { Segment, span }
+import ./rules/wrapping { Segment }
 
 pub fn points(length: Length) -> Text { to_points(length).to_fixed(2) }
 
@@ -12,23 +12,20 @@ pub fn view_box(design: Design, folio: Int) -> Text {
   [0 - design.left(folio), 0, design.page_width(), design.page_height()].map(points).join(" ")
 }
 
-// Each run is given its measured width, so the page is true even on a device that lacks the face.
+// A row is given its measured width, so the page is true even on a device that lacks the face. It's
+// one text, since the browser can only put Hebrew or Arabic words in order within one.
 pub view Words(segment: Segment, font: Font, baseline: Length) {
-  runs = joined(segment.words.map(sized => sized.word))
-  widths = runs.map(run => font.width(run) * segment.width / max(1, span(segment.words)))
-
   <g class="words" font-size={points(font.em)}>
-    for at, run in runs key at {
-      <text
-        x={points(segment.x + widths[..at].sum())}
-        y={points(baseline)}
-        textLength={points(widths[at])}
-        lengthAdjust="spacingAndGlyphs"
-        class.italic={font.slants(run)}
-      >
-        {run.text}
-      </text>
-    }
+    <text
+      x={points(segment.x)}
+      y={points(baseline)}
+      textLength={points(segment.width)}
+      lengthAdjust="spacingAndGlyphs"
+    >
+      for at, run in joined(segment.words.map(sized => sized.word)) key at {
+        <tspan class.italic={font.slants(run)}>{run.text}</tspan>
+      }
+    </text>
   </g>
 }
 

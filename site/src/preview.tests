@@ -58,7 +58,7 @@ test "italics follow on from their neighbors, and a squeezed word stays between 
 
   // Each run's left edge, its right edge, and the middle of its row. The verse is on the third.
   expected = [(10.0, 17.62, 30.9), (17.62, 27.78, 30.9), (27.78, 30.32, 30.9), (10.0, 87.0, 37.2)]
-  boxes = tab.bounding_boxes(on_page(4, ".set-verse text"))
+  boxes = tab.bounding_boxes(on_page(4, ".set-verse tspan"))
   expect boxes.size == expected.size
   for at, box in boxes {
     (left, right, middle) = expected[at]

@@ -81,7 +81,7 @@ fn listed_width(face: Typeface, is_italic: Bool, code: Int) -> Int? {
   }
 }
 
-// The preview stretches each run to its measured width, so a poor guess can't cross a margin.
+// The preview stretches each row to its measured width, so a poor guess can't cross a margin.
 fn guessed_width(char: Char) -> Int {
   match char {
     '\u{2e80}'..='\u{10ffff}' => full_width
