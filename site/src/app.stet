@@ -11,6 +11,7 @@ import ./preview { Preview }
 import ./printout { Printout }
 import ./report { Report }
 import ./top_bar { TopBar }
+import ./unread { UnreadWarnings }
 import ./workspace
 
 // A whole book is never replaced without asking.
@@ -26,11 +27,7 @@ const rows = [
 view Page() {
   <div class="app">
     <TopBar/>
-    if desk.is_unreadable {
-      <p class="alert warning" role="alert">
-        "The book kept in this browser couldn’t be read, so this is the sample."
-      </p>
-    }
+    <UnreadWarnings/>
     if desk.is_unsaved {
       <p class="alert warning" role="alert">
         "This browser isn’t keeping your changes. To be safe, choose File and save a copy."

@@ -9,11 +9,13 @@ import ./rules/verse { title_source }
 import ./sample { sample_collection }
 import ./workspace
 
+pub const key = "collection"
+
 // This counts the changes that weren't typed in the editor, which then has to start afresh.
 pub var revision = 0
 
 live saved = storage.slot(
-  "collection",
+  key,
   sample_collection,
   from_text: read_collection,
   area: :unsent,
@@ -100,6 +102,14 @@ pub fn edit_line(wanted: Place) {
 pub fn set_design(design: Design) { @saved.change(it => it.design = design) }
 pub fn set_title(title: Str) { @saved.change(it => it.title = title) }
 pub fn set_author(author: Str) { @saved.change(it => it.author = author) }
+
+// Keeps the open book in place of a text that can't be read. That goes first, since there may be no
+// room for both.
+pub fn keep_afresh() {
+  open = copy @collection
+  _ = Storage.set(:unsent, key, none)
+  @saved.set(open)
+}
 
 pub fn replace_collection(replacement: Collection) {
   @saved.set(replacement)

@@ -34,6 +34,59 @@ test "a book that can't be read is offered as a file until that's been saved" {
   expect warnings(tab) == 0 and tab.value("Verse") == typed
 }
 
+test "a warning can be answered before any change, and the same damage later gets a new one" {
+  tab = open_unreadable("[")
+  tab.click(each(save, "Dismiss"))
+  expect warnings(tab) == 0 and tab.stored(:unsent, "collection.dismissed") == "["
+  tab.reload()
+  expect warnings(tab) == 0 and contents(tab).starts_with("To the Compositor")
+  tab.store(:unsent, "collection", "[")
+  tab.reload()
+  expect warnings(tab) == 1
+}
+
+test "saving the file loses nothing that was typed while storage was full" {
+  tab = open_unreadable("[")
+  tab.set_storage_full(true)
+  tab.type("Verse", "new")
+  tab.click(save)
+  expect tab.downloads()[0].text() == "[" and warnings(tab) == 0 and tab.value("Verse") == "new"
+  tab.set_storage_full(false)
+  tab.type("Poem title", "B")
+  tab.reload()
+  expect warnings(tab) == 0 and tab.value("Verse") == "new"
+}
+
+test "a book that's damaged while it's open stays open, and isn't called the sample" {
+  tab = open_poems(["a"])
+  is_heard = each(true, false)
+  tab.store(:unsent, "collection", "[", is_heard: is_heard)
+  if not is_heard { tab.type("Poem title", "B") }
+  expect tab.is_visible("A book that was kept in this browser couldn’t be read.")
+  tab.click(save)
+  tab.reload()
+  expect tab.downloads()[0].text() == "[" and warnings(tab) == 0 and tab.value("Verse") == "a"
+}
+
+test "dismissing doesn't overwrite a good book that this tab hasn't heard of" {
+  tab = open_unreadable("[")
+  tab.store(:unsent, "collection", json.encode(collection_of(["good"])), is_heard: false)
+  tab.click("Dismiss")
+  expect warnings(tab) == 0
+  tab.reload()
+  expect tab.value("Verse") == "good"
+}
+
+test "a text that an older page set aside is offered too, on a phone as well" {
+  tab = open_poems(["a"])
+  tab.store(:unsent, "collection.unread", "[")
+  tab.resize(320, 700)
+  tab.reload()
+  expect not tab.overflows_horizontally(css("html"))
+  tab.click(save)
+  expect tab.downloads()[0].text() == "[" and warnings(tab) == 0
+}
+
 type Step = damage | write | reload | fill_storage | free_storage | save_file | dismiss
 
 // Opening a tab takes seconds, so the steps are drawn as one long session.
