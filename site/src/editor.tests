@@ -1,5 +1,5 @@
 import test_tabs { css, open_tab }
-import ./helpers { long_line, on_page, open_pages, open_poems, rows_on }
+import ./helpers { long_line, on_page, open_in_b_format, open_pages, open_poems, rows_on }
 import ./rules/typewriter { stanzas_sized }
 
 with test_tabs
@@ -22,6 +22,13 @@ test "the gutter numbers the poet's lines, and marks those that wrap" {
   expect tab.texts(css(".gutter span")) == ["1", "", "2", "3"]
   row = tab.bounding_box(css(".code-line", text: "three"))
   expect (tab.bounding_box(css("#row-5")).y - row.y).abs() < 1.0
+}
+
+test "a row of Korean is printed and numbered in its stanza" {
+  tab = open_in_b_format("one\n진달래꽃\ntwo")
+  expect tab.count(on_page(4, ".stanza:has(.set-verse)")) == 1
+  expect rows_on(tab, 4) == ["A", "one", "진달래꽃", "two"]
+  expect tab.texts(css(".gutter span")) == ["1", "2", "3"]
 }
 
 test "the preview follows the caret" {

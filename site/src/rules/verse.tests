@@ -83,10 +83,12 @@ test "a row with only a direction mark or a soft hyphen is a stanza break" {
   expect outline("a\n{unseen}\nb") == ["1 verse 0 a", "3 verse 0 b"]
 }
 
-test "any letter, mark or sign that's printed makes its row a line" {
-  for code in 0..0x3100 {
+// A private or unassigned character may be printed too, if only as a box.
+test "any character in Unicode that's printed makes its row a line" {
+  for code in 0..0x110000 {
     char = Char.of(u32(code)) else continue
-    is_printed = unicode.is_printable(char) and not unicode.is_default_ignorable(char)
-    if is_printed and char is not ' ' | '\u{2800}' { expect outline("\u{200e} {char}").size == 1 }
+    is_printed = unicode.is_printable(char) or unicode.category(char) is :private_use | :unassigned
+    if not is_printed or unicode.is_default_ignorable(char) or char is ' ' | '\u{2800}' { continue }
+    expect (code, read_lines("", "\u{200e} {char}").size) == (code, 1)
   }
 }
