@@ -1,7 +1,16 @@
 // What it means for words to be the poet's, for the claims on reading and joining them.
+import unicode
 import ./letters { Letter, is_read_from }
 import ./spaces { is_space, is_tie }
 import ./words { Run, Word }
+
+// Every character is printed, but for Unicode's spaces, those that it says are invisible, and the
+// blank braille cell. This mustn't call the code that reads rows, or one slip would change both.
+pub spec fn is_printed(code: Int) -> Bool {
+  not is_blank_char(code) and not unicode.is_default_ignorable_spec(code) and code != 0x2800
+}
+
+pub spec fn has_print(row: [Int]) -> Bool { row.any(is_printed) }
 
 // The words have all that was typed but its marks, with the same italics and the same spaces
 // between them. No word is cut in two.

@@ -1,7 +1,7 @@
 // Reads a typed poem into the poet's lines, and numbers them.
 import unicode
 import ./spaces { is_space, space_of }
-import ./spelling { are_words_of }
+import ./spelling { are_words_of, has_print, is_printed }
 import ./words { Word, read_words }
 
 // A step is verse that carries on one row down from where the line before it ended. A note is a
@@ -77,7 +77,7 @@ pub fn read_lines(title: Str, text: Str) -> List<Line> {
   spec rows = text.lines()
   claim result.map(line => Int(line.source))
     == (if title.is_blank() { [] } else { [0] })
-      + range_list(1, rows.size + 1).filter(source => shows_anything(rows[source - 1]))
+      + range_list(1, rows.size + 1).filter(source => has_print(utf8_chars(rows[source - 1])))
   claim every later in 0..result.size {
     every earlier in 0..later { result[earlier].source < result[later].source }
   }
@@ -168,9 +168,21 @@ spec fn is_next_row(lines: [Line], at: Int) -> Bool {
 
 // Pasted rows can have direction marks and the like, and some sites hold one open with a blank
 // braille cell.
-fn shows_anything(row: Str) -> Bool { not row.is_blank() and row.chars.any(is_seen) }
+fn shows_anything(row: Str) -> Bool {
+  claim result == has_print(utf8_chars(row))
+
+  for char in row.chars {
+    invariant has_print(utf8_chars(_rest)) == has_print(utf8_chars(row))
+
+    if is_seen(char) { return true }
+  }
+
+  false
+}
 
 fn is_seen(char: Char) -> Bool {
+  claim result == is_printed(Int(char))
+
   space_of(char) is none and not unicode.is_default_ignorable(char) and char != '\u{2800}'
 }
 
