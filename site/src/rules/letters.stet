@@ -191,16 +191,15 @@ fn is_in_word(letters: [Letter], at: Int) -> Bool {
     and is_letter_or_digit(letters[at + 1].char)
 }
 
-// An accent counts too. Chinese and Japanese have no spaces, so most of their
-// italics have a character on each side of both stars.
+// An accent counts too. Chinese and Japanese don't, since they have no spaces, and so could hardly
+// ever be italic.
 fn is_letter_or_digit(char: Char) -> Bool {
   (unicode.is_word_char(char) or unicode.category(char) == :other_number)
     and not unicode.is_default_ignorable(char)
     and not is_chinese_or_japanese(char)
 }
 
-// These are the blocks of the ideographs, the kana and bopomofo, and of the marks that go with
-// them.
+// The blocks of the ideographs, the kana and bopomofo, with their marks.
 fn is_chinese_or_japanese(char: Char) -> Bool {
   match char {
     '\u{2e80}'..='\u{302d}' | '\u{3030}'..='\u{312f}' | '\u{3190}'..='\u{9fff}' => true
