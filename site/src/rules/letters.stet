@@ -138,6 +138,8 @@ fn with_italics(letters: [Letter]) -> List<Letter> {
   for at, letter in letters {
     invariant with_stars(styled) == letters[..at] and has_true_italics(styled)
     invariant keeps_inner_stars(styled)
+
+    // Whether italics end inside a word depends on the letter that comes next.
     invariant if at < letters.size { keeps_inner_stars(styled + [letters[at]]) }
     invariant if is_italic_at(styled, styled.size - 1) {
       is_star_at(letters, at - 1) and not is_star_at(letters, at)

@@ -172,8 +172,6 @@ fn shows_anything(row: Str) -> Bool {
   claim result == has_print(utf8_chars(row))
 
   for char in row.chars {
-    invariant has_print(utf8_chars(_rest)) == has_print(utf8_chars(row))
-
     if is_seen(char) { return true }
   }
 

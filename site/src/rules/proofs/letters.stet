@@ -26,14 +26,9 @@ proof fn closes_at_an_edge(before: [Letter], start: Int, after: [Letter], rest: 
     or not (is_mid_word(after, start) and is_mid_word(after + [rest[0]], after.size))
   claim keeps_inner_stars(after)
   claim if rest.size > 0 { keeps_inner_stars(after + [rest[0]]) }
-
-  prove every to in 0..start {
-    every from in 0..to {
-      if is_italic_span(after, from, to) { is_italic_span(before, from, to) }
-    }
-  }
 }
 
+// One more letter ends no italics, if the last is upright.
 proof fn goes_on_upright(styled: [Letter], rest: [Letter]) {
   require keeps_inner_stars(styled) and not is_italic_at(styled, styled.size - 1)
   claim if rest.size > 0 { keeps_inner_stars(styled + [rest[0]]) }
