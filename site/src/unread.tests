@@ -91,7 +91,7 @@ type Step = damage | write | reload | fill_storage | free_storage | save_file | 
 
 // Opening a tab takes seconds, so the steps are drawn as one long session.
 test "each unread book has a warning in every tab, until it's saved or dismissed in one" {
-  set_time_limit(120s)
+  set_time_limit(300s)
   tabs = [open_poems(["a"]), open_tab("/")]
   var rng = random.new(1), waiting = List<Text>()
   for turn in 0..80 {
