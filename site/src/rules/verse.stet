@@ -104,22 +104,23 @@ pub fn read_lines(title: Str, text: Str) -> List<Line> {
   with_directions(lines)
 }
 
-fn with_directions(typed: [Line]) -> List<Line> {
+fn with_directions(take typed: List<Line>) -> List<Line> {
   proved require every line in typed { line.kind != :direction }
   claim result.size == typed.size and every i, line in result { undirected(line) == typed[i] }
   claim has_true_directions(result)
 
   // `above` is the last line of verse, so long as only notes have come directly under it.
   var lines = List<Line>(), above: Int? = none
-  for at, line in typed {
-    invariant lines.size == at and every i, it in lines { undirected(it) == typed[i] }
+  spec before = typed
+  for at, line in take typed {
+    invariant lines.size == at and every i, it in lines { undirected(it) == before[i] }
     invariant has_true_directions(lines)
     invariant if above is some(verse) { has_notes_under(lines, verse, at) }
     invariant every verse in 0..at {
       if has_notes_under(lines, verse, at) { above == verse }
     }
 
-    if at > 0 and line.source != typed[at - 1].source + 1 { above = none }
+    if at > 0 and line.source != lines[at - 1].source + 1 { above = none }
     if line.kind.is_verse {
       for inside in (above else at) + 1..at { lines[inside].kind = :direction }
       above = at
