@@ -1,7 +1,7 @@
 // The book's title, size, margins and type. Each change shows in the preview at once.
 import widgets/toasts
 import ./desk { set_design }
-import ./rules/design { Design, Numbering, Trim }
+import ./rules/design { Design, Numbering, Trim, multiples }
 import ./rules/dimensions { Dimension }
 import ./rules/forced_wraps { width_without_wraps }
 import ./rules/length { Tenths, millimeter, tenths_text, whole }
@@ -16,6 +16,7 @@ pub view DesignPanel() {
     <MarginFields/>
     <TypeFields/>
     <MarkFields/>
+    <BindingFields/>
   </div>
 }
 
@@ -130,6 +131,21 @@ view MarkFields() {
       </label>
       <small id="arrows-hint" class="muted">"Arrows stay where a wrap could be mistaken."</small>
     </div>
+  </fieldset>
+}
+
+view BindingFields() {
+  <fieldset>
+    <legend>"Binding"</legend>
+    <label class="double">
+      "Pages in multiples of"
+      <select
+        value={@chosen.multiple}
+        on.change={set_design(Design { ..@chosen, multiple: value })}
+      >
+        for multiple in multiples { <option value="{multiple}">{multiple}</option> }
+      </select>
+    </label>
   </fieldset>
 }
 

@@ -97,3 +97,17 @@ test "a wrap's link leaves the design for the poem" {
   tab.press("s")
   expect tab.value("Verse") == "a\n{long_line}s\nb"
 }
+
+test "a multiple adds blank pages to the preview and the printout, and is kept" {
+  tab = open_poems(["a", "b"])
+  tab.click("Design")
+  expect tab.value("Pages in multiples of") == "1" and open_pages(tab) == "Pages 4–5 of 5"
+  expect tab.texts(css(".design select option")).last_items(5) == ["1", "2", "4", "8", "16"]
+  tab.type("Pages in multiples of", "4")
+  tab.reload()
+  tab.click("Page notes 1")
+  tab.click(css(".notes button", text: "Page 6"))
+  expect open_pages(tab) == "Pages 6–7 of 8" and tab.count(css(".spread text")) == 0
+  tab.set_printing(true)
+  expect tab.count(css(".printed")) == 8 and tab.texts(css(".printed .folio")) == ["4", "5"]
+}

@@ -22,6 +22,8 @@ pub type Book {
   // The folio on which each poem begins.
   pub readonly folios: List<Size>,
   pub readonly pages: List<Page>,
+  // How many of those are blank ones, added at the end to reach the design's multiple.
+  pub readonly padding: Size,
 }
   claim @folios.size == @poems.size and has_own_pages(@pages, @poems, @folios)
 
@@ -43,7 +45,7 @@ pub fn set_book(collection: Collection) -> Book {
 
   // Each poem begins on the first free page, unless a blank one keeps it on one spread.
   spec front = front_pages(collection, result.poems).size
-  claim result.pages.size + 1 == free_after(result.poems, result.folios, front)
+  claim result.pages.size - result.padding + 1 == free_after(result.poems, result.folios, front)
   claim every i in 0..result.poems.size {
     free = free_after(result.poems[..i], result.folios, front)
     must_wait = result.poems[i].extent() == 2 and free % 2 == 1
@@ -53,6 +55,11 @@ pub fn set_book(collection: Collection) -> Book {
       result.folios[i] == free
     }
   }
+
+  // The fewest blank pages that reach a multiple come after those.
+  claim result.pages.size % collection.design.multiple == 0
+  claim result.padding < collection.design.multiple
+  claim every page in result.pages[result.pages.size - result.padding..] { page is :blank }
 
   design = collection.design
   poems = collection.poems.map(poem => set_poem(poem, design))
@@ -94,7 +101,9 @@ pub fn set_book(collection: Collection) -> Book {
     }
   }
 
-  Book { title: collection.title, design, poems, folios, pages }
+  padding = (design.multiple - pages.size % design.multiple) % design.multiple
+  pages.grow_by(padding, :blank)
+  Book { title: collection.title, design, poems, folios, pages, padding }
 }
 
 // Each poem has the pages from its folio on, and no other page has any of it.

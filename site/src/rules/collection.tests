@@ -16,5 +16,6 @@ test "a saved collection with a repeated id or an impossible page is refused" {
   expect json.try_decode<Collection>(`{"poems":[{"id":1},{"id":2}]}`) is not none
   expect json.try_decode<Collection>(`{"poems":[{"id":1},{"id":1}]}`) is none
   expect json.try_decode<Collection>(`{"poems":[],"design":{"inner":300}}`) is none
+  expect json.try_decode<Collection>(`{"poems":[],"design":{"multiple":3}}`) is none
   expect json.try_decode<Collection>(`{"name":"some other file"}`) is none
 }

@@ -12,6 +12,10 @@ pub type BottomMargin = Int where 18 <= it <= 35
 pub type TypeSize = Tenths where 7 <= it <= 18
 pub type LineSpacing = Int where 120 <= it <= 200
 
+// A printer folds a sheet into this many pages.
+pub type Multiple = Int where it is 1 | 2 | 4 | 8 | 16
+pub const multiples: List<Multiple> = [1, 2, 4, 8, 16]
+
 pub table Numbering | label: Str    | interval: Int? {
   off               | "None"        | none
   each_line         | "Every line"  | 1
@@ -34,6 +38,7 @@ pub data Design {
   numbering: Numbering = :fifth,
   counts_steps: Bool = false,
   has_wrap_arrows: Bool = true,
+  multiple: Multiple = 1,
 }
 
 pub Design is Json

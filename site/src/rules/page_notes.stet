@@ -23,7 +23,19 @@ pub fn page_notes(book: Book) -> List<PageNote> {
     }
   }
 
+  if book.padding > 0 { notes.push(explain_padding(book)) }
   notes
+}
+
+fn explain_padding(book: Book) -> PageNote {
+  used = book.pages.size - book.padding
+  below = book.pages.size - book.design.multiple
+  var text = "{book.padding.with_noun("blank page was", "blank pages were")} added at the end."
+  if below > 0 {
+    text.add(" {(used - below).with_noun("page", "pages")} must go to reach {below}.")
+  }
+
+  PageNote { folio: used + 1, text }
 }
 
 // `above` ends a page, and `below` begins the next. A plain break between stanzas needs no note.

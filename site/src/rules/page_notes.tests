@@ -1,4 +1,6 @@
 import ./book { set_book }
+import ./collection { Collection }
+import ./design { Design, Multiple }
 import ./typewriter { Sketch, collection_of, typed }
 
 // The first line takes eight rows, and the title two, so a second line would be left alone.
@@ -47,4 +49,21 @@ test "each split has a note, and each note is true of the page after it" (sketch
     if said.contains("stays whole") { expect next.kind.is_verse and not below.continues }
     if said.contains("long stanza") { expect next.kind.is_verse and below.continues }
   }
+}
+
+// With the title page, its back and the contents, that many poems take three pages more.
+fn padding_notes(poems: Size, multiple: Multiple) -> List<Text> {
+  design = Design { multiple }
+  book = set_book(Collection { ..collection_of(List.filled(poems, "a")), design })
+  page_notes(book).map(note => "{note.folio} of {book.pages.size}: {note.text}")
+}
+
+test padding_notes {
+  10, 1  => []
+  10, 2  => ["14 of 14: 1 blank page was added at the end. 1 page must go to reach 12."]
+  10, 8  => ["14 of 16: 3 blank pages were added at the end. 5 pages must go to reach 8."]
+  10, 16 => ["14 of 16: 3 blank pages were added at the end."]
+  13, 16 => []
+  14, 16 => ["18 of 32: 15 blank pages were added at the end. 1 page must go to reach 16."]
+  0, 4   => ["2 of 4: 3 blank pages were added at the end."]
 }
