@@ -1,17 +1,20 @@
 // The book's title, size, margins and type. Each change shows in the preview at once.
 import widgets/toasts
 import ./desk { set_design }
+import ./editor { paste_plainly }
 import ./rules/design { Design, Numbering, Trim, multiples }
 import ./rules/dimensions { Dimension }
 import ./rules/forced_wraps { width_without_wraps }
 import ./rules/length { Tenths, millimeter, tenths_text, whole }
 import ./rules/typeface { Typeface }
+import ./rules/verse { with_plain_breaks }
 
 live chosen = desk.collection.design
 
 pub view DesignPanel() {
   <div class="design">
     <TitleFields/>
+    <FrontFields/>
     <PageFields/>
     <MarginFields/>
     <TypeFields/>
@@ -56,6 +59,28 @@ view TitleFields() {
     </label>
     <label class="double">
       "Author" <input value={desk.collection.author} on.input={desk.set_author(value)}/>
+    </label>
+  </fieldset>
+}
+
+view FrontFields() {
+  <fieldset class="front" on.input={desk.turn_to(1)}>
+    <legend>"Front pages"</legend>
+    <label class="double">
+      "Copyright notice"
+      <textarea
+        value={desk.collection.notice}
+        on.input={desk.set_notice(with_plain_breaks(value))}
+        on.paste={paste_plainly(event)}
+      ></textarea>
+    </label>
+    <label class="double">
+      "Dedication"
+      <textarea
+        value={desk.collection.dedication}
+        on.input={desk.set_dedication(with_plain_breaks(value))}
+        on.paste={paste_plainly(event)}
+      ></textarea>
     </label>
   </fieldset>
 }

@@ -111,3 +111,19 @@ test "a multiple adds blank pages to the preview and the printout, and is kept" 
   tab.set_printing(true)
   expect tab.count(css(".printed")) == 8 and tab.texts(css(".printed .folio")) == ["4", "5"]
 }
+
+test "a notice and a dedication show as they're typed, with no number or mark, and are kept" {
+  tab = open_poems(["a"])
+  tab.click("Design")
+  tab.type("Copyright notice", "© Ann\n{long_line}")
+  expect open_pages(tab) == "Pages 2–3 of 4"
+  tab.type("Dedication", "for *M.*\u{2028}again")
+  expect tab.texts(on_page(2, "text")) == ["© Ann", "the quick brown fox jumps over the", "dog"]
+  expect tab.texts(on_page(3, "text")) == ["for M.", "again"]
+  expect tab.texts(css(".spread .italic")) == ["M."] and open_pages(tab) == "Pages 2–3 of 6"
+  expect tab.count(css(".wrap, .wrap-arrow, .wrapped")) == 0 and tab.is_visible("Page notes 0")
+  tab.reload()
+  tab.click("Design")
+  expect tab.value("Copyright notice") == "© Ann\n{long_line}"
+  expect tab.value("Dedication") == "for *M.*\nagain"
+}

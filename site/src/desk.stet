@@ -102,6 +102,8 @@ pub fn edit_line(wanted: Place) {
 pub fn set_design(design: Design) { @saved.change(it => it.design = design) }
 pub fn set_title(title: Str) { @saved.change(it => it.title = title) }
 pub fn set_author(author: Str) { @saved.change(it => it.author = author) }
+pub fn set_notice(notice: Str) { @saved.change(it => it.notice = notice) }
+pub fn set_dedication(dedication: Str) { @saved.change(it => it.dedication = dedication) }
 
 // Keeps the open book in place of a text that can't be read. That goes first, since there may be no
 // room for both.

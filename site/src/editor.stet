@@ -57,7 +57,7 @@ view PoemFields(poem: Poem) {
 }
 
 // Mending the breaks afterward would spoil the browser's undo, so they're mended on the way in.
-fn paste_plainly(paste: TextEvent) {
+pub fn paste_plainly(paste: TextEvent) {
   plain = with_plain_breaks(paste.text)
 
   // The field takes care of Windows line endings itself.

@@ -1,6 +1,7 @@
 // Draws one page of the book, for the preview and for paper.
 import ./lettering { Words, WrapArrow, points, view_box }
 import ./rules/book { Book }
+import ./rules/centered { CenteredRow }
 import ./rules/collection { Place }
 import ./rules/design { Design }
 import ./rules/front_matter { ContentsRow, Display, heading_rows }
@@ -23,6 +24,7 @@ pub view Sheet(book: Book, folio: Int, marked: Place? = none, on.pick: Place) {
     match page {
       :blank => {}
       :title(title, author) => <TitlePage title={title} author={author} design={design}/>
+      :notice(rows) | :dedication(rows) => <CenteredRows rows={rows}/>
       :contents(rows) => <Contents rows={rows} folios={book.folios} design={design}/>
       :verse(position, _) => {
         poem = book.poems[position].id
@@ -119,6 +121,12 @@ view TitlePage(title: Display, author: Display, design: Design) {
 view DisplayLines(display: Display) {
   for at, segment in display.segments key at {
     <Words segment={segment} font={display.font} baseline={display.baseline(at)}/>
+  }
+}
+
+view CenteredRows(rows: [CenteredRow]) {
+  for at, row in rows key at {
+    <Words segment={row.segment} font={row.font} baseline={row.baseline()}/>
   }
 }
 

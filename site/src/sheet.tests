@@ -107,6 +107,15 @@ test "a long title and its author end above the title page's bottom margin" {
   expect seen[seen.size - 1].row < 10
 }
 
+test "the notice is printed at the foot of its page, and the dedication in the middle of its own" {
+  notice = "© Ann\n\nFirst edition"
+  tab = open_collection(Collection { ..collection_of(["a"]), notice, dedication: "for\nMo" })
+  tab.set_printing(true)
+  expect rows_seen(tab, 2, "text") == ["8: © Ann", "9: First edition"]
+  expect rows_seen(tab, 3, "text") == ["4: for", "5: Mo"]
+  for row in seen_on(tab, 3, "text") { expect (row.left + row.right - 77.0).abs() < 0.3 }
+}
+
 test "nothing is printed off any page, with the largest type on the smallest one" {
   set_time_limit(120s)
   (side, top, bottom) = each((10, 12, 18), (35, 35, 35))
@@ -114,6 +123,8 @@ test "nothing is printed off any page, with the largest type on the smallest one
   tab = open_collection(Collection {
     title: long_title,
     author: long_line,
+    notice: "{long_title}\n\n{long_line}",
+    dedication: long_title,
     design: Design { ..smallest, inner: side, outer: side, top, bottom },
     poems: [
       Poem { id: 1, title: "A long one", text: "~ for Ann\n{long_line}\n> a\n{"b\n".repeat(6)}" },

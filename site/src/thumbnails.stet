@@ -2,8 +2,10 @@
 import ./desk
 import ./lettering { points, view_box }
 import ./rules/book { Book }
+import ./rules/centered { CenteredRow }
 import ./rules/design { Design }
 import ./rules/front_matter { heading_rows }
+import ./rules/length { Length }
 import ./rules/spreads { is_left }
 import ./rules/wrapping { Segment }
 
@@ -50,6 +52,7 @@ fn strokes_on(book: Book, folio: Int) -> List<Stroke> {
   match page {
     :blank => []
     :title(title, _) => strokes_from(design.depth() / 4, title.segments, design)
+    :notice(rows) | :dedication(rows) => centered_strokes(rows)
     :contents(rows) => strokes_from(heading_rows, rows.map(row => row.segment), design)
     :verse(..) => book.pieces_on(folio).flat_map(piece => {
       strokes_from(piece.at.row, piece.rows.map(row => row.segment), design)
@@ -60,10 +63,17 @@ fn strokes_on(book: Book, folio: Int) -> List<Stroke> {
 fn strokes_from(first_row: Int, segments: [Segment], design: Design) -> List<Stroke> {
   var strokes = List<Stroke>()
   for at, segment in segments {
-    y = design.baseline(first_row + at)
-    path = "M{points(segment.x)} {points(y)}h{points(segment.width)}"
+    path = path_of(segment, design.baseline(first_row + at))
     strokes.push(Stroke { path, is_wrap: segment.is_wrap })
   }
 
   strokes
+}
+
+fn centered_strokes(rows: [CenteredRow]) -> List<Stroke> {
+  rows.map(row => Stroke { path: path_of(row.segment, row.baseline()), is_wrap: false })
+}
+
+fn path_of(segment: Segment, y: Length) -> Text {
+  "M{points(segment.x)} {points(y)}h{points(segment.width)}"
 }

@@ -1,4 +1,5 @@
 // Puts a collection's pages in order.
+import ./centered { CenteredRow, dedication_rows, notice_rows }
 import ./collection { Collection }
 import ./design { Design }
 import ./front_matter { ContentsRow, Display, contents_pages, title_page }
@@ -11,6 +12,8 @@ import ./stanzas { has_opening }
 pub type Page =
   | blank
   | title(title: Display, author: Display)
+  | notice(rows: List<CenteredRow>)
+  | dedication(rows: List<CenteredRow>)
   | contents(rows: List<ContentsRow>)
   // `position` is the poem's place in the book, and `part` counts its own pages from 0.
   | verse(position: Size, part: Size)
@@ -153,9 +156,15 @@ fn front_pages(collection: Collection, poems: [SetPoem]) -> List<Page> {
 
   design = collection.design
   (title, author) = title_page(collection.title, collection.author, design)
-  first = Page.title(title, author)
-  if poems.is_empty() { return [first] }
-  [first, Page.blank] + contents_pages(poems, design).map(rows => Page.contents(rows))
+  notice = notice_rows(collection.notice, design)
+  dedication = dedication_rows(collection.dedication, design)
+  var pages: List<Page> = [:title(title, author)]
+  pages.push(if notice.is_empty() { :blank } else { :notice(notice) })
+  if not dedication.is_empty() { pages.extend([:dedication(dedication), :blank]) }
+
+  // A blank back only counts if something follows it.
+  if poems.is_empty() and pages.last() is some(:blank) { _ = pages.pop() }
+  pages + contents_pages(poems, design).map(rows => Page.contents(rows))
 }
 
 pub fn Book.page(self, folio: Int) -> read Page? { @pages.get(folio - 1) }

@@ -5,6 +5,8 @@ fn outline(book: Book) -> Text {
   names = book.pages.map(page => match page {
     :blank => "-"
     :title(..) => "title"
+    :notice(_) => "notice"
+    :dedication(_) => "dedication"
     :contents(_) => "contents"
     :verse(position, _) => book.poems[position].name()
   })
@@ -27,6 +29,19 @@ test "long contents push the poems back" {
 test "a book with no poems is only its title page" {
   book = set_book(collection_of([]))
   expect outline(book) == "title" and book.last_spread() == 0 and book.folios_of(0) == [1]
+}
+
+fn with_front(notice: Str, dedication: Str, poems: Size) -> Text {
+  outline(set_book(Collection { ..collection_of(List.filled(poems, "a")), notice, dedication }))
+}
+
+test with_front {
+  "©", "", 1       => "title notice contents A"
+  "", "for M", 1   => "title - dedication - contents A"
+  "©", "for M", 1  => "title notice dedication - contents A"
+  " \n", "\n\t", 1 => "title - contents A"
+  "©", "", 0       => "title notice"
+  "", "for M", 0   => "title - dedication"
 }
 
 test "a row of the editor leads to the page of its line" {

@@ -10,6 +10,8 @@ pub Poem is Json
 pub data Collection {
   title: Text = "",
   author: Text = "",
+  notice: Text = "",
+  dedication: Text = "",
   design: Design = Design {},
   poems: List<Poem>,
 }
@@ -22,12 +24,16 @@ pub Collection is Json
 // Reads a book from a file, or from what the browser kept.
 pub fn read_collection(saved: Str) -> Collection? {
   claim if result is some(collection) {
-    every poem in collection.poems { has_plain_breaks(poem.text) }
+    has_plain_breaks(collection.notice)
+      and has_plain_breaks(collection.dedication)
+      and every poem in collection.poems { has_plain_breaks(poem.text) }
   }
 
   collection = try json.try_decode<Collection>(saved)
   poems = collection.poems.map(poem => Poem { ..poem, text: with_plain_breaks(poem.text) })
-  Collection { ..collection, poems }
+  notice = with_plain_breaks(collection.notice)
+  dedication = with_plain_breaks(collection.dedication)
+  Collection { ..collection, notice, dedication, poems }
 }
 
 // A poem's id, and a row of its text, counted as `Line.source` is.

@@ -19,3 +19,8 @@ test "a saved collection with a repeated id or an impossible page is refused" {
   expect json.try_decode<Collection>(`{"poems":[],"design":{"multiple":3}}`) is none
   expect json.try_decode<Collection>(`{"name":"some other file"}`) is none
 }
+
+test "a notice and a dedication are read with plain line breaks" {
+  read = read_collection(`{"poems":[],"notice":"a\u2028b","dedication":"c\rd"}`)
+  expect read?.notice == "a\nb" and read?.dedication == "c\nd"
+}

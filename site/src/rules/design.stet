@@ -84,6 +84,9 @@ pub fn Design.measure(self) -> Length {
 
 fn Design.side_margins(self) -> Length { (@inner + @outer) * millimeter }
 
+// The height between the margins.
+pub fn Design.text_height(self) -> Length { @page_height() - (@top + @bottom) * millimeter }
+
 // How many rows a page holds.
 pub fn Design.depth(self) -> Int {
   claim result >= 1
@@ -92,7 +95,7 @@ pub fn Design.depth(self) -> Int {
   spec room = @height.units * 100 - (@top + @bottom) * 1000
   claim result * @leading() <= room < (result + 1) * @leading()
 
-  (@page_height() - (@top + @bottom) * millimeter) / @leading()
+  @text_height() / @leading()
 }
 
 // The narrowest page, in whole millimeters, that has room for `reach` between these margins.

@@ -1,11 +1,11 @@
 // Sets the title page and the table of contents.
+import ./centered { centered, wrap_words }
 import ./design { Design }
 import ./length { Length, millimeter }
 import ./poem { SetPoem }
-import ./setting { size_word }
 import ./typeface { Font }
 import ./words { Word, read_words }
-import ./wrapping { Segment, wrap }
+import ./wrapping { Segment }
 
 // The heading of the contents, and the blank row under it.
 pub const heading_rows = 2
@@ -38,9 +38,7 @@ pub fn title_page(title: Str, author: Str, design: Design) -> (Display, Display)
 
 fn display(words: [Word], em: Length, top: Length, design: Design) -> Display {
   font = Font { face: design.face, em }
-  var segments = wrap_words(words, font, 0, design.measure())
-  for edit segment in segments { segment.x = (design.measure() - segment.width) / 2 }
-  Display { font, segments, top }
+  Display { font, segments: centered(words, font, design), top }
 }
 
 pub fn contents_pages(poems: [SetPoem], design: Design) -> List<List<ContentsRow>> {
@@ -56,9 +54,4 @@ pub fn contents_pages(poems: [SetPoem], design: Design) -> List<List<ContentsRow
   var pages = List<List<ContentsRow>>()
   for page in rows.chunks(max(1, design.depth() - heading_rows)) { pages.push(page) }
   pages
-}
-
-fn wrap_words(words: [Word], font: Font, hang: Length, measure: Length) -> List<Segment> {
-  sized = words.map(word => size_word(word, font))
-  if sized.is_empty() { [] } else { wrap(sized, 0, hang, measure) }
 }

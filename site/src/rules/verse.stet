@@ -169,7 +169,7 @@ spec fn is_next_row(lines: [Line], at: Int) -> Bool {
 
 // Pasted rows can have direction marks and the like, and some sites hold one open with a blank
 // braille cell.
-fn shows_anything(row: Str) -> Bool {
+pub fn shows_anything(row: Str) -> Bool {
   claim result == has_print(utf8_chars(row))
 
   for char in row.chars {

@@ -1,0 +1,88 @@
+// Sets the pages whose rows are centered: the copyright notice and the dedication.
+import ./design { Design }
+import ./length { Length, millimeter }
+import ./setting { size_word }
+import ./typeface { Font }
+import ./verse { shows_anything }
+import ./words { Word, read_words }
+import ./wrapping { Segment, wrap }
+
+// These are sizes of type, in percent of the verse's.
+const notice_size = 80
+const dedication_size = 100
+
+// `source` is the row that it was typed on, from 1, and `top` is from the page's top edge.
+pub data CenteredRow { source: Size, segment: Segment, font: Font, top: Length, height: Length }
+
+pub fn CenteredRow.baseline(self) -> Length { @top + @height / 2 + @font.em / 4 }
+
+// A blank row has no words.
+data TypedRow { source: Size, words: List<Word>, size: Int }
+
+// Rows that begin at the page's top edge, and the room that they take with their blank ones.
+data Stack { rows: List<CenteredRow>, height: Length }
+
+// Like the dedication, it has no rows if nothing in it shows.
+pub fn notice_rows(text: Str, design: Design) -> List<CenteredRow> {
+  stack = shrunk_to_fit(typed_rows(text, notice_size), design)
+  lowered(stack.rows, design.top * millimeter + design.text_height() - stack.height)
+}
+
+pub fn dedication_rows(text: Str, design: Design) -> List<CenteredRow> {
+  in_the_middle(typed_rows(text, dedication_size), design)
+}
+
+pub fn centered(words: [Word], font: Font, design: Design) -> List<Segment> {
+  var segments = wrap_words(words, font, 0, design.measure())
+  for edit segment in segments { segment.x = (design.measure() - segment.width) / 2 }
+  segments
+}
+
+pub fn wrap_words(words: [Word], font: Font, hang: Length, measure: Length) -> List<Segment> {
+  sized = words.map(word => size_word(word, font))
+  if sized.is_empty() { [] } else { wrap(sized, 0, hang, measure) }
+}
+
+fn typed_rows(text: Str, size: Int) -> List<TypedRow> {
+  var rows = List<TypedRow>()
+  for index, row in text.lines() {
+    words = if shows_anything(row) { read_words(row) } else { [] }
+    rows.push(TypedRow { source: index + 1, words, size })
+  }
+
+  rows
+}
+
+fn in_the_middle(typed: [TypedRow], design: Design) -> List<CenteredRow> {
+  stack = shrunk_to_fit(typed, design)
+  lowered(stack.rows, design.top * millimeter + (design.text_height() - stack.height) / 2)
+}
+
+fn shrunk_to_fit(typed: [TypedRow], design: Design) -> Stack {
+  // This ends, since rows take no room once their type has no size.
+  var em = design.em()
+  loop {
+    stack = stacked(typed, em, design)
+    if stack.height <= design.text_height() { return stack }
+    em = em * 95 / 100
+  }
+}
+
+fn stacked(typed: [TypedRow], em: Length, design: Design) -> Stack {
+  var rows = List<CenteredRow>(), top = 0
+  for row in typed {
+    font = Font { face: design.face, em: em * row.size / 100 }
+    height = font.em * design.spacing / 100
+    if row.words.is_empty() { top += height }
+    for segment in centered(row.words, font, design) {
+      rows.push(CenteredRow { source: row.source, segment, font, top, height })
+      top += height
+    }
+  }
+
+  Stack { rows, height: top }
+}
+
+fn lowered(rows: [CenteredRow], drop: Length) -> List<CenteredRow> {
+  rows.map(row => CenteredRow { ..row, top: row.top + drop })
+}

@@ -1,0 +1,47 @@
+import ./typewriter { typewriter }
+import ./words { plain_text }
+
+// Each row's distance from the top edge, in tenths of a millimeter, and its words.
+fn layout(rows: [CenteredRow]) -> List<Text> {
+  rows.map(row => "{row.top / 100}: {plain_text(row.segment.words.map(sized => sized.word))}")
+}
+
+// The margins are 15 and 80 mm from the top. A row takes 6.35 mm, or 5.08 in the notice.
+test "the notice ends at the bottom margin, and keeps its blank rows" {
+  expect layout(notice_rows("one\n\u{200e}\n\ntwo\n", typewriter())) == ["596: one", "749: two"]
+}
+
+test "a dedication is in the middle, and its long rows turn" {
+  rows = dedication_rows("> for\n  the quick brown fox jumps over the dog", typewriter())
+  expect layout(rows) == ["379: > for", "443: the quick brown fox jumps over", "506: the dog"]
+  expect rows.map(row => row.segment.x / 100) == [321, 4, 296]
+}
+
+test "a text in which nothing shows has no rows" {
+  text = each("", " \n\n\t", "\u{200e}\n\u{2800}")
+  expect notice_rows(text, typewriter()).is_empty()
+  expect dedication_rows(text, typewriter()).is_empty()
+}
+
+test "the type shrinks only if the page is too short for it" {
+  sizes = [10, 11].map(count => dedication_rows("a\n".repeat(count), typewriter())[0].font.em)
+  expect sizes == [4233, 3819]
+}
+
+test "any text fits between the margins, with all its words in order" (
+  typed: List<Text>,
+  design: Design,
+) {
+  text = typed.join("\n").repeat(each(1, 20))
+  rows = if each(true, false) { notice_rows(text, design) } else { dedication_rows(text, design) }
+  var above = design.top * millimeter
+  for row in rows {
+    expect row.top >= above and row.segment.x >= 0
+    expect row.segment.x + row.segment.width <= design.measure()
+    above = row.top + row.height
+  }
+
+  expect above <= design.page_height() - design.bottom * millimeter
+  expect rows.flat_map(row => row.segment.words.map(sized => sized.word))
+    == text.lines().filter(row => shows_anything(row)).flat_map(row => read_words(row))
+}
