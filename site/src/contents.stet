@@ -6,17 +6,17 @@ import ./desk
 import ./rules/collection { Place }
 import ./rules/verse { title_source }
 
-data Entry { id: Int, name: Text, folio: Int, is_open: Bool }
+data Item { id: Int, name: Text, folio: Int, is_open: Bool }
 
-live entries = List.filled_by(desk.book.poems.size, at => Entry {
-  id: desk.book.poems[at].id,
-  name: desk.book.poems[at].name(),
+live entries = List.filled_by(desk.book.entries.size, at => Item {
+  id: desk.book.entries[at].id,
+  name: desk.book.entries[at].name(),
   folio: desk.book.folios[at],
   is_open: at == desk.position,
 })
 
 fn add_poem() {
-  desk.insert_poem(desk.position + 1, "", "")
+  desk.insert_entry(desk.position + 1, "", "")
   Window.focus("poem-title")
 }
 
@@ -24,10 +24,10 @@ action remove_open_poem() {
   overlap if running
 
   at = desk.position
-  poem = copy desk.collection.poems.get(at) else return
-  desk.remove_poem(poem.id)
+  poem = copy desk.collection.entries.get(at) else return
+  desk.remove_entry(poem.id)
   if await toasts.show_with_button("Removed {poem.name()}.", "Undo", duration: 20s) {
-    desk.insert_poem(at, poem.title, poem.text)
+    desk.insert_entry(at, poem.title, poem.text)
   }
 }
 
@@ -52,7 +52,7 @@ pub view Contents() {
           id="entry-{entry.id}"
           class="plain entry"
           aria-current={if entry.is_open { "true" } else { "false" }}
-          on.click={desk.move_to(Place { poem: entry.id, source: title_source })}
+          on.click={desk.move_to(Place { entry: entry.id, source: title_source })}
         >
           <span class="name">{entry.name}</span>
           <span class="muted number">{entry.folio}</span>

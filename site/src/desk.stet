@@ -31,13 +31,13 @@ pub live book = set_book(@collection)
 // The line that the editor is at, once they've chosen one.
 pub var place: Place? = none
 
-// Which poem is open. It's the first if the chosen one has gone.
-pub live position = @collection.poems.find_where(poem => poem.id == @place?.poem) else 0
+// Which entry is open. It's the first if the chosen one has gone.
+pub live position = @collection.entries.find_where(entry => entry.id == @place?.entry) else 0
 
 // The preview follows the editor's place, until they turn the pages themselves.
 var turned_to: Int? = none
 
-live followed = if @book.poems.is_empty() {
+live followed = if @book.entries.is_empty() {
   0
 } else {
   spread_of(@book.folio_of(@position, @place?.source else title_source))
@@ -52,47 +52,47 @@ pub fn move_to(wanted: Place) {
   @turned_to = none
 }
 
-pub fn retitle_poem(id: Int, title: Str) {
-  @saved.change(it => if it.position(id) is some(at) { it.poems[at].title = title })
+pub fn retitle_entry(id: Int, title: Str) {
+  @saved.change(it => if it.position(id) is some(at) { it.entries[at].title = title })
 }
 
-pub fn rewrite_poem(id: Int, text: Str) {
-  @saved.change(it => if it.position(id) is some(at) { it.poems[at].text = text })
+pub fn rewrite_entry(id: Int, text: Str) {
+  @saved.change(it => if it.position(id) is some(at) { it.entries[at].text = text })
 }
 
-// Adds a poem and opens it.
-pub fn insert_poem(at: Size, title: Str, text: Str) {
+// Adds an entry and opens it.
+pub fn insert_entry(at: Size, title: Str, text: Str) {
   id = @saved.change(it => it.insert(at, title, text))
-  move_to(Place { poem: id, source: title_source })
+  move_to(Place { entry: id, source: title_source })
 }
 
-// Removes a poem and opens its neighbor.
-pub fn remove_poem(id: Int) {
+// Removes an entry and opens its neighbor.
+pub fn remove_entry(id: Int) {
   at = @collection.position(id) else return
   @saved.change(it => it.remove(id))
-  neighbor = @collection.poems.get(min(at, @collection.poems.size - 1)) else return
-  move_to(Place { poem: neighbor.id, source: title_source })
+  neighbor = @collection.entries.get(min(at, @collection.entries.size - 1)) else return
+  move_to(Place { entry: neighbor.id, source: title_source })
 }
 
 pub fn reorder(move: sortable.Move<Int>) {
   @saved.change(it => {
-    var poems = it.poems
-    move.apply(edit poems, poem => poem.id)
-    it.poems = poems
+    var entries = it.entries
+    move.apply(edit entries, entry => entry.id)
+    it.entries = entries
   })
 
-  move_to(Place { poem: move.id, source: title_source })
+  move_to(Place { entry: move.id, source: title_source })
 }
 
 // Shows a line in the preview, and puts the caret at its end.
 pub fn edit_line(wanted: Place) {
-  poem = @collection.poems.first_where(it => it.id == wanted.poem) else return
+  entry = @collection.entries.first_where(it => it.id == wanted.entry) else return
   workspace.show(:poems)
   if wanted.source == title_source {
     Window.focus("poem-title")
   } else {
     Window.focus("verse")
-    Window.place_caret("verse", poem.text_through(wanted.source))
+    Window.place_caret("verse", entry.text_through(wanted.source))
     Window.scroll_into_view("row-{wanted.source}")
   }
 

@@ -3,12 +3,12 @@ import browser
 import icons { Icon }
 import extra/code_view
 import ./desk
-import ./rules/collection { Place, Poem }
+import ./rules/collection { Entry, Place }
 import ./rules/verse { is_counted, title_source, with_plain_breaks }
 
 pub view Editor() {
   <section class="editor" aria-label="Poem">
-    if desk.collection.poems.get(desk.position) is some(poem) {
+    if desk.collection.entries.get(desk.position) is some(poem) {
       <PoemFields key={(poem.id, desk.revision)} poem={poem}/>
       <Legend/>
     } else {
@@ -17,17 +17,17 @@ pub view Editor() {
   </section>
 }
 
-view PoemFields(poem: Poem) {
+view PoemFields(poem: Entry) {
   var text = poem.text
 
   fn save() {
     @text = with_plain_breaks(@text)
-    desk.rewrite_poem(poem.id, @text)
+    desk.rewrite_entry(poem.id, @text)
     follow_caret()
   }
 
   fn follow_caret() {
-    if caret_row() is some(source) { desk.move_to(Place { poem: poem.id, source }) }
+    if caret_row() is some(source) { desk.move_to(Place { entry: poem.id, source }) }
   }
 
   <input
@@ -37,8 +37,8 @@ view PoemFields(poem: Poem) {
     placeholder="Title, if it has one"
     autocomplete="off"
     value={poem.title}
-    on.input={desk.retitle_poem(poem.id, value)}
-    on.focus={desk.move_to(Place { poem: poem.id, source: title_source })}
+    on.input={desk.retitle_entry(poem.id, value)}
+    on.focus={desk.move_to(Place { entry: poem.id, source: title_source })}
   />
   <div class="manuscript" on.mount={document.on_selectionchange(_ => follow_caret())}>
     <Gutter/>
@@ -73,13 +73,13 @@ fn caret_row() -> Int? {
 
 // These are the poet's line numbers, as in the book, and not a count of the editor's rows.
 view Gutter() {
-  poem = desk.book.poems.get(desk.position) else return
+  poem = desk.book.entries.get(desk.position) else return
 
   <div class="gutter" aria-hidden="true">
-    for line in poem.lines if line.kind != :title key line.source {
+    for line in poem.lines() if line.kind != :title key line.source {
       <span
         id="row-{line.source}"
-        class.current={desk.place == Place { poem: poem.id, source: line.source }}
+        class.current={desk.place == Place { entry: poem.id, source: line.source }}
         class.wrapped={line.is_forced()}
         style.--row={line.source - 1}
       >

@@ -7,7 +7,7 @@ import widgets/dialog
 import widgets/menus
 import widgets/toasts
 import ./desk
-import ./rules/collection { Collection, Poem, read_collection }
+import ./rules/collection { Collection, Entry, read_collection }
 import ./rules/verse { with_plain_breaks }
 import ./sample { sample_collection }
 import ./workspace
@@ -22,7 +22,7 @@ action add_poems(files: List<File>) {
     name = Files.name(file)
     if await Files.read_text(file) is some(text) {
       (title, _) = name.cut_last('.')
-      desk.insert_poem(desk.collection.poems.size, title, with_plain_breaks(text))
+      desk.insert_entry(desk.collection.entries.size, title, with_plain_breaks(text))
     } else {
       toasts.show("{name} wasn’t added, since it isn’t plain UTF-8 text.", kind: :error)
     }
@@ -79,7 +79,7 @@ pub view FileMenu() {
       >
         <Icon name={icons.folder_open}/>"Open a saved book…"
       </uploads.FileButton>
-      <button class="ghost" on.click={ask_to_replace(Collection { poems: [Poem { id: 1 }] })}>
+      <button class="ghost" on.click={ask_to_replace(Collection { entries: [Entry { id: 1 }] })}>
         <Icon name={icons.book_plus}/>"Start an empty book"
       </button>
       <button class="ghost" on.click={ask_to_replace(sample_collection)}>

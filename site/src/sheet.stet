@@ -26,21 +26,35 @@ pub view Sheet(book: Book, folio: Int, marked: Place? = none, on.pick: Place) {
       :title(title, author) => <TitlePage title={title} author={author} design={design}/>
       :notice(rows) | :dedication(rows) => <CenteredRows rows={rows}/>
       :contents(rows) => <Contents rows={rows} folios={book.folios} design={design}/>
-      :verse(position, _) => {
-        poem = book.poems[position].id
-        for at, piece in book.pieces_on(folio) key at {
-          <Stanza
-            piece={piece}
-            design={design}
-            has_arrows={book.poems[position].has_arrows}
-            marked={if marked?.poem == poem { marked?.source } else { none }}
-            on.pick={on.pick(Place { poem, source: value })}
-          />
-        }
-        <Folio folio={folio} design={design}/>
+      :body(position, _) => {
+        entry = book.entries[position].id
+        <BodyPage
+          book={book}
+          folio={folio}
+          position={position}
+          marked={if marked?.entry == entry { marked?.source } else { none }}
+          on.pick={on.pick(Place { entry, source: value })}
+        />
       }
     }
   </svg>
+}
+
+view BodyPage(book: Book, folio: Int, position: Size, marked: Int?, on.pick: Int) {
+  match book.entries[position].body {
+    :poem(poem) => {
+      for at, piece in book.pieces_on(folio) key at {
+        <Stanza
+          piece={piece}
+          design={book.design}
+          has_arrows={poem.has_arrows}
+          marked={marked}
+          on.pick={on.pick(value)}
+        />
+      }
+      <Folio folio={folio} design={book.design}/>
+    }
+  }
 }
 
 view Stanza(piece: Piece, design: Design, has_arrows: Bool, marked: Int?, on.pick: Int) {

@@ -1,14 +1,14 @@
 // Reads printed pages with a ruler, to see that each mark is beside what it's about.
 import test_tabs { BrowserTab, css }
 import ./helpers { long_line, open_collection }
-import ./rules/collection { Collection, Poem }
+import ./rules/collection { Collection, Entry }
 import ./rules/typewriter { collection_of, stanzas_sized, typewriter }
 
 with test_tabs
 
 fn print_poem(title: Str, text: Str) -> BrowserTab {
   design = Design { ..typewriter(), numbering: :each_line }
-  tab = open_collection(Collection { design, poems: [Poem { id: 1, title, text }] })
+  tab = open_collection(Collection { design, entries: [Entry { id: 1, title, text }] })
   tab.set_printing(true)
   tab
 }
@@ -126,8 +126,8 @@ test "nothing is printed off any page, with the largest type on the smallest one
     notice: "{long_title}\n\n{long_line}",
     dedication: long_title,
     design: Design { ..smallest, inner: side, outer: side, top, bottom },
-    poems: [
-      Poem { id: 1, title: "A long one", text: "~ for Ann\n{long_line}\n> a\n{"b\n".repeat(6)}" },
+    entries: [
+      Entry { id: 1, title: "A long one", text: "~ for Ann\n{long_line}\n> a\n{"b\n".repeat(6)}" },
     ],
   })
 

@@ -34,7 +34,7 @@ pub view WrapList() {
 
   live table = data_table.table(
     @wraps,
-    wrap => "{wrap.place.poem}:{wrap.place.source}",
+    wrap => "{wrap.place.entry}:{wrap.place.source}",
     @columns,
     is_paged: false,
   )

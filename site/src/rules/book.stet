@@ -2,10 +2,10 @@
 import ./centered { CenteredRow, dedication_rows, notice_rows }
 import ./collection { Collection }
 import ./design { Design }
+import ./entry { SetEntry, is_set_from, set_entries }
 import ./front_matter { ContentsRow, Display, contents_pages, title_page }
 import ./page_rules { is_in_page_order, is_paged }
 import ./paging { Piece }
-import ./poem { SetPoem, set_poem }
 import ./spreads { first_folios, spread_of }
 import ./stanzas { has_opening }
 
@@ -15,43 +15,45 @@ pub type Page =
   | notice(rows: List<CenteredRow>)
   | dedication(rows: List<CenteredRow>)
   | contents(rows: List<ContentsRow>)
-  // `position` is the poem's place in the book, and `part` counts its own pages from 0.
-  | verse(position: Size, part: Size)
+  // `position` is an entry's place in the book, and `leaf` counts its own pages from 0.
+  | body(position: Size, leaf: Size)
 
 pub type Book {
   pub readonly title: Text,
   pub readonly design: Design,
-  pub readonly poems: List<SetPoem>,
-  // The folio on which each poem begins.
+  pub readonly entries: List<SetEntry>,
+  // The folio on which each entry begins.
   pub readonly folios: List<Size>,
   pub readonly pages: List<Page>,
   // How many of those are blank ones, added at the end to reach the design's multiple.
   pub readonly padding: Size,
 }
-  claim @folios.size == @poems.size and has_own_pages(@pages, @poems, @folios)
+  claim @folios.size == @entries.size and has_own_pages(@pages, @entries, @folios)
 
 pub fn set_book(collection: Collection) -> Book {
-  // The book has each poem once and in order, set to the chosen design.
-  claim result.design == collection.design and result.poems.size == collection.poems.size
-  claim every poem in collection.poems { set_poem(poem, collection.design) returns _ }
-  claim every i, poem in result.poems { poem == set_poem(collection.poems[i], collection.design) }
-  claim every poem in result.poems { is_paged(poem.pieces, collection.design.depth()) }
+  // The book has each entry once and in order, set to the chosen design.
+  claim result.design == collection.design and result.entries.size == collection.entries.size
+  claim every i, entry in result.entries {
+    is_set_from(entry, collection.entries[i], collection.design)
+  }
+
+  claim every entry in result.entries { is_paged(entry.pieces(), collection.design.depth()) }
 
   // Turning its pages shows every piece of every poem, once and in order.
-  claim result.pages.flat_map(page => shown_on(page, result.poems))
-    == result.poems.flat_map(poem => poem.pieces)
+  claim result.pages.flat_map(page => shown_on(page, result.entries))
+    == result.entries.flat_map(entry => entry.pieces())
 
   // A reader never has to turn the leaf in a poem of two pages.
-  claim every i, poem in result.poems {
-    if poem.extent() == 2 { result.folios[i] / 2 == (result.folios[i] + 1) / 2 }
+  claim every i, entry in result.entries {
+    if entry.extent() == 2 { result.folios[i] / 2 == (result.folios[i] + 1) / 2 }
   }
 
   // Each poem begins on the first free page, unless a blank one keeps it on one spread.
-  spec front = front_pages(collection, result.poems).size
-  claim result.pages.size - result.padding + 1 == free_after(result.poems, result.folios, front)
-  claim every i in 0..result.poems.size {
-    free = free_after(result.poems[..i], result.folios, front)
-    must_wait = result.poems[i].extent() == 2 and free % 2 == 1
+  spec front = front_pages(collection, result.entries).size
+  claim result.pages.size - result.padding + 1 == free_after(result.entries, result.folios, front)
+  claim every i in 0..result.entries.size {
+    free = free_after(result.entries[..i], result.folios, front)
+    must_wait = result.entries[i].extent() == 2 and free % 2 == 1
     if must_wait {
       result.folios[i] == free + 1 and result.pages[free - 1] is :blank
     } else {
@@ -65,17 +67,17 @@ pub fn set_book(collection: Collection) -> Book {
   claim every page in result.pages[result.pages.size - result.padding..] { page is :blank }
 
   design = collection.design
-  poems = collection.poems.map(poem => set_poem(poem, design))
-  var pages = front_pages(collection, poems)
-  folios = first_folios(poems.map(poem => poem.page_count()), pages.size + 1)
+  entries = set_entries(collection.entries, design)
+  var pages = front_pages(collection, entries)
+  folios = first_folios(entries.map(entry => entry.page_count()), pages.size + 1)
   spec opening = pages.size
-  for position, poem in poems {
-    invariant pages.size + 1 == free_after(poems[..position], folios, opening)
-    invariant has_own_pages(pages, poems[..position], folios)
-    invariant pages.flat_map(page => shown_on(page, poems))
-      == poems[..position].flat_map(it => it.pieces)
+  for position, entry in entries {
+    invariant pages.size + 1 == free_after(entries[..position], folios, opening)
+    invariant has_own_pages(pages, entries[..position], folios)
+    invariant pages.flat_map(page => shown_on(page, entries))
+      == entries[..position].flat_map(it => it.pieces())
     invariant every i in 0..position {
-      every folio in free_after(poems[..i], folios, opening)..folios[i] {
+      every folio in free_after(entries[..i], folios, opening)..folios[i] {
         pages[folio - 1] is :blank
       }
     }
@@ -89,58 +91,58 @@ pub fn set_book(collection: Collection) -> Book {
     }
 
     spec padded = pages
-    for part in 0..poem.page_count() {
-      invariant pages.size == padded.size + part and pages[..padded.size] == padded
+    for leaf in 0..entry.page_count() {
+      invariant pages.size == padded.size + leaf and pages[..padded.size] == padded
       invariant every i in padded.size..pages.size {
-        pages[i] is :verse(owner, n) and owner == position and n == i - padded.size
+        pages[i] is :body(owner, n) and owner == position and n == i - padded.size
       }
 
-      invariant pages.flat_map(page => shown_on(page, poems))
-        == poems[..position].flat_map(it => it.pieces)
-          + poem.pieces.filter(piece => piece.at.page < part)
+      invariant pages.flat_map(page => shown_on(page, entries))
+        == entries[..position].flat_map(it => it.pieces())
+          + entry.pieces().filter(piece => piece.at.page < leaf)
 
-      proof turn_a_page(poem.pieces, part)
-      pages.push(:verse(position, part))
+      proof turn_a_page(entry.pieces(), leaf)
+      pages.push(:body(position, leaf))
     }
   }
 
   padding = (design.multiple - pages.size % design.multiple) % design.multiple
   pages.grow_by(padding, :blank)
-  Book { title: collection.title, design, poems, folios, pages, padding }
+  Book { title: collection.title, design, entries, folios, pages, padding }
 }
 
-// Each poem has the pages from its folio on, and no other page has any of it.
-spec fn has_own_pages(pages: [Page], poems: [SetPoem], folios: [Size]) -> Bool {
-  if poems.size > folios.size { return false }
-  has_each = every i, poem in poems {
+// Each entry has the pages from its folio on, and no other page has any of it.
+spec fn has_own_pages(pages: [Page], entries: [SetEntry], folios: [Size]) -> Bool {
+  if entries.size > folios.size { return false }
+  has_each = every i, entry in entries {
     1 <= folios[i]
-      and folios[i] + poem.extent() - 1 <= pages.size
-      and every at in folios[i] - 1..folios[i] + poem.extent() - 1 {
-        pages[at] is :verse(position, part) and position == i and part == at + 1 - folios[i]
+      and folios[i] + entry.extent() - 1 <= pages.size
+      and every at in folios[i] - 1..folios[i] + entry.extent() - 1 {
+        pages[at] is :body(position, leaf) and position == i and leaf == at + 1 - folios[i]
       }
   }
 
   has_each and every at, page in pages {
-    if page is :verse(position, part) {
-      position < poems.size
-        and part < poems[position].extent()
-        and at + 1 == folios[position] + part
+    if page is :body(position, leaf) {
+      position < entries.size
+        and leaf < entries[position].extent()
+        and at + 1 == folios[position] + leaf
     }
   }
 }
 
-// The first folio after the front pages and these poems.
-spec fn free_after(poems: [SetPoem], folios: [Size], front: Int) -> Int {
-  require poems.size <= folios.size
+// The first folio after the front pages and these entries.
+spec fn free_after(entries: [SetEntry], folios: [Size], front: Int) -> Int {
+  require entries.size <= folios.size
 
-  last = poems.last() else return front + 1
-  folios[poems.size - 1] + last.extent()
+  last = entries.last() else return front + 1
+  folios[entries.size - 1] + last.extent()
 }
 
-spec fn shown_on(page: Page, poems: [SetPoem]) -> [Piece] {
-  :verse(position, part) = page else return []
-  poem = poems.get(position) else return []
-  poem.pieces.filter(piece => piece.at.page == part)
+spec fn shown_on(page: Page, entries: [SetEntry]) -> [Piece] {
+  :body(position, leaf) = page else return []
+  entry = entries.get(position) else return []
+  entry.pieces().filter(piece => piece.at.page == leaf)
 }
 
 proof fn turn_a_page(pieces: [Piece], page: Int) {
@@ -151,8 +153,8 @@ proof fn turn_a_page(pieces: [Piece], page: Int) {
   if pieces.size > 0 { turn_a_page(pieces[..pieces.size - 1], page) }
 }
 
-fn front_pages(collection: Collection, poems: [SetPoem]) -> List<Page> {
-  claim every page in result { page is not :verse(..) }
+fn front_pages(collection: Collection, entries: [SetEntry]) -> List<Page> {
+  claim every page in result { page is not :body(..) }
 
   design = collection.design
   (title, author) = title_page(collection.title, collection.author, design)
@@ -163,8 +165,8 @@ fn front_pages(collection: Collection, poems: [SetPoem]) -> List<Page> {
   if not dedication.is_empty() { pages.extend([:dedication(dedication), :blank]) }
 
   // A blank back only counts if something follows it.
-  if poems.is_empty() and pages.last() is some(:blank) { _ = pages.pop() }
-  pages + contents_pages(poems, design).map(rows => Page.contents(rows))
+  if entries.is_empty() and pages.last() is some(:blank) { _ = pages.pop() }
+  pages + contents_pages(entries, design).map(rows => Page.contents(rows))
 }
 
 pub fn Book.page(self, folio: Int) -> read Page? { @pages.get(folio - 1) }
@@ -185,25 +187,27 @@ pub fn Book.folios_of(self, spread: Int) -> List<Int> {
 }
 
 pub fn Book.pieces_on(self, folio: Int) -> List<Piece> {
-  claim result == if 1 <= folio <= @pages.size { shown_on(@pages[folio - 1], @poems) } else { [] }
+  claim result == if 1 <= folio <= @pages.size { shown_on(@pages[folio - 1], @entries) } else { [] }
 
-  some(:verse(position, part)) = @page(folio) else return []
-  @poems[position].pieces.filter(piece => piece.at.page == part)
+  some(:body(position, leaf)) = @page(folio) else return []
+  @entries[position].pieces().filter(piece => piece.at.page == leaf)
 }
 
 pub fn Book.folio_of(self, position: Int, source: Int) -> Int {
-  require 0 <= position < @poems.size
-  claim if any line in @poems[position].lines { line.source == source } {
+  require 0 <= position < @entries.size
+  claim if any line in @entries[position].lines() { line.source == source } {
     @opens_on(result, position, source)
   }
 
-  @folios[position] + @poems[position].page_of(source)
+  @folios[position] + match @entries[position].body {
+    :poem(poem) => poem.page_of(source)
+  }
 }
 
 // That page belongs to this poem, and shows the first row of the line that was typed at `source`.
 pub spec fn Book.opens_on(self, folio: Int, position: Int, source: Int) -> Bool {
   page = @pages.get(folio - 1) else return false
-  page is :verse(owner, _)
+  page is :body(owner, _)
     and owner == position
-    and any piece in shown_on(page, @poems) { has_opening(piece.rows, source) }
+    and any piece in shown_on(page, @entries) { has_opening(piece.rows, source) }
 }

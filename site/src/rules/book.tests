@@ -8,7 +8,7 @@ fn outline(book: Book) -> Text {
     :notice(_) => "notice"
     :dedication(_) => "dedication"
     :contents(_) => "contents"
-    :verse(position, _) => book.poems[position].name()
+    :body(position, _) => book.entries[position].name()
   })
 
   names.join(" ")
@@ -93,7 +93,7 @@ test "in a whole book, only long stanzas split and two-page poems face" (
   book = set_book(collection_of(poems.map(sizes => stanzas_sized(sizes.map(size => Int(size))))))
   for position, sizes in poems {
     folios = List.filled_by(book.pages.size, at => at + 1).filter(folio => {
-      book.page(folio) is some(:verse(owner, _)) and owner == position
+      book.page(folio) is some(:body(owner, _)) and owner == position
     })
 
     expect folios[0] == book.folios[position]
@@ -140,7 +140,7 @@ test "a page turns inside a stanza only if it's too long, and is marked just the
 ) {
   rows = stretches.flat_map(((row, more)) => List.filled(1 + more, row))
   text = rows.map(it => it.row).join("\n")
-  pieces = set_book(collection_of([text])).poems[0].pieces
+  pieces = set_book(collection_of([text])).entries[0].pieces()
 
   // The first piece is the title.
   set = pieces[1..].flat_map(piece => piece.rows)

@@ -4,8 +4,9 @@ import ./design { Design }
 import ./verse { has_plain_breaks, read_lines, with_plain_breaks }
 import ./words { Run, Word, plain_text, read_words }
 
-pub data Poem { key id: Int, title: Text = "", text: Text = "" }
-pub Poem is Json
+// One item of the list.
+pub data Entry { key id: Int, title: Text = "", text: Text = "" }
+pub Entry is Json
 
 pub data Collection {
   title: Text = "",
@@ -13,34 +14,35 @@ pub data Collection {
   notice: Text = "",
   dedication: Text = "",
   design: Design = Design {},
-  poems: List<Poem>,
+  entries: List<Entry>,
 }
-  where every i in 0..poems.size {
-    every j in 0..i { poems[i].id != poems[j].id }
+  where every i in 0..entries.size {
+    every j in 0..i { entries[i].id != entries[j].id }
   }
 
-pub Collection is Json
+// Books were saved under this name when they had only poems.
+pub Collection is Json { entries as "poems" }
 
 // Reads a book from a file, or from what the browser kept.
 pub fn read_collection(saved: Str) -> Collection? {
   claim if result is some(collection) {
     has_plain_breaks(collection.notice)
       and has_plain_breaks(collection.dedication)
-      and every poem in collection.poems { has_plain_breaks(poem.text) }
+      and every entry in collection.entries { has_plain_breaks(entry.text) }
   }
 
   collection = try json.try_decode<Collection>(saved)
-  poems = collection.poems.map(poem => Poem { ..poem, text: with_plain_breaks(poem.text) })
+  entries = collection.entries.map(entry => Entry { ..entry, text: with_plain_breaks(entry.text) })
   notice = with_plain_breaks(collection.notice)
   dedication = with_plain_breaks(collection.dedication)
-  Collection { ..collection, notice, dedication, poems }
+  Collection { ..collection, notice, dedication, entries }
 }
 
-// A poem's id, and a row of its text, counted as `Line.source` is.
-pub data Place { poem: Int, source: Int }
+// An entry's id, and a row of its text, counted as `Line.source` is.
+pub data Place { entry: Int, source: Int }
 
 // A poem without a title goes by its first line.
-pub fn Poem.name_words(self) -> List<Word> {
+pub fn Entry.name_words(self) -> List<Word> {
   if not @title.is_blank() { return read_words(@title) }
   lines = read_lines("", @text)
   first = lines.first_where(line => line.kind.is_verse) else return read_words("Untitled")
@@ -50,21 +52,21 @@ pub fn Poem.name_words(self) -> List<Word> {
   words
 }
 
-pub fn Poem.name(self) -> Text { plain_text(@name_words()) }
+pub fn Entry.name(self) -> Text { plain_text(@name_words()) }
 
-pub fn Collection.position(self, id: Int) -> Int? { @poems.find_where(poem => poem.id == id) }
+pub fn Collection.position(self, id: Int) -> Int? { @entries.find_where(entry => entry.id == id) }
 
-// Returns the new poem's id. A position past the end means the end.
-// allow(slow-guard): A book has a few hundred poems at most.
+// Returns the new entry's id. A position past the end means the end.
+// allow(slow-guard): A book has a few hundred entries at most.
 pub fn Collection.insert(edit self, position: Size, title: Str, text: Str) -> Int {
-  id = (@poems.map(poem => poem.id).max() else 0) + 1
-  @poems.insert(min(position, @poems.size), Poem { id, title, text })
+  id = (@entries.map(entry => entry.id).max() else 0) + 1
+  @entries.insert(min(position, @entries.size), Entry { id, title, text })
   id
 }
 
-pub fn Collection.remove(edit self, id: Int) { @poems.retain(poem => poem.id != id) }
+pub fn Collection.remove(edit self, id: Int) { @entries.retain(entry => entry.id != id) }
 
 // All the text up to the end of one row, which is how a caret is placed there.
-pub fn Poem.text_through(self, source: Size) -> Text {
+pub fn Entry.text_through(self, source: Size) -> Text {
   @text.lines().first_items(source).map(row => "{row}").join("\n")
 }

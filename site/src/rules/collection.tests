@@ -1,15 +1,15 @@
 test "a poem goes by its title, or else by its first line of verse" {
-  expect Poem { id: 1, title: "On *Hamlet*", text: "a" }.name() == "On Hamlet"
-  expect Poem { id: 1, text: "~ for Ann\n\n  Hope is\nthe thing" }.name() == "‘Hope is’"
-  expect Poem { id: 1 }.name() == "Untitled"
+  expect Entry { id: 1, title: "On *Hamlet*", text: "a" }.name() == "On Hamlet"
+  expect Entry { id: 1, text: "~ for Ann\n\n  Hope is\nthe thing" }.name() == "‘Hope is’"
+  expect Entry { id: 1 }.name() == "Untitled"
 }
 
 test "a new poem gets an id of its own" {
-  var collection = Collection { poems: [Poem { id: 7 }, Poem { id: 2 }] }
+  var collection = Collection { entries: [Entry { id: 7 }, Entry { id: 2 }] }
   expect collection.insert(1, "a", "") == 8
   collection.remove(7)
   expect collection.insert(99, "b", "") == 9
-  expect collection.poems.map(poem => poem.id) == [8, 2, 9]
+  expect collection.entries.map(poem => poem.id) == [8, 2, 9]
 }
 
 test "a saved collection with a repeated id or an impossible page is refused" {

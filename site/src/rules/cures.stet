@@ -1,12 +1,12 @@
 // What an editor may rely on after choosing a width from the list. Each rule sets the collection
 // twice, on today's page and on one of that width.
 import ./book { Book, set_book }
-import ./collection { Collection, Poem }
+import ./collection { Collection, Entry }
 import ./design { Design, PageSide }
+import ./entry { SetEntry, is_set_from }
 import ./forced_wraps {
   ForcedWrap, forced_places, forced_wraps, is_true_entry, width_without_wraps,
 }
-import ./poem { SetPoem, set_poem }
 import ./setting { SetLine, reach_ignores_the_page, reach_of }
 import ./verse { read_lines }
 

@@ -2,7 +2,7 @@
 import fields
 import ./book { Book }
 import ./collection { Place }
-import ./poem { SetPoem }
+import ./entry { SetEntry }
 import ./setting { SetLine }
 import ./words { plain_text }
 import ./wrapping { Segment, exact_span }
@@ -29,35 +29,35 @@ pub ForcedWrap is fields.Fields
 
 pub fn forced_wraps(book: Book) -> List<ForcedWrap> {
   // Every line that didn't fit is listed once, in the book's order, and no other is.
-  claim result.map(wrap => wrap.place) == book.poems.flat_map(forced_places)
+  claim result.map(wrap => wrap.place) == book.entries.flat_map(forced_places)
 
   // Each entry is true of its line.
   claim every wrap in result { is_true_entry(wrap, book) }
 
   var wraps = List<ForcedWrap>()
-  for position in 0..book.poems.size { wraps.append(wraps_in(position, book)) }
+  for position in 0..book.entries.size { wraps.append(wraps_in(position, book)) }
 
   wraps
 }
 
-pub spec fn forced_places(poem: SetPoem) -> [Place] {
-  poem.lines
+pub spec fn forced_places(entry: SetEntry) -> [Place] {
+  entry.lines()
     .filter(line => line.gave_way())
-    .map(line => Place { poem: poem.id, source: line.source })
+    .map(line => Place { entry: entry.id, source: line.source })
 }
 
 pub spec fn is_true_entry(wrap: ForcedWrap, book: Book) -> Bool {
   opaque
-  any position, poem in book.poems {
-    any line in poem.lines { line.gave_way() and describes(wrap, line, position, book) }
+  any position, entry in book.entries {
+    any line in entry.lines() { line.gave_way() and describes(wrap, line, position, book) }
   }
 }
 
 // It leads to the line and to its page, and its cure is the least width with room for its reach.
 pub spec fn describes(wrap: ForcedWrap, line: SetLine, position: Int, book: Book) -> Bool {
-  poem = book.poems.get(position) else return false
+  entry = book.entries.get(position) else return false
   room = (wrap.cure - book.design.inner - book.design.outer) * 1000
-  wrap.place == Place { poem: poem.id, source: line.source }
+  wrap.place == Place { entry: entry.id, source: line.source }
     and book.opens_on(wrap.folio, position, line.source)
     and room - 1000 < line.reach <= room
     and wrap.is_moved == (line.segments[0].x < line.start)
@@ -65,43 +65,43 @@ pub spec fn describes(wrap: ForcedWrap, line: SetLine, position: Int, book: Book
 }
 
 fn wraps_in(position: Size, book: Book) -> List<ForcedWrap> {
-  require position < book.poems.size
-  claim result.map(wrap => wrap.place) == forced_places(book.poems[position])
+  require position < book.entries.size
+  claim result.map(wrap => wrap.place) == forced_places(book.entries[position])
   claim every wrap in result { is_true_entry(wrap, book) }
 
-  lines = book.poems[position].lines.filter(line => line.is_forced())
+  lines = book.entries[position].lines().filter(line => line.is_forced())
   lines.map(line => describe(line, position, book))
 }
 
 // The narrowest page, in millimeters, on which nothing in the book wraps.
 pub fn width_without_wraps(book: Book) -> Int {
   spec room = (result - book.design.inner - book.design.outer) * 1000
-  claim every poem in book.poems {
-    every line in poem.lines { line.reach <= room }
+  claim every entry in book.entries {
+    every line in entry.lines() { line.reach <= room }
   }
 
-  claim room == 0 or any poem in book.poems {
-    any line in poem.lines { line.reach > room - 1000 }
+  claim room == 0 or any entry in book.entries {
+    any line in entry.lines() { line.reach > room - 1000 }
   }
 
   var furthest = 0
-  for poem in book.poems {
-    for line in poem.lines { furthest = max(furthest, line.reach) }
+  for entry in book.entries {
+    for line in entry.lines() { furthest = max(furthest, line.reach) }
   }
 
   book.design.width_for(furthest)
 }
 
 fn describe(line: SetLine, position: Int, book: Book) -> ForcedWrap {
-  require 0 <= position < book.poems.size
-  proved require book.poems[position].lines.has(line)
+  require 0 <= position < book.entries.size
+  proved require book.entries[position].lines().has(line)
   claim describes(result, line, position, book)
 
-  poem = book.poems[position]
+  entry = book.entries[position]
   wrapped = line.segments.filter(segment => segment.is_wrap).flat_map(segment => segment.words)
   ForcedWrap {
-    place: Place { poem: poem.id, source: line.source },
-    poem: poem.name(),
+    place: Place { entry: entry.id, source: line.source },
+    poem: entry.name(),
     line: line_name(line),
     folio: book.folio_of(position, line.source),
     kept: last_kept(line.segments[0]),

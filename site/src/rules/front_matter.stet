@@ -1,8 +1,8 @@
 // Sets the title page and the table of contents.
 import ./centered { centered, wrap_words }
 import ./design { Design }
+import ./entry { SetEntry }
 import ./length { Length, millimeter }
-import ./poem { SetPoem }
 import ./typeface { Font }
 import ./words { Word, read_words }
 import ./wrapping { Segment }
@@ -11,7 +11,7 @@ import ./wrapping { Segment }
 pub const heading_rows = 2
 const folio_room_in_ems = 3
 
-// The last row of each entry has the poem's folio.
+// The last row of each entry has its folio.
 pub data ContentsRow { position: Size, segment: Segment, has_folio: Bool }
 
 // Centered rows, which begin at `top` from the page's top edge.
@@ -41,11 +41,11 @@ fn display(words: [Word], em: Length, top: Length, design: Design) -> Display {
   Display { font, segments: centered(words, font, design), top }
 }
 
-pub fn contents_pages(poems: [SetPoem], design: Design) -> List<List<ContentsRow>> {
+pub fn contents_pages(entries: [SetEntry], design: Design) -> List<List<ContentsRow>> {
   room = max(design.measure() - folio_room_in_ems * design.em(), design.measure() / 2)
   var rows = List<ContentsRow>()
-  for position, poem in poems {
-    segments = wrap_words(poem.name_words, design.font(:verse), design.em(), room)
+  for position, entry in entries {
+    segments = wrap_words(entry.name_words, design.font(:verse), design.em(), room)
     for at, segment in segments {
       rows.push(ContentsRow { position, segment, has_folio: at == segments.size - 1 })
     }

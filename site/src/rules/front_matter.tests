@@ -1,5 +1,5 @@
 import ./book { Book, set_book }
-import ./collection { Collection, Poem }
+import ./collection { Collection, Entry }
 import ./words { Word, joined, plain_text }
 
 // The words of the only poem's entry in the contents, however many rows and pages they take.
@@ -14,7 +14,7 @@ fn entry(book: Book) -> List<Word> {
 }
 
 fn book_of(title: Str, text: Str) -> Book {
-  set_book(Collection { poems: [Poem { id: 1, title, text }] })
+  set_book(Collection { entries: [Entry { id: 1, title, text }] })
 }
 
 test "the contents keep the stars that the poet escaped" {
@@ -30,7 +30,7 @@ test "an entry has the letters and italics that its poem opens with" (
 ) {
   typed = "a" + keys.map(key => ["a", " ", "*", `\`, "#", "—"][Int(key)]).join("")
   book = if is_titled { book_of(typed, "b") } else { book_of("", "~ for Ann\n{typed}\nb") }
-  opening = slants(book.poems[0].lines[if is_titled { 0 } else { 1 }].words())
+  opening = slants(book.entries[0].lines()[if is_titled { 0 } else { 1 }].words())
   expect slants(entry(book)) == if is_titled { opening } else { "‘{opening}’" }
 }
 

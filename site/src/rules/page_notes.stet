@@ -6,18 +6,18 @@ pub data PageNote { folio: Int, text: Text }
 
 pub fn page_notes(book: Book) -> List<PageNote> {
   var notes = List<PageNote>()
-  for position, poem in book.poems {
+  for position, entry in book.entries {
     first = book.folios[position]
     if book.page(first - 1) is some(:blank) {
       notes.push(PageNote {
         folio: first - 1,
-        text: "Left blank, so that {poem.name()} is on one spread.",
+        text: "Left blank, so that {entry.name()} is on one spread.",
       })
     }
 
-    for folio in first..first + poem.page_count() - 1 {
-      above = book.pieces_on(folio).last() else panic("no page of a long poem is empty")
-      if explain_break(above, book.pieces_on(folio + 1)[0], poem.name()) is some(text) {
+    for folio in first..first + entry.page_count() - 1 {
+      above = book.pieces_on(folio).last() else panic("no page of a long entry is empty")
+      if explain_break(above, book.pieces_on(folio + 1)[0], entry.name()) is some(text) {
         notes.push(PageNote { folio, text })
       }
     }

@@ -1,6 +1,6 @@
 // Takes one poem all the way from what was typed to its pages.
 import ./arrows { are_wraps_distinct, keeps_arrows }
-import ./collection { Poem }
+import ./collection { Entry }
 import ./design { Design }
 import ./page_rules {
   are_neighbors, is_in_page_order, is_paged, opens_in_order, paged_is_in_order, paged_on,
@@ -10,11 +10,8 @@ import ./paging { Piece, paginate }
 import ./setting { SetLine, set_lines }
 import ./stanzas { Row, all_rows, has_opening, is_in_typed_order, rows_of, stanzas_of }
 import ./verse { read_lines }
-import ./words { Word, plain_text }
 
 pub type SetPoem {
-  pub readonly key id: Int,
-  pub readonly name_words: List<Word>,
   pub readonly lines: List<SetLine>,
   pub readonly pieces: List<Piece>,
   pub readonly has_arrows: Bool,
@@ -24,9 +21,7 @@ pub type SetPoem {
     has_opening(@pieces.flat_map(piece => piece.rows), line.source)
   }
 
-pub fn set_poem(poem: Poem, design: Design) -> SetPoem {
-  claim result.id == poem.id
-
+pub fn set_poem(poem: Entry, design: Design) -> SetPoem {
   // These calls return, so a proof may rely on all that they claim.
   claim read_lines(poem.title, poem.text) returns _
   claim set_lines(read_lines(poem.title, poem.text), design) returns _
@@ -48,7 +43,7 @@ pub fn set_poem(poem: Poem, design: Design) -> SetPoem {
   pieces = pieces_of(all_rows(lines), design.depth())
   proof paged_is_in_order(pieces, design.depth())
   has_arrows = keeps_arrows(lines, design)
-  SetPoem { id: poem.id, name_words: poem.name_words(), lines, pieces, has_arrows }
+  SetPoem { lines, pieces, has_arrows }
 }
 
 fn pieces_of(rows: [Row], depth: Int) -> List<Piece> {
@@ -75,8 +70,6 @@ fn pieces_of(rows: [Row], depth: Int) -> List<Piece> {
 
   pieces
 }
-
-pub fn SetPoem.name(self) -> Text { plain_text(@name_words) }
 
 // An empty poem has a page too, so that there's somewhere to see it as it's typed.
 pub fn SetPoem.page_count(self) -> Size {

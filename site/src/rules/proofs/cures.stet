@@ -8,21 +8,23 @@ proof fn only_the_width_differs(collection: Collection, width: PageSide) {
   spec other = set_book(with_width(collection, width))
   claim differ_in_width(today, other) and other.design.width == width
 
-  prove every p in 0..collection.poems.size {
-    today.poems[p].id == collection.poems[p].id
-      and are_alike(today.poems[p], other.poems[p], other.design.measure())
+  prove every p in 0..collection.entries.size {
+    today.entries[p].id == collection.entries[p].id
+      and are_alike(today.entries[p], other.entries[p], other.design.measure())
   } by {
-    poem_is_alike(collection.poems[p], collection.design, width)
+    is_alike(collection.entries[p], today.entries[p], other.entries[p], collection.design, width)
   }
 }
 
 spec fn differ_in_width(today: Book, other: Book) -> Bool {
   other.design == Design { ..today.design, width: other.design.width }
-    and other.poems.size == today.poems.size
-    and (every p, poem in today.poems {
-      every q in 0..p { today.poems[q].id != poem.id }
+    and other.entries.size == today.entries.size
+    and (every p, entry in today.entries {
+      every q in 0..p { today.entries[q].id != entry.id }
     })
-    and every p, poem in today.poems { are_alike(poem, other.poems[p], other.design.measure()) }
+    and every p, entry in today.entries {
+      are_alike(entry, other.entries[p], other.design.measure())
+    }
 }
 
 proof fn is_still_too_narrow(today: Book, other: Book, wrap: ForcedWrap, left: ForcedWrap) {
@@ -47,51 +49,51 @@ proof fn has_a_forced_line(lines: [SetLine], at: Int, measure: Int) {
 
 proof fn is_empty_if_all_fit(today: Book, other: Book, left: [ForcedWrap]) {
   require differ_in_width(today, other)
-  require left.size == other.poems.flat_map(forced_places).size
+  require left.size == other.entries.flat_map(forced_places).size
   require every wrap in left { is_true_entry(wrap, other) }
 
   spec measure = other.design.measure()
-  claim left.is_empty() == every poem in today.poems {
-    every line in poem.lines { line.reach <= measure }
+  claim left.is_empty() == every entry in today.entries {
+    every line in entry.lines() { line.reach <= measure }
   }
 
   if left.is_empty() {
-    prove every p, poem in today.poems {
-      every i, line in poem.lines { line.reach <= measure }
+    prove every p, entry in today.entries {
+      every i, line in entry.lines() { line.reach <= measure }
     } by {
-      if line.reach > measure { has_a_forced_line(other.poems[p].lines, i, measure) }
+      if line.reach > measure { has_a_forced_line(other.entries[p].lines(), i, measure) }
     }
   }
 }
 
-proof fn poem_is_alike(poem: Poem, design: Design, width: PageSide) {
+proof fn is_alike(entry: Entry, today: SetEntry, other: SetEntry, design: Design, width: PageSide) {
   spec wider = Design { ..design, width }
 
-  require set_poem(poem, design) returns _ and set_poem(poem, wider) returns _
+  require is_set_from(today, entry, design) and is_set_from(other, entry, wider)
 
-  claim are_alike(set_poem(poem, design), set_poem(poem, wider), wider.measure())
+  claim are_alike(today, other, wider.measure())
 
-  spec lines = read_lines(poem.title, poem.text)
+  spec lines = read_lines(entry.title, entry.text)
   prove every i in 0..lines.size { reach_of(lines, i, wider) == reach_of(lines, i, design) } by {
     reach_ignores_the_page(lines, i, design, width)
   }
 }
 
-spec fn are_alike(today: SetPoem, other: SetPoem, measure: Int) -> Bool {
+spec fn are_alike(today: SetEntry, other: SetEntry, measure: Int) -> Bool {
   today.id == other.id
-    and today.lines.size == other.lines.size
-    and (every i, line in other.lines {
-      line.source == today.lines[i].source and line.reach == today.lines[i].reach
+    and today.lines().size == other.lines().size
+    and (every i, line in other.lines() {
+      line.source == today.lines()[i].source and line.reach == today.lines()[i].reach
     })
-    and (every i, line in other.lines {
-      every j in 0..i { other.lines[j].source < line.source }
+    and (every i, line in other.lines() {
+      every j in 0..i { other.lines()[j].source < line.source }
     })
-    and (every line in other.lines {
+    and (every line in other.lines() {
       if line.reach <= measure { not line.gave_way() }
     })
-    and every i, line in other.lines {
+    and every i, line in other.lines() {
       if line.reach > measure {
-        line.gave_way() or (i > 0 and other.lines[i - 1].reach > measure)
+        line.gave_way() or (i > 0 and other.lines()[i - 1].reach > measure)
       }
     }
 }
