@@ -16,7 +16,7 @@ live entries = List.filled_by(desk.book.entries.size, at => Item {
 })
 
 fn add_poem() {
-  desk.insert_entry(desk.position + 1, "", "")
+  desk.insert_entry(desk.position + 1, :poem, "", "")
   Window.focus("poem-title")
 }
 
@@ -25,9 +25,10 @@ action remove_open_poem() {
 
   at = desk.position
   poem = copy desk.collection.entries.get(at) else return
+  name = desk.book.entries[at].name()
   desk.remove_entry(poem.id)
-  if await toasts.show_with_button("Removed {poem.name()}.", "Undo", duration: 20s) {
-    desk.insert_entry(at, poem.title, poem.text)
+  if await toasts.show_with_button("Removed {name}.", "Undo", duration: 20s) {
+    desk.insert_entry(at, poem.form, poem.title, poem.text)
   }
 }
 

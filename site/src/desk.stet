@@ -2,7 +2,7 @@
 import storage
 import extra/sortable
 import ./rules/book { set_book }
-import ./rules/collection { Collection, Place, read_collection }
+import ./rules/collection { Collection, Form, Place, read_collection }
 import ./rules/design { Design }
 import ./rules/spreads { spread_of }
 import ./rules/verse { title_source }
@@ -61,8 +61,8 @@ pub fn rewrite_entry(id: Int, text: Str) {
 }
 
 // Adds an entry and opens it.
-pub fn insert_entry(at: Size, title: Str, text: Str) {
-  id = @saved.change(it => it.insert(at, title, text))
+pub fn insert_entry(at: Size, form: Form, title: Str, text: Str) {
+  id = @saved.change(it => it.insert(at, form, title, text))
   move_to(Place { entry: id, source: title_source })
 }
 

@@ -22,7 +22,7 @@ action add_poems(files: List<File>) {
     name = Files.name(file)
     if await Files.read_text(file) is some(text) {
       (title, _) = name.cut_last('.')
-      desk.insert_entry(desk.collection.entries.size, title, with_plain_breaks(text))
+      desk.insert_entry(desk.collection.entries.size, :poem, title, with_plain_breaks(text))
     } else {
       toasts.show("{name} wasn’t added, since it isn’t plain UTF-8 text.", kind: :error)
     }

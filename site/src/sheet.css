@@ -30,6 +30,7 @@
 .continuation { font-size: 8px; font-style: italic; }
 .folio { font-size: 9px; }
 .contents-folio { text-anchor: end; }
+.contents-part { font-weight: bold; }
 .rule { stroke: var(--ink); stroke-width: 0.5; }
 
 /* The red and the highlights are for the editor, and aren't printed. */

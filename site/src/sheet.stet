@@ -25,7 +25,7 @@ pub view Sheet(book: Book, folio: Int, marked: Place? = none, on.pick: Place) {
       :blank => {}
       :title(title, author) => <TitlePage title={title} author={author} design={design}/>
       :notice(rows) | :dedication(rows) => <CenteredRows rows={rows}/>
-      :contents(rows) => <Contents rows={rows} folios={book.folios} design={design}/>
+      :contents(rows) => <Contents rows={rows} book={book}/>
       :body(position, _) => {
         entry = book.entries[position].id
         <BodyPage
@@ -53,6 +53,12 @@ view BodyPage(book: Book, folio: Int, position: Size, marked: Int?, on.pick: Int
         />
       }
       <Folio folio={folio} design={book.design}/>
+    }
+    :part(rows) => for at, row in rows key at {
+      <g class.marked={row.source == marked} role="presentation" on.click={on.pick(row.source)}>
+        <Band top={row.top} height={row.height} design={book.design}/>
+        <Words segment={row.segment} font={row.font} baseline={row.baseline()}/>
+      </g>
     }
   }
 }
@@ -92,13 +98,7 @@ view VerseRow(row: Row, at: Int, design: Design, has_arrows: Bool, is_marked: Bo
     role="presentation"
     on.click={on.pick()}
   >
-    <rect
-      class="band"
-      x={points(-2 * millimeter)}
-      y={points(design.row_top(at))}
-      width={points(design.measure() + 4 * millimeter)}
-      height={points(design.leading())}
-    />
+    <Band top={design.row_top(at)} height={design.leading()} design={design}/>
     if row.opens_line and design.shows_number(row.kind, row.number) {
       <text class="line-number" x={points(-4 * millimeter)} y={points(baseline)}>{row.number}</text>
     }
@@ -108,6 +108,17 @@ view VerseRow(row: Row, at: Int, design: Design, has_arrows: Bool, is_marked: Bo
     }
     <Words segment={row.segment} font={design.font(row.kind)} baseline={baseline}/>
   </g>
+}
+
+// The stripe behind a row, which takes its clicks and its highlight.
+view Band(top: Length, height: Length, design: Design) {
+  <rect
+    class="band"
+    x={points(-2 * millimeter)}
+    y={points(top)}
+    width={points(design.measure() + 4 * millimeter)}
+    height={points(height)}
+  />
 }
 
 view Folio(folio: Int, design: Design) {
@@ -144,20 +155,24 @@ view CenteredRows(rows: [CenteredRow]) {
   }
 }
 
-view Contents(rows: [ContentsRow], folios: [Size], design: Design) {
+view Contents(rows: [ContentsRow], book: Book) {
+  design = book.design
+
   <text y={points(design.baseline(0))} font-size={points(design.font(:title).em)}>"Contents"</text>
   for at, row in rows key at {
     baseline = design.baseline(heading_rows + at)
-    <Words segment={row.segment} font={design.font(:verse)} baseline={baseline}/>
-    if row.has_folio and folios.get(row.position) is some(folio) {
-      <text
-        class="contents-folio"
-        x={points(design.measure())}
-        y={points(baseline)}
-        font-size={points(design.em())}
-      >
-        {folio}
-      </text>
-    }
+    <g class.contents-part={book.entries.get(row.position)?.form() == :part}>
+      <Words segment={row.segment} font={design.font(:verse)} baseline={baseline}/>
+      if row.has_folio and book.folios.get(row.position) is some(folio) {
+        <text
+          class="contents-folio"
+          x={points(design.measure())}
+          y={points(baseline)}
+          font-size={points(design.em())}
+        >
+          {folio}
+        </text>
+      }
+    </g>
   }
 }

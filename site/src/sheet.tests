@@ -2,7 +2,7 @@
 import test_tabs { BrowserTab, css }
 import ./helpers { long_line, open_collection }
 import ./rules/collection { Collection, Entry }
-import ./rules/typewriter { collection_of, stanzas_sized, typewriter }
+import ./rules/typewriter { collection_of, made_up, stanzas_sized, typewriter }
 
 with test_tabs
 
@@ -116,6 +116,16 @@ test "the notice is printed at the foot of its page, and the dedication in the m
   for row in seen_on(tab, 3, "text") { expect (row.left + row.right - 77.0).abs() < 0.3 }
 }
 
+test "a part is printed in the middle with no number, and takes one row of the contents" {
+  tab = open_collection(made_up([(:poem, "A", "a"), (:part, "", "*ebb*"), (:poem, "B", "b")]))
+  tab.set_printing(true)
+  expect rows_seen(tab, 5, "text") == ["4: Part 1", "6: ebb"]
+  for row in seen_on(tab, 5, "text") { expect (row.left + row.right - 77.0).abs() < 0.3 }
+  expect rows_seen(tab, 5, ".italic") == ["6: ebb"]
+  expect rows_seen(tab, 3, ".words") == ["2: A", "3: Part 1", "4: B"]
+  expect rows_seen(tab, 3, ".contents-part text") == ["3: Part 1", "3: 5"]
+}
+
 test "nothing is printed off any page, with the largest type on the smallest one" {
   set_time_limit(120s)
   (side, top, bottom) = each((10, 12, 18), (35, 35, 35))
@@ -128,6 +138,7 @@ test "nothing is printed off any page, with the largest type on the smallest one
     design: Design { ..smallest, inner: side, outer: side, top, bottom },
     entries: [
       Entry { id: 1, title: "A long one", text: "~ for Ann\n{long_line}\n> a\n{"b\n".repeat(6)}" },
+      Entry { id: 2, form: :part, title: "The Marshes", text: "{long_title}\n\nAnn" },
     ],
   })
 

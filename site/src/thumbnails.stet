@@ -54,9 +54,12 @@ fn strokes_on(book: Book, folio: Int) -> List<Stroke> {
     :title(title, _) => strokes_from(design.depth() / 4, title.segments, design)
     :notice(rows) | :dedication(rows) => centered_strokes(rows)
     :contents(rows) => strokes_from(heading_rows, rows.map(row => row.segment), design)
-    :body(..) => book.pieces_on(folio).flat_map(piece => {
-      strokes_from(piece.at.row, piece.rows.map(row => row.segment), design)
-    })
+    :body(position, _) => match book.entries[position].body {
+      :poem(_) => book.pieces_on(folio).flat_map(piece => {
+        strokes_from(piece.at.row, piece.rows.map(row => row.segment), design)
+      })
+      :part(rows) => centered_strokes(rows)
+    }
   }
 }
 

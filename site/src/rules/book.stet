@@ -6,7 +6,7 @@ import ./entry { SetEntry, is_set_from, set_entries }
 import ./front_matter { ContentsRow, Display, contents_pages, title_page }
 import ./page_rules { is_in_page_order, is_paged }
 import ./paging { Piece }
-import ./spreads { first_folios, spread_of }
+import ./spreads { Extent, first_folios, must_wait, spread_of }
 import ./stanzas { has_opening }
 
 pub type Page =
@@ -45,16 +45,23 @@ pub fn set_book(collection: Collection) -> Book {
 
   // A reader never has to turn the leaf in a poem of two pages.
   claim every i, entry in result.entries {
-    if entry.extent() == 2 { result.folios[i] / 2 == (result.folios[i] + 1) / 2 }
+    if entry.form() == :poem and entry.extent() == 2 {
+      result.folios[i] / 2 == (result.folios[i] + 1) / 2
+    }
   }
 
-  // Each poem begins on the first free page, unless a blank one keeps it on one spread.
+  // A part is on a right page.
+  claim every i, entry in collection.entries {
+    if entry.form == :part { result.folios[i] % 2 == 1 }
+  }
+
+  // Each entry begins on the first free page, unless a blank one brings it to its side.
   spec front = front_pages(collection, result.entries).size
   claim result.pages.size - result.padding + 1 == free_after(result.entries, result.folios, front)
-  claim every i in 0..result.entries.size {
+  claim every i, entry in result.entries {
     free = free_after(result.entries[..i], result.folios, front)
-    must_wait = result.entries[i].extent() == 2 and free % 2 == 1
-    if must_wait {
+    follows_part = i > 0 and result.entries[i - 1].form() == :part
+    if must_wait(entry.form(), entry.extent(), follows_part, free) {
       result.folios[i] == free + 1 and result.pages[free - 1] is :blank
     } else {
       result.folios[i] == free
@@ -69,7 +76,8 @@ pub fn set_book(collection: Collection) -> Book {
   design = collection.design
   entries = set_entries(collection.entries, design)
   var pages = front_pages(collection, entries)
-  folios = first_folios(entries.map(entry => entry.page_count()), pages.size + 1)
+  extents = entries.map(entry => Extent { form: entry.form(), pages: entry.page_count() })
+  folios = first_folios(extents, pages.size + 1)
   spec opening = pages.size
   for position, entry in entries {
     invariant pages.size + 1 == free_after(entries[..position], folios, opening)
@@ -201,6 +209,7 @@ pub fn Book.folio_of(self, position: Int, source: Int) -> Int {
 
   @folios[position] + match @entries[position].body {
     :poem(poem) => poem.page_of(source)
+    :part(_) => 0
   }
 }
 

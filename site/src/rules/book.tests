@@ -1,4 +1,4 @@
-import ./typewriter { Few, Letters, Sketch, collection_of, stanzas_sized, typed }
+import ./typewriter { Few, Letters, Sketch, collection_of, made_up, stanzas_sized, typed }
 import ./words { plain_text }
 
 fn outline(book: Book) -> Text {
@@ -19,6 +19,22 @@ test "a poem of two pages waits for a left page, and a longer one doesn't" {
   book = set_book(collection_of([short, two, "", three, two]))
   expect outline(book) == "title - contents A - B B C D D D E E"
   expect book.folios == [4, 6, 8, 9, 12]
+}
+
+test "a part takes a right page, and only a poem of two pages begins on its back" {
+  (text, expected) = each(
+    ("a", "P - A - Q"),
+    (stanzas_sized([6, 6]), "P A A - Q"),
+    (stanzas_sized([6, 6, 6]), "P - A A A - Q"),
+  )
+
+  book = set_book(made_up([(:part, "P", ""), (:poem, "A", text), (:part, "Q", "")]))
+  expect outline(book) == "title - contents - {expected}"
+}
+
+test "an untitled part is numbered among all the parts" {
+  book = set_book(made_up([(:poem, "A", ""), (:part, "P", ""), (:poem, "B", ""), (:part, " ", "")]))
+  expect outline(book) == "title - contents A P - B - Part 2"
 }
 
 test "long contents push the poems back" {

@@ -1,17 +1,19 @@
-// Sets the pages whose rows are centered: the copyright notice and the dedication.
+// Sets the pages whose rows are centered: the copyright notice, the dedication and each part.
 import ./design { Design }
 import ./length { Length, millimeter }
 import ./setting { size_word }
 import ./typeface { Font }
-import ./verse { shows_anything }
+import ./verse { shows_anything, title_source }
 import ./words { Word, read_words }
 import ./wrapping { Segment, wrap }
 
 // These are sizes of type, in percent of the verse's.
 const notice_size = 80
 const dedication_size = 100
+const part_title_size = 170
+const epigraph_size = 90
 
-// `source` is the row that it was typed on, from 1, and `top` is from the page's top edge.
+// `source` is counted as `Line.source` is, and `top` is from the page's top edge.
 pub data CenteredRow { source: Size, segment: Segment, font: Font, top: Length, height: Length }
 
 pub fn CenteredRow.baseline(self) -> Length { @top + @height / 2 + @font.em / 4 }
@@ -30,6 +32,18 @@ pub fn notice_rows(text: Str, design: Design) -> List<CenteredRow> {
 
 pub fn dedication_rows(text: Str, design: Design) -> List<CenteredRow> {
   in_the_middle(typed_rows(text, dedication_size), design)
+}
+
+pub fn part_rows(title: [Word], epigraph: Str, design: Design) -> List<CenteredRow> {
+  var typed: List<TypedRow> = [
+    TypedRow { source: title_source, words: title, size: part_title_size },
+  ]
+  if shows_anything(epigraph) {
+    typed.push(TypedRow { source: title_source, words: [], size: epigraph_size })
+    typed.append(typed_rows(epigraph, epigraph_size))
+  }
+
+  in_the_middle(typed, design)
 }
 
 pub fn centered(words: [Word], font: Font, design: Design) -> List<Segment> {

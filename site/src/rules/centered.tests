@@ -17,6 +17,15 @@ test "a dedication is in the middle, and its long rows turn" {
   expect rows.map(row => row.segment.x / 100) == [321, 4, 296]
 }
 
+// The title's row takes 10.8 mm, and each of the others 5.7.
+test "a part's title and epigraph are in the middle together, a blank row apart" {
+  title = read_words("Tides")
+  expect layout(part_rows(title, each("", "\n \n"), typewriter())) == ["421: Tides"]
+  rows = part_rows(title, "ebb\n\nflow", typewriter())
+  expect layout(rows) == ["306: Tides", "471: ebb", "586: flow"]
+  expect rows.map(row => row.source) == [0, 1, 3]
+}
+
 test "a text in which nothing shows has no rows" {
   text = each("", " \n\n\t", "\u{200e}\n\u{2800}")
   expect notice_rows(text, typewriter()).is_empty()

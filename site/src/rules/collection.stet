@@ -2,10 +2,13 @@
 import json { Json }
 import ./design { Design }
 import ./verse { has_plain_breaks, read_lines, with_plain_breaks }
-import ./words { Run, Word, plain_text, read_words }
+import ./words { Run, Word, read_words }
 
-// One item of the list.
-pub data Entry { key id: Int, title: Text = "", text: Text = "" }
+pub type Form = poem | part
+pub Form is Json
+
+// One item of the list. A part's text is its epigraph.
+pub data Entry { key id: Int, form: Form = :poem, title: Text = "", text: Text = "" }
 pub Entry is Json
 
 pub data Collection {
@@ -41,10 +44,17 @@ pub fn read_collection(saved: Str) -> Collection? {
 // An entry's id, and a row of its text, counted as `Line.source` is.
 pub data Place { entry: Int, source: Int }
 
-// A poem without a title goes by its first line.
-pub fn Entry.name_words(self) -> List<Word> {
+// `parts` counts the book's parts as far as this entry, and including it.
+pub fn Entry.name_words(self, parts: Int) -> List<Word> {
   if not @title.is_blank() { return read_words(@title) }
-  lines = read_lines("", @text)
+  match @form {
+    :poem => first_line(@text)
+    :part => read_words("Part {parts}")
+  }
+}
+
+fn first_line(text: Str) -> List<Word> {
+  lines = read_lines("", text)
   first = lines.first_where(line => line.kind.is_verse) else return read_words("Untitled")
   var words = copy first.words
   words[0].runs.insert(0, Run { text: "‘" })
@@ -52,15 +62,13 @@ pub fn Entry.name_words(self) -> List<Word> {
   words
 }
 
-pub fn Entry.name(self) -> Text { plain_text(@name_words()) }
-
 pub fn Collection.position(self, id: Int) -> Int? { @entries.find_where(entry => entry.id == id) }
 
 // Returns the new entry's id. A position past the end means the end.
 // allow(slow-guard): A book has a few hundred entries at most.
-pub fn Collection.insert(edit self, position: Size, title: Str, text: Str) -> Int {
+pub fn Collection.insert(edit self, position: Size, form: Form, title: Str, text: Str) -> Int {
   id = (@entries.map(entry => entry.id).max() else 0) + 1
-  @entries.insert(min(position, @entries.size), Entry { id, title, text })
+  @entries.insert(min(position, @entries.size), Entry { id, form, title, text })
   id
 }
 

@@ -1,14 +1,18 @@
+import ./words { plain_text }
+
+fn name(entry: Entry) -> Text { plain_text(entry.name_words(0)) }
+
 test "a poem goes by its title, or else by its first line of verse" {
-  expect Entry { id: 1, title: "On *Hamlet*", text: "a" }.name() == "On Hamlet"
-  expect Entry { id: 1, text: "~ for Ann\n\n  Hope is\nthe thing" }.name() == "‘Hope is’"
-  expect Entry { id: 1 }.name() == "Untitled"
+  expect name(Entry { id: 1, title: "On *Hamlet*", text: "a" }) == "On Hamlet"
+  expect name(Entry { id: 1, text: "~ for Ann\n\n  Hope is\nthe thing" }) == "‘Hope is’"
+  expect name(Entry { id: 1 }) == "Untitled"
 }
 
 test "a new poem gets an id of its own" {
   var collection = Collection { entries: [Entry { id: 7 }, Entry { id: 2 }] }
-  expect collection.insert(1, "a", "") == 8
+  expect collection.insert(1, :poem, "a", "") == 8
   collection.remove(7)
-  expect collection.insert(99, "b", "") == 9
+  expect collection.insert(99, :poem, "b", "") == 9
   expect collection.entries.map(poem => poem.id) == [8, 2, 9]
 }
 

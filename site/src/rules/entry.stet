@@ -1,12 +1,13 @@
 // Sets one entry of a collection, whatever its form.
-import ./collection { Entry }
+import ./centered { CenteredRow, part_rows }
+import ./collection { Entry, Form }
 import ./design { Design }
 import ./paging { Piece }
 import ./poem { SetPoem, set_poem }
 import ./setting { SetLine }
 import ./words { Word, plain_text }
 
-pub type Body = poem(SetPoem)
+pub type Body = poem(SetPoem) | part(List<CenteredRow>)
 
 pub data SetEntry { key id: Int, name_words: List<Word>, body: Body }
 
@@ -14,31 +15,50 @@ pub fn set_entries(entries: [Entry], design: Design) -> List<SetEntry> {
   claim result.size == entries.size
   claim every i, set in result { is_set_from(set, entries[i], design) }
 
-  entries.map(entry => SetEntry {
-    id: entry.id,
-    name_words: entry.name_words(),
-    body: :poem(set_poem(entry, design)),
-  })
+  var set = List<SetEntry>(), parts = 0
+  for entry in entries {
+    if entry.form == :part { parts += 1 }
+    set.push(set_entry(entry, parts, design))
+  }
+
+  set
+}
+
+fn set_entry(entry: Entry, parts: Int, design: Design) -> SetEntry {
+  claim is_set_from(result, entry, design)
+
+  name_words = entry.name_words(parts)
+  body: Body = match entry.form {
+    :poem => :poem(set_poem(entry, design))
+    :part => :part(part_rows(name_words, entry.text, design))
+  }
+
+  SetEntry { id: entry.id, name_words, body }
 }
 
 pub spec fn is_set_from(set: SetEntry, entry: Entry, design: Design) -> Bool {
-  set.id == entry.id and match set.body {
+  set.id == entry.id and set.form() == entry.form and match set.body {
     :poem(poem) => set_poem(entry, design) returns _ and poem == set_poem(entry, design)
+    :part(_) => true
+  }
+}
+
+pub fn SetEntry.form(self) -> Form {
+  match @body {
+    :poem(_) => :poem
+    :part(_) => :part
   }
 }
 
 pub fn SetEntry.name(self) -> Text { plain_text(@name_words) }
 
+// Only a poem has lines, and pieces of stanzas.
 pub fn SetEntry.lines(self) -> [SetLine] {
-  match @body {
-    :poem(poem) => poem.lines
-  }
+  if @body is :poem(poem) { poem.lines } else { [] }
 }
 
 pub fn SetEntry.pieces(self) -> [Piece] {
-  match @body {
-    :poem(poem) => poem.pieces
-  }
+  if @body is :poem(poem) { poem.pieces } else { [] }
 }
 
 pub fn SetEntry.page_count(self) -> Size {
@@ -46,6 +66,7 @@ pub fn SetEntry.page_count(self) -> Size {
 
   match @body {
     :poem(poem) => poem.page_count()
+    :part(_) => 1
   }
 }
 
@@ -55,5 +76,6 @@ pub spec fn SetEntry.extent(self) -> Int {
 
   match @body {
     :poem(poem) => poem.extent()
+    :part(_) => 1
   }
 }

@@ -1,5 +1,6 @@
 // Explains each page break that an editor might wonder about.
 import ./book { Book }
+import ./entry { SetEntry }
 import ./paging { Piece }
 
 pub data PageNote { folio: Int, text: Text }
@@ -9,21 +10,37 @@ pub fn page_notes(book: Book) -> List<PageNote> {
   for position, entry in book.entries {
     first = book.folios[position]
     if book.page(first - 1) is some(:blank) {
-      notes.push(PageNote {
-        folio: first - 1,
-        text: "Left blank, so that {entry.name()} is on one spread.",
-      })
+      notes.push(PageNote { folio: first - 1, text: explain_blank(book, position) })
     }
 
-    for folio in first..first + entry.page_count() - 1 {
-      above = book.pieces_on(folio).last() else panic("no page of a long entry is empty")
-      if explain_break(above, book.pieces_on(folio + 1)[0], entry.name()) is some(text) {
-        notes.push(PageNote { folio, text })
-      }
-    }
+    if entry.form() == :poem { notes.append(turns_in(entry, first, book)) }
   }
 
   if book.padding > 0 { notes.push(explain_padding(book)) }
+  notes
+}
+
+// The page before this entry is blank.
+fn explain_blank(book: Book, position: Int) -> Text {
+  entry = book.entries[position]
+  if book.entries.get(position - 1) is some(before) and before.form() == :part {
+    "Left blank, as the back of {before.name()}."
+  } else if entry.form() == :part {
+    "Left blank, so that {entry.name()} is on a right page."
+  } else {
+    "Left blank, so that {entry.name()} is on one spread."
+  }
+}
+
+fn turns_in(poem: SetEntry, first: Int, book: Book) -> List<PageNote> {
+  var notes = List<PageNote>()
+  for folio in first..first + poem.page_count() - 1 {
+    above = book.pieces_on(folio).last() else panic("no page of a long poem is empty")
+    if explain_break(above, book.pieces_on(folio + 1)[0], poem.name()) is some(text) {
+      notes.push(PageNote { folio, text })
+    }
+  }
+
   notes
 }
 

@@ -1,7 +1,7 @@
 import ./book { set_book }
 import ./collection { Collection }
 import ./design { Design, Multiple }
-import ./typewriter { Sketch, collection_of, typed }
+import ./typewriter { Sketch, collection_of, made_up, stanzas_sized, typed }
 
 // The first line takes eight rows, and the title two, so a second line would be left alone.
 test "a stanza that's split isn't said to stay whole" {
@@ -66,4 +66,15 @@ test padding_notes {
   13, 16 => []
   14, 16 => ["18 of 32: 15 blank pages were added at the end. 1 page must go to reach 16."]
   0, 4   => ["2 of 4: 3 blank pages were added at the end."]
+}
+
+test "each blank page beside a part is explained once" {
+  two = stanzas_sized([6, 6])
+  book =
+    set_book(made_up([(:part, "Tides", ""), (:part, "", ""), (:poem, "A", two), (:part, "", "")]))
+  expect page_notes(book).map(note => "{note.folio}: {note.text}") == [
+    "4: Left blank, so that Tides is on a right page.",
+    "6: Left blank, as the back of Tides.",
+    "10: Left blank, so that Part 3 is on a right page.",
+  ]
 }

@@ -1,5 +1,6 @@
-// Chooses the page on which each poem begins. A page's number is its folio, and even ones are on
+// Chooses the page on which each entry begins. A page's number is its folio, and even ones are on
 // the left.
+import ./collection { Form }
 
 pub fn spread_of(folio: Int) -> Int { folio / 2 }
 
@@ -9,30 +10,41 @@ pub fn is_left(folio: Int) -> Bool {
   folio % 2 == 0
 }
 
-// Takes each poem's count of pages, and the first folio that's free.
-pub fn first_folios(lengths: [Size], first: Size) -> List<Size> {
-  claim result.size == lengths.size
+// An entry's form, and its count of pages.
+pub data Extent { form: Form, pages: Size }
 
-  // A reader never has to turn the leaf in a poem of two pages.
-  claim every i in 0..lengths.size {
-    if lengths[i] == 2 { result[i] % 2 == 0 }
+pub fn Extent.is_one_spread(self) -> Bool { @form == :poem and @pages == 2 }
+
+// `first` is the first folio that's free.
+pub fn first_folios(extents: [Extent], first: Size) -> List<Size> {
+  claim result.size == extents.size
+
+  // The entries keep their order and share no page, and one waits a page only to change sides.
+  claim every i, extent in extents {
+    free = if i == 0 { first } else { result[i - 1] + extents[i - 1].pages }
+    follows_part = i > 0 and extents[i - 1].form == :part
+    result[i] == free + if must_wait(extent.form, extent.pages, follows_part, free) { 1 } else { 0 }
   }
 
-  // The poems keep their order and share no page, and a page is left blank only for that reason.
-  claim every i in 0..lengths.size {
-    free = if i == 0 { first } else { result[i - 1] + lengths[i - 1] }
-    result[i] == free or (result[i] == free + 1 and lengths[i] == 2 and free % 2 == 1)
-  }
+  var folios = List<Size>(), next = first, follows_part = false
+  for extent in extents {
+    if extent.is_one_spread() {
+      if not is_left(next) { next += 1 }
+    } else if (extent.form == :part or follows_part) and is_left(next) {
+      next += 1
+    }
 
-  var folios = List<Size>(), next = first
-  for length in lengths {
-    if length == 2 and not is_left(next) { next += 1 }
     folios.push(next)
-    next += length
+    next += extent.pages
+    follows_part = extent.form == :part
   }
 
   folios
 }
 
-expect first_folios([1, 2, 2, 1, 3, 1, 1, 2], 4) == [4, 6, 8, 10, 11, 14, 15, 16]
-expect first_folios([2], 5) == [6]
+// A poem of two pages begins on a left page. A part, and anything else after one, begins on a
+// right.
+pub spec fn must_wait(form: Form, pages: Int, follows_part: Bool, free: Int) -> Bool {
+  if form == :poem and pages == 2 { return free % 2 == 1 }
+  (form == :part or follows_part) and free % 2 == 0
+}

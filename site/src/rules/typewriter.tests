@@ -1,5 +1,5 @@
 // A design whose sums can be done by hand, and poems to try on it.
-import ./collection { Collection }
+import ./collection { Collection, Form }
 import ./design { Design, PageSide }
 
 // Each character is 2.54 mm wide, and each row is 6.35 mm deep. At its usual width, the page holds
@@ -62,6 +62,13 @@ pub fn stanzas_sized(sizes: [Int]) -> Text {
 // The poems are called A, B, C and so on, and their ids count from 1.
 pub fn collection_of(texts: [Text]) -> Collection {
   var collection = Collection { title: "Trials", design: typewriter(), entries: [] }
-  for at, text in texts { _ = collection.insert(at, "{Char(u8(65 + at % 26))}", text) }
+  for at, text in texts { _ = collection.insert(at, :poem, "{Char(u8(65 + at % 26))}", text) }
+  collection
+}
+
+// Each entry is its form, its title and its text.
+pub fn made_up(entries: [(Form, Str, Text)], design: Design = typewriter()) -> Collection {
+  var collection = Collection { title: "Trials", design, entries: [] }
+  for at, (form, title, text) in entries { _ = collection.insert(at, form, title, text) }
   collection
 }
