@@ -1,34 +1,37 @@
-// The list of poems, where they're opened, added, removed and put in order.
+// The list of entries, where they're opened, added, removed and put in order.
 import icons { Icon }
 import extra/sortable { Sortable }
 import widgets/toasts
 import ./desk
-import ./rules/collection { Place }
+import ./rules/collection { Form, Place }
 import ./rules/verse { title_source }
 
-data Item { id: Int, name: Text, folio: Int, is_open: Bool }
+data Item { id: Int, form: Form, name: Text, folio: Int, is_open: Bool }
 
 live entries = List.filled_by(desk.book.entries.size, at => Item {
   id: desk.book.entries[at].id,
+  form: desk.book.entries[at].form(),
   name: desk.book.entries[at].name(),
   folio: desk.book.folios[at],
   is_open: at == desk.position,
 })
 
-fn add_poem() {
-  desk.insert_entry(desk.position + 1, :poem, "", "")
-  Window.focus("poem-title")
+live removal = "Remove this {(@entries.get(desk.position)?.form else Form.poem).name}"
+
+fn add_entry(form: Form) {
+  desk.insert_entry(desk.position + 1, form, "", "")
+  Window.focus("title-field")
 }
 
-action remove_open_poem() {
+action remove_open_entry() {
   overlap if running
 
   at = desk.position
-  poem = copy desk.collection.entries.get(at) else return
+  entry = copy desk.collection.entries.get(at) else return
   name = desk.book.entries[at].name()
-  desk.remove_entry(poem.id)
+  desk.remove_entry(entry.id)
   if await toasts.show_with_button("Removed {name}.", "Undo", duration: 20s) {
-    desk.insert_entry(at, poem.form, poem.title, poem.text)
+    desk.insert_entry(at, entry.form, entry.title, entry.text)
   }
 }
 
@@ -51,23 +54,26 @@ pub view Contents() {
       view row(entry) {
         <button
           id="entry-{entry.id}"
-          class="plain entry"
+          class="plain entry form-{entry.form.name}"
           aria-current={if entry.is_open { "true" } else { "false" }}
           on.click={desk.move_to(Place { entry: entry.id, source: title_source })}
         >
+          if entry.form != :poem { <small class="form muted">{entry.form.label}</small> }
           <span class="name">{entry.name}</span>
           <span class="muted number">{entry.folio}</span>
         </button>
       }
     </Sortable>
     <footer>
-      <button class="small" on.click={add_poem()}><Icon name={icons.plus}/>"New poem"</button>
+      for form in Form.all {
+        <button class="small" on.click={add_entry(form)}>"New {form.name}"</button>
+      }
       <button
         class="ghost icon small"
-        aria-label="Remove this poem"
-        data-tip="Remove this poem"
+        aria-label={@removal}
+        data-tip={@removal}
         disabled={@entries.is_empty()}
-        on.click={remove_open_poem()}
+        on.click={remove_open_entry()}
       >
         <Icon name={icons.trash_2}/>
       </button>

@@ -1,6 +1,6 @@
 import test_tabs { css }
-import ./helpers { contents, long_line, open_pages, open_poems }
-import ./rules/typewriter { stanzas_sized }
+import ./helpers { contents, long_line, open_collection, open_pages, open_poems, rows_on }
+import ./rules/typewriter { made_up, stanzas_sized }
 
 with test_tabs
 
@@ -54,4 +54,24 @@ test "in a long book, the list and the thumbnails scroll to the open poem" {
   for (box, item) in [(".entries", ".entry"), ("nav", ".thumbnail")] {
     expect tab.bounding_box(css("{item}[aria-current=true]")).overlaps(tab.bounding_box(css(box)))
   }
+}
+
+test "a new part comes after the open poem, is marked in the list, and is kept" {
+  tab = open_poems(["a", "b"])
+  tab.click("New part")
+  expect tab.is_focused("Part title") and contents(tab) == "A 4 Part 1 5 B 7"
+  expect tab.texts(css(".entry .form")) == ["Part"]
+  tab.type("Part title", "Tides")
+  tab.type("Epigraph", "# ebb\n\nflow")
+  tab.reload()
+  expect contents(tab) == "A 4 Tides 5 B 7" and rows_on(tab, 5) == ["Tides", "# ebb", "flow"]
+}
+
+test "a removed part leaves its poems, and comes back as a part" {
+  tab = open_collection(made_up([(:part, "", "ebb"), (:poem, "A", "a"), (:part, "", "")]))
+  expect contents(tab) == "Part 1 5 A 7 Part 2 9"
+  tab.click("Remove this part")
+  expect contents(tab) == "A 4 Part 1 5" and tab.is_visible("Removed Part 1.")
+  tab.click("Undo")
+  expect contents(tab) == "Part 1 5 A 7 Part 2 9" and tab.value("Epigraph") == "ebb"
 }

@@ -89,10 +89,10 @@ pub fn edit_line(wanted: Place) {
   entry = @collection.entries.first_where(it => it.id == wanted.entry) else return
   workspace.show(:poems)
   if wanted.source == title_source {
-    Window.focus("poem-title")
+    Window.focus("title-field")
   } else {
-    Window.focus("verse")
-    Window.place_caret("verse", entry.text_through(wanted.source))
+    Window.focus("text-field")
+    Window.place_caret("text-field", entry.text_through(wanted.source))
     Window.scroll_into_view("row-{wanted.source}")
   }
 

@@ -9,7 +9,7 @@
 
 .editor .empty { margin: auto 1.5rem; }
 
-.poem-title {
+.title-field {
   flex: none;
   height: 3.25rem;
   padding-inline: 3.5rem 1rem;
@@ -71,6 +71,22 @@
 
 .gutter .wrapped { color: var(--primary-text); }
 .gutter .current { background: var(--highlight); }
+
+/* The field and its unseen copy wrap alike, and the copy gives them their height. */
+.running-text { flex: 1; display: grid; grid-template: minmax(max-content, 1fr) / minmax(0, 1fr); min-height: 0; overflow: auto; scroll-padding: 2rem; }
+.running-text:focus-within { box-shadow: inset 2px 0 var(--primary-text); }
+
+.running-text > * {
+  grid-area: 1 / 1;
+  padding: 0.5rem 1.5rem 0.5rem 3.5rem;
+  font: 0.9375rem / 1.25rem var(--font-heading);
+  white-space: pre-wrap;
+  overflow-wrap: anywhere;
+}
+
+.running-text textarea { width: 100%; height: 100%; max-height: none; border: 0; border-radius: 0; outline: 0; background: none; box-shadow: none; resize: none; field-sizing: fixed; }
+.row-ends { visibility: hidden; }
+.row-ends div { min-height: 1lh; }
 
 .legend {
   display: grid;

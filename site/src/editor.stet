@@ -1,58 +1,85 @@
-// The fields in which a poem is typed.
+// The fields in which an entry is typed.
 import browser
 import icons { Icon }
 import extra/code_view
 import ./desk
-import ./rules/collection { Entry, Place }
+import ./rules/collection { Entry, Form, Place }
 import ./rules/verse { is_counted, title_source, with_plain_breaks }
 
 pub view Editor() {
-  <section class="editor" aria-label="Poem">
-    if desk.collection.entries.get(desk.position) is some(poem) {
-      <PoemFields key={(poem.id, desk.revision)} poem={poem}/>
-      <Legend/>
+  entry = desk.collection.entries.get(desk.position)
+
+  <section class="editor" aria-label={(entry?.form else Form.poem).label}>
+    if entry is some(open) {
+      <EntryFields key={(open.id, desk.revision)} entry={open}/>
+      <Legend form={open.form}/>
     } else {
       <p class="empty">"This book has no poems yet. Choose “New poem” to begin."</p>
     }
   </section>
 }
 
-view PoemFields(poem: Entry) {
-  var text = poem.text
+view EntryFields(entry: Entry) {
+  var text = entry.text
 
   fn save() {
     @text = with_plain_breaks(@text)
-    desk.rewrite_entry(poem.id, @text)
+    desk.rewrite_entry(entry.id, @text)
     follow_caret()
   }
 
   fn follow_caret() {
-    if caret_row() is some(source) { desk.move_to(Place { entry: poem.id, source }) }
+    if caret_row() is some(source) { desk.move_to(Place { entry: entry.id, source }) }
   }
 
   <input
-    id="poem-title"
-    class="poem-title"
-    aria-label="Poem title"
+    id="title-field"
+    class="title-field"
+    aria-label="{entry.form.label} title"
     placeholder="Title, if it has one"
     autocomplete="off"
-    value={poem.title}
-    on.input={desk.retitle_entry(poem.id, value)}
-    on.focus={desk.move_to(Place { entry: poem.id, source: title_source })}
+    value={entry.title}
+    on.input={desk.retitle_entry(entry.id, value)}
+    on.focus={desk.move_to(Place { entry: entry.id, source: title_source })}
   />
-  <div class="manuscript" on.mount={document.on_selectionchange(_ => follow_caret())}>
-    <Gutter/>
-    // A phone mustn't correct the poet's spelling or capitals.
-    <code_view.CodeField
-      id="verse"
-      aria-label="Verse"
-      placeholder="Type or paste the poem here."
-      autocapitalize="off"
-      line_numbers={false}
-      value={edit @text}
-      on.input={save()}
-      on.paste={paste_plainly(event)}
-    />
+  <div
+    class={if entry.form == :poem { "manuscript" } else { "running-text" }}
+    on.mount={document.on_selectionchange(_ => follow_caret())}
+  >
+    if entry.form == :poem {
+      <Gutter/>
+      // A phone mustn't correct the poet's spelling or capitals.
+      <code_view.CodeField
+        id="text-field"
+        aria-label="Verse"
+        placeholder="Type or paste the poem here."
+        autocapitalize="off"
+        line_numbers={false}
+        value={edit @text}
+        on.input={save()}
+        on.paste={paste_plainly(event)}
+      />
+    } else {
+      <RowEnds text={@text}/>
+      <textarea
+        id="text-field"
+        aria-label="Epigraph"
+        placeholder="An epigraph, if it has one."
+        autocapitalize="off"
+        value={edit @text}
+        on.input={save()}
+        on.paste={paste_plainly(event)}
+      ></textarea>
+    }
+  </div>
+}
+
+// An unseen copy of the text lies under its field, so that the end of a row can be scrolled to.
+view RowEnds(text: Str) {
+  <div class="row-ends" aria-hidden="true">
+    for at, row in text.split('\n').list() key at {
+      <div>{row}<span id="row-{at + 1}"></span></div>
+    }
   </div>
 }
 
@@ -65,7 +92,7 @@ pub fn paste_plainly(paste: TextEvent) {
   if document.exec_command(:insert_text, plain) { paste.prevent_default() }
 }
 
-// Gives none unless the verse has the focus.
+// Gives none unless the text has the focus.
 fn caret_row() -> Int? {
   field = try document.active_element?.as<HTMLTextAreaElement>()
   String.slice(field.value, 0, field.selection_start).count("\n") + 1
@@ -90,7 +117,7 @@ view Gutter() {
   </div>
 }
 
-const marks = [
+const verse_marks: List<(Text, Text)> = [
   ("blank row", "new stanza"),
   ("spaces", "indent"),
   ("> words", "step down"),
@@ -99,9 +126,16 @@ const marks = [
   ("~ words", "epigraph"),
 ]
 
-view Legend() {
+fn marks_in(form: Form) -> List<(Text, Text)> {
+  match form {
+    :poem => verse_marks
+    :part => [("*words*", "italics")]
+  }
+}
+
+view Legend(form: Form) {
   <dl class="legend" aria-label="Marks">
-    for (mark, meaning) in marks key mark {
+    for (mark, meaning) in marks_in(form) key mark {
       <div><dt>{mark}</dt><dd>{meaning}</dd></div>
     }
   </dl>

@@ -1,6 +1,6 @@
 import test_tabs { css, wait }
-import ./helpers { long_line, on_page, open_pages, open_poems, rows_on }
-import ./rules/typewriter { stanzas_sized }
+import ./helpers { long_line, on_page, open_collection, open_pages, open_poems, rows_on }
+import ./rules/typewriter { made_up, stanzas_sized }
 
 with test_tabs
 
@@ -74,6 +74,16 @@ test "a click on a wrap marks its whole line, and puts the caret there" {
   expect tab.texts(css(".marked .words")) == ["the quick brown fox jumps over", "the dog"]
   tab.press("s")
   expect tab.value("Verse") == "c\n{long_line}s\nd"
+}
+
+test "a click on a part's epigraph or title leads to that field" {
+  tab = open_collection(made_up([(:poem, "A", "a"), (:part, "Tides", "one\n\n{long_line}\nend")]))
+  tab.click(css(".spread .words", text: "the dog"))
+  expect tab.texts(css(".marked .words")) == ["the quick brown fox jumps over", "the dog"]
+  tab.press("s")
+  expect tab.value("Epigraph") == "one\n\n{long_line}s\nend"
+  tab.click(css(".spread .words", text: "Tides"))
+  expect tab.is_focused("Part title") and tab.count(css(".wrap, .wrapped, .gutter")) == 0
 }
 
 test "the thumbnails show where the wraps are, and turn the pages" {

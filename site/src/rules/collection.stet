@@ -4,7 +4,11 @@ import ./design { Design }
 import ./verse { has_plain_breaks, read_lines, with_plain_breaks }
 import ./words { Run, Word, read_words }
 
-pub type Form = poem | part
+pub table Form | label: Str {
+  poem | "Poem"
+  part | "Part"
+}
+
 pub Form is Json
 
 // One item of the list. A part's text is its epigraph.
