@@ -207,7 +207,7 @@ spec fn is_line_of(line: Line, row: [Int], follows_verse: Bool) -> Bool {
     and are_words_of(line.words, if marked == :verse { rest } else { rest[2..] })
 }
 
-spec fn spaces_in(code: Int) -> Int? {
+pub spec fn spaces_in(code: Int) -> Int? {
   if not is_space(code) { return none }
   match code {
     '\t' | 0x2001 | 0x2003 | 0x3000 => 2
@@ -237,7 +237,7 @@ fn read_line(row: Str, source: Size, follows_verse: Bool) -> Line {
   Line { source, kind, indent, words: read_words(text) }
 }
 
-fn split_indent(row: Str) -> (Size, Str) {
+pub fn split_indent(row: Str) -> (Size, Str) {
   spec typed = utf8_chars(row)
   spec start = typed.find_where(code => spaces_in(code) is none) else typed.size
   claim result.0 == typed[..start].sum(code => spaces_in(code) else 0)
