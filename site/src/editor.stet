@@ -63,8 +63,8 @@ view EntryFields(entry: Entry) {
       <RowEnds text={@text}/>
       <textarea
         id="text-field"
-        aria-label="Epigraph"
-        placeholder="An epigraph, if it has one."
+        aria-label={if entry.form == :part { "Epigraph" } else { "Paragraphs" }}
+        placeholder={if entry.form == :part { "An epigraph, if it has one." } else { "Type or paste the prose here." }}
         autocapitalize="off"
         value={edit @text}
         on.input={save()}
@@ -130,6 +130,7 @@ fn marks_in(form: Form) -> List<(Text, Text)> {
   match form {
     :poem => verse_marks
     :part => [("*words*", "italics")]
+    :prose => [("each row", "paragraph"), ("spaces", "indent"), ("*words*", "italics")]
   }
 }
 

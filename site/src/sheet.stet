@@ -7,6 +7,8 @@ import ./rules/design { Design }
 import ./rules/front_matter { ContentsRow, Display, heading_rows }
 import ./rules/length { Length, millimeter }
 import ./rules/paging { Piece }
+import ./rules/paragraphs { prose_font }
+import ./rules/prose { PlacedRow }
 import ./rules/spreads { is_left }
 import ./rules/stanzas { Row }
 
@@ -60,6 +62,17 @@ view BodyPage(book: Book, folio: Int, position: Size, marked: Int?, on.pick: Int
         <Words segment={row.segment} font={row.font} baseline={row.baseline()}/>
       </g>
     }
+    :prose(_) => {
+      for at, placed in book.prose_on(folio) key at {
+        <ProseRow
+          placed={placed}
+          design={book.design}
+          is_marked={placed.row.source == marked}
+          on.pick={on.pick(placed.row.source)}
+        />
+      }
+      <Folio folio={folio} design={book.design}/>
+    }
   }
 }
 
@@ -107,6 +120,17 @@ view VerseRow(row: Row, at: Int, design: Design, has_arrows: Bool, is_marked: Bo
       <WrapArrow x={row.segment.x} baseline={baseline} em={design.em()}/>
     }
     <Words segment={row.segment} font={design.font(row.kind)} baseline={baseline}/>
+  </g>
+}
+
+view ProseRow(placed: PlacedRow, design: Design, is_marked: Bool, on.pick) {
+  <g class.marked={is_marked} role="presentation" on.click={on.pick()}>
+    <Band top={design.row_top(placed.at.row)} height={design.leading()} design={design}/>
+    <Words
+      segment={placed.row.segment}
+      font={prose_font(placed.row.source, design)}
+      baseline={design.baseline(placed.at.row)}
+    />
   </g>
 }
 

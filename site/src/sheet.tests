@@ -126,6 +126,30 @@ test "a part is printed in the middle with no number, and takes one row of the c
   expect rows_seen(tab, 3, ".contents-part text") == ["3: Part 1", "3: 5"]
 }
 
+test "prose is printed on its rows, from the margin, with a number and no marks" {
+  text = "  {long_line}\n\n{"abcdefghijklmnopqrst ".repeat(5)}"
+  design = Design { ..typewriter(), numbering: :each_line }
+  tab = open_collection(made_up([(:prose, long_line, text)], design: design))
+  expect tab.count(css(".wrapped, .gutter")) == 0
+  tab.set_printing(true)
+  word = "abcdefghijklmnopqrst"
+  expect rows_seen(tab, 4, ".words") == [
+    "0: the quick brown fox",
+    "1: jumps over the dog",
+    "3: the quick brown fox jumps",
+    "4: over the dog",
+    "6: {word}",
+    "7: {word}",
+    "8: {word}",
+  ]
+
+  expect seen_on(tab, 4, ".words").map(row => row.left.round().abs())
+    == [0.0, 8.0, 4.0, 0.0, 0.0, 0.0, 0.0]
+  expect rows_seen(tab, 5, ".words") == ["0: {word}", "1: {word}"]
+  expect tab.texts(css(".printed .folio")) == ["4", "5"]
+  expect tab.count(css(".wrap, .wrap-arrow, .line-number, .continuation")) == 0
+}
+
 test "nothing is printed off any page, with the largest type on the smallest one" {
   set_time_limit(120s)
   (side, top, bottom) = each((10, 12, 18), (35, 35, 35))
@@ -139,6 +163,7 @@ test "nothing is printed off any page, with the largest type on the smallest one
     entries: [
       Entry { id: 1, title: "A long one", text: "~ for Ann\n{long_line}\n> a\n{"b\n".repeat(6)}" },
       Entry { id: 2, form: :part, title: "The Marshes", text: "{long_title}\n\nAnn" },
+      Entry { id: 3, form: :prose, title: "Notes", text: "      Northern Marshes" },
     ],
   })
 

@@ -2,7 +2,6 @@
 import ./desk
 import ./lettering { points, view_box }
 import ./rules/book { Book }
-import ./rules/centered { CenteredRow }
 import ./rules/design { Design }
 import ./rules/front_matter { heading_rows }
 import ./rules/length { Length }
@@ -52,13 +51,19 @@ fn strokes_on(book: Book, folio: Int) -> List<Stroke> {
   match page {
     :blank => []
     :title(title, _) => strokes_from(design.depth() / 4, title.segments, design)
-    :notice(rows) | :dedication(rows) => centered_strokes(rows)
-    :contents(rows) => strokes_from(heading_rows, rows.map(row => row.segment), design)
+    :notice(rows) | :dedication(rows) => rows.map(row => plain_stroke(row.segment, row.baseline()))
+    :contents(rows) => List.filled_by(rows.size, at => Stroke {
+      path: path_of(rows[at].segment, design.baseline(heading_rows + at)),
+      is_wrap: rows[at].segment.is_wrap and book.entries[rows[at].position].form() == :poem,
+    })
     :body(position, _) => match book.entries[position].body {
       :poem(_) => book.pieces_on(folio).flat_map(piece => {
         strokes_from(piece.at.row, piece.rows.map(row => row.segment), design)
       })
-      :part(rows) => centered_strokes(rows)
+      :part(rows) => rows.map(row => plain_stroke(row.segment, row.baseline()))
+      :prose(_) => book.prose_on(folio).map(placed => {
+        plain_stroke(placed.row.segment, design.baseline(placed.at.row))
+      })
     }
   }
 }
@@ -73,8 +78,9 @@ fn strokes_from(first_row: Int, segments: [Segment], design: Design) -> List<Str
   strokes
 }
 
-fn centered_strokes(rows: [CenteredRow]) -> List<Stroke> {
-  rows.map(row => Stroke { path: path_of(row.segment, row.baseline()), is_wrap: false })
+// It's never red, since the page may turn such a row wherever it likes.
+fn plain_stroke(segment: Segment, y: Length) -> Stroke {
+  Stroke { path: path_of(segment, y), is_wrap: false }
 }
 
 fn path_of(segment: Segment, y: Length) -> Text {

@@ -6,6 +6,7 @@ import ./entry { SetEntry, is_set_from, set_entries }
 import ./front_matter { ContentsRow, Display, contents_pages, title_page }
 import ./page_rules { is_in_page_order, is_paged }
 import ./paging { Piece }
+import ./prose { PlacedRow }
 import ./spreads { Extent, first_folios, must_wait, spread_of }
 import ./stanzas { has_opening }
 
@@ -42,6 +43,10 @@ pub fn set_book(collection: Collection) -> Book {
   // Turning its pages shows every piece of every poem, once and in order.
   claim result.pages.flat_map(page => shown_on(page, result.entries))
     == result.entries.flat_map(entry => entry.pieces())
+
+  // It shows every row of prose in the same way.
+  claim result.pages.flat_map(page => prose_shown_on(page, result.entries))
+    == result.entries.flat_map(entry => entry.prose_rows())
 
   // A reader never has to turn the leaf in a poem of two pages.
   claim every i, entry in result.entries {
@@ -153,6 +158,12 @@ spec fn shown_on(page: Page, entries: [SetEntry]) -> [Piece] {
   entry.pieces().filter(piece => piece.at.page == leaf)
 }
 
+spec fn prose_shown_on(page: Page, entries: [SetEntry]) -> [PlacedRow] {
+  :body(position, leaf) = page else return []
+  entry = entries.get(position) else return []
+  entry.prose_rows().filter(placed => placed.at.page == leaf)
+}
+
 proof fn turn_a_page(pieces: [Piece], page: Int) {
   require is_in_page_order(pieces)
   claim pieces.filter(piece => piece.at.page < page + 1)
@@ -201,7 +212,16 @@ pub fn Book.pieces_on(self, folio: Int) -> List<Piece> {
   @entries[position].pieces().filter(piece => piece.at.page == leaf)
 }
 
-pub fn Book.folio_of(self, position: Int, source: Int) -> Int {
+pub fn Book.prose_on(self, folio: Int) -> List<PlacedRow> {
+  claim result
+    == if 1 <= folio <= @pages.size { prose_shown_on(@pages[folio - 1], @entries) } else { [] }
+
+  some(:body(position, leaf)) = @page(folio) else return []
+  @entries[position].prose_rows().filter(placed => placed.at.page == leaf)
+}
+
+// A paragraph may run over many pages, so in prose it's the page of its `word`, counted from 1.
+pub fn Book.folio_of(self, position: Int, source: Int, word: Int = 0) -> Int {
   require 0 <= position < @entries.size
   claim if any line in @entries[position].lines() { line.source == source } {
     @opens_on(result, position, source)
@@ -210,6 +230,7 @@ pub fn Book.folio_of(self, position: Int, source: Int) -> Int {
   @folios[position] + match @entries[position].body {
     :poem(poem) => poem.page_of(source)
     :part(_) => 0
+    :prose(prose) => prose.page_of(source, word)
   }
 }
 

@@ -37,6 +37,17 @@ test "an untitled part is numbered among all the parts" {
   expect outline(book) == "title - contents A P - B - Part 2"
 }
 
+test "prose never waits for a spread, but leaves a part's back blank" {
+  two = "a\n".repeat(12)
+  book =
+    set_book(made_up([(:poem, "A", ""), (:prose, "N", two), (:part, "P", ""), (:prose, "M", two)]))
+  expect outline(book) == "title - contents A N N P - M M"
+}
+
+test "a book of untitled prose alone has no contents" {
+  expect outline(set_book(made_up([(:prose, "", "a")]))) == "title - ‘a’"
+}
+
 test "long contents push the poems back" {
   book = set_book(collection_of(List.filled(9, "a")))
   expect outline(book) == "title - contents contents A B C D E F G H I"
@@ -63,6 +74,13 @@ test with_front {
 test "a row of the editor leads to the page of its line" {
   book = set_book(collection_of([stanzas_sized([6, 6])]))
   expect [0, 6, 7, 8, 99].map(source => book.folio_of(0, source)) == [4, 4, 4, 5, 5]
+}
+
+// The paragraph has a word to a row, with eight on page 4, ten on page 5 and two on page 6.
+test "a word of a paragraph leads to its own page" {
+  book = set_book(made_up([(:prose, "N", "abcdefghijklmnopqrst ".repeat(20) + "\n\nend")]))
+  expect [0, 8, 9, 18, 19, 99].map(word => book.folio_of(0, 1, word: word)) == [4, 4, 5, 5, 6, 6]
+  expect [0, 2, 3].map(source => book.folio_of(0, source)) == [4, 6, 6]
 }
 
 // This has only what a reader has: the rows of each page, the wraps, and the continuation marks.

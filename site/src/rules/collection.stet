@@ -1,12 +1,16 @@
 // All that an editor types and chooses. This is what's saved, and the book is worked out from it.
 import json { Json }
 import ./design { Design }
-import ./verse { has_plain_breaks, read_lines, with_plain_breaks }
+import ./verse { has_plain_breaks, read_lines, shows_anything, with_plain_breaks }
 import ./words { Run, Word, read_words }
 
+// Prose without a title goes by this many of its first words.
+const words_in_a_name = 4
+
 pub table Form | label: Str {
-  poem | "Poem"
-  part | "Part"
+  poem         | "Poem"
+  part         | "Part"
+  prose        | "Prose"
 }
 
 pub Form is Json
@@ -54,13 +58,25 @@ pub fn Entry.name_words(self, parts: Int) -> List<Word> {
   match @form {
     :poem => first_line(@text)
     :part => read_words("Part {parts}")
+    :prose => first_words(@text)
   }
 }
 
 fn first_line(text: Str) -> List<Word> {
   lines = read_lines("", text)
   first = lines.first_where(line => line.kind.is_verse) else return read_words("Untitled")
-  var words = copy first.words
+  quoted(first.words)
+}
+
+fn first_words(text: Str) -> List<Word> {
+  row = text.lines().first_where(it => shows_anything(it)) else return read_words("Untitled")
+  words = read_words(row)
+  var opening: List<Word> = words.first_items(words_in_a_name)
+  if words.size > opening.size { opening[opening.size - 1].runs.push(Run { text: "…" }) }
+  quoted(opening)
+}
+
+fn quoted(take words: List<Word>) -> List<Word> {
   words[0].runs.insert(0, Run { text: "‘" })
   words[words.size - 1].runs.push(Run { text: "’" })
   words

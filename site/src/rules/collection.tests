@@ -8,6 +8,14 @@ test "a poem goes by its title, or else by its first line of verse" {
   expect name(Entry { id: 1 }) == "Untitled"
 }
 
+test "prose without a title goes by its first few words" {
+  expect name(Entry { id: 1, form: :prose, text: "\n # 1 first came in *Salt*" })
+    == "‘# 1 first came…’"
+  expect name(Entry { id: 1, form: :prose, text: "With thanks to all\nof you" })
+    == "‘With thanks to all’"
+  expect name(Entry { id: 1, form: :prose, text: "\u{200e}" }) == "Untitled"
+}
+
 test "a new poem gets an id of its own" {
   var collection = Collection { entries: [Entry { id: 7 }, Entry { id: 2 }] }
   expect collection.insert(1, :poem, "a", "") == 8

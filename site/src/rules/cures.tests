@@ -1,4 +1,4 @@
-import ./typewriter { collection_of, typewriter }
+import ./typewriter { collection_of, made_up, typewriter }
 
 // Each entry's line and cure, on a page of this width.
 fn listed(texts: [Text], width: PageSide) -> List<Text> {
@@ -25,4 +25,11 @@ test "a step that fits after a wrap isn't listed until that wrap is cured" {
 test "a heading and an epigraph are each cured in their own size of type" {
   words = "the quick brown fox jumps over the dog"
   expect listed(["# {words}", "~ {words}"], 97) == ["A, section heading: 117", "B, epigraph: 107"]
+}
+
+test "prose and parts are never listed, and don't count toward a cure" {
+  (long, verse) = ("the quick brown fox ".repeat(9), "the quick brown fox jumps over it")
+  book = set_book(made_up([(:prose, long, long), (:part, long, long), (:poem, "A", verse)]))
+  expect forced_wraps(book).map(wrap => (wrap.poem, wrap.folio)) == [("A", book.folios[2])]
+  expect width_without_wraps(book) == 104
 }

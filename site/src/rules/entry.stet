@@ -4,12 +4,14 @@ import ./collection { Entry, Form }
 import ./design { Design }
 import ./paging { Piece }
 import ./poem { SetPoem, set_poem }
+import ./prose { PlacedRow, SetProse, set_prose }
 import ./setting { SetLine }
 import ./words { Word, plain_text }
 
-pub type Body = poem(SetPoem) | part(List<CenteredRow>)
+pub type Body = poem(SetPoem) | part(List<CenteredRow>) | prose(SetProse)
 
-pub data SetEntry { key id: Int, name_words: List<Word>, body: Body }
+// It `is_listed` if the contents have it.
+pub data SetEntry { key id: Int, name_words: List<Word>, is_listed: Bool, body: Body }
 
 pub fn set_entries(entries: [Entry], design: Design) -> List<SetEntry> {
   claim result.size == entries.size
@@ -31,15 +33,18 @@ fn set_entry(entry: Entry, parts: Int, design: Design) -> SetEntry {
   body: Body = match entry.form {
     :poem => :poem(set_poem(entry, design))
     :part => :part(part_rows(name_words, entry.text, design))
+    :prose => :prose(set_prose(entry, design))
   }
 
-  SetEntry { id: entry.id, name_words, body }
+  is_listed = entry.form != :prose or not entry.title.is_blank()
+  SetEntry { id: entry.id, name_words, is_listed, body }
 }
 
 pub spec fn is_set_from(set: SetEntry, entry: Entry, design: Design) -> Bool {
   set.id == entry.id and set.form() == entry.form and match set.body {
     :poem(poem) => set_poem(entry, design) returns _ and poem == set_poem(entry, design)
     :part(_) => true
+    :prose(prose) => set_prose(entry, design) returns _ and prose == set_prose(entry, design)
   }
 }
 
@@ -47,6 +52,7 @@ pub fn SetEntry.form(self) -> Form {
   match @body {
     :poem(_) => :poem
     :part(_) => :part
+    :prose(_) => :prose
   }
 }
 
@@ -61,12 +67,17 @@ pub fn SetEntry.pieces(self) -> [Piece] {
   if @body is :poem(poem) { poem.pieces } else { [] }
 }
 
+pub fn SetEntry.prose_rows(self) -> [PlacedRow] {
+  if @body is :prose(prose) { prose.rows } else { [] }
+}
+
 pub fn SetEntry.page_count(self) -> Size {
   claim result == @extent()
 
   match @body {
     :poem(poem) => poem.page_count()
     :part(_) => 1
+    :prose(prose) => prose.page_count()
   }
 }
 
@@ -77,5 +88,6 @@ pub spec fn SetEntry.extent(self) -> Int {
   match @body {
     :poem(poem) => poem.extent()
     :part(_) => 1
+    :prose(prose) => prose.extent()
   }
 }

@@ -45,6 +45,7 @@ pub fn contents_pages(entries: [SetEntry], design: Design) -> List<List<Contents
   room = max(design.measure() - folio_room_in_ems * design.em(), design.measure() / 2)
   var rows = List<ContentsRow>()
   for position, entry in entries {
+    if not entry.is_listed { continue }
     segments = wrap_words(entry.name_words, design.font(:verse), design.em(), room)
     for at, segment in segments {
       rows.push(ContentsRow { position, segment, has_folio: at == segments.size - 1 })

@@ -1,7 +1,8 @@
-// Explains each page break that an editor might wonder about.
+// Explains each page that an editor might wonder about.
 import ./book { Book }
 import ./entry { SetEntry }
 import ./paging { Piece }
+import ./wrapping { span }
 
 pub data PageNote { folio: Int, text: Text }
 
@@ -9,11 +10,18 @@ pub fn page_notes(book: Book) -> List<PageNote> {
   var notes = List<PageNote>()
   for position, entry in book.entries {
     first = book.folios[position]
-    if book.page(first - 1) is some(:blank) {
+
+    // A book with no contents can have a blank front page just before its first entry.
+    if book.page(first - 1) is some(:blank)
+        and book.page(first - 2) is some(:contents(_) | :body(..)) {
       notes.push(PageNote { folio: first - 1, text: explain_blank(book, position) })
     }
 
-    if entry.form() == :poem { notes.append(turns_in(entry, first, book)) }
+    match entry.form() {
+      :poem => notes.append(turns_in(entry, first, book))
+      :part => {}
+      :prose => notes.append(squeezes_in(entry, first))
+    }
   }
 
   if book.padding > 0 { notes.push(explain_padding(book)) }
@@ -42,6 +50,24 @@ fn turns_in(poem: SetEntry, first: Int, book: Book) -> List<PageNote> {
   }
 
   notes
+}
+
+fn squeezes_in(prose: SetEntry, first: Int) -> List<PageNote> {
+  // Such a word always has a row to itself.
+  var counts = Map<Int, Int>()
+  for placed in prose.prose_rows() {
+    segment = placed.row.segment
+    if segment.width < span(segment.words) { counts.get_or_insert(first + placed.at.page, 0) += 1 }
+  }
+
+  counts.map((folio, count) => PageNote {
+    folio,
+    text: if count == 1 {
+      "A word of {prose.name()} is too wide for a row, so it’s squeezed."
+    } else {
+      "{count} words of {prose.name()} are too wide for a row, so they’re squeezed."
+    },
+  })
 }
 
 fn explain_padding(book: Book) -> PageNote {

@@ -78,3 +78,18 @@ test "each blank page beside a part is explained once" {
     "10: Left blank, so that Part 3 is on a right page.",
   ]
 }
+
+test "each page of prose with a squeezed word has one note, and a page turn has none" {
+  (fits, wide) = ("o".repeat(30), "o".repeat(31))
+  text = "  {fits}\n{wide}\n" + "a\n".repeat(16) + "{wide} a {wide}"
+  book = set_book(made_up([(:prose, "Notes", text)]))
+  expect page_notes(book).map(note => "{note.folio}: {note.text}") == [
+    "4: A word of Notes is too wide for a row, so it’s squeezed.",
+    "6: 2 words of Notes are too wide for a row, so they’re squeezed.",
+  ]
+}
+
+test "the blank front pages of a book with no contents need no note" {
+  collection = Collection { ..made_up([(:prose, "", "a")]), dedication: each("", "for M") }
+  expect page_notes(set_book(collection)).is_empty()
+}

@@ -154,3 +154,16 @@ pub spec fn SetProse.extent(self) -> Int {
 
   if @rows.is_empty() { 1 } else { @rows[@rows.size - 1].at.page + 1 }
 }
+
+// The page of the piece, from 0, that has this paragraph's word of that number, from 1. For 0 it's
+// the paragraph's first page, and for a blank row it's where the paragraph above has ended.
+pub fn SetProse.page_of(self, source: Int, word: Int) -> Size {
+  var page: Size = 0, passed = 0
+  for placed in @rows {
+    if placed.row.source > source or passed >= max(1, word) { break }
+    if placed.row.source == source { passed += placed.row.segment.words.size }
+    page = placed.at.page
+  }
+
+  page
+}
