@@ -31,6 +31,9 @@ pub live book = set_book(@collection)
 // The line that the editor is at, once they've chosen one.
 pub var place: Place? = none
 
+// In prose, how many words of that paragraph are before the caret.
+pub var word = 0
+
 // Which entry is open. It's the first if the chosen one has gone.
 pub live position = @collection.entries.find_where(entry => entry.id == @place?.entry) else 0
 
@@ -40,15 +43,15 @@ var turned_to: Int? = none
 live followed = if @book.entries.is_empty() {
   0
 } else {
-  spread_of(@book.folio_of(@position, @place?.source else title_source))
+  spread_of(@book.folio_of(@position, @place?.source else title_source, word: @word))
 }
 
 pub live spread = (@turned_to else @followed).clamp(0, @book.last_spread())
 
 pub fn turn_to(wanted: Int) { @turned_to = wanted }
 
-pub fn move_to(wanted: Place) {
-  @place = wanted
+pub fn move_to(wanted: Place, words_before: Int = 0) {
+  (@place, @word) = (wanted, words_before)
   @turned_to = none
 }
 
@@ -96,7 +99,14 @@ pub fn edit_line(wanted: Place) {
     Window.scroll_into_view("row-{wanted.source}")
   }
 
-  move_to(wanted)
+  move_to(wanted, words_before: entry.words_before(entry.text_through(wanted.source)))
+}
+
+// Does that for a line that's in sight, whose pages stay open though its paragraph runs on.
+pub fn pick_line(wanted: Place) {
+  shown = @spread
+  edit_line(wanted)
+  if @collection.entries.get(@position)?.form == :prose { turn_to(shown) }
 }
 
 pub fn set_design(design: Design) { @saved.change(it => it.design = design) }
@@ -116,6 +126,6 @@ pub fn keep_afresh() {
 pub fn replace_collection(replacement: Collection) {
   @saved.set(replacement)
   @revision += 1
-  (@place, @turned_to) = (none, none)
+  (@place, @word, @turned_to) = (none, 0, none)
   workspace.show(:poems)
 }

@@ -29,7 +29,15 @@ view EntryFields(entry: Entry) {
   }
 
   fn follow_caret() {
-    if caret_row() is some(source) { desk.move_to(Place { entry: entry.id, source }) }
+    (place, word) = caret_in(entry) else return
+    desk.move_to(place, words_before: word)
+  }
+
+  // A click in the preview puts the caret at a paragraph's end, and mustn't turn the pages to it.
+  fn hear_selection() {
+    if entry.form != :prose or caret_in(entry) != desk.place.map(place => (place, desk.word)) {
+      follow_caret()
+    }
   }
 
   <input
@@ -44,7 +52,7 @@ view EntryFields(entry: Entry) {
   />
   <div
     class={if entry.form == :poem { "manuscript" } else { "running-text" }}
-    on.mount={document.on_selectionchange(_ => follow_caret())}
+    on.mount={document.on_selectionchange(_ => hear_selection())}
   >
     if entry.form == :poem {
       <Gutter/>
@@ -64,7 +72,13 @@ view EntryFields(entry: Entry) {
       <textarea
         id="text-field"
         aria-label={if entry.form == :part { "Epigraph" } else { "Paragraphs" }}
-        placeholder={if entry.form == :part { "An epigraph, if it has one." } else { "Type or paste the prose here." }}
+        placeholder={
+          if entry.form == :part {
+            "An epigraph, if it has one."
+          } else {
+            "Type or paste the prose here."
+          }
+        }
         autocapitalize="off"
         value={edit @text}
         on.input={save()}
@@ -93,9 +107,10 @@ pub fn paste_plainly(paste: TextEvent) {
 }
 
 // Gives none unless the text has the focus.
-fn caret_row() -> Int? {
+fn caret_in(entry: Entry) -> (Place, Int)? {
   field = try document.active_element?.as<HTMLTextAreaElement>()
-  String.slice(field.value, 0, field.selection_start).count("\n") + 1
+  before = String.slice(field.value, 0, field.selection_start)
+  (Place { entry: entry.id, source: before.count("\n") + 1 }, entry.words_before(before))
 }
 
 // These are the poet's line numbers, as in the book, and not a count of the editor's rows.

@@ -36,7 +36,7 @@ view Spread() {
             book={desk.book}
             folio={folio}
             marked={desk.place}
-            on.pick={desk.edit_line(value)}
+            on.pick={desk.pick_line(value)}
           />
         </div>
       }

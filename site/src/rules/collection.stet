@@ -98,3 +98,10 @@ pub fn Collection.remove(edit self, id: Int) { @entries.retain(entry => entry.id
 pub fn Entry.text_through(self, source: Size) -> Text {
   @text.lines().first_items(source).map(row => "{row}").join("\n")
 }
+
+// Takes the text before a caret, and counts the words of its paragraph. Only prose needs that.
+pub fn Entry.words_before(self, text: Str) -> Int {
+  if @form != :prose { return 0 }
+  (before, after) = text.cut_last('\n')
+  read_words(after else before).size
+}
