@@ -72,9 +72,9 @@
 .gutter .wrapped { color: var(--primary-text); }
 .gutter .current { background: var(--highlight); }
 
-/* The field and its unseen copy wrap alike, and the copy gives them their height. */
+/* The field and its unseen copy wrap alike, and scroll as one. */
 .running-text { flex: 1; display: grid; grid-template: minmax(max-content, 1fr) / minmax(0, 1fr); min-height: 0; overflow: auto; scroll-padding: 2rem; }
-.running-text:focus-within { box-shadow: inset 2px 0 var(--primary-text); }
+.running-text:focus-within { box-shadow: inset 2px 0 var(--muted-foreground); }
 
 .running-text > * {
   grid-area: 1 / 1;
@@ -84,7 +84,7 @@
   overflow-wrap: anywhere;
 }
 
-.running-text textarea { width: 100%; height: 100%; max-height: none; border: 0; border-radius: 0; outline: 0; background: none; box-shadow: none; resize: none; field-sizing: fixed; }
+.running-text textarea { width: 100%; max-height: none; border: 0; border-radius: 0; outline: 0; background: none; box-shadow: none; resize: none; }
 .row-ends { visibility: hidden; }
 .row-ends div { min-height: 1lh; }
 

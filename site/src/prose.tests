@@ -51,3 +51,13 @@ test "the field wraps its paragraphs, and scrolls to one that's clicked" {
   (box, field) = (tab.bounding_box(css(".running-text")), tab.bounding_box("Paragraphs"))
   expect field.height > 2.0 * box.height and field.y + field.height < box.y + box.height + 1.0
 }
+
+test "a new row at the foot of the field is in sight" {
+  tab = open_prose("")
+  tab.paste("Paragraphs", "{long_paragraph}\n".repeat(9) + "last")
+  for _ in 0..3 { tab.press("enter") }
+
+  // The field has 7 pixels of padding under its last row.
+  (box, field) = (tab.bounding_box(css(".running-text")), tab.bounding_box("Paragraphs"))
+  expect field.height > 2.0 * box.height and field.y + field.height < box.y + box.height + 10.0
+}

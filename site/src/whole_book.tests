@@ -140,6 +140,11 @@ fn starts_on(tab: BrowserTab, folio: Int) -> List<Text> {
   })
 }
 
+fn paste_over(tab: BrowserTab, text: Str) {
+  tab.press_in("Paragraphs", "ctrl+a")
+  tab.paste("Paragraphs", text)
+}
+
 test "a paragraph runs over a page with no row left alone, and no marks" {
   set_time_limit(120s)
   tab = open_book([(:poem, "A", "a"), (:prose, "Notes", wide_words(87))])
@@ -152,9 +157,9 @@ test "a paragraph runs over a page with no row left alone, and no marks" {
   tab.set_printing(false)
 
   tab.click(entry("Notes"))
-  tab.type("Paragraphs", wide_words(84))
+  paste_over(tab, wide_words(84))
   expect sheets(tab)[5..] == ["Notes {wide_words(84)} 5"]
-  tab.type("Paragraphs", "{wide_words(81)}\n{wide_words(12)}")
+  paste_over(tab, "{wide_words(81)}\n{wide_words(12)}")
   expect sheets(tab)[5..] == ["Notes {wide_words(81)} 5", "{wide_words(12)} 6"]
 }
 

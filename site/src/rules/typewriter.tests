@@ -62,7 +62,10 @@ pub fn stanzas_sized(sizes: [Int]) -> Text {
 // The poems are called A, B, C and so on, and their ids count from 1.
 pub fn collection_of(texts: [Text]) -> Collection {
   var collection = Collection { title: "Trials", design: typewriter(), entries: [] }
-  for at, text in texts { _ = collection.insert(at, :poem, "{Char(u8(65 + at % 26))}", text) }
+  for at, text in texts {
+    _ = collection.insert(at, :poem, "{Char(u8(65 + at % 26))}", text)
+  }
+
   collection
 }
 
