@@ -3,10 +3,12 @@ import ./centered { CenteredRow, dedication_rows, notice_rows }
 import ./collection { Collection }
 import ./design { Design }
 import ./entry { SetEntry, is_set_from, set_entries }
-import ./front_matter { ContentsRow, Display, contents_pages, title_page }
+import ./front_matter {
+  ContentsRow, Display, contents_pages, listed_positions, numbered, title_page,
+}
 import ./page_rules { is_in_page_order, is_paged }
 import ./paging { Piece }
-import ./prose { PlacedRow }
+import ./prose { PlacedRow, are_in_page_order }
 import ./spreads { Extent, first_folios, must_wait, spread_of }
 import ./stanzas { has_opening }
 
@@ -48,6 +50,9 @@ pub fn set_book(collection: Collection) -> Book {
   claim result.pages.flat_map(page => prose_shown_on(page, result.entries))
     == result.entries.flat_map(entry => entry.prose_rows())
 
+  // The contents have the folio of each poem, part and titled prose, once and in order.
+  claim result.pages.flat_map(numbered_on) == listed_positions(result.entries)
+
   // A reader never has to turn the leaf in a poem of two pages.
   claim every i, entry in result.entries {
     if entry.form() == :poem and entry.extent() == 2 {
@@ -76,7 +81,9 @@ pub fn set_book(collection: Collection) -> Book {
   // The fewest blank pages that reach a multiple come after those.
   claim result.pages.size % collection.design.multiple == 0
   claim result.padding < collection.design.multiple
-  claim every page in result.pages[result.pages.size - result.padding..] { page is :blank }
+  claim every at in result.pages.size - result.padding..result.pages.size {
+    result.pages[at] is :blank
+  }
 
   design = collection.design
   entries = set_entries(collection.entries, design)
@@ -89,20 +96,16 @@ pub fn set_book(collection: Collection) -> Book {
     invariant has_own_pages(pages, entries[..position], folios)
     invariant pages.flat_map(page => shown_on(page, entries))
       == entries[..position].flat_map(it => it.pieces())
+    invariant pages.flat_map(page => prose_shown_on(page, entries))
+      == entries[..position].flat_map(it => it.prose_rows())
+    invariant pages.flat_map(numbered_on) == listed_positions(entries)
     invariant every i in 0..position {
       every folio in free_after(entries[..i], folios, opening)..folios[i] {
         pages[folio - 1] is :blank
       }
     }
 
-    spec before = pages
-    while pages.size + 1 < folios[position] {
-      invariant pages == before
-        or (pages == before + [Page.blank] and pages.size + 1 == folios[position])
-
-      pages.push(:blank)
-    }
-
+    add_blanks(edit pages, folios[position] - 1 - pages.size, proof_only(entries))
     spec padded = pages
     for leaf in 0..entry.page_count() {
       invariant pages.size == padded.size + leaf and pages[..padded.size] == padded
@@ -114,14 +117,41 @@ pub fn set_book(collection: Collection) -> Book {
         == entries[..position].flat_map(it => it.pieces())
           + entry.pieces().filter(piece => piece.at.page < leaf)
 
+      invariant pages.flat_map(page => prose_shown_on(page, entries))
+        == entries[..position].flat_map(it => it.prose_rows())
+          + entry.prose_rows().filter(placed => placed.at.page < leaf)
+      invariant pages.flat_map(numbered_on) == listed_positions(entries)
+
       proof turn_a_page(entry.pieces(), leaf)
+      proof turn_a_prose_page(entry.prose_rows(), leaf)
       pages.push(:body(position, leaf))
     }
   }
 
   padding = (design.multiple - pages.size % design.multiple) % design.multiple
-  pages.grow_by(padding, :blank)
+  add_blanks(edit pages, padding, proof_only(entries))
   Book { title: collection.title, design, entries, folios, pages, padding }
+}
+
+fn add_blanks(edit pages: List<Page>, count: Size, entries: ProofOnly<[SetEntry]>) {
+  claim pages.size == old pages.size + count and pages[..old pages.size] == old pages
+  claim every at in old pages.size..pages.size { pages[at] is :blank }
+  claim show_the_same(pages, old pages, entries)
+
+  for added in 0..count {
+    invariant pages.size == old pages.size + added and pages[..old pages.size] == old pages
+    invariant every at in old pages.size..pages.size { pages[at] is :blank }
+    invariant show_the_same(pages, old pages, entries)
+
+    pages.push(:blank)
+  }
+}
+
+spec fn show_the_same(these: [Page], those: [Page], entries: [SetEntry]) -> Bool {
+  these.flat_map(page => shown_on(page, entries)) == those.flat_map(page => shown_on(page, entries))
+    and these.flat_map(page => prose_shown_on(page, entries))
+      == those.flat_map(page => prose_shown_on(page, entries))
+    and these.flat_map(numbered_on) == those.flat_map(numbered_on)
 }
 
 // Each entry has the pages from its folio on, and no other page has any of it.
@@ -164,6 +194,10 @@ spec fn prose_shown_on(page: Page, entries: [SetEntry]) -> [PlacedRow] {
   entry.prose_rows().filter(placed => placed.at.page == leaf)
 }
 
+spec fn numbered_on(page: Page) -> [Int] {
+  if page is :contents(rows) { numbered(rows) } else { [] }
+}
+
 proof fn turn_a_page(pieces: [Piece], page: Int) {
   require is_in_page_order(pieces)
   claim pieces.filter(piece => piece.at.page < page + 1)
@@ -172,8 +206,17 @@ proof fn turn_a_page(pieces: [Piece], page: Int) {
   if pieces.size > 0 { turn_a_page(pieces[..pieces.size - 1], page) }
 }
 
+proof fn turn_a_prose_page(rows: [PlacedRow], page: Int) {
+  require are_in_page_order(rows)
+  claim rows.filter(placed => placed.at.page < page + 1)
+    == rows.filter(placed => placed.at.page < page) + rows.filter(placed => placed.at.page == page)
+
+  if rows.size > 0 { turn_a_prose_page(rows[..rows.size - 1], page) }
+}
+
 fn front_pages(collection: Collection, entries: [SetEntry]) -> List<Page> {
   claim every page in result { page is not :body(..) }
+  claim result.flat_map(numbered_on) == listed_positions(entries)
 
   design = collection.design
   (title, author) = title_page(collection.title, collection.author, design)
@@ -185,7 +228,14 @@ fn front_pages(collection: Collection, entries: [SetEntry]) -> List<Page> {
 
   // A blank back only counts if something follows it.
   if entries.is_empty() and pages.last() is some(:blank) { _ = pages.pop() }
-  pages + contents_pages(entries, design).map(rows => Page.contents(rows))
+  contents = contents_pages(entries, design)
+  for at, rows in contents {
+    invariant pages.flat_map(numbered_on) == contents[..at].flat_map(numbered)
+
+    pages.push(:contents(rows))
+  }
+
+  pages
 }
 
 pub fn Book.page(self, folio: Int) -> read Page? { @pages.get(folio - 1) }

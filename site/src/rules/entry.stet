@@ -12,6 +12,7 @@ pub type Body = poem(SetPoem) | part(List<CenteredRow>) | prose(SetProse)
 
 // It `is_listed` if the contents have it.
 pub data SetEntry { key id: Int, name_words: List<Word>, is_listed: Bool, body: Body }
+  where name_words.size > 0
 
 pub fn set_entries(entries: [Entry], design: Design) -> List<SetEntry> {
   claim result.size == entries.size
@@ -41,10 +42,20 @@ fn set_entry(entry: Entry, parts: Int, design: Design) -> SetEntry {
 }
 
 pub spec fn is_set_from(set: SetEntry, entry: Entry, design: Design) -> Bool {
-  set.id == entry.id and set.form() == entry.form and match set.body {
-    :poem(poem) => set_poem(entry, design) returns _ and poem == set_poem(entry, design)
-    :part(_) => true
-    :prose(prose) => set_prose(entry, design) returns _ and prose == set_prose(entry, design)
+  is_left_out = entry.form == :prose and entry.title.is_blank()
+  if set.id != entry.id or set.form() != entry.form or set.is_listed == is_left_out { return false }
+
+  has_no_verse = set.lines().is_empty() and set.pieces().is_empty()
+  match set.body {
+    :poem(poem) => set_poem(entry, design) returns _
+      and poem == set_poem(entry, design)
+      and set.lines() == poem.lines
+      and set.pieces() == poem.pieces
+    :part(_) => has_no_verse
+    :prose(prose) => set_prose(entry, design) returns _
+      and prose == set_prose(entry, design)
+      and set.prose_rows() == prose.rows
+      and has_no_verse
   }
 }
 

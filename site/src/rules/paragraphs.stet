@@ -88,7 +88,14 @@ pub fn rows_of(paragraph: Paragraph, design: Design) -> List<ProseRow> {
   }
 
   segments = wrap(sized, paragraph.indent * design.em() / 2, hang, design.measure())
-  segments.map(segment => ProseRow { source: paragraph.source, segment })
+  var rows = List<ProseRow>()
+  for at, segment in segments {
+    invariant rows.flat_map(words_in) == segments[..at].flat_map(it => it.words).map(it => it.word)
+
+    rows.push(ProseRow { source: paragraph.source, segment })
+  }
+
+  rows
 }
 
 pub spec fn words_in(row: ProseRow) -> [Word] { row.segment.words.map(sized => sized.word) }

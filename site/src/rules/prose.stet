@@ -28,7 +28,9 @@ pub fn set_prose(prose: Entry, design: Design) -> SetProse {
   claim is_well_paged(result.rows, all, design.depth())
 
   var rows = List<ProseRow>()
-  for paragraph in read_paragraphs(prose.title, prose.text) {
+  for at, paragraph in read_paragraphs(prose.title, prose.text) {
+    invariant rows.flat_map(words_in) == paragraphs[..at].flat_map(it => it.words)
+
     rows.append(rows_of(paragraph, design))
   }
 
@@ -43,7 +45,7 @@ spec fn is_well_paged(placed: [PlacedRow], rows: [ProseRow], depth: Int) -> Bool
 
 // A row comes after all the blank rows above it, unless it's at the top of a page for want of room.
 spec fn is_in_place(placed: [PlacedRow], rows: [ProseRow], i: Int, depth: Int) -> Bool {
-  require 0 <= i < placed.size and placed.size == rows.size
+  require 0 <= i < placed.size <= rows.size
 
   (page, free) = if i == 0 { (0, 0) } else { (placed[i - 1].at.page, placed[i - 1].at.row + 1) }
   row = free + blank_rows(rows, i)
@@ -97,9 +99,26 @@ pub spec fn are_in_page_order(placed: [PlacedRow]) -> Bool {
 fn place_rows(rows: [ProseRow], depth: Int) -> List<PlacedRow> {
   require depth >= 1
   claim is_well_paged(result, rows, depth) and are_in_page_order(result)
+  claim result.flat_map(placed => words_in(placed.row)) == rows.flat_map(words_in)
 
   var placed = List<PlacedRow>(), free = Spot { page: 0, row: 0 }
   for i, row in rows {
+    invariant placed.size == i
+      and placed.map(it => it.row) == rows[..i]
+      and are_in_page_order(placed)
+    invariant placed.flat_map(it => words_in(it.row)) == rows[..i].flat_map(words_in)
+    invariant every done in 0..i { is_in_place(placed, rows, done, depth) }
+    invariant if i == 0 {
+      free.page == 0 and free.row == 0
+    } else {
+      free.page == placed[i - 1].at.page and free.row == placed[i - 1].at.row + 1
+    }
+
+    // A row that can't begin a page has had room kept for it.
+    invariant if depth >= 3 and not is_good_turn(rows, i) {
+      free.row + (if is_good_turn(rows, i + 1) { 1 } else { 2 }) <= depth
+    }
+
     wanted = free.row + gap_above(rows, i)
     at = if wanted + rows_kept_together(rows, i, depth) <= depth {
       Spot { ..free, row: wanted }
@@ -112,7 +131,14 @@ fn place_rows(rows: [ProseRow], depth: Int) -> List<PlacedRow> {
     free = Spot { ..at, row: at.row + 1 }
   }
 
+  proof none_is_left_alone(placed, rows, depth)
   placed
+}
+
+proof fn none_is_left_alone(placed: [PlacedRow], rows: [ProseRow], depth: Int) {
+  require placed.map(it => it.row) == rows
+  require every i in 0..placed.size { is_in_place(placed, rows, i, depth) }
+  claim depth < 3 or every i in 0..placed.size { not is_left_alone(placed, i) }
 }
 
 fn gap_above(rows: [ProseRow], i: Size) -> Size {
@@ -127,6 +153,9 @@ fn gap_above(rows: [ProseRow], i: Size) -> Size {
 // How many rows from this one must go on its page, so that none is left alone.
 fn rows_kept_together(rows: [ProseRow], i: Size, depth: Int) -> Int {
   require i < rows.size
+  claim 1 <= result <= 3 and i + result <= rows.size
+  claim if depth < 3 { result == 1 } else { is_good_turn(rows, i + result) }
+  claim every end in i + 1..i + result { not is_good_turn(rows, end) }
 
   if depth < least_careful_depth or not is_tied_to_next(rows, i) { return 1 }
   if is_tied_to_next(rows, i + 1) { 3 } else { 2 }

@@ -27,7 +27,10 @@ pub fn first_folios(extents: [Extent], first: Size) -> List<Size> {
   }
 
   var folios = List<Size>(), next = first, follows_part = false
-  for extent in extents {
+  for at, extent in extents {
+    invariant next == if at == 0 { first } else { folios[at - 1] + extents[at - 1].pages }
+    invariant follows_part == (at > 0 and extents[at - 1].form == :part)
+
     if extent.is_one_spread() {
       if not is_left(next) { next += 1 }
     } else if (extent.form == :part or follows_part) and is_left(next) {
