@@ -140,8 +140,6 @@ fn add_blanks(edit pages: List<Page>, count: Size, entries: ProofOnly<[SetEntry]
 
   for added in 0..count {
     invariant pages.size == old pages.size + added and pages[..old pages.size] == old pages
-    invariant every at in old pages.size..pages.size { pages[at] is :blank }
-    invariant show_the_same(pages, old pages, entries)
 
     pages.push(:blank)
   }

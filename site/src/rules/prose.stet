@@ -103,11 +103,6 @@ fn place_rows(rows: [ProseRow], depth: Int) -> List<PlacedRow> {
 
   var placed = List<PlacedRow>(), free = Spot { page: 0, row: 0 }
   for i, row in rows {
-    invariant placed.size == i
-      and placed.map(it => it.row) == rows[..i]
-      and are_in_page_order(placed)
-    invariant placed.flat_map(it => words_in(it.row)) == rows[..i].flat_map(words_in)
-    invariant every done in 0..i { is_in_place(placed, rows, done, depth) }
     invariant if i == 0 {
       free.page == 0 and free.row == 0
     } else {

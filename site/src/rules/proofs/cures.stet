@@ -73,6 +73,7 @@ proof fn is_alike(entry: Entry, today: SetEntry, other: SetEntry, design: Design
 
   claim are_alike(today, other, wider.measure())
 
+  // Only a poem has lines, and the page's width has no part in how far they reach.
   spec lines = read_lines(entry.title, entry.text)
   prove every i in 0..lines.size { reach_of(lines, i, wider) == reach_of(lines, i, design) } by {
     reach_ignores_the_page(lines, i, design, width)
