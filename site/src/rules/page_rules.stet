@@ -61,9 +61,9 @@ spec fn is_same_stanza(above: Row, below: Row) -> Bool {
   blank_rows(above, below) == 0 and above.kind.is_in_stanza == below.kind.is_in_stanza
 }
 
-// As many as the poet typed, and one more under the title.
+// As many as the poet typed, and one more under the title. A page mark isn't one.
 spec fn blank_rows(above: Row, below: Row) -> Int {
-  typed = max(0, below.source - above.source - 1)
+  typed = max(0, (below.source - below.page_marks) - (above.source - above.page_marks) - 1)
   if above.kind == :title and below.kind != :title { typed + 1 } else { typed }
 }
 

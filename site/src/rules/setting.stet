@@ -9,6 +9,7 @@ import ./wrapping { Segment, SizedWord, exact_span, is_wrapped, span, wrap }
 
 pub type SetLine {
   pub readonly source: Size,
+  pub readonly page_marks: Size,
   pub readonly kind: Kind,
   pub readonly number: Int,
   // Where it should begin, from the left margin.
@@ -114,7 +115,10 @@ pub fn set_lines(lines: [Line], design: Design) -> List<SetLine> {
 }
 
 spec fn is_same_line(set: SetLine, line: Line) -> Bool {
-  set.source == line.source and set.kind == line.kind and set.words() == line.words
+  set.source == line.source
+    and set.page_marks == line.page_marks
+    and set.kind == line.kind
+    and set.words() == line.words
 }
 
 // Each word, and the spaces before it, have their widths in this font.
@@ -189,6 +193,7 @@ fn set_line(line: Line, number: Int, from: Origin, hang: Length, design: Design)
   sized = line.words.map(word => size_word(word, font))
   SetLine {
     source: line.source,
+    page_marks: line.page_marks,
     kind: line.kind,
     number,
     start: from.start,

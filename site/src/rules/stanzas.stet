@@ -6,6 +6,7 @@ import ./wrapping { Segment }
 // One row of a page. It `opens_line` if it has the first words of the poet's line.
 pub type Row {
   pub readonly source: Size,
+  pub readonly page_marks: Size,
   pub readonly kind: Kind,
   pub readonly number: Int,
   pub readonly opens_line: Bool,
@@ -28,13 +29,13 @@ pub fn rows_of(line: SetLine) -> List<Row> {
   claim result.map(row => row.segment) == line.segments
   claim every i, row in result {
     is_of_line = row.source == line.source and row.kind == line.kind and row.number == line.number
-    is_of_line and row.opens_line == (i == 0)
+    is_of_line and row.page_marks == line.page_marks and row.opens_line == (i == 0)
   }
 
-  (source, kind, number) = (line.source, line.kind, line.number)
+  (source, page_marks, kind, number) = (line.source, line.page_marks, line.kind, line.number)
   var rows = List<Row>()
   for at, segment in line.segments {
-    rows.push(Row { source, kind, number, opens_line: at == 0, segment })
+    rows.push(Row { source, page_marks, kind, number, opens_line: at == 0, segment })
   }
 
   rows
@@ -115,7 +116,7 @@ fn stanza_end(rows: [Row], start: Size) -> Size {
 
 fn is_break(above: Row, below: Row) -> Bool {
   claim if above.kind.is_in_stanza and below.kind.is_in_stanza {
-    result == (below.source > above.source + 1)
+    result == (below.source - above.source - 1 > below.page_marks - above.page_marks)
   }
 
   claim if above.kind.is_in_stanza != below.kind.is_in_stanza { result }
@@ -124,6 +125,7 @@ fn is_break(above: Row, below: Row) -> Bool {
 }
 
 fn gap_between(above: Row, below: Row) -> Size {
-  blank_rows = max(0, below.source - above.source - 1)
+  page_marks = below.page_marks - above.page_marks
+  blank_rows = max(0, below.source - above.source - 1 - page_marks)
   if above.kind == :title and below.kind != :title { blank_rows + 1 } else { blank_rows }
 }

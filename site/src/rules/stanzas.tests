@@ -24,4 +24,8 @@ test "a heading or a note that's typed against a stanza is no part of it" {
   expect shape("", "# II\na\nb\n~ 1923") == [(0, 1), (0, 2), (0, 1)]
 }
 
+test "a page mark neither makes a stanza break nor deepens one" {
+  expect shape("T", "[new page]\na\n[new page]\nb\n\n[new page]\n\nc") == [(0, 1), (1, 2), (2, 1)]
+}
+
 test "an empty poem has no stanzas" { expect shape("", "").is_empty() }

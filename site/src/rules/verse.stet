@@ -19,6 +19,8 @@ pub table Kind | is_verse: Bool | is_in_stanza: Bool {
 pub data Line {
   // The row of the editor that it was typed on, from 1. The title is at 0.
   source: Size,
+  // How many of the poem's rows above that one are page marks.
+  page_marks: Size = 0,
   kind: Kind,
   // This counts spaces, each of which is set as half an em.
   indent: Size = 0,
@@ -26,6 +28,7 @@ pub data Line {
 }
 
 pub const title_source = 0
+pub const page_mark = "[new page]"
 
 // Word processors have other characters for a line break, and each one is the poet's.
 pub fn with_plain_breaks(text: Str) -> Text {
@@ -71,13 +74,15 @@ pub spec fn has_plain_breaks(text: Str) -> Bool {
 // The others are the characters at which Unicode says that a line must break.
 spec fn is_in_a_row(code: Int) -> Bool { code is not '\n'..='\r' | 0x85 | 0x2028 | 0x2029 }
 
-// Blank rows give no line, so a stanza break shows as a jump in `source`.
+// Blank rows and page marks give no line, so a stanza break shows as a jump in `source` that
+// `page_marks` doesn't account for.
 pub fn read_lines(title: Str, text: Str) -> List<Line> {
-  // There's one line for the title and for each row that shows anything, in order, and no other.
+  // There's one line for the title and for each row that shows anything but a page mark, in order,
+  // and no other.
   spec rows = text.lines()
   claim result.map(line => Int(line.source))
     == (if title.is_blank() { [] } else { [0] })
-      + range_list(1, rows.size + 1).filter(source => has_print(utf8_chars(rows[source - 1])))
+      + range_list(1, rows.size + 1).filter(source => gives_a_line(rows[source - 1]))
   claim every later in 0..result.size {
     every earlier in 0..later { result[earlier].source < result[later].source }
   }
@@ -87,21 +92,51 @@ pub fn read_lines(title: Str, text: Str) -> List<Line> {
     is_as_typed(undirected(line), title, rows, i > 0 and result[i - 1].kind.is_verse)
   }
 
+  // Each knows of every page mark above it.
+  claim every line in result {
+    line.page_marks == marks_among(rows[..max(0, line.source - 1)])
+  }
+
   // A `~` line is a direction just when it's inside a stanza.
   claim has_true_directions(result)
 
-  var lines = List<Line>()
+  var lines = List<Line>(), page_marks: Size = 0
   if not title.is_blank() {
     lines.push(Line { source: title_source, kind: :title, words: read_words(title) })
   }
 
   for index, row in text.lines() {
-    if not shows_anything(row) { continue }
-    follows_verse = lines.last() is some(last) and last.kind.is_verse
-    lines.push(read_line(row, index + 1, follows_verse))
+    if is_page_mark(row) {
+      page_marks += 1
+    } else if shows_anything(row) {
+      follows_verse = lines.last() is some(last) and last.kind.is_verse
+      lines.push(read_line(row, index + 1, page_marks, follows_verse))
+    }
   }
 
   with_directions(lines)
+}
+
+spec fn gives_a_line(row: Str) -> Bool {
+  has_print(utf8_chars(row)) and not spells_page_mark(utf8_chars(row))
+}
+
+pub spec fn marks_among(rows: [Str]) -> Int { rows.count(row => spells_page_mark(utf8_chars(row))) }
+
+// The row has just those characters, with any spaces before and after them.
+spec fn spells_page_mark(row: [Int]) -> Bool {
+  opaque
+  start = row.find_where(code => not is_space(code)) else return false
+  mark = utf8_chars("[new page]")
+  end = start + mark.size
+  end <= row.size and row[start..end] == mark and row[end..].all(is_space)
+}
+
+pub fn is_page_mark(row: Str) -> Bool {
+  claim result == spells_page_mark(utf8_chars(row))
+
+  after = split_indent(row).1.strip_prefix(page_mark) else return false
+  split_indent(after).1.is_empty()
 }
 
 fn with_directions(take typed: List<Line>) -> List<Line> {
@@ -120,7 +155,7 @@ fn with_directions(take typed: List<Line>) -> List<Line> {
       if has_notes_under(lines, verse, at) { above == verse }
     }
 
-    if at > 0 and line.source != lines[at - 1].source + 1 { above = none }
+    if at > 0 and unmarked_row(line) != unmarked_row(lines[at - 1]) + 1 { above = none }
     if line.kind.is_verse {
       for inside in (above else at) + 1..at { lines[inside].kind = :direction }
       above = at
@@ -133,6 +168,9 @@ fn with_directions(take typed: List<Line>) -> List<Line> {
 
   lines
 }
+
+// The row that it would be on if the page marks were taken out.
+fn unmarked_row(line: Line) -> Int { Int(line.source) - line.page_marks }
 
 spec fn undirected(line: Line) -> Line {
   if line.kind == :direction { Line { ..line, kind: :note } } else { line }
@@ -163,8 +201,11 @@ spec fn has_notes_under(lines: [Line], verse: Int, end: Int) -> Bool {
     and every at in verse + 1..end { lines[at].kind == :note and is_next_row(lines, at) }
 }
 
+// Nothing but page marks was typed between this line and the one before.
 spec fn is_next_row(lines: [Line], at: Int) -> Bool {
-  0 < at < lines.size and lines[at].source == lines[at - 1].source + 1
+  0 < at < lines.size
+    and lines[at].source - lines[at - 1].source - 1
+      == lines[at].page_marks - lines[at - 1].page_marks
 }
 
 // Pasted rows can have direction marks and the like, and some sites hold one open with a blank
@@ -226,15 +267,15 @@ spec fn kind_marked(rest: [Int]) -> Kind {
   }
 }
 
-fn read_line(row: Str, source: Size, follows_verse: Bool) -> Line {
+fn read_line(row: Str, source: Size, page_marks: Size, follows_verse: Bool) -> Line {
   proved require not row.is_blank()
-  claim result.source == source and result.words.size > 0
+  claim result.source == source and result.page_marks == page_marks and result.words.size > 0
   claim is_line_of(result, utf8_chars(row), follows_verse)
 
   (indent, rest) = split_indent(row)
   (marked, text) = split_mark(rest)
   kind = if marked == :step and not follows_verse { Kind.verse } else { marked }
-  Line { source, kind, indent, words: read_words(text) }
+  Line { source, page_marks, kind, indent, words: read_words(text) }
 }
 
 pub fn split_indent(row: Str) -> (Size, Str) {

@@ -48,6 +48,45 @@ test kinds {
   "a\n~ b\n# c\n~ d\ne"     => "verse note section note verse"
 }
 
+test "a page mark is no line, whatever spaces it has around it" {
+  space = each("", "  ", "\t", "\u{a0}\u{2003}", "\u{200b}")
+  text = "a\n{space}[new page]{space}\nb\n[new page]\r\n\nc"
+  expect outline(text) == ["1 verse 0 a", "3 verse 0 b", "6 verse 0 c"]
+  expect read_lines("", text).map(line => Int(line.page_marks)) == [0, 1, 2]
+}
+
+test "with anything else on its row, or spelled another way, a page mark is a line" {
+  row = each(
+    "[new page] again",
+    "a [new page]",
+    "[NEW PAGE]",
+    "[New page]",
+    "[new  page]",
+    "[ new page ]",
+    "[new page",
+    "[new page][new page]",
+    "\\[new page]",
+  )
+
+  expect read_lines("", row).map(line => (line.kind, line.words)) == [(:verse, read_words(row))]
+}
+
+test "a title, a heading, an epigraph or a step may read as a page mark does" {
+  expect outline("# [new page]\n~ [new page]\n*[new page]*\n> [new page]", title: "[new page]") == [
+    "0 title 0 [new page]",
+    "1 section 0 [new page]",
+    "2 note 0 [new page]",
+    "3 verse 0 [new page]",
+    "4 step 0 [new page]",
+  ]
+}
+
+test "a page mark parts no step or direction from its verse" {
+  expect kinds("a\n[new page]\n> b") == "verse step"
+  expect kinds("a\n[new page]\n~ b\n[new page]\n[new page]\nc") == "verse direction verse"
+  expect kinds("a\n~ b\n[new page]\n\nc") == "verse note verse"
+}
+
 test "an empty poem has no lines" {
   expect outline(each("", "\n\n", "  \n\t"), title: " ").is_empty()
 }
