@@ -21,16 +21,21 @@ spec fn is_laid(pieces: [Piece], depth: Int) -> Bool {
     and splits_only_long_stanzas(pieces, depth)
 }
 
-// A piece fits its page, and hides no stanza break.
+// A piece fits its page, and hides no stanza break. It has a page mark inside it only if it's a
+// whole stanza.
 spec fn is_sound(piece: Piece, depth: Int) -> Bool {
+  is_whole = not piece.is_continued and not piece.continues
   piece.rows.size > 0
     and piece.at.row + piece.rows.size <= depth
-    and every i in 1..piece.rows.size { is_same_stanza(piece.rows[i - 1], piece.rows[i]) }
+    and every i in 1..piece.rows.size {
+      (above, below) = (piece.rows[i - 1], piece.rows[i])
+      is_same_stanza(above, below) and (is_whole or not has_mark_between(above, below))
+    }
 }
 
 // Two pieces are marked as continuing just when they're of one stanza, which then goes on at the
-// top of the next page. Another stanza begins after its whole gap, or else on the next page. Verse
-// that would have fitted isn't sent there.
+// top of the next page. Another stanza begins after its whole gap, or else on the next page. A page
+// mark always sends it there, and nothing else sends verse that would have fitted.
 pub spec fn are_neighbors(above: Piece, below: Piece, depth: Int) -> Bool {
   last = above.rows.last() else return false
   first = below.rows.first() else return false
@@ -38,12 +43,13 @@ pub spec fn are_neighbors(above: Piece, below: Piece, depth: Int) -> Bool {
   if above.continues != is_split or below.is_continued != is_split { return false }
 
   row = above.at.row + above.rows.size + blank_rows(last, first)
-  if below.at.page == above.at.page { return not is_split and below.at.row == row }
+  is_by_hand = has_mark_between(last, first)
+  if below.at.page == above.at.page { return not is_split and not is_by_hand and below.at.row == row }
 
   is_whole_verse = first.kind.is_in_stanza and not is_split and not below.continues
   below.at.page == above.at.page + 1
     and below.at.row == 0
-    and (not is_whole_verse or row + below.rows.size > depth)
+    and (is_by_hand or not is_whole_verse or row + below.rows.size > depth)
 }
 
 // From where a split stanza opens to where it closes, there's more than a page.
@@ -58,7 +64,14 @@ spec fn splits_only_long_stanzas(pieces: [Piece], depth: Int) -> Bool {
 }
 
 spec fn is_same_stanza(above: Row, below: Row) -> Bool {
-  blank_rows(above, below) == 0 and above.kind.is_in_stanza == below.kind.is_in_stanza
+  blank_rows(above, below) == 0
+    and above.kind.is_in_stanza == below.kind.is_in_stanza
+    and (above.kind.is_in_stanza or not has_mark_between(above, below))
+}
+
+// A mark counts only if it has a line, a heading or an epigraph above it.
+spec fn has_mark_between(above: Row, below: Row) -> Bool {
+  above.kind != :title and above.page_marks < below.page_marks
 }
 
 // As many as the poet typed, and one more under the title. A page mark isn't one.

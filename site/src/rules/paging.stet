@@ -1,5 +1,5 @@
 // Breaks a poem into pages around its stanzas. A page holds `depth` rows.
-import ./stanzas { Row, Stanza }
+import ./stanzas { Row, Stanza, is_turn_asked }
 
 // A page of the poem and a row of that page, both from 0.
 pub data Spot { page: Size, row: Size }
@@ -31,26 +31,29 @@ pub fn paginate(stanzas: [Stanza], depth: Int) -> List<Placed> {
     follows(result[i].pieces[0].at, result[i - 1], stanzas[i].gap)
   }
 
-  // The poem begins at the top of a page, and turns to a new one only for want of room.
+  // The poem begins at the top of a page, and turns to a new one only at a page mark or for want
+  // of room.
   claim if stanzas.size > 0 { result[0].pieces[0].at == Spot { page: 0, row: 0 } }
   claim every i in 1..stanzas.size {
-    is_on_same_page(result[i - 1], result[i])
-      == (result[i - 1].end_row() + stanzas[i].gap + room_needed(stanzas[i..], depth) <= depth)
+    has_room = result[i - 1].end_row() + stanzas[i].gap + room_needed(stanzas[i..], depth) <= depth
+    is_on_same_page(result[i - 1], result[i]) == (has_room and not stanzas[i].opens_page)
   }
 
   claim every i in 0..stanzas.size { is_well_cut(result[i].pieces, stanzas[i].rows, depth) }
 
-  // So verse is never sent over the page when there's room for it,
+  // So without a mark, verse is never sent over the page when there's room for it,
   claim every i in 1..stanzas.size {
     has_room = result[i - 1].end_row() + stanzas[i].gap + stanzas[i].rows.size <= depth
-    if has_room and not stanzas[i].is_heading() { is_on_same_page(result[i - 1], result[i]) }
+    if has_room and not stanzas[i].is_heading() {
+      is_on_same_page(result[i - 1], result[i]) or stanzas[i].opens_page
+    }
   }
 
   // nor parted from its heading when one page could hold both.
   claim every i in 1..stanzas.size {
     both_fit = stanzas[i - 1].rows.size + stanzas[i].gap + stanzas[i].rows.size <= depth
     if both_fit and stanzas[i - 1].is_heading() and not stanzas[i].is_heading() {
-      is_on_same_page(result[i - 1], result[i])
+      is_on_same_page(result[i - 1], result[i]) or stanzas[i].opens_page
     }
   }
 
@@ -74,7 +77,16 @@ pub spec fn keeps_the_rules(pieces: [Piece], stanza: Stanza, depth: Int) -> Bool
     piece.is_continued == (i > 0) and piece.continues == (i < pieces.size - 1)
   }
 
-  has_every_row and is_whole_if_it_fits and is_marked_where_split and fill_pages(pieces, depth)
+  is_cut_at_marks = stanza.rows.size <= depth or every piece in pieces { has_no_mark(piece.rows) }
+  has_every_row
+    and is_whole_if_it_fits
+    and is_marked_where_split
+    and is_cut_at_marks
+    and fill_pages(pieces, depth)
+}
+
+spec fn has_no_mark(rows: [Row]) -> Bool {
+  every i in 1..rows.size { not is_turn_asked(rows[i - 1], rows[i]) }
 }
 
 // Each piece fits its page, and is at the top of the page after the last.
@@ -96,7 +108,7 @@ spec fn is_on_same_page(above: Placed, below: Placed) -> Bool {
 }
 
 // The rows that the first of these stanzas needs at the foot of a page. A heading needs room for
-// what's under it too, unless no page could hold that much.
+// what's under it too, unless no page could hold that much, or a page mark parts them.
 spec fn room_needed(stanzas: [Stanza], depth: Int) -> Int {
   require stanzas.size > 0
 
@@ -109,7 +121,7 @@ spec fn room_together(stanzas: [Stanza], depth: Int) -> Int {
   claim result >= room_alone(stanzas[0], depth)
 
   alone = room_alone(stanzas[0], depth)
-  if stanzas.size == 1 or not stanzas[0].is_heading() { return alone }
+  if stanzas.size == 1 or not stanzas[0].is_heading() or stanzas[1].opens_page { return alone }
   alone + stanzas[1].gap + room_together(stanzas[1..], depth)
 }
 
@@ -130,14 +142,20 @@ spec fn first_clean_cut(rows: [Row], from: Int, depth: Int) -> Int {
   if harm_of_cut(rows, from) == 0 { from } else { first_clean_cut(rows, from + 1, depth) }
 }
 
-// A page is turned only if the rest of the stanza won't fit, and then at the best place on it.
+// But for a page mark, a page is turned only if the rest of the stanza won't fit, and then at the
+// best place on it.
 spec fn is_well_cut(pieces: [Piece], rows: [Row], depth: Int) -> Bool {
   every i, piece in pieces {
     done = pieces[..i].sum(it => it.rows.size)
     if piece.continues {
-      0 <= done <= rows.size and is_best_cut(rows[done..], piece.rows.size, depth - piece.at.row)
+      0 <= done <= rows.size and is_good_cut(rows[done..], piece.rows.size, depth - piece.at.row)
     }
   }
+}
+
+spec fn is_good_cut(rows: [Row], cut: Int, room: Int) -> Bool {
+  is_at_mark = 1 <= cut < rows.size and is_turn_asked(rows[cut - 1], rows[cut])
+  is_at_mark or is_best_cut(rows, cut, room)
 }
 
 // Of the cuts that there's room for, it does the least harm, and of those it's the lowest.
@@ -154,6 +172,7 @@ spec fn harm_of_cut(rows: [Row], at: Int) -> Int {
 
   is_line_alone =
     rows[0].source == rows[at - 1].source or rows[at].source == rows[rows.size - 1].source
+  if is_turn_asked(rows[at - 1], rows[at]) { return 0 }
   if rows[at].segment.is_wrap { return 3 }
   if rows[at].kind == :step { return 2 }
   if is_line_alone { 1 } else { 0 }
@@ -162,7 +181,7 @@ spec fn harm_of_cut(rows: [Row], at: Int) -> Int {
 fn start_after(end: Spot, rest: [Stanza], depth: Int) -> Spot {
   require rest.size > 0 and depth >= 1
   claim result
-    == if end.row + rest[0].gap + room_needed(rest, depth) <= depth {
+    == if not rest[0].opens_page and end.row + rest[0].gap + room_needed(rest, depth) <= depth {
       Spot { page: end.page, row: end.row + rest[0].gap }
     } else {
       Spot { page: end.page + 1, row: 0 }
@@ -171,7 +190,8 @@ fn start_after(end: Spot, rest: [Stanza], depth: Int) -> Spot {
   (stanza, row) = (rest[0], end.row + rest[0].gap)
   with_headings = rows_through_headings(rest, depth)
   wanted = max(opening_rows(stanza, depth), if with_headings <= depth { with_headings } else { 0 })
-  if row + wanted <= depth { Spot { ..end, row } } else { Spot { page: end.page + 1, row: 0 } }
+  stays = not stanza.opens_page and row + wanted <= depth
+  if stays { Spot { ..end, row } } else { Spot { page: end.page + 1, row: 0 } }
 }
 
 // A heading shouldn't end a page, so it asks for room for the start of the verse under it too.
@@ -190,7 +210,8 @@ fn rows_through_headings(stanzas: [Stanza], depth: Int) -> Int {
         }
 
     rows += (if at > 0 { stanza.gap } else { 0 }) + opening_rows(stanza, depth)
-    if not stanza.is_heading() or rows > depth { break }
+    is_before_mark = stanzas.get(at + 1) is some(next) and next.opens_page
+    if not stanza.is_heading() or is_before_mark or rows > depth { break }
   }
 
   rows
@@ -218,16 +239,37 @@ fn cut_up(stanza: Stanza, start: Spot, depth: Int) -> List<Piece> {
 
   rows = stanza.rows
   var pieces = List<Piece>(), at = start, done = 0
-  while at.row + rows.size - done > depth {
+
+  // A stanza that fits a page is never split, even at a page mark.
+  while rows.size > depth and next_cut(rows[done..], depth - at.row) is some(cut) {
     invariant done == pieces.sum(piece => piece.rows.size) and is_well_cut(pieces, rows, depth)
 
-    end = done + best_cut(rows[done..], depth - at.row)
+    end = done + cut
     pieces.push(Piece { at, rows: rows[done..end], is_continued: done > 0, continues: true })
     (at, done) = (Spot { page: at.page + 1, row: 0 }, end)
   }
 
   pieces.push(Piece { at, rows: rows[done..], is_continued: done > 0, continues: false })
   pieces
+}
+
+// How many rows come before the next turn, if they don't all go on this page.
+fn next_cut(rows: [Row], room: Int) -> Int? {
+  require room >= 1
+  claim if result is some(cut) {
+    1 <= cut <= room
+      and cut < rows.size
+      and has_no_mark(rows[..cut])
+      and is_good_cut(rows, cut, room)
+  } else {
+    rows.size <= room and has_no_mark(rows)
+  }
+
+  for at in 1..min(room + 1, rows.size) {
+    if is_turn_asked(rows[at - 1], rows[at]) { return at }
+  }
+
+  if rows.size > room { best_cut(rows, room) } else { none }
 }
 
 // How many rows to put on a page that can't hold them all.
@@ -244,10 +286,12 @@ fn best_cut(rows: [Row], room: Int) -> Int {
 }
 
 // It's worst to part a line from its wrap, then from its step, and then to leave a line alone.
+// A cut that a page mark asks for is clean, wherever it is.
 fn cost_of_cut(rows: [Row], at: Int) -> Int {
   require 1 <= at < rows.size
   claim result == harm_of_cut(rows, at)
 
+  if is_turn_asked(rows[at - 1], rows[at]) { return 0 }
   if not rows[at].opens_line { return 3 }
   if rows[at].kind == :step { return 2 }
   if is_one_line(rows[..at]) or is_one_line(rows[at..]) { 1 } else { 0 }

@@ -55,3 +55,50 @@ test "a gap deeper than the page makes no blank page" {
 test "a heading or a date doesn't make a stanza too long to keep whole" {
   expect pieces("# II\n{lines(10)}~ 1923") == "0:0+1 1:0+10 2:0+1"
 }
+
+const mark = "[new page]\n"
+
+test "a mark between stanzas makes one turn, and the blank rows beside it are dropped" {
+  between = each("\n{mark}", "{mark}\n", "\n\n{mark}\n{mark}{mark}\n")
+  expect pieces("{lines(2)}{between}{lines(3)}\n{lines(4)}") == "0:0+2 1:0+3 1:4+4"
+  expect pieces("{lines(10)}{between}{lines(3)}") == "0:0+10 1:0+3"
+}
+
+test "a mark with nothing but the title above it, or nothing below it, moves no row" {
+  expect pieces("{mark}{lines(4)}{mark}", title: "Title") == "0:0+1 0:2+4"
+  expect pieces("\n{mark}\n# I\n\n{mark}\n", title: "Title") == "0:0+1 0:4+1"
+  expect pieces("{mark}\n{lines(4)}") == "0:0+4"
+  expect pieces(mark) == ""
+}
+
+test "a mark splits a stanza only if that's longer than a page" {
+  expect pieces("{lines(4)}{mark}{lines(6)}") == "0:0+10"
+  expect pieces("{lines(4)}{mark}{lines(7)}") == "0:0+4… …1:0+7"
+  expect pieces("{lines(5)}\n{lines(2)}{mark}{lines(4)}") == "0:0+5 1:0+6"
+}
+
+test "a long stanza is cut at each mark, and as usual between them" {
+  expect pieces("{lines(1)}{mark}{lines(11)}{mark}{lines(1)}") == "0:0+1… …1:0+10… …2:0+1… …3:0+1"
+  expect pieces("{lines(3)}{mark}{lines(11)}") == "0:0+3… …1:0+9… …2:0+2"
+  expect pieces("{lines(10)}{mark}{lines(5)}") == "0:0+10… …1:0+5"
+}
+
+test "a mark may leave one line at the foot of a page, or part a line from its step" {
+  expect pieces("{lines(8)}\n{lines(1)}{mark}{lines(10)}") == "0:0+8 0:9+1… …1:0+10"
+  expect pieces("{lines(10)}{mark}> a step\n{lines(3)}") == "0:0+10… …1:0+4"
+}
+
+test "a heading above a mark doesn't go over the page with its stanza" {
+  expect pieces("{lines(5)}\n# II\n{mark}\n{lines(3)}") == "0:0+5 0:6+1 1:0+3"
+  expect pieces("{lines(9)}\n# II\n{mark}{lines(3)}") == "0:0+9 1:0+1 2:0+3"
+}
+
+test "a mark parts headings, epigraphs and verse with no continuation marks" {
+  expect pieces("# II\n{mark}~ for Ann\n{lines(2)}") == "0:0+1 1:0+1 1:1+2"
+  expect pieces("{lines(2)}{mark}~ 1923") == "0:0+2 1:0+1"
+}
+
+test "a mark beside a stage direction is inside its stanza" {
+  inside = each("{mark}~ aside\n", "~ aside\n{mark}")
+  expect pieces("{lines(2)}{inside}{lines(2)}") == "0:0+5"
+}

@@ -17,7 +17,8 @@ pub type Row {
 
 // The verse between blank rows, of which `gap` come before it, with any directions inside it. A
 // title, a section heading or an epigraph is no part of that, and is kept as a stanza of its own.
-pub data Stanza { gap: Size, rows: List<Row> } where rows.size > 0
+// It `opens_page` if a page mark before it asks for that.
+pub data Stanza { gap: Size, opens_page: Bool, rows: List<Row> } where rows.size > 0
 
 pub fn Stanza.is_heading(self) -> Bool {
   claim result == every row in @rows { row.kind is :title | :section | :note }
@@ -79,14 +80,15 @@ pub fn stanzas_of(rows: [Row]) -> List<Stanza> {
   // No stanza break is lost.
   claim every stanza in result { is_unbroken(stanza.rows) }
 
-  // None is added, and each keeps its depth.
+  // None is added, and each keeps its depth and its page mark.
   claim every i in 1..result.size { is_parted(result[i - 1], result[i]) }
 
   var stanzas = List<Stanza>(), done = 0
   while done < rows.size {
     end = stanza_end(rows, done)
     gap = if stanzas.last() is some(above) { gap_between(above.last_row(), rows[done]) } else { 0 }
-    stanzas.push(Stanza { gap, rows: rows[done..end] })
+    opens_page = stanzas.last() is some(above) and is_turn_asked(above.last_row(), rows[done])
+    stanzas.push(Stanza { gap, opens_page, rows: rows[done..end] })
     done = end
   }
 
@@ -99,7 +101,9 @@ pub spec fn is_unbroken(rows: [Row]) -> Bool {
 
 spec fn is_parted(above: Stanza, below: Stanza) -> Bool {
   (last, first) = (above.last_row(), below.rows[0])
-  is_break(last, first) and below.gap == gap_between(last, first)
+  is_break(last, first)
+    and below.gap == gap_between(last, first)
+    and below.opens_page == is_turn_asked(last, first)
 }
 
 fn Stanza.last_row(self) -> read Row { @rows[@rows.size - 1] }
@@ -121,7 +125,17 @@ fn is_break(above: Row, below: Row) -> Bool {
 
   claim if above.kind.is_in_stanza != below.kind.is_in_stanza { result }
 
-  gap_between(above, below) > 0 or above.kind.is_in_stanza != below.kind.is_in_stanza
+  if gap_between(above, below) > 0 or above.kind.is_in_stanza != below.kind.is_in_stanza {
+    return true
+  }
+
+  // Headings and epigraphs make no stanza, so a page mark may always part them.
+  not above.kind.is_in_stanza and is_turn_asked(above, below)
+}
+
+// A page mark was typed between these rows. One that has only the title above it asks for nothing.
+pub fn is_turn_asked(above: Row, below: Row) -> Bool {
+  above.kind != :title and below.page_marks > above.page_marks
 }
 
 fn gap_between(above: Row, below: Row) -> Size {
