@@ -57,7 +57,8 @@ fn show_page(folio: Int) {
 
 view PageNotes() {
   <ul class="notes">
-    for note in @notes key note.folio {
+    // A page may have several notes.
+    for at, note in @notes key at {
       <li>
         <button class="link" on.click={show_page(note.folio)}>"Page {note.folio}"</button>
         <span>{note.text}</span>

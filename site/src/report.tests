@@ -25,3 +25,12 @@ test "a book with plain breaks has no notes" {
   tab.click("Page notes 0")
   expect tab.is_visible("No stanza is split, and no poem needs a blank page before it.")
 }
+
+test "a page with several notes lists them all, even two that read alike" {
+  tab = open_poems(["a\n[new page]\n~ b\n[new page]\nc\n\n[new page]\nd"])
+  tab.click("Page notes 3")
+  inner = "A [new page] after line 1 of A makes no turn, since a stanza that fits on a page is "
+    + "never split."
+  expect tab.texts(css(".notes li > *"))
+    == ["Page 4", inner, "Page 4", inner, "Page 4", "This page of A was turned by hand."]
+}

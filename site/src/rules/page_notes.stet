@@ -2,6 +2,9 @@
 import ./book { Book }
 import ./entry { SetEntry }
 import ./paging { Piece }
+import ./poem { SetPoem }
+import ./stanzas { Row, is_turn_asked }
+import ./verse { page_mark }
 import ./wrapping { span }
 
 pub data PageNote { folio: Int, text: Text }
@@ -17,10 +20,10 @@ pub fn page_notes(book: Book) -> List<PageNote> {
       notes.push(PageNote { folio: first - 1, text: explain_blank(book, position) })
     }
 
-    match entry.form() {
-      :poem => notes.append(turns_in(entry, first, book))
-      :part => {}
-      :prose => notes.append(squeezes_in(entry, first))
+    match entry.body {
+      :poem(poem) => notes.append(turns_in(poem, entry.name(), first))
+      :part(_) => {}
+      :prose(_) => notes.append(squeezes_in(entry, first))
     }
   }
 
@@ -40,16 +43,47 @@ fn explain_blank(book: Book, position: Int) -> Text {
   }
 }
 
-fn turns_in(poem: SetEntry, first: Int, book: Book) -> List<PageNote> {
+// Explains a poem's turns, and its page marks that made none, in the order that they're read.
+fn turns_in(poem: SetPoem, name: Str, first: Int) -> List<PageNote> {
   var notes = List<PageNote>()
-  for folio in first..first + poem.page_count() - 1 {
-    above = book.pieces_on(folio).last() else panic("no page of a long poem is empty")
-    if explain_break(above, book.pieces_on(folio + 1)[0], poem.name()) is some(text) {
+  marks_at_top =
+    poem.lines.first_where(line => line.kind != :title)?.page_marks else poem.page_marks
+  if marks_at_top > 0 {
+    notes.push(PageNote { folio: first, text: explain_end_mark(name, "above") })
+  }
+
+  for at, piece in poem.pieces {
+    folio = first + piece.at.page
+    notes.extend(explain_inner_marks(piece, name).map(text => PageNote { folio, text }))
+    below = poem.pieces.get(at + 1) else continue
+    if below.at.page > piece.at.page and explain_break(piece, below, name) is some(text) {
       notes.push(PageNote { folio, text })
     }
   }
 
+  if poem.lines.last() is some(last) and last.kind != :title and poem.page_marks > last.page_marks {
+    folio = first + poem.page_count() - 1
+    notes.push(PageNote { folio, text: explain_end_mark(name, "below") })
+  }
+
   notes
+}
+
+fn explain_end_mark(name: Str, side: Str) -> Text {
+  "A {page_mark} in {name} makes no turn, since no line, heading or epigraph is {side} it."
+}
+
+// A piece has page marks inside it only if it's a whole stanza.
+fn explain_inner_marks(piece: Piece, name: Str) -> List<Text> {
+  var texts = List<Text>()
+  for at in 1..piece.rows.size {
+    (above, below) = (piece.rows[at - 1], piece.rows[at])
+    if not is_turn_asked(above, below) { continue }
+    mark = "A {page_mark} {place_between(above, below)} of {name}"
+    texts.push("{mark} makes no turn, since a stanza that fits on a page is never split.")
+  }
+
+  texts
 }
 
 fn squeezes_in(prose: SetEntry, first: Int) -> List<PageNote> {
@@ -84,14 +118,13 @@ fn explain_padding(book: Book) -> PageNote {
 // `above` ends a page, and `below` begins the next. A plain break between stanzas needs no note.
 fn explain_break(above: Piece, below: Piece, name: Str) -> Text? {
   (last, next) = (above.rows[above.rows.size - 1], below.rows[0])
+  if is_turn_asked(last, next) { return "This page of {name} was turned by hand." }
   if above.continues {
     if not last.kind.is_in_stanza {
       return "A heading or an epigraph of {name} is longer than a page, so it’s split."
     }
 
-    // A direction has the count of the lines above it, but is no part of the last of them.
-    place = if next.kind.is_verse and next.number == last.number { "inside" } else { "after" }
-    return "A stanza of {name} is longer than a page, so it’s split {place} line {last.number}."
+    return "A stanza of {name} is longer than a page, so it’s split {place_between(last, next)}."
   }
 
   if last.kind.is_in_stanza { return none }
@@ -104,4 +137,10 @@ fn explain_break(above: Piece, below: Piece, name: Str) -> Text? {
   }
 
   "A heading of {name} ends the page, {reason}."
+}
+
+fn place_between(above: Row, below: Row) -> Text {
+  // A direction has the count of the lines above it, but is no part of the last of them.
+  is_inside = below.kind.is_verse and below.number == above.number
+  "{if is_inside { "inside" } else { "after" }} line {above.number}"
 }

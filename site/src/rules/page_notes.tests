@@ -93,3 +93,46 @@ test "the blank front pages of a book with no contents need no note" {
   collection = Collection { ..made_up([(:prose, "", "a")]), dedication: each("", "for M") }
   expect page_notes(set_book(collection)).is_empty()
 }
+
+const mark = "[new page]\n"
+const by_hand = "This page of A was turned by hand."
+
+const none_above =
+  "A [new page] in A makes no turn, since no line, heading or epigraph is above it."
+
+const none_below =
+  "A [new page] in A makes no turn, since no line, heading or epigraph is below it."
+
+fn placed_notes(text: Str) -> List<Text> {
+  page_notes(set_book(collection_of([text]))).map(note => "{note.folio}: {note.text}")
+}
+
+test "a turn by hand has one note, in place of any other" {
+  (above, below) =
+    each(("a\n\n", "a"), ("a\n".repeat(8), "a\n".repeat(4)), ("# I\n", "a\n".repeat(10)))
+  expect placed_notes(above + each(mark, mark + mark) + below) == ["4: {by_hand}"]
+}
+
+test "a mark at either end has its note on that end's page" {
+  expect placed_notes("{mark}\n{mark}a\n\n{mark}b\n{mark}\n{mark}")
+    == ["4: {none_above}", "4: {by_hand}", "5: {none_below}"]
+}
+
+test "a mark under the title leaves the note on a title that ends its page" {
+  expect placed_notes(mark + "a\n".repeat(10)) == [
+    "4: {none_above}",
+    "4: A heading of A ends the page, so that the stanza under it stays whole.",
+  ]
+}
+
+test "a poem of only marks has one note, with a title or without" {
+  expect placed_notes("{mark}\n{mark}") == ["4: {none_above}"]
+  expect page_notes(set_book(made_up([(:poem, "", mark)]))).map(note => note.text)
+    == [none_above.replace("in A", "in Untitled")]
+}
+
+test "each mark inside a stanza that fits a page says where it is, and why it made no turn" {
+  why = "makes no turn, since a stanza that fits on a page is never split."
+  expect placed_notes("a\n".repeat(8) + "\nb\n{mark}{mark}c\n{mark}> d")
+    == ["5: A [new page] after line 9 of A {why}", "5: A [new page] inside line 10 of A {why}"]
+}

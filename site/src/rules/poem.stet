@@ -9,12 +9,14 @@ import ./page_rules {
 import ./paging { Piece, paginate }
 import ./setting { SetLine, set_lines }
 import ./stanzas { Row, all_rows, has_opening, is_in_typed_order, rows_of, stanzas_of }
-import ./verse { read_lines }
+import ./verse { is_page_mark, marks_among, read_lines }
 
 pub type SetPoem {
   pub readonly lines: List<SetLine>,
   pub readonly pieces: List<Piece>,
   pub readonly has_arrows: Bool,
+  // How many of the typed rows are page marks, including any below the last line.
+  pub readonly page_marks: Size,
 }
   claim is_in_page_order(@pieces) and is_in_typed_order(@pieces.flat_map(piece => piece.rows))
   claim every line in @lines {
@@ -26,6 +28,7 @@ pub fn set_poem(poem: Entry, design: Design) -> SetPoem {
   claim read_lines(poem.title, poem.text) returns _
   claim set_lines(read_lines(poem.title, poem.text), design) returns _
   claim result.lines == set_lines(read_lines(poem.title, poem.text), design)
+  claim result.page_marks == marks_among(poem.text.lines())
 
   // The pages have every row of those lines, and keep the rules on stanzas and their marks.
   claim result.pieces.flat_map(piece => piece.rows) == result.lines.flat_map(rows_of)
@@ -43,7 +46,8 @@ pub fn set_poem(poem: Entry, design: Design) -> SetPoem {
   pieces = pieces_of(all_rows(lines), design.depth())
   proof paged_is_in_order(pieces, design.depth())
   has_arrows = keeps_arrows(lines, design)
-  SetPoem { lines, pieces, has_arrows }
+  page_marks = poem.text.lines().count(row => is_page_mark(row))
+  SetPoem { lines, pieces, has_arrows, page_marks }
 }
 
 fn pieces_of(rows: [Row], depth: Int) -> List<Piece> {
