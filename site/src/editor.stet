@@ -4,7 +4,7 @@ import icons { Icon }
 import extra/code_view
 import ./desk
 import ./rules/collection { Entry, Form, Place }
-import ./rules/verse { is_counted, title_source, with_plain_breaks }
+import ./rules/verse { is_counted, page_mark, title_source, with_plain_breaks }
 
 pub view Editor() {
   entry = desk.collection.entries.get(desk.position)
@@ -139,6 +139,7 @@ const verse_marks: List<(Text, Text)> = [
   ("*words*", "italics"),
   ("# words", "section"),
   ("~ words", "epigraph"),
+  (page_mark, "page turn"),
 ]
 
 fn marks_in(form: Form) -> List<(Text, Text)> {

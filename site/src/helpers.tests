@@ -33,3 +33,33 @@ pub fn open_pages(tab: BrowserTab) -> Text { tab.texts(css(".page-turner output"
 
 // Each poem's name and then its page, as the list beside the editor has them.
 pub fn contents(tab: BrowserTab) -> Text { tab.texts(css(".entry span")).join(" ") }
+
+pub fn printed_on(folio: Int, selector: Str) -> Text {
+  css(".printed [aria-label='Page {folio}'] {selector}")
+}
+
+// All the text on each sheet that's printed. The first is empty, so that an index is a folio.
+pub fn sheets(tab: BrowserTab) -> List<Text> {
+  tab.set_printing(true)
+  var texts: List<Text> = [""]
+  for folio in 1..=tab.count(css(".printed")) {
+    texts.push(tab.texts(printed_on(folio, "text")).join(" "))
+  }
+
+  tab.set_printing(false)
+  texts
+}
+
+pub fn notes(tab: BrowserTab) -> List<Text> {
+  tab.click(css(".topics [role=tab]:last-of-type"))
+  tab.texts(css(".notes li > *")).chunks(2).map(note => note.join(": "))
+}
+
+pub fn open_file(body: [u8]) -> BrowserTab {
+  tab = open_tab("/", browser: "other")
+  tab.add_file("book.json", "application/json", body)
+  tab.click("File")
+  tab.type(css("input[accept='.json']"), "book.json")
+  tab.click("Replace")
+  tab
+}

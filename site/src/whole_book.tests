@@ -1,6 +1,6 @@
 // Whole books in the usual design, which has 30 rows to a page and 28 to a page of contents.
 import test_tabs { BrowserTab, css, open_tab }
-import ./helpers { open_collection }
+import ./helpers { notes, open_collection, open_file, printed_on, sheets }
 import ./rules/collection { Form }
 import ./rules/design { Design }
 import ./rules/typewriter { made_up, stanzas_sized }
@@ -26,29 +26,8 @@ fn open_tides() -> BrowserTab {
   ])
 }
 
-fn printed_on(folio: Int, selector: Str) -> Text {
-  css(".printed [aria-label='Page {folio}'] {selector}")
-}
-
-// All the text on each sheet that's printed. The first is empty, so that an index is a folio.
-fn sheets(tab: BrowserTab) -> List<Text> {
-  tab.set_printing(true)
-  var texts: List<Text> = [""]
-  for folio in 1..=tab.count(css(".printed")) {
-    texts.push(tab.texts(printed_on(folio, "text")).join(" "))
-  }
-
-  tab.set_printing(false)
-  texts
-}
-
 fn blanks(pages: [Text]) -> List<Int> {
   List.filled_by(pages.size, folio => folio).filter(folio => folio > 0 and pages[folio].is_empty())
-}
-
-fn notes(tab: BrowserTab) -> List<Text> {
-  tab.click(css(".topics [role=tab]:last-of-type"))
-  tab.texts(css(".notes li > *")).chunks(2).map(note => note.join(": "))
 }
 
 fn entry(name: Str) -> Text { css(".entry .name", text: name) }
@@ -90,15 +69,6 @@ test "a notice moves nothing, a dedication takes a leaf, and both are kept and s
   tab.click("File")
   tab.click("Save a copy of the book")
   expect sheets(open_file(tab.downloads()[0].body)) == pages
-}
-
-fn open_file(body: [u8]) -> BrowserTab {
-  tab = open_tab("/", browser: "other")
-  tab.add_file("book.json", "application/json", body)
-  tab.click("File")
-  tab.type(css("input[accept='.json']"), "book.json")
-  tab.click("Replace")
-  tab
 }
 
 test "one note says what a multiple added, and what must go to reach the one below" {
