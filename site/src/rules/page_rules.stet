@@ -44,7 +44,9 @@ pub spec fn are_neighbors(above: Piece, below: Piece, depth: Int) -> Bool {
 
   row = above.at.row + above.rows.size + blank_rows(last, first)
   is_by_hand = has_mark_between(last, first)
-  if below.at.page == above.at.page { return not is_split and not is_by_hand and below.at.row == row }
+  if below.at.page == above.at.page {
+    return not is_split and not is_by_hand and below.at.row == row
+  }
 
   is_whole_verse = first.kind.is_in_stanza and not is_split and not below.continues
   below.at.page == above.at.page + 1
@@ -84,5 +86,13 @@ spec fn blank_rows(above: Row, below: Row) -> Int {
 pub spec fn is_in_page_order(pieces: [Piece]) -> Bool {
   every later in 0..pieces.size {
     every earlier in 0..later { pieces[earlier].at.page <= pieces[later].at.page }
+  }
+}
+
+// Each page from the first to the last has a row on it.
+pub spec fn has_no_empty_page(pieces: [Piece]) -> Bool {
+  last = pieces.last() else return true
+  every page in 0..=last.at.page {
+    any piece in pieces { piece.at.page == page and piece.rows.size > 0 }
   }
 }

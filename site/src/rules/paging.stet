@@ -243,6 +243,16 @@ fn cut_up(stanza: Stanza, start: Spot, depth: Int) -> List<Piece> {
   // A stanza that fits a page is never split, even at a page mark.
   while rows.size > depth and next_cut(rows[done..], depth - at.row) is some(cut) {
     invariant done == pieces.sum(piece => piece.rows.size) and is_well_cut(pieces, rows, depth)
+    invariant every piece in pieces { has_no_mark(piece.rows) }
+    invariant fill_pages(pieces, depth) and at.row < depth
+    invariant if pieces.is_empty() {
+      at == start
+    } else {
+      at.page == start.page + pieces.size
+        and at.row == 0
+        and pieces[0].at == start
+        and rows.size > depth
+    }
 
     end = done + cut
     pieces.push(Piece { at, rows: rows[done..end], is_continued: done > 0, continues: true })

@@ -3,8 +3,8 @@ import ./arrows { are_wraps_distinct, keeps_arrows }
 import ./collection { Entry }
 import ./design { Design }
 import ./page_rules {
-  are_neighbors, is_in_page_order, is_paged, opens_in_order, paged_is_in_order, paged_on,
-  stanza_is_laid,
+  are_neighbors, has_no_empty_page, is_in_page_order, is_paged, opens_in_order, paged_is_in_order,
+  paged_on, paged_skips_no_page, stanza_is_laid,
 }
 import ./paging { Piece, paginate }
 import ./setting { SetLine, set_lines }
@@ -34,6 +34,9 @@ pub fn set_poem(poem: Entry, design: Design) -> SetPoem {
   claim result.pieces.flat_map(piece => piece.rows) == result.lines.flat_map(rows_of)
   claim is_paged(result.pieces, design.depth())
 
+  // However many page marks it has, and wherever they are, a reader meets no empty page in it.
+  claim has_no_empty_page(result.pieces)
+
   // The pages are `paginate`'s, so its rules for headings and for where to cut hold here too.
   spec stanzas = stanzas_of(result.lines.flat_map(rows_of))
   claim result.pieces == paginate(stanzas, design.depth()).flat_map(placed => placed.pieces)
@@ -45,6 +48,7 @@ pub fn set_poem(poem: Entry, design: Design) -> SetPoem {
   lines = set_lines(read_lines(poem.title, poem.text), design)
   pieces = pieces_of(all_rows(lines), design.depth())
   proof paged_is_in_order(pieces, design.depth())
+  proof paged_skips_no_page(pieces, design.depth())
   has_arrows = keeps_arrows(lines, design)
   page_marks = poem.text.lines().count(row => is_page_mark(row))
   SetPoem { lines, pieces, has_arrows, page_marks }

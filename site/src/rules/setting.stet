@@ -19,7 +19,7 @@ pub type SetLine {
   // Where it would end on a page so wide that nothing wrapped.
   pub readonly reach: Length,
   pub readonly segments: List<Segment>,
-} where segments.size > 0
+} where segments.size > 0 and page_marks <= source
   claim every i, segment in @segments { segment.is_wrap == (i > 0) }
 
 pub fn SetLine.words(self) -> List<Word> {

@@ -11,7 +11,7 @@ pub type Row {
   pub readonly number: Int,
   pub readonly opens_line: Bool,
   pub readonly segment: Segment,
-}
+} where page_marks <= source
   // The poet's break is never marked as the page's, nor the page's as the poet's.
   claim @segment.is_wrap != @opens_line
 

@@ -25,7 +25,7 @@ pub data Line {
   // This counts spaces, each of which is set as half an em.
   indent: Size = 0,
   words: List<Word>,
-}
+} where page_marks <= source
 
 pub const title_source = 0
 pub const page_mark = "[new page]"
@@ -106,6 +106,15 @@ pub fn read_lines(title: Str, text: Str) -> List<Line> {
   }
 
   for index, row in text.lines() {
+    invariant page_marks == marks_among(rows[..index]) and page_marks <= index
+    invariant every line in lines {
+      line.page_marks == marks_among(rows[..max(0, line.source - 1)])
+    }
+
+    invariant every i, line in lines {
+      is_as_typed(line, title, rows, i > 0 and lines[i - 1].kind.is_verse)
+    }
+
     if is_page_mark(row) {
       page_marks += 1
     } else if shows_anything(row) {
@@ -135,8 +144,24 @@ spec fn spells_page_mark(row: [Int]) -> Bool {
 pub fn is_page_mark(row: Str) -> Bool {
   claim result == spells_page_mark(utf8_chars(row))
 
-  after = split_indent(row).1.strip_prefix(page_mark) else return false
+  text = split_indent(row).1
+  proof starts_as_its_chars_do(text, page_mark)
+  after = text.strip_prefix(page_mark) else return false
   split_indent(after).1.is_empty()
+}
+
+proof fn starts_as_its_chars_do(text: [u8], start: [u8]) {
+  require is_utf8(text) and every byte in start { byte < 128 }
+
+  spec (codes, wanted) = (utf8_chars(text), utf8_chars(start))
+  claim if wanted.size <= codes.size and codes[..wanted.size] == wanted {
+    start.size <= text.size and text[..start.size] == start
+  }
+
+  if start.size > 0 and text.size > 0 and text[0] < 128 {
+    utf8_rest(text)
+    starts_as_its_chars_do(text[1..], start[1..])
+  }
 }
 
 fn with_directions(take typed: List<Line>) -> List<Line> {
@@ -268,7 +293,7 @@ spec fn kind_marked(rest: [Int]) -> Kind {
 }
 
 fn read_line(row: Str, source: Size, page_marks: Size, follows_verse: Bool) -> Line {
-  proved require not row.is_blank()
+  proved require not row.is_blank() and page_marks <= source
   claim result.source == source and result.page_marks == page_marks and result.words.size > 0
   claim is_line_of(result, utf8_chars(row), follows_verse)
 
