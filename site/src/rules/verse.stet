@@ -159,7 +159,6 @@ proof fn starts_as_its_chars_do(text: [u8], start: [u8]) {
   }
 
   if start.size > 0 and text.size > 0 and text[0] < 128 {
-    utf8_rest(text)
     starts_as_its_chars_do(text[1..], start[1..])
   }
 }

@@ -9,17 +9,6 @@ pub proof fn paged_is_in_order(pieces: [Piece], depth: Int) {
 pub proof fn paged_skips_no_page(pieces: [Piece], depth: Int) {
   require is_paged(pieces, depth)
   claim has_no_empty_page(pieces)
-
-  if pieces.size > 0 { no_page_is_skipped(pieces) }
-}
-
-proof fn no_page_is_skipped(pieces: [Piece]) {
-  require pieces.size > 0 and pieces[0].at.page == 0
-  require every piece in pieces { piece.rows.size > 0 }
-  require every i in 1..pieces.size { pieces[i].at.page <= pieces[i - 1].at.page + 1 }
-  claim has_no_empty_page(pieces)
-
-  if pieces.size > 1 { no_page_is_skipped(pieces[..pieces.size - 1]) }
 }
 
 pub proof fn stanza_is_laid(pieces: [Piece], stanza: Stanza, depth: Int) {
