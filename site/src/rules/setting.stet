@@ -106,6 +106,8 @@ pub fn set_lines(lines: [Line], design: Design) -> List<SetLine> {
   indents = poets_indents(lines, design)
   var set = List<SetLine>()
   for at, line in lines {
+    invariant set.size == at and every i in 0..at { set[i].number == numbers[i] }
+
     from = origin(line, set, design)
     hang = hanging_indent(from.start, indents, design, proof_only(lines))
     set.push(set_line(line, numbers[at], from, hang, design))
