@@ -73,3 +73,65 @@ I saw each of these. They look deliberate, or README.md names them, but they cou
   Arabic is drawn too wide. A long Thai line with no spaces is squeezed, and flagged.
 - **The contents pass the bottom margin on a page of one row,** as at a height of 90 mm, with 35 mm
   margins and 18 pt type at 200%. They stay on the paper.
+
+## 2027-01-08, at 4c255b5
+
+A second look at the same code, in Chromium, where the review above didn't go. I found four more
+bugs. None loses saved work. The five above are still open.
+
+### What I tried, and found sound
+
+- 120 generated books with prose, parts and front pages, each in its own design, 4,003 pages in all.
+  A separate reader checked the printed sheets for every word in order, margins, page numbers, the
+  contents, the side of each part and the multiple.
+- Tab, Shift+Tab and Enter around indents, an input method, odd numbers in Design, dragging an entry,
+  sorting Forced wraps, two cures in a row, and clicks in the preview on verse, prose and parts.
+- Going Back to the page, and waking a frozen tab, after another tab's edit. Another tab's save while
+  this one has changes that it couldn't keep. A PDF in dark mode, with a toast and a menu open.
+- Text files that are empty, in UTF-16 or Latin-1, begin with a byte order mark, or are added twice.
+  Adding 300 files at once worked, in 38 seconds.
+
+### Bugs, worst first
+
+Each begins with the default design and one empty poem. A long poem's lines are
+`and the long light goes over the water 1`, and so on.
+
+**1. One page break in a long pasted poem freezes the page.**
+- Input: paste 3,000 lines that have one form feed, before line 31, as text taken from a PDF may.
+- Right: about a second. The same paste takes that without the form feed, and so does the same text
+  with it, when it's added as a file.
+- Seen: the page is frozen for 98 seconds, though the text then comes out right. 1,000 lines take
+  14 seconds, against 0.4. They take 12 if their breaks are a word processor's (U+000B).
+
+**2. Indenting a long poem freezes the page.**
+- Input: in a poem of 3,000 lines, press Ctrl+A and then Tab.
+- Right: about a second, as it takes to paste the whole poem.
+- Seen: the page is frozen for 98 seconds. 1,000 lines take 13.
+
+**3. A page break at either end of a paste is lost, and two lines become one.**
+- Input: paste `the last line`. Then paste a form feed followed by `the next line`, as when a poem is
+  copied a page at a time. It's the same if the form feed ends the first paste.
+- Right: two lines, as when it's all pasted at once. README.md says that a page break in pasted text
+  parts two lines, and the brief says that words and line breaks are never altered.
+- Seen: one line, `the last linethe next line`, with no warning.
+
+**4. A book's title with a wide word is squeezed, and not set smaller.**
+- Input: choose A format, and give the book the title `CORRESPONDENCES`.
+- Right: smaller type. README.md says "The title page is set in smaller type if it wouldn't fit", and
+  doesn't list it among the pages where a word is squeezed with no note.
+- Seen: it stays at 24.2 pt, with its letters narrowed to 91%. Neither list says so. In B format,
+  `Mother-of-Pearl-and-Other-Poems` is narrowed to 80%.
+
+### For the owner to decide
+
+- **A look at Design ends Ctrl+Z.** Select a whole poem, type `x` by mistake, choose Design and then
+  Poems. Ctrl+Z does nothing, and the kept book has only `x`. Narrowing the window to 900 pixels does
+  the same. Nothing else brings the poem back but a saved copy.
+- **Thin spaces stretch their row's letters.** They get a guessed width, as README.md allows, but
+  they're ordinary in French and around dashes. `« Oui ? »` with narrow no-break spaces (U+202F) is
+  drawn 43% too wide, and `I — I` with hair spaces 60%, with no flag.
+- **After a badge, a click puts the caret in the wrong place.** README.md says only that it's drawn too
+  far left. In a row with a soft hyphen, a zero-width space or a direction mark, a click before the
+  last word put the caret after it, so a correction would land there.
+- **The PDF's text isn't black.** It's the preview's brown-black, RGB 30, 26, 22, and line numbers are
+  a warm gray. A printer who wants one black ink may have to convert it.
