@@ -1,4 +1,5 @@
 // Undo and redo in an entry's text.
+import random
 import test_tabs { BrowserTab, css, role }
 import ./helpers { open_collection, open_poems, rows_on }
 import ./rules/collection { Form, read_collection }
@@ -66,5 +67,66 @@ test "each poem has its own undo, and a new book has none" {
   for key in ["ctrl+z", "ctrl+shift+z"] {
     tab.press_in(field, key)
     expect tab.value(field) == "" and kept(tab) == [""]
+  }
+}
+
+type Deed = paste | type_over | backspace | undo | redo | open_next | visit_design | resize
+
+// Every text that an entry has had and could have again, and which of them it has now.
+data Versions { texts: List<Text>, now: Int = 0 }
+
+fn Versions.add(edit self, text: Str) {
+  if text == @texts[@now] { return }
+  @texts.truncate(@now + 1)
+  @texts.push(text)
+  @now += 1
+}
+
+// Opening a tab takes seconds, so the deeds are drawn as one long run and not as many short ones.
+test "whatever is done in between, undo and redo go through the open entry's own texts" {
+  set_time_limit(180s)
+  tab = open_collection(made_up([(:poem, "0", "a"), (:prose, "1", "é b"), (:part, "2", "c")]))
+  var model = ["a", "é b", "c"].map(text => Versions { texts: [text] })
+  var rng = random.new(1), open = 0, is_narrow = false
+  for turn in 0..150 {
+    edit own = model[open]
+    match Deed.all[rng.below(Deed.all.size)] {
+      :paste => {
+        tab.press_in(field, "ctrl+end")
+        tab.paste(field, "\n  夜 {turn}")
+        own.add("{own.texts[own.now]}\n  夜 {turn}")
+      }
+      :type_over => {
+        tab.press_in(field, "ctrl+a")
+        tab.press("{turn % 10}")
+        own.add("{turn % 10}")
+      }
+      :backspace => {
+        tab.press_in(field, "ctrl+end")
+        tab.press("backspace")
+        text = copy own.texts[own.now]
+        own.add(text.first_chars(max(0, text.char_count() - 1)))
+      }
+      :undo => for _ in 0..=rng.below(3) {
+        tab.press_in(field, "ctrl+z")
+        own.now = max(0, own.now - 1)
+      }
+      :redo => {
+        tab.press_in(field, ["ctrl+shift+z", "ctrl+y"][turn % 2])
+        own.now = min(own.texts.size - 1, own.now + 1)
+      }
+      :open_next => {
+        open = (open + 1) % 3
+        open_entry(tab, "{open}")
+      }
+      :visit_design => visit_design(tab)
+      :resize => {
+        is_narrow = not is_narrow
+        tab.resize(if is_narrow { 900 } else { 1440 }, 900)
+      }
+    }
+
+    texts = model.map(it => it.texts[it.now])
+    expect (turn, kept(tab), tab.value(field)) == (turn, texts, texts[open])
   }
 }
