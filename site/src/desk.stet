@@ -1,6 +1,7 @@
 // The page's state: the saved collection, the book that's set from it, and the editor's place.
 import storage
 import extra/sortable
+import extra/undo
 import ./rules/book { set_book }
 import ./rules/collection { Collection, Form, Place, read_collection }
 import ./rules/design { Design }
@@ -14,13 +15,21 @@ pub const key = "collection"
 // This counts the changes that weren't typed in the editor, which then has to start afresh.
 pub var revision = 0
 
+// The earlier and later texts of each entry, by its id. The browser's own would go with the field.
+var histories = Map<Int, undo.History<Text>>()
+
+fn start_afresh() {
+  @revision += 1
+  @histories = Map()
+}
+
 live saved = storage.slot(
   key,
   sample_collection,
   from_text: read_collection,
   area: :unsent,
   shows_notice: false,
-  on.outside_change: @revision += 1,
+  on.outside_change: start_afresh(),
 )
 
 pub live collection = @saved.value
@@ -59,8 +68,35 @@ pub fn retitle_entry(id: Int, title: Str) {
   @saved.change(it => if it.position(id) is some(at) { it.entries[at].title = title })
 }
 
-pub fn rewrite_entry(id: Int, text: Str) {
-  @saved.change(it => if it.position(id) is some(at) { it.entries[at].text = text })
+// If it `runs_on` from the last change, the two are undone as one.
+pub fn rewrite_entry(id: Int, text: Str, runs_on: Bool) {
+  before = swap_text(id, text) else return
+  if not runs_on { @histories.get_or_insert(id, undo.History<Text>.new()).record(before) }
+}
+
+pub type Direction = undo | redo
+
+pub fn retrace(id: Int, direction: Direction) {
+  // A tab that was asleep may not have heard of another's change, which this mustn't erase.
+  @saved.read_again()
+  var text = copy (text_of(id) else return)
+  edit history = @histories.get(id) else return
+  has_step = match direction {
+    :undo => history.undo(edit text)
+    :redo => history.redo(edit text)
+  }
+
+  if has_step { _ = swap_text(id, text) }
+}
+
+pub fn text_of(id: Int) -> Text? { @collection.entries.first_where(it => it.id == id)?.text }
+
+// Gives the text that the entry had.
+fn swap_text(id: Int, text: Str) -> Text? {
+  @saved.change(it => {
+    at = it.position(id) else return none
+    replace(edit it.entries[at].text, text)
+  })
 }
 
 // Adds an entry and opens it.
@@ -73,6 +109,9 @@ pub fn insert_entry(at: Size, form: Form, title: Str, text: Str) {
 pub fn remove_entry(id: Int) {
   at = @collection.position(id) else return
   @saved.change(it => it.remove(id))
+
+  // A new entry may be given the same id.
+  _ = @histories.swap_remove(id)
   neighbor = @collection.entries.get(min(at, @collection.entries.size - 1)) else return
   move_to(Place { entry: neighbor.id, source: title_source })
 }
@@ -125,7 +164,7 @@ pub fn keep_afresh() {
 
 pub fn replace_collection(replacement: Collection) {
   @saved.set(replacement)
-  @revision += 1
+  start_afresh()
   (@place, @word, @turned_to) = (none, 0, none)
   workspace.show(:poems)
 }

@@ -2,7 +2,8 @@
 import browser
 import icons { Icon }
 import extra/code_view
-import ./desk
+import widgets/shortcuts
+import ./desk { Direction }
 import ./rules/collection { Entry, Form, Place }
 import ./rules/verse { is_counted, page_mark, title_source, with_plain_breaks }
 
@@ -22,10 +23,52 @@ pub view Editor() {
 view EntryFields(entry: Entry) {
   var text = entry.text
 
-  fn save() {
+  // Characters that are typed one after another are undone together. These say whether the coming
+  // edit is one of those, and where the last left the caret.
+  var is_typing = false
+  var typed_to: (Int, Int)? = none
+
+  fn expect_edit(input: TextEvent) {
+    @is_typing = input.input_type is "insertText" | "insertCompositionText"
+    if input.selection != @typed_to { @typed_to = none }
+  }
+
+  fn hear_edit(input: TextEvent) {
+    // The browser's menus use its own history, whose text is set aside for the entry's.
+    match input.input_type {
+      "historyUndo" => retrace(:undo)
+      "historyRedo" => retrace(:redo)
+      else => save(input)
+    }
+
+    @is_typing = false
+  }
+
+  fn save(input: TextEvent) {
     @text = with_plain_breaks(@text)
-    desk.rewrite_entry(entry.id, @text)
+
+    // One edit of many rows is reported once for each.
+    if desk.text_of(entry.id) == @text { return }
+    desk.rewrite_entry(entry.id, @text, runs_on: @is_typing and @typed_to is not none)
+    @typed_to = if @is_typing { input.selection } else { none }
     follow_caret()
+  }
+
+  fn hear_key(press: KeyEvent) {
+    match shortcuts.keys_of(press) else "" {
+      "mod+z" => retrace(:undo)
+      "mod+shift+z" | "mod+y" => retrace(:redo)
+      else => return
+    }
+
+    press.prevent_default()
+  }
+
+  fn retrace(direction: Direction) {
+    before = desk.text_of(entry.id) else return
+    desk.retrace(entry.id, direction)
+    (@text, @typed_to) = (desk.text_of(entry.id) else return, none)
+    if @text != before { show_caret(entry, through_change(before, @text)) }
   }
 
   fn follow_caret() {
@@ -53,6 +96,8 @@ view EntryFields(entry: Entry) {
   <div
     class={if entry.form == :poem { "manuscript" } else { "running-text" }}
     on.mount={document.on_selectionchange(_ => hear_selection())}
+    on.keydown={hear_key(event)}
+    on.beforeinput={expect_edit(event)}
   >
     if entry.form == :poem {
       <Gutter/>
@@ -64,7 +109,7 @@ view EntryFields(entry: Entry) {
         autocapitalize="off"
         line_numbers={false}
         value={edit @text}
-        on.input={save()}
+        on.input={hear_edit(event)}
         on.paste={paste_plainly(event)}
       />
     } else {
@@ -81,7 +126,7 @@ view EntryFields(entry: Entry) {
         }
         autocapitalize="off"
         value={edit @text}
-        on.input={save()}
+        on.input={hear_edit(event)}
         on.paste={paste_plainly(event)}
       ></textarea>
     }
@@ -106,10 +151,28 @@ pub fn paste_plainly(paste: TextEvent) {
   if document.exec_command(:insert_text, plain) { paste.prevent_default() }
 }
 
+// The start of `after`, up to the end of what differs from `before`.
+fn through_change(before: Str, after: Str) -> Text {
+  same = before.common_prefix(after).size
+  after.first_bytes(max(same, after.size - before[same..].common_suffix(after).size))
+}
+
+fn show_caret(entry: Entry, before: Str) {
+  Window.place_caret("text-field", before)
+
+  // A poem's blank rows have nothing to scroll to.
+  Window.scroll_into_view("row-{before.trim_end().count("\n") + 1}")
+  (place, word) = place_after(before, entry)
+  desk.move_to(place, words_before: word)
+}
+
 // Gives none unless the text has the focus.
 fn caret_in(entry: Entry) -> (Place, Int)? {
   field = try document.active_element?.as<HTMLTextAreaElement>()
-  before = String.slice(field.value, 0, field.selection_start)
+  place_after(String.slice(field.value, 0, field.selection_start), entry)
+}
+
+fn place_after(before: Str, entry: Entry) -> (Place, Int) {
   (Place { entry: entry.id, source: before.count("\n") + 1 }, entry.words_before(before))
 }
 

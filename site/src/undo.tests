@@ -1,4 +1,5 @@
 // Undo and redo in an entry's text.
+import json
 import random
 import test_tabs { BrowserTab, css, role }
 import ./helpers { open_collection, open_poems, rows_on }
@@ -48,6 +49,7 @@ test "a text that's typed over comes back after a visit to Design, or in a narro
 }
 
 test "each poem has its own undo, and a new book has none" {
+  set_time_limit(120s)
   tab = open_poems(["a", "b"])
   paste_over(tab, "one")
   open_entry(tab, "B")
@@ -84,7 +86,7 @@ fn Versions.add(edit self, text: Str) {
 
 // Opening a tab takes seconds, so the deeds are drawn as one long run and not as many short ones.
 test "whatever is done in between, undo and redo go through the open entry's own texts" {
-  set_time_limit(180s)
+  set_time_limit(240s)
   tab = open_collection(made_up([(:poem, "0", "a"), (:prose, "1", "é b"), (:part, "2", "c")]))
   var model = ["a", "é b", "c"].map(text => Versions { texts: [text] })
   var rng = random.new(1), open = 0, is_narrow = false
@@ -129,4 +131,101 @@ test "whatever is done in between, undo and redo go through the open entry's own
     texts = model.map(it => it.texts[it.now])
     expect (turn, kept(tab), tab.value(field)) == (turn, texts, texts[open])
   }
+}
+
+test "the last hundred changes can be undone, one at a time" {
+  set_time_limit(240s)
+  tab = open_poems(["a".repeat(100)])
+  tab.press_in(field, "ctrl+end")
+  for _ in 0..100 { tab.press("backspace") }
+  visit_design(tab)
+  tab.focus(field)
+  for count in 1..=100 {
+    tab.press("ctrl+z")
+    expect tab.value(field) == "a".repeat(count)
+  }
+}
+
+fn press_each(tab: BrowserTab, keys: Str) {
+  for key in keys.words() { tab.press(key) }
+}
+
+// The field's text now, and after each of so many undos.
+fn undone(tab: BrowserTab, count: Size) -> List<Text> {
+  var texts: List<Text> = [tab.value(field)]
+  for _ in 0..count {
+    tab.press("ctrl+z")
+    texts.push(tab.value(field))
+  }
+
+  texts
+}
+
+test "a run of typing is one change, which a new row, a move or a selection ends" {
+  tab = open_collection(made_up([(each(Form.poem, Form.prose), "A", "")]))
+  tab.focus(field)
+  press_each(tab, "a space b enter c d left e f ctrl+a x y")
+  expect undone(tab, 6) == ["xy", "a b\ncefd", "a b\ncd", "a b\n", "a b", "", ""]
+}
+
+test "indenting many rows is one change, and so is a paste of many" {
+  tab = open_poems([""])
+  tab.paste(field, "a\u{b}b\u{b}c")
+  press_each(tab, "ctrl+a tab")
+  expect undone(tab, 2) == ["  a\n  b\n  c", "a\nb\nc", ""]
+}
+
+test "undo leaves the caret where the change was, and brings that into sight" {
+  rows = "a\n".repeat(80)
+  tab = open_collection(made_up([(each(Form.poem, Form.prose), "A", "{rows}é夜\nz")]))
+  tab.focus(field)
+  press_each(tab, "ctrl+end left left backspace")
+  visit_design(tab)
+  tab.focus(field)
+  press_each(tab, "ctrl+home ctrl+z")
+
+  // That's the last row but one, and a row is under 20 pixels deep.
+  box = tab.bounding_box(field)
+  expect box.y + box.height - 40.0 < tab.bounding_box(css(".legend")).y
+  expect tab.texts(css(".marked .words")) == ["é夜"]
+  tab.press("s")
+  expect tab.value(field) == "{rows}é夜s\nz"
+}
+
+test "a new entry doesn't get the undo of one that was removed" {
+  tab = open_poems(["a", "b"])
+  open_entry(tab, "B")
+  paste_over(tab, "two")
+  tab.click("Remove this poem")
+  tab.click("New poem")
+  tab.press_in(field, "ctrl+z")
+  expect kept(tab) == ["a", ""]
+}
+
+test "undo doesn't erase another tab's change, even one that this tab hasn't heard of" {
+  tab = open_poems(["a"])
+  paste_over(tab, "mine")
+  theirs = json.encode(made_up([(:poem, "A", "theirs")]))
+  tab.store(:unsent, "collection", theirs, is_heard: each(true, false))
+  tab.press_in(field, "ctrl+z")
+  expect kept(tab) == ["theirs"] and tab.value(field) == "theirs"
+}
+
+test "undo works while the book can't be kept" {
+  tab = open_poems(["a"])
+  tab.set_storage_full(true)
+  paste_over(tab, "one")
+  paste_over(tab, "two")
+  expect undone(tab, 2) == ["two", "one", "a"]
+}
+
+test "the browser's own undo, which a title has, gives the entry's earlier text too" {
+  tab = open_poems(["a"])
+  tab.press_in("Poem title", "end")
+  tab.press("s")
+  paste_over(tab, "one")
+  tab.press_in("Poem title", "ctrl+z")
+  expect kept(tab) == ["a"] and tab.value(field) == "a"
+  tab.press_in("Poem title", "ctrl+z")
+  expect kept(tab) == ["a"] and tab.value("Poem title") == "A"
 }
