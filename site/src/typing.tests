@@ -41,3 +41,32 @@ test "Enter between two brackets makes two rows" {
   tab.press("enter")
   expect tab.value(field) == "moon [\n]"
 }
+
+test "whatever a row begins or ends with, the keys add nothing to it but its own indent" {
+  set_time_limit(120s)
+  tab = open_in_b_format("  a")
+  tab.press_in(field, "ctrl+end")
+  var typed = "  a"
+  for char in "!\"#$%&'()*+,-./:;<=>?@[\\]^_`\{|}~a1".chars {
+    key_in(tab, "\n{char}")
+    typed.add("\n  {char}")
+    expect tab.value(field) == typed
+  }
+}
+
+test "wherever a row is parted, the new row gets just the indent that's before the caret" {
+  set_time_limit(120s)
+  (indent, words) = (each("", " \t", "\u{a0}\u{2003}"), "[é]: (")
+  row = indent + words
+  tab = open_in_b_format("    above\n{row}\n      below")
+  for at in 0..=row.char_count() {
+    tab.press_in(field, "ctrl+home")
+    tab.press("down")
+    for _ in 0..at { tab.press("right") }
+    tab.press(["enter", "shift+enter"][at % 2])
+    left = row.first_chars(at)
+    parted = "{left}\n{indent.first_chars(at)}{row[left.size..]}"
+    expect tab.value(field) == "    above\n{parted}\n      below"
+    tab.press("ctrl+z")
+  }
+}
