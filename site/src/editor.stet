@@ -5,6 +5,7 @@ import extra/code_view
 import widgets/shortcuts
 import ./desk { Direction }
 import ./rules/collection { Entry, Form, Place }
+import ./rules/typing { Around, new_row }
 import ./rules/verse { is_counted, page_mark, title_source, with_plain_breaks }
 
 pub view Editor() {
@@ -109,6 +110,7 @@ view EntryFields(entry: Entry) {
         autocapitalize="off"
         line_numbers={false}
         value={edit @text}
+        on.keydown={open_row(event)}
         on.input={hear_edit(event)}
         on.paste={paste_plainly(event)}
       />
@@ -142,6 +144,13 @@ view RowEnds(text: Str) {
   </div>
 }
 
+// The code field's own Enter would indent after a bracket.
+fn open_row(press: KeyEvent) {
+  if (shortcuts.keys_of(press) else "") is not "enter" | "shift+enter" { return }
+  around = around_selection() else return
+  if document.exec_command(:insert_text, new_row(around)) { press.prevent_default() }
+}
+
 // Mending the breaks afterward would spoil the browser's undo, so they're mended on the way in.
 pub fn paste_plainly(paste: TextEvent) {
   plain = with_plain_breaks(paste.text)
@@ -166,11 +175,17 @@ fn show_caret(entry: Entry, before: Str) {
   desk.move_to(place, words_before: word)
 }
 
-// Gives none unless the text has the focus.
-fn caret_in(entry: Entry) -> (Place, Int)? {
+// Gives none unless a text area has the focus.
+fn around_selection() -> Around? {
   field = try document.active_element?.as<HTMLTextAreaElement>()
-  place_after(String.slice(field.value, 0, field.selection_start), entry)
+  text = field.value
+  Around {
+    before: String.slice(text, 0, field.selection_start),
+    after: String.slice(text, field.selection_end, field.text_length),
+  }
 }
+
+fn caret_in(entry: Entry) -> (Place, Int)? { place_after((try around_selection()).before, entry) }
 
 fn place_after(before: Str, entry: Entry) -> (Place, Int) {
   (Place { entry: entry.id, source: before.count("\n") + 1 }, entry.words_before(before))
