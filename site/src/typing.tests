@@ -1,6 +1,9 @@
 // What Enter and a paste put in a field.
-import test_tabs { BrowserTab, css }
-import ./helpers { on_page, open_in_b_format, rows_on }
+import test_tabs { BrowserTab, css, role }
+import ./helpers { on_page, open_collection, open_in_b_format, rows_on }
+import ./rules/collection { Form }
+import ./rules/design { Design }
+import ./rules/typewriter { made_up }
 
 with test_tabs
 
@@ -68,5 +71,49 @@ test "wherever a row is parted, the new row gets just the indent that's before t
     parted = "{left}\n{indent.first_chars(at)}{row[left.size..]}"
     expect tab.value(field) == "    above\n{parted}\n      below"
     tab.press("ctrl+z")
+  }
+}
+
+const page_break = "\u{c}"
+
+fn open_empty(form: Form) -> BrowserTab {
+  open_collection(made_up([(form, "A", "")], design: Design {}))
+}
+
+fn empty(tab: BrowserTab, target: Str) {
+  tab.press_in(target, "ctrl+a")
+  tab.press("backspace")
+}
+
+test "a page break at the end or the start of a paste parts two rows, with no blank row" {
+  set_time_limit(120s)
+  tab = open_empty(each(Form.all))
+  (last, next) = ("the last line", "the next line")
+  for has_enter in [false, true] {
+    for (end, start) in [("", page_break), (page_break, ""), (page_break, page_break)] {
+      empty(tab, field)
+      tab.paste(field, "{last}{end}")
+      if has_enter { tab.press("enter") }
+      tab.paste(field, "{start}{next}")
+      expect tab.value(field) == "{last}\n{next}"
+      expect tab.texts(css(".spread .leaf:last-child .words")) == ["A", last, next]
+    }
+  }
+}
+
+test "a page break that's pasted into an empty poem leaves no blank row" {
+  tab = open_empty(:poem)
+  tab.paste(field, "{page_break}one")
+  expect tab.value(field) == "one" and tab.texts(css("#row-1")) == ["1"]
+}
+
+test "a pasted page break parts two rows of the notice or the dedication too" {
+  tab = open_empty(:poem)
+  tab.click(role(:tab, "Design"))
+  for target in ["Copyright notice", "Dedication"] {
+    for text in ["one", "{page_break}two{page_break}", "three"] { tab.paste(target, text) }
+    expect tab.value(target) == "one\ntwo\nthree"
+    tab.press("ctrl+z")
+    expect tab.value(target) == "one\ntwo\n"
   }
 }
