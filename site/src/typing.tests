@@ -1,4 +1,5 @@
 // What Enter and a paste put in a field.
+import random
 import test_tabs { BrowserTab, css, role }
 import ./helpers { on_page, open_collection, open_in_b_format, rows_on }
 import ./rules/collection { Form }
@@ -115,5 +116,35 @@ test "a pasted page break parts two rows of the notice or the dedication too" {
     expect tab.value(target) == "one\ntwo\nthree"
     tab.press("ctrl+z")
     expect tab.value(target) == "one\ntwo\n"
+  }
+}
+
+// Each row is parted at its page breaks, and one that has nothing else is blank.
+fn rows_meant(text: Str) -> Text {
+  rows = text.split_text("\n").map(row => {
+    row.split_text(page_break).filter(it => not it.is_empty()).join("\n")
+  })
+
+  rows.join("\n")
+}
+
+// Opening a tab takes seconds, so the texts are drawn in one run.
+test "however a text is cut into pastes, and wherever they go, it has the rows that it meant" {
+  set_time_limit(240s)
+  tab = open_empty(:poem)
+  var rng = random.new(1)
+  for _ in 0..30 {
+    (before, after) = (["", "y", "y\n"][rng.below(3)], ["", "z", "\nz"][rng.below(3)])
+    var pastes = List.filled_by(3, _ => {
+      List.filled_by(1 + rng.below(2), _ => ["a", "\n", page_break][rng.below(3)]).join("")
+    })
+
+    // A page break at the very end has no row after it yet.
+    if after.is_empty() { pastes.push("b") }
+    empty(tab, field)
+    tab.paste(field, before + after)
+    for _ in after.chars { tab.press("left") }
+    for text in pastes { tab.paste(field, text) }
+    expect (pastes, tab.value(field)) == (pastes, rows_meant(before + pastes.join("") + after))
   }
 }
