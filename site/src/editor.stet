@@ -5,8 +5,8 @@ import extra/code_view
 import widgets/shortcuts
 import ./desk { Direction }
 import ./rules/collection { Entry, Form, Place }
-import ./rules/typing { Around, new_row }
 import ./rules/verse { is_counted, page_mark, title_source, with_plain_breaks }
+import ./typing { around_selection, open_row, paste_plainly }
 
 pub view Editor() {
   entry = desk.collection.entries.get(desk.position)
@@ -110,7 +110,7 @@ view EntryFields(entry: Entry) {
         autocapitalize="off"
         line_numbers={false}
         value={edit @text}
-        on.keydown={open_row(event)}
+        on.keydown={open_row(event, entry.form)}
         on.input={hear_edit(event)}
         on.paste={paste_plainly(event)}
       />
@@ -128,6 +128,7 @@ view EntryFields(entry: Entry) {
         }
         autocapitalize="off"
         value={edit @text}
+        on.keydown={open_row(event, entry.form)}
         on.input={hear_edit(event)}
         on.paste={paste_plainly(event)}
       ></textarea>
@@ -142,22 +143,6 @@ view RowEnds(text: Str) {
       <div>{row}<span id="row-{at + 1}"></span></div>
     }
   </div>
-}
-
-// The code field's own Enter would indent after a bracket.
-fn open_row(press: KeyEvent) {
-  if (shortcuts.keys_of(press) else "") is not "enter" | "shift+enter" { return }
-  around = around_selection() else return
-  if document.exec_command(:insert_text, new_row(around)) { press.prevent_default() }
-}
-
-// Mending the breaks afterward would spoil the browser's undo, so they're mended on the way in.
-pub fn paste_plainly(paste: TextEvent) {
-  plain = with_plain_breaks(paste.text)
-
-  // The field takes care of Windows line endings itself.
-  if plain == paste.text.replace("\r\n", "\n") { return }
-  if document.exec_command(:insert_text, plain) { paste.prevent_default() }
 }
 
 // The start of `after`, up to the end of what differs from `before`.
@@ -175,16 +160,7 @@ fn show_caret(entry: Entry, before: Str) {
   desk.move_to(place, words_before: word)
 }
 
-// Gives none unless a text area has the focus.
-fn around_selection() -> Around? {
-  field = try document.active_element?.as<HTMLTextAreaElement>()
-  text = field.value
-  Around {
-    before: String.slice(text, 0, field.selection_start),
-    after: String.slice(text, field.selection_end, field.text_length),
-  }
-}
-
+// Gives none unless the text has the focus.
 fn caret_in(entry: Entry) -> (Place, Int)? { place_after((try around_selection()).before, entry) }
 
 fn place_after(before: Str, entry: Entry) -> (Place, Int) {

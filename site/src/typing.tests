@@ -114,8 +114,10 @@ test "a pasted page break parts two rows of the notice or the dedication too" {
   for target in ["Copyright notice", "Dedication"] {
     for text in ["one", "{page_break}two{page_break}", "three"] { tab.paste(target, text) }
     expect tab.value(target) == "one\ntwo\nthree"
+
+    // The browser undoes the last two pastes as one.
     tab.press("ctrl+z")
-    expect tab.value(target) == "one\ntwo\n"
+    expect tab.value(target) == "one"
   }
 }
 
@@ -147,4 +149,11 @@ test "however a text is cut into pastes, and wherever they go, it has the rows t
     for text in pastes { tab.paste(field, text) }
     expect (pastes, tab.value(field)) == (pastes, rows_meant(before + pastes.join("") + after))
   }
+}
+
+test "a second Enter after a pasted page break makes a stanza break" {
+  tab = open_empty(:poem)
+  tab.paste(field, "one{page_break}")
+  key_in(tab, "\n\ntwo")
+  expect tab.value(field) == "one\n\ntwo"
 }

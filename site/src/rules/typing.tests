@@ -20,3 +20,44 @@ test "a line that follows Enter is set at the indent of the one above" (pieces: 
 }
 
 expect new_row(Around { before: "\u{feff} a", after: "" }) == "\n "
+
+table Pasted | text: Str {
+  word       | "a"
+  line_end   | "\n"
+  soft_end   | "\u{b}"
+  page_end   | "\u{c}"
+}
+
+fn joined(parts: [Pasted]) -> Text { parts.map(it => it.text).join("") }
+
+test "a text has the same rows whether it's pasted in pieces or at once" (
+  pastes: List<List<Pasted>>,
+) {
+  (before, after) = (each("", "y", "y\n"), each("", "z", "\nz"))
+
+  // A page break at the very end has no row after it yet.
+  texts = pastes.map(joined) + if after.is_empty() { ["b"] } else { [] }
+  var around = Around { before, after }, follows_page = false
+  for text in texts {
+    paste = paste_into(around, text, follows_page)
+    around.before.add(paste.text)
+    follows_page = paste.ends_page
+  }
+
+  expect around.before + after == with_plain_breaks(before + texts.join("") + after)
+}
+
+fn pasted_between(before: Str, pasted: Str, after: Str) -> Text {
+  before + paste_into(Around { before, after }, pasted, false).text + after
+}
+
+test "a page break doesn't make a blank row of an indent, or of the spaces after a line" {
+  unseen = each("  ", "\u{200e}")
+  expect pasted_between("a\n{unseen}", "\u{c}b", "") == "a\n{unseen}b"
+  expect pasted_between("a", "\u{c}", "{unseen}\nb") == "a{unseen}\nb"
+}
+
+test "a pasted row that has only a page break is a blank row" {
+  expect pasted_between("a\n", "\u{c}\nb", "") == "a\n\nb"
+  expect pasted_between("", "a\n\u{c}", "\nb") == "a\n\nb"
+}

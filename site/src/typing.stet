@@ -1,0 +1,48 @@
+// Takes Enter and pastes for a text area, where the browser's or the code field's would be wrong.
+import browser
+import widgets/shortcuts
+import ./rules/collection { Form }
+import ./rules/typing { Around, new_row, paste_into }
+
+// A field as it stood after a paste whose page break ended a row.
+var page_end: Around? = none
+
+// Gives none unless a text area has the focus.
+pub fn around_selection() -> Around? {
+  field = try document.active_element?.as<HTMLTextAreaElement>()
+  text = field.value
+  Around {
+    before: String.slice(text, 0, field.selection_start),
+    after: String.slice(text, field.selection_end, field.text_length),
+  }
+}
+
+pub fn open_row(press: KeyEvent, form: Form) {
+  if (shortcuts.keys_of(press) else "") is not "enter" | "shift+enter" { return }
+  around = around_selection() else return
+  added = fitted(if form == :poem { new_row(around) } else { "\n" }, around)
+
+  // The code field's own Enter would indent after a bracket.
+  if form != :poem and added == "\n" { return }
+  if document.exec_command(:insert_text, added) { press.prevent_default() }
+}
+
+// Mending the breaks afterward would move the caret, so they're mended on the way in.
+pub fn paste_plainly(paste: TextEvent) {
+  plain = fitted(paste.text, around_selection() else return)
+
+  // The field takes care of Windows line endings itself.
+  if plain == paste.text.replace("\r\n", "\n") { return }
+  if document.exec_command(:insert_text, plain) { paste.prevent_default() }
+}
+
+fn fitted(text: Str, around: Around) -> Text {
+  paste = paste_into(around, text, follows_page: @page_end == around)
+  @page_end = if paste.ends_page {
+    Around { ..around, before: around.before + paste.text }
+  } else {
+    none
+  }
+
+  paste.text
+}
