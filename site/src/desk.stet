@@ -71,7 +71,9 @@ pub fn retitle_entry(id: Int, title: Str) {
 // If it `runs_on` from the last change, the two are undone as one.
 pub fn rewrite_entry(id: Int, text: Str, runs_on: Bool) {
   before = swap_text(id, text) else return
-  if not runs_on { @histories.get_or_insert(id, undo.History<Text>.new()).record(before) }
+  if not runs_on {
+    @histories.get_or_insert(id, undo.History<Text>.new()).record(before)
+  }
 }
 
 pub type Direction = undo | redo

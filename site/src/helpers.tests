@@ -23,11 +23,32 @@ pub fn open_in_b_format(text: Str) -> BrowserTab {
   open_collection(Collection { ..collection_of([text]), design: Design {} })
 }
 
+pub fn lines(from: Int, to: Int) -> List<Text> {
+  List.filled_by(to - from + 1, at => "line {from + at}")
+}
+
+pub fn open_rows(rows: [Text]) -> BrowserTab { open_in_b_format(rows.join("\n")) }
+
 pub fn on_page(folio: Int, selector: Str) -> Text {
   css(".spread [aria-label='Page {folio}'] {selector}")
 }
 
 pub fn rows_on(tab: BrowserTab, folio: Int) -> List<Text> { tab.texts(on_page(folio, ".words")) }
+
+// The rows of a page in B format from the top margin down, with "" for a blank one. That margin is
+// 53.86 points, and a row is 14.3.
+pub fn grid(tab: BrowserTab, folio: Int) -> List<Text> {
+  var rows = List<Text>()
+  for stanza in 1..=tab.count(on_page(folio, ".stanza")) {
+    piece = ".stanza:nth-of-type({stanza})"
+    top = tab.attribute(on_page(folio, "{piece} > g:first-of-type .band"), "y")?.to_float()
+      else panic("a row has a band")
+    while F64(rows.size) + 0.5 < (top - 53.86) / 14.3 { rows.push("") }
+    rows.append(tab.texts(on_page(folio, "{piece} .words")))
+  }
+
+  rows
+}
 
 pub fn open_pages(tab: BrowserTab) -> Text { tab.texts(css(".page-turner output")).join("") }
 

@@ -1,7 +1,8 @@
 // Pages that are turned by hand, in the usual design, which has 30 rows to a page.
 import test_tabs { BrowserTab, css }
 import ./helpers {
-  notes, on_page, open_collection, open_file, open_in_b_format, open_pages, rows_on, sheets,
+  grid, lines, notes, on_page, open_collection, open_file, open_in_b_format, open_pages, open_rows,
+  rows_on, sheets,
 }
 import ./rules/collection { Collection }
 import ./rules/design { Design }
@@ -12,30 +13,9 @@ with test_tabs
 const mark = "[new page]"
 const turned_on_4 = "Page 4: This page of A was turned by hand."
 
-fn lines(from: Int, to: Int) -> List<Text> {
-  List.filled_by(to - from + 1, at => "line {from + at}")
-}
-
-fn open_rows(rows: [Text]) -> BrowserTab { open_in_b_format(rows.join("\n")) }
-
 fn paste_over(tab: BrowserTab, rows: [Text]) {
   tab.press_in("Verse", "ctrl+a")
   tab.paste("Verse", rows.join("\n"))
-}
-
-// The page's rows from the top margin down, with "" for a blank one. That margin is 53.86 points,
-// and a row is 14.3.
-fn grid(tab: BrowserTab, folio: Int) -> List<Text> {
-  var rows = List<Text>()
-  for stanza in 1..=tab.count(on_page(folio, ".stanza")) {
-    piece = ".stanza:nth-of-type({stanza})"
-    top = tab.attribute(on_page(folio, "{piece} > g:first-of-type .band"), "y")?.to_float()
-      else panic("a row has a band")
-    while F64(rows.size) + 0.5 < (top - 53.86) / 14.3 { rows.push("") }
-    rows.append(tab.texts(on_page(folio, "{piece} .words")))
-  }
-
-  rows
 }
 
 fn continuations(tab: BrowserTab, folio: Int) -> List<Text> {
