@@ -57,6 +57,14 @@ pub fn paginate(stanzas: [Stanza], depth: Int) -> List<Placed> {
     }
   }
 
+  // A date is never sent away from the verse above it when there's room for it there.
+  claim every i in 1..stanzas.size {
+    date = date_size(stanzas[i - 1], stanzas[i])
+    if date > 0 and result[i - 1].end_row() + date <= depth {
+      is_on_same_page(result[i - 1], result[i]) and result[i].pieces[0].rows.size >= date
+    }
+  }
+
   var placed = List<Placed>()
   for at, stanza in stanzas {
     start = match placed.last() {
@@ -105,6 +113,12 @@ spec fn follows(start: Spot, above: Placed, gap: Int) -> Bool {
 
 spec fn is_on_same_page(above: Placed, below: Placed) -> Bool {
   below.pieces[0].at.page == above.last_page()
+}
+
+// A date is the `~` lines that are directly under verse, with no blank row or page mark between.
+spec fn date_size(above: Stanza, below: Stanza) -> Int {
+  if above.is_heading() or below.gap > 0 or below.opens_page { return 0 }
+  below.rows.find_where(row => row.kind != :note) else below.rows.size
 }
 
 // The rows that the first of these stanzas needs at the foot of a page. A heading needs room for

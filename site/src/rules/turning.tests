@@ -145,3 +145,26 @@ test "a mark changes no word, line number or wrap" (
 
   expect with_marks == without
 }
+
+// How many rows from this one on are a date: `~` lines that are directly under verse, and that no
+// more of its stanza follows.
+fn date_size(rows: [Typed], at: Int) -> Int {
+  if at == 0 or not rows[at - 1].is_verse { return 0 }
+  if rows[at..].first_where(row => row is not :tilde | :mark)?.is_verse == true { return 0 }
+  rows[at..].find_where(row => row != :tilde) else rows.size - at
+}
+
+test "a date stays under its stanza if there's room, whatever follows it" (
+  above: List<Stretch>,
+  more: Few,
+  below: List<Stretch>,
+) {
+  rows = rows_in(above + [Stretch { row: :line, more }, Stretch { row: :tilde, more }] + below)
+  placed = spots(set("A", rows))
+  for at in positions(rows) {
+    (size, next) = (date_size(rows, at), printed_above("A", rows, at))
+    (page, row) = placed[next - 1]
+    if row + size >= depth { continue }
+    expect placed[next..next + size] == List.filled_by(size, it => (page, row + 1 + it))
+  }
+}
