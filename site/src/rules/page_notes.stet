@@ -1,7 +1,7 @@
 // Explains each page that an editor might wonder about.
 import ./book { Book }
 import ./entry { SetEntry }
-import ./paging { Piece }
+import ./paging { Piece, Spot }
 import ./poem { SetPoem }
 import ./stanzas { Row, is_turn_asked }
 import ./verse { page_mark }
@@ -56,7 +56,9 @@ fn turns_in(poem: SetPoem, name: Str, first: Int) -> List<PageNote> {
     folio = first + piece.at.page
     notes.extend(explain_inner_marks(piece, name).map(text => PageNote { folio, text }))
     below = poem.pieces.get(at + 1) else continue
-    if below.at.page > piece.at.page and explain_break(piece, below, name) is some(text) {
+    if below.at.page == piece.at.page { continue }
+    is_date = at > 0 and is_date_under(poem.pieces[at - 1], piece)
+    if explain_break(piece, below, is_date, name) is some(text) {
       notes.push(PageNote { folio, text })
     }
   }
@@ -115,8 +117,15 @@ fn explain_padding(book: Book) -> PageNote {
   PageNote { folio: used + 1, text }
 }
 
-// `above` ends a page, and `below` begins the next. A plain break between stanzas needs no note.
-fn explain_break(above: Piece, below: Piece, name: Str) -> Text? {
+fn is_date_under(above: Piece, piece: Piece) -> Bool {
+  piece.at == Spot { page: above.at.page, row: above.at.row + above.rows.size }
+    and above.rows[0].kind.is_in_stanza
+    and piece.rows.all(row => row.kind == :note)
+}
+
+// `above` ends a page, and `below` begins the next. A plain break after a stanza, or after its
+// date, needs no note.
+fn explain_break(above: Piece, below: Piece, is_date: Bool, name: Str) -> Text? {
   (last, next) = (above.rows[above.rows.size - 1], below.rows[0])
   if is_turn_asked(last, next) { return "This page of {name} was turned by hand." }
   if above.continues {
@@ -127,7 +136,7 @@ fn explain_break(above: Piece, below: Piece, name: Str) -> Text? {
     return "A stanza of {name} is longer than a page, so it’s split {place_between(last, next)}."
   }
 
-  if last.kind.is_in_stanza { return none }
+  if last.kind.is_in_stanza or is_date { return none }
   reason = if not next.kind.is_in_stanza {
     "since there’s no room for the heading or epigraph under it"
   } else if below.continues {

@@ -39,7 +39,10 @@ spec fn is_sound(piece: Piece, depth: Int) -> Bool {
 pub spec fn are_neighbors(above: Piece, below: Piece, depth: Int) -> Bool {
   last = above.rows.last() else return false
   first = below.rows.first() else return false
-  is_split = is_same_stanza(last, first)
+
+  // A date that stays under its verse is parted from a heading under it, with no marks.
+  is_date_end = last.kind == :note and first.kind != :note and not above.continues
+  is_split = is_same_stanza(last, first) and not is_date_end
   if above.continues != is_split or below.is_continued != is_split { return false }
 
   row = above.at.row + above.rows.size + blank_rows(last, first)

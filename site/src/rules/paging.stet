@@ -1,5 +1,5 @@
 // Breaks a poem into pages around its stanzas. A page holds `depth` rows.
-import ./stanzas { Row, Stanza, is_turn_asked }
+import ./stanzas { Row, Stanza, is_parted, is_turn_asked, is_unbroken }
 
 // A page of the poem and a row of that page, both from 0.
 pub data Spot { page: Size, row: Size }
@@ -23,59 +23,103 @@ spec fn Placed.end_row(self) -> Int {
   last.at.row + last.rows.size
 }
 
-pub fn paginate(stanzas: [Stanza], depth: Int) -> List<Placed> {
+// A poem's stanzas, and where each is.
+pub data Paged { stanzas: List<Stanza>, placed: List<Placed> }
+
+pub fn paginate(take typed: List<Stanza>, depth: Int) -> Paged {
   require depth >= 1
-  claim result.size == stanzas.size
-  claim every i in 0..stanzas.size { keeps_the_rules(result[i].pieces, stanzas[i], depth) }
+  proved require every stanza in typed { is_unbroken(stanza.rows) }
+  proved require every i in 1..typed.size { is_parted(typed[i - 1], typed[i]) }
+
+  // The stanzas are as typed, except that a date which stays is parted from a heading under it.
+  spec stanzas = result.stanzas
+  spec placed = result.placed
+  claim stanzas.flat_map(stanza => stanza.rows) == typed.flat_map(stanza => stanza.rows)
+  claim every stanza in stanzas { is_unbroken(stanza.rows) }
+  claim every i in 1..stanzas.size { is_rightly_parted(stanzas, placed, i, depth) }
+
+  claim placed.size == stanzas.size
+  claim every i in 0..stanzas.size { keeps_the_rules(placed[i].pieces, stanzas[i], depth) }
   claim every i in 1..stanzas.size {
-    follows(result[i].pieces[0].at, result[i - 1], stanzas[i].gap)
+    follows(placed[i].pieces[0].at, placed[i - 1], stanzas[i].gap)
   }
 
   // The poem begins at the top of a page, and turns to a new one only at a page mark or for want
   // of room.
-  claim if stanzas.size > 0 { result[0].pieces[0].at == Spot { page: 0, row: 0 } }
+  claim if stanzas.size > 0 { placed[0].pieces[0].at == Spot { page: 0, row: 0 } }
   claim every i in 1..stanzas.size {
-    has_room = result[i - 1].end_row() + stanzas[i].gap + room_needed(stanzas[i..], depth) <= depth
-    is_on_same_page(result[i - 1], result[i]) == (has_room and not stanzas[i].opens_page)
+    is_on_same_page(placed[i - 1], placed[i]) == may_stay(stanzas, placed, i, depth)
   }
 
-  claim every i in 0..stanzas.size { is_well_cut(result[i].pieces, stanzas[i].rows, depth) }
+  claim every i in 0..stanzas.size { is_well_cut(placed[i].pieces, stanzas[i].rows, depth) }
 
   // So without a mark, verse is never sent over the page when there's room for it,
   claim every i in 1..stanzas.size {
-    has_room = result[i - 1].end_row() + stanzas[i].gap + stanzas[i].rows.size <= depth
+    has_room = placed[i - 1].end_row() + stanzas[i].gap + stanzas[i].rows.size <= depth
     if has_room and not stanzas[i].is_heading() {
-      is_on_same_page(result[i - 1], result[i]) or stanzas[i].opens_page
+      is_on_same_page(placed[i - 1], placed[i]) or stanzas[i].opens_page
     }
   }
 
   // nor parted from its heading when one page could hold both.
   claim every i in 1..stanzas.size {
     both_fit = stanzas[i - 1].rows.size + stanzas[i].gap + stanzas[i].rows.size <= depth
-    if both_fit and stanzas[i - 1].is_heading() and not stanzas[i].is_heading() {
-      is_on_same_page(result[i - 1], result[i]) or stanzas[i].opens_page
+    is_heading = stanzas[i - 1].is_heading() and not is_kept_date(stanzas, placed, i - 1, depth)
+    if both_fit and is_heading and not stanzas[i].is_heading() {
+      is_on_same_page(placed[i - 1], placed[i]) or stanzas[i].opens_page
     }
   }
 
   // A date is never sent away from the verse above it when there's room for it there.
   claim every i in 1..stanzas.size {
     date = date_size(stanzas[i - 1], stanzas[i])
-    if date > 0 and result[i - 1].end_row() + date <= depth {
-      is_on_same_page(result[i - 1], result[i]) and result[i].pieces[0].rows.size >= date
+    if date > 0 and placed[i - 1].end_row() + date <= depth {
+      is_on_same_page(placed[i - 1], placed[i]) and placed[i].pieces[0].rows.size >= date
     }
   }
 
-  var placed = List<Placed>()
-  for at, stanza in stanzas {
-    start = match placed.last() {
-      some(above) => start_after(above.end(), stanzas[at..], depth)
-      none => Spot { page: 0, row: 0 }
+  spec rows = typed.flat_map(stanza => stanza.rows)
+  var parted = typed, laid = List<Placed>()
+  while laid.size < parted.size {
+    invariant laid.size <= parted.size
+    invariant parted.flat_map(stanza => stanza.rows) == rows
+    invariant every stanza in parted { is_unbroken(stanza.rows) }
+    invariant every i in 1..parted.size { is_rightly_parted(parted, laid, i, depth) }
+    invariant every i in 0..laid.size { keeps_the_rules(laid[i].pieces, parted[i], depth) }
+    invariant every i in 0..laid.size { is_well_cut(laid[i].pieces, parted[i].rows, depth) }
+    invariant every i in 1..laid.size { follows(laid[i].pieces[0].at, laid[i - 1], parted[i].gap) }
+    invariant every i in 1..laid.size {
+      is_on_same_page(laid[i - 1], laid[i]) == may_stay(parted, laid, i, depth)
     }
 
-    placed.push(Placed { pieces: cut_up(stanza, start, depth) })
+    invariant every i in 1..laid.size {
+      date = date_size(parted[i - 1], parted[i])
+      if date > 0 and laid[i - 1].end_row() + date <= depth { date == parted[i].rows.size }
+    }
+
+    at = laid.size
+    var start = Spot { page: 0, row: 0 }
+    if at > 0 {
+      (end, date) = (laid[at - 1].end(), date_rows(parted[at - 1], parted[at]))
+      if date > 0 and end.row + date <= depth {
+        spec before = parted
+        part_after(edit parted, at, date)
+        prove every i in 0..at {
+          room_needed(parted[i..], depth) == room_needed(before[i..], depth)
+        } by {
+          room_ends_at_verse(parted[i..], before[i..], at - 1 - i, depth)
+        }
+
+        start = end
+      } else {
+        start = start_after(end, parted[at..], depth)
+      }
+    }
+
+    laid.push(Placed { pieces: cut_up(parted[at], start, depth) })
   }
 
-  placed
+  Paged { stanzas: parted, placed: laid }
 }
 
 pub spec fn keeps_the_rules(pieces: [Piece], stanza: Stanza, depth: Int) -> Bool {
@@ -121,6 +165,38 @@ spec fn date_size(above: Stanza, below: Stanza) -> Int {
   below.rows.find_where(row => row.kind != :note) else below.rows.size
 }
 
+spec fn is_kept_date(stanzas: [Stanza], placed: [Placed], i: Int, depth: Int) -> Bool {
+  1 <= i < stanzas.size
+    and i <= placed.size
+    and date_size(stanzas[i - 1], stanzas[i]) == stanzas[i].rows.size
+    and placed[i - 1].end_row() + stanzas[i].rows.size <= depth
+}
+
+spec fn may_stay(stanzas: [Stanza], placed: [Placed], i: Int, depth: Int) -> Bool {
+  require 1 <= i < stanzas.size and i <= placed.size
+
+  has_room = placed[i - 1].end_row() + stanzas[i].gap + room_needed(stanzas[i..], depth) <= depth
+  (has_room and not stanzas[i].opens_page) or is_kept_date(stanzas, placed, i, depth)
+}
+
+spec fn is_rightly_parted(stanzas: [Stanza], placed: [Placed], i: Int, depth: Int) -> Bool {
+  require 1 <= i < stanzas.size
+
+  is_after_date = i <= placed.size and is_kept_date(stanzas, placed, i - 1, depth)
+  is_parted(stanzas[i - 1], stanzas[i])
+    or (is_after_date and is_date_end(stanzas[i - 1], stanzas[i]))
+}
+
+// A `~` line has a heading directly under it.
+spec fn is_date_end(above: Stanza, below: Stanza) -> Bool {
+  (last, first) = (above.rows[above.rows.size - 1], below.rows[0])
+  last.kind == :note
+    and first.kind != :note
+    and is_unbroken([last, first])
+    and below.gap == 0
+    and not below.opens_page
+}
+
 // The rows that the first of these stanzas needs at the foot of a page. A heading needs room for
 // what's under it too, unless no page could hold that much, or a page mark parts them.
 spec fn room_needed(stanzas: [Stanza], depth: Int) -> Int {
@@ -137,6 +213,15 @@ spec fn room_together(stanzas: [Stanza], depth: Int) -> Int {
   alone = room_alone(stanzas[0], depth)
   if stanzas.size == 1 or not stanzas[0].is_heading() or stanzas[1].opens_page { return alone }
   alone + stanzas[1].gap + room_together(stanzas[1..], depth)
+}
+
+// The room that's needed doesn't depend on anything under the first verse.
+proof fn room_ends_at_verse(these: [Stanza], those: [Stanza], verse: Int, depth: Int) {
+  require 0 <= verse < min(these.size, those.size) and not these[verse].is_heading()
+  require every i in 0..=verse { these[i] == those[i] }
+  claim room_together(these, depth) == room_together(those, depth)
+
+  if verse > 0 { room_ends_at_verse(these[1..], those[1..], verse - 1, depth) }
 }
 
 // All of a stanza that fits a page. A longer one needs its rows as far as the first clean cut, or
@@ -190,6 +275,26 @@ spec fn harm_of_cut(rows: [Row], at: Int) -> Int {
   if rows[at].segment.is_wrap { return 3 }
   if rows[at].kind == :step { return 2 }
   if is_line_alone { 1 } else { 0 }
+}
+
+fn date_rows(above: Stanza, below: Stanza) -> Int {
+  claim result == date_size(above, below)
+
+  is_under_verse = not above.is_heading() and below.gap == 0 and not below.opens_page
+  var rows = 0
+  while is_under_verse and below.rows.get(rows)?.kind == :note { rows += 1 }
+  rows
+}
+
+// Makes a stanza of any rows that follow the first `size` of this one.
+fn part_after(edit stanzas: List<Stanza>, at: Int, size: Int) {
+  require 0 <= at < stanzas.size and 1 <= size <= stanzas[at].rows.size
+  claim stanzas.flat_map(stanza => stanza.rows) == (old stanzas).flat_map(stanza => stanza.rows)
+
+  if size == stanzas[at].rows.size { return }
+  rest = Stanza { gap: 0, opens_page: false, rows: stanzas[at].rows[size..] }
+  stanzas[at].rows.truncate(size)
+  stanzas.insert(at + 1, rest)
 }
 
 fn start_after(end: Spot, rest: [Stanza], depth: Int) -> Spot {

@@ -6,7 +6,7 @@ import ./verse { read_lines }
 // Each piece as "page:row+rows" on pages of ten rows, with "…" on the side where it's marked.
 fn pieces(text: Str, title: Str = "") -> Text {
   rows = set_lines(read_lines(title, text), typewriter()).flat_map(rows_of)
-  placed = paginate(stanzas_of(rows), 10)
+  placed = paginate(stanzas_of(rows), 10).placed
   placed.flat_map(stanza => stanza.pieces).map(describe).join(" ")
 }
 
@@ -54,6 +54,18 @@ test "a gap deeper than the page makes no blank page" {
 
 test "a heading or a date doesn't make a stanza too long to keep whole" {
   expect pieces("# II\n{lines(10)}~ 1923") == "0:0+1 1:0+10 2:0+1"
+}
+
+test "a date stays only if all its rows fit, and a heading under it is then placed by itself" {
+  expect pieces("{lines(8)}~ a\n~ b\n# II\n{lines(3)}") == "0:0+8 0:8+2 1:0+1 1:1+3"
+  expect pieces("{lines(9)}~ a\n~ b\n# II\n{lines(3)}") == "0:0+9 1:0+3 1:3+3"
+  expect pieces("{lines(9)}~ the quick brown fox jumps over the dog\n\na") == "0:0+9 1:0+2 1:3+1"
+  expect pieces("{lines(2)}~ a\n# II\n{lines(3)}") == "0:0+2 0:2+1 0:3+1 0:4+3"
+}
+
+test "a date that has no room keeps a heading under it, and one under a heading is an epigraph" {
+  expect pieces("{lines(10)}~ a\n# II\n{lines(9)}") == "0:0+10 1:0+2 2:0+9"
+  expect pieces("{lines(5)}# II\n~ a\n{lines(5)}") == "0:0+5 1:0+2 1:2+5"
 }
 
 const mark = "[new page]\n"

@@ -6,7 +6,7 @@ import ./page_rules {
   are_neighbors, has_no_empty_page, is_in_page_order, is_paged, opens_in_order, paged_is_in_order,
   paged_on, paged_skips_no_page, stanza_is_laid,
 }
-import ./paging { Piece, paginate }
+import ./paging { Paged, Piece, paginate }
 import ./setting { SetLine, set_lines }
 import ./stanzas { Row, all_rows, has_opening, is_in_typed_order, rows_of, stanzas_of }
 import ./verse { is_page_mark, marks_among, read_lines }
@@ -39,7 +39,7 @@ pub fn set_poem(poem: Entry, design: Design) -> SetPoem {
 
   // The pages are `paginate`'s, so its rules for headings and for where to cut hold here too.
   spec stanzas = stanzas_of(result.lines.flat_map(rows_of))
-  claim result.pieces == paginate(stanzas, design.depth()).flat_map(placed => placed.pieces)
+  claim result.pieces == paginate(stanzas, design.depth()).placed.flat_map(placed => placed.pieces)
 
   // Wraps go without arrows just when they're off, and none can be taken for the poet's break.
   claim result.has_arrows
@@ -57,11 +57,10 @@ pub fn set_poem(poem: Entry, design: Design) -> SetPoem {
 fn pieces_of(rows: [Row], depth: Int) -> List<Piece> {
   claim result.flat_map(piece => piece.rows) == rows
   claim is_paged(result, depth)
-  claim result == paginate(stanzas_of(rows), depth).flat_map(placed => placed.pieces)
+  claim result == paginate(stanzas_of(rows), depth).placed.flat_map(placed => placed.pieces)
 
-  stanzas = stanzas_of(rows)
+  Paged { stanzas, placed: placements } = paginate(stanzas_of(rows), depth)
   var pieces = List<Piece>()
-  placements = paginate(stanzas, depth)
   for at, placed in placements {
     invariant pieces.flat_map(piece => piece.rows) == stanzas[..at].flat_map(stanza => stanza.rows)
     invariant is_paged(pieces, depth) and pieces.is_empty() == (at == 0)

@@ -99,7 +99,7 @@ pub spec fn is_unbroken(rows: [Row]) -> Bool {
   every i in 1..rows.size { not is_break(rows[i - 1], rows[i]) }
 }
 
-spec fn is_parted(above: Stanza, below: Stanza) -> Bool {
+pub spec fn is_parted(above: Stanza, below: Stanza) -> Bool {
   (last, first) = (above.last_row(), below.rows[0])
   is_break(last, first)
     and below.gap == gap_between(last, first)
