@@ -15,7 +15,7 @@ const book = {
   title: "Trials",
   author: "Ann",
   notice: "© Ann",
-  dedication: "for M",
+  dedication: "for M ☕",
   poems: [
     { id: 1, form: "part", title: "Tides", text: "an *epigraph*" },
     { id: 2, title: "A", text: `~ for Ann\n# I\n${wrapping}\n> a step\n${lines(40)}` },
@@ -103,20 +103,24 @@ async function printed(scheme) {
   return Buffer.from(pdf.data, "base64").toString("latin1");
 }
 
-// The drawing commands of each sheet.
-function sheetsIn(pdf) {
-  return [...pdf.matchAll(/\/Contents (\d+) 0 R/g)].map(([, number]) => {
-    const stream = new RegExp(`\\n${number} 0 obj(.*?)stream\\n(.*?)\\nendstream`, "s");
-    const [, header, body] = pdf.match(stream);
-    return header.includes("/FlateDecode") ? `${inflateSync(Buffer.from(body, "latin1"))}` : body;
-  });
+// The commands that draw each sheet, and each shape or character that a sheet calls for.
+function drawingsIn(pdf) {
+  const streams = [...pdf.matchAll(/ obj\n(<<(?:(?!endobj).)*?>>) stream\n(.*?)\nendstream/gs)];
+  return streams
+    .filter(([, header]) => !/\/Length1|\/Image/.test(header))
+    .map(([, header, body]) => {
+      return header.includes("/FlateDecode") ? `${inflateSync(Buffer.from(body, "latin1"))}` : body;
+    });
 }
 
+// Each way that the PDF has of putting anything but solid black on paper.
 function faultsIn(pdf) {
-  const sheets = sheetsIn(pdf);
-  const colors = new Set(sheets.join("\n").match(/(?:[\d.]+ ){3}rg\b/gi));
-  const faults = [...colors].filter((color) => !color.startsWith("0 0 0 "));
-  if (sheets.length !== 10) faults.push(`${sheets.length} sheets`);
+  const colors = new Set(drawingsIn(pdf).join("\n").match(/(?:[\d.]+ )+(?:rg|g|k|scn?)\b/gi));
+  const faults = [...colors].filter((color) => !/^0 0 0 rg$/i.test(color));
+  faults.push(...new Set(pdf.match(/\/ca 0?\.\d+|\/Subtype \/Image|\/Shading\b/gi)));
+
+  const sheets = pdf.match(/\/Type \/Page\b/g).length;
+  if (sheets !== 10) faults.push(`${sheets} sheets`);
   if (colors.size === 0) faults.push("no color at all");
   return faults;
 }
