@@ -32,7 +32,7 @@ const server = createServer((request, response) => {
   } catch {
     response.writeHead(404).end();
   }
-}).listen(Number(process.env.PORT), "127.0.0.1");
+}).listen(0, "127.0.0.1");
 
 // Chromium has no sandbox of its own for root, and loads only this site.
 const profile = mkdtempSync(join(tmpdir(), "black-ink-"));
@@ -94,7 +94,7 @@ async function printed(scheme) {
     features: [{ name: "prefers-color-scheme", value: scheme }],
   });
 
-  await tab("Page.navigate", { url: `http://127.0.0.1:${process.env.PORT}/` });
+  await tab("Page.navigate", { url: `http://127.0.0.1:${server.address().port}/` });
   const expression = `(${opened})(${JSON.stringify(JSON.stringify(book))})`;
   const { exceptionDetails } = await tab("Runtime.evaluate", { expression, awaitPromise: true });
   if (exceptionDetails) throw new Error(exceptionDetails.exception.description);
