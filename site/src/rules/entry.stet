@@ -6,6 +6,7 @@ import ./paging { Piece }
 import ./poem { SetPoem, set_poem }
 import ./prose { PlacedRow, SetProse, set_prose }
 import ./setting { SetLine }
+import ./spelling { has_print }
 import ./words { Word, plain_text }
 
 pub type Body = poem(SetPoem) | part(List<CenteredRow>) | prose(SetProse)
@@ -42,7 +43,7 @@ fn set_entry(entry: Entry, parts: Int, design: Design) -> SetEntry {
 }
 
 pub spec fn is_set_from(set: SetEntry, entry: Entry, design: Design) -> Bool {
-  is_left_out = entry.form == :prose and entry.title.is_blank()
+  is_left_out = entry.form == :prose and not has_print(utf8_chars(entry.title))
   if set.id != entry.id or set.form() != entry.form or set.is_listed == is_left_out { return false }
 
   has_no_verse = set.lines().is_empty() and set.pieces().is_empty()

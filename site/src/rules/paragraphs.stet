@@ -18,7 +18,7 @@ pub fn read_paragraphs(title: Str, text: Str) -> List<Paragraph> {
   // There's one for the title and for each row that shows anything, in order, and no other.
   spec rows = text.lines()
   claim result.map(paragraph => Int(paragraph.source))
-    == (if title.is_blank() { [] } else { [0] })
+    == (if has_print(utf8_chars(title)) { [0] } else { [] })
       + range_list(1, rows.size + 1).filter(source => has_print(utf8_chars(rows[source - 1])))
   claim every paragraph in result { is_as_typed(paragraph, title, rows) }
 

@@ -81,7 +81,7 @@ pub fn read_lines(title: Str, text: Str) -> List<Line> {
   // and no other.
   spec rows = text.lines()
   claim result.map(line => Int(line.source))
-    == (if title.is_blank() { [] } else { [0] })
+    == (if has_print(utf8_chars(title)) { [0] } else { [] })
       + range_list(1, rows.size + 1).filter(source => gives_a_line(rows[source - 1]))
   claim every later in 0..result.size {
     every earlier in 0..later { result[earlier].source < result[later].source }
@@ -132,13 +132,13 @@ spec fn gives_a_line(row: Str) -> Bool {
 
 pub spec fn marks_among(rows: [Str]) -> Int { rows.count(row => spells_page_mark(utf8_chars(row))) }
 
-// The row has just those characters, with any spaces before and after them.
+// The row has just those characters, with nothing that shows before or after them.
 spec fn spells_page_mark(row: [Int]) -> Bool {
   opaque
-  start = row.find_where(code => not is_space(code)) else return false
+  start = row.find_where(is_printed) else return false
   mark = utf8_chars("[new page]")
   end = start + mark.size
-  end <= row.size and row[start..end] == mark and row[end..].all(is_space)
+  end <= row.size and row[start..end] == mark and not has_print(row[end..])
 }
 
 pub fn is_page_mark(row: Str) -> Bool {
