@@ -8,7 +8,7 @@ import widgets/menus
 import widgets/toasts
 import ./desk
 import ./rules/collection { Collection, Entry, read_collection }
-import ./rules/verse { with_plain_breaks }
+import ./rules/verse { shows_anything, with_plain_breaks }
 import ./sample { sample_collection }
 import ./workspace
 
@@ -32,7 +32,7 @@ action add_poems(files: List<File>) {
 fn save_book() {
   menus.close_popover()
   title = desk.collection.title.trim()
-  name = if title.is_empty() { "Untitled book" } else { title }
+  name = if shows_anything(title) { title } else { "Untitled book" }
   Files.download(File([json.encode(desk.collection)], "{name}.json"))
 }
 

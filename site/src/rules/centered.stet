@@ -57,11 +57,14 @@ pub fn wrap_words(words: [Word], font: Font, hang: Length, measure: Length) -> L
   if sized.is_empty() { [] } else { wrap(sized, 0, hang, measure) }
 }
 
+pub fn shown_words(row: Str) -> List<Word> {
+  if shows_anything(row) { read_words(row) } else { [] }
+}
+
 fn typed_rows(text: Str, size: Int) -> List<TypedRow> {
   var rows = List<TypedRow>()
   for index, row in text.lines() {
-    words = if shows_anything(row) { read_words(row) } else { [] }
-    rows.push(TypedRow { source: index + 1, words, size })
+    rows.push(TypedRow { source: index + 1, words: shown_words(row), size })
   }
 
   rows

@@ -54,7 +54,7 @@ pub data Place { entry: Int, source: Int }
 
 // `parts` counts the book's parts as far as this entry, and including it.
 pub fn Entry.name_words(self, parts: Int) -> List<Word> {
-  if not @title.is_blank() { return read_words(@title) }
+  if shows_anything(@title) { return read_words(@title) }
   match @form {
     :poem => first_line(@text)
     :part => read_words("Part {parts}")

@@ -7,6 +7,7 @@ import ./poem { SetPoem, set_poem }
 import ./prose { PlacedRow, SetProse, set_prose }
 import ./setting { SetLine }
 import ./spelling { has_print }
+import ./verse { shows_anything }
 import ./words { Word, plain_text }
 
 pub type Body = poem(SetPoem) | part(List<CenteredRow>) | prose(SetProse)
@@ -38,7 +39,7 @@ fn set_entry(entry: Entry, parts: Int, design: Design) -> SetEntry {
     :prose => :prose(set_prose(entry, design))
   }
 
-  is_listed = entry.form != :prose or not entry.title.is_blank()
+  is_listed = entry.form != :prose or shows_anything(entry.title)
   SetEntry { id: entry.id, name_words, is_listed, body }
 }
 

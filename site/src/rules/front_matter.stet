@@ -1,10 +1,10 @@
 // Sets the title page and the table of contents.
-import ./centered { centered, wrap_words }
+import ./centered { centered, shown_words, wrap_words }
 import ./design { Design }
 import ./entry { SetEntry }
 import ./length { Length, millimeter }
 import ./typeface { Font }
-import ./words { Word, read_words }
+import ./words { Word }
 import ./wrapping { Segment }
 
 // The heading of the contents, and the blank row under it.
@@ -23,7 +23,7 @@ fn Display.foot(self) -> Length { @baseline(@segments.size - 1) }
 
 // Sets the title and the author, in smaller type if they'd otherwise pass the bottom margin.
 pub fn title_page(title: Str, author: Str, design: Design) -> (Display, Display) {
-  (title_words, author_words) = (read_words(title), read_words(author))
+  (title_words, author_words) = (shown_words(title), shown_words(author))
   bottom = design.page_height() - design.bottom * millimeter
 
   // This ends, since even the smallest page has room for the three ems between them.

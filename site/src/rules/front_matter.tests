@@ -1,6 +1,6 @@
 import ./book { Book, set_book }
 import ./collection { Collection, Entry }
-import ./words { Word, joined, plain_text }
+import ./words { Word, joined, plain_text, read_words }
 
 // The words of the only poem's entry in the contents, however many rows and pages they take.
 fn entry(book: Book) -> List<Word> {

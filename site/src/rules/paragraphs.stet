@@ -23,7 +23,7 @@ pub fn read_paragraphs(title: Str, text: Str) -> List<Paragraph> {
   claim every paragraph in result { is_as_typed(paragraph, title, rows) }
 
   var paragraphs = List<Paragraph>()
-  if not title.is_blank() {
+  if shows_anything(title) {
     paragraphs.push(Paragraph { source: title_source, words: read_words(title) })
   }
 

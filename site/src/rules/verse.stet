@@ -101,12 +101,20 @@ pub fn read_lines(title: Str, text: Str) -> List<Line> {
   claim has_true_directions(result)
 
   var lines = List<Line>(), page_marks: Size = 0
-  if not title.is_blank() {
+  if shows_anything(title) {
     lines.push(Line { source: title_source, kind: :title, words: read_words(title) })
   }
 
   for index, row in text.lines() {
     invariant page_marks == marks_among(rows[..index]) and page_marks <= index
+    invariant lines.map(line => Int(line.source))
+      == (if has_print(utf8_chars(title)) { [0] } else { [] })
+        + range_list(1, index + 1).filter(source => gives_a_line(rows[source - 1]))
+    invariant every later in 0..lines.size {
+      lines[later].source <= index
+        and every earlier in 0..later { lines[earlier].source < lines[later].source }
+    }
+
     invariant every line in lines {
       line.page_marks == marks_among(rows[..max(0, line.source - 1)])
     }
@@ -144,10 +152,28 @@ spec fn spells_page_mark(row: [Int]) -> Bool {
 pub fn is_page_mark(row: Str) -> Bool {
   claim result == spells_page_mark(utf8_chars(row))
 
-  text = split_indent(row).1
+  text = from_first_seen(row)
   proof starts_as_its_chars_do(text, page_mark)
   after = text.strip_prefix(page_mark) else return false
-  split_indent(after).1.is_empty()
+  not shows_anything(after)
+}
+
+fn from_first_seen(row: Str) -> Str {
+  spec typed = utf8_chars(row)
+  claim utf8_chars(result) == typed[typed.find_where(is_printed) else typed.size..]
+
+  var rest = row
+  spec var done = 0
+  for char in row.chars {
+    invariant rest == _rest and 0 <= done <= typed.size and utf8_chars(rest) == typed[done..]
+    invariant every code in typed[..done] { not is_printed(code) }
+
+    if is_seen(char) { break }
+    _ = rest.next_char()
+    spec done += 1
+  }
+
+  rest
 }
 
 proof fn starts_as_its_chars_do(text: [u8], start: [u8]) {
