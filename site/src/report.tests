@@ -1,5 +1,5 @@
 import test_tabs { css }
-import ./helpers { open_pages, open_poems }
+import ./helpers { grid, notes, open_in_b_format, open_pages, open_poems }
 import ./rules/typewriter { stanzas_sized }
 
 with test_tabs
@@ -33,4 +33,11 @@ test "a page with several notes lists them all, even two that read alike" {
     + "never split."
   expect tab.texts(css(".notes li > *"))
     == ["Page 4", inner, "Page 4", inner, "Page 4", "This page of A was turned by hand."]
+}
+
+test "a title that's left alone by the blank rows under it has a note that blames them" {
+  tab = open_in_b_format("\n".repeat(40) + "one")
+  expect grid(tab, 4) == ["A"] and grid(tab, 5) == ["one"]
+  why = "since the blank rows under it leave no room for another row."
+  expect notes(tab) == ["Page 4: A heading of A ends the page, {why}"]
 }
