@@ -168,3 +168,35 @@ test "a date stays under its stanza if there's room, whatever follows it" (
     expect placed[next..next + size] == List.filled_by(size, it => (page, row + 1 + it))
   }
 }
+
+type Blanks = Int where 0 <= it <= 12
+
+test "a note blames blank rows just when those under a heading fill its page" (
+  above: List<Stretch>,
+  blanks: Blanks,
+  below: List<Stretch>,
+) {
+  top = rows_in(above) + each(List<Typed>(), [Typed.heading], [Typed.blank, Typed.tilde])
+  rows = (top + List.filled(blanks, Typed.blank) + rows_in(below)).filter(row => row != :mark)
+  placed = spots(set("A", rows), first: 4)
+  notes = page_notes(set_book(made_up([(:poem, "A", text_of(rows))])))
+  var expected = List<Int>()
+  for at in positions(rows) {
+    if rows[at] == :blank { continue }
+
+    // With nothing above but the title, that has a blank row of its own.
+    last = rows[..at].find_last_where(row => row != :blank)
+    gap = if last is some(it) { at - it - 1 } else { at + 1 }
+    (page, row) = placed[printed_above("A", rows, at) - 1]
+    is_heading = last is not some(it) or not (rows[it].is_verse or ends_kept_date(rows, placed, it))
+    if is_heading and gap > 0 and row + 1 + gap >= depth { expected.push(page) }
+  }
+
+  expect notes.filter(note => note.text.contains("blank rows")).map(note => note.folio) == expected
+}
+
+fn ends_kept_date(rows: [Typed], placed: [(Int, Int)], at: Int) -> Bool {
+  verse = rows[..at + 1].find_last_where(row => row != :tilde) else return false
+  (verse_page, _) = placed[max(0, printed_above("A", rows, verse + 1) - 1)]
+  rows[verse].is_verse and verse_page == placed[printed_above("A", rows, at)].0
+}
