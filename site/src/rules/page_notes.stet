@@ -3,7 +3,7 @@ import ./book { Book }
 import ./entry { SetEntry }
 import ./paging { Piece, Spot }
 import ./poem { SetPoem }
-import ./stanzas { Row, is_turn_asked }
+import ./stanzas { Row, gap_between, is_turn_asked }
 import ./verse { page_mark }
 import ./wrapping { span }
 
@@ -21,7 +21,7 @@ pub fn page_notes(book: Book) -> List<PageNote> {
     }
 
     match entry.body {
-      :poem(poem) => notes.append(turns_in(poem, entry.name(), first))
+      :poem(poem) => notes.append(turns_in(poem, entry.name(), first, book.design.depth()))
       :part(_) => {}
       :prose(_) => notes.append(squeezes_in(entry, first))
     }
@@ -44,7 +44,7 @@ fn explain_blank(book: Book, position: Int) -> Text {
 }
 
 // Explains a poem's turns, and its page marks that made none, in the order that they're read.
-fn turns_in(poem: SetPoem, name: Str, first: Int) -> List<PageNote> {
+fn turns_in(poem: SetPoem, name: Str, first: Int, depth: Int) -> List<PageNote> {
   var notes = List<PageNote>()
   marks_at_top =
     poem.lines.first_where(line => line.kind != :title)?.page_marks else poem.page_marks
@@ -58,7 +58,7 @@ fn turns_in(poem: SetPoem, name: Str, first: Int) -> List<PageNote> {
     below = poem.pieces.get(at + 1) else continue
     if below.at.page == piece.at.page { continue }
     is_date = at > 0 and is_date_under(poem.pieces[at - 1], piece)
-    if explain_break(piece, below, is_date, name) is some(text) {
+    if explain_break(piece, below, is_date, name, depth) is some(text) {
       notes.push(PageNote { folio, text })
     }
   }
@@ -125,7 +125,7 @@ fn is_date_under(above: Piece, piece: Piece) -> Bool {
 
 // `above` ends a page, and `below` begins the next. A plain break after a stanza, or after its
 // date, needs no note.
-fn explain_break(above: Piece, below: Piece, is_date: Bool, name: Str) -> Text? {
+fn explain_break(above: Piece, below: Piece, is_date: Bool, name: Str, depth: Int) -> Text? {
   (last, next) = (above.rows[above.rows.size - 1], below.rows[0])
   if is_turn_asked(last, next) { return "This page of {name} was turned by hand." }
   if above.continues {
@@ -137,7 +137,10 @@ fn explain_break(above: Piece, below: Piece, is_date: Bool, name: Str) -> Text? 
   }
 
   if last.kind.is_in_stanza or is_date { return none }
-  reason = if not next.kind.is_in_stanza {
+  gap = gap_between(last, next)
+  reason = if gap > 0 and above.at.row + above.rows.size + gap >= depth {
+    "since the blank rows under it leave no room for another row"
+  } else if not next.kind.is_in_stanza {
     "since there’s no room for the heading or epigraph under it"
   } else if below.continues {
     "since the long stanza under it can’t begin well there"

@@ -138,7 +138,7 @@ pub fn is_turn_asked(above: Row, below: Row) -> Bool {
   above.kind != :title and below.page_marks > above.page_marks
 }
 
-fn gap_between(above: Row, below: Row) -> Size {
+pub fn gap_between(above: Row, below: Row) -> Size {
   page_marks = below.page_marks - above.page_marks
   blank_rows = max(0, below.source - above.source - 1 - page_marks)
   if above.kind == :title and below.kind != :title { blank_rows + 1 } else { blank_rows }
