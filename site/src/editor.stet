@@ -30,8 +30,10 @@ view EntryFields(entry: Entry) {
   var typed_to: (Int, Int)? = none
 
   fn expect_edit(input: TextEvent) {
-    @is_typing = input.input_type is "insertText" | "insertCompositionText"
-    if input.selection != @typed_to { @typed_to = none }
+    // An input method selects its unfinished word each time that it replaces it.
+    is_composing = input.input_type == "insertCompositionText"
+    @is_typing = is_composing or input.input_type == "insertText"
+    if not is_composing and input.selection != @typed_to { @typed_to = none }
   }
 
   fn hear_edit(input: TextEvent) {
@@ -99,6 +101,7 @@ view EntryFields(entry: Entry) {
     on.mount={document.on_selectionchange(_ => hear_selection())}
     on.keydown={hear_key(event)}
     on.beforeinput={expect_edit(event)}
+    on.compositionstart={@typed_to = none}
   >
     if entry.form == :poem {
       <Gutter/>
