@@ -52,7 +52,7 @@ chromium.stdio[4].setEncoding("utf8").on("data", (text) => {
   for (const message of messages.map(JSON.parse)) waiting.get(message.id)?.(message);
 });
 
-chromium.on("exit", () => {
+chromium.on("close", () => {
   server.close();
   rmSync(profile, { recursive: true, force: true, maxRetries: 10 });
 });
