@@ -1,5 +1,9 @@
 # Reviews
 
+Still open are bugs 3, 4 and 5 of the first review, and bugs 1, 2 and 4 of the second. The others
+are mended, and so are the points on Ctrl+Z and the PDF's black. The owner has settled those on a
+`[new page]` in a short stanza and a row with only a page break, as README.md says.
+
 ## 2027-01-08, at eaf7e2c
 
 I built the page and drove it in Chromium, with real keys, clicks and pastes. I found five bugs.
