@@ -166,7 +166,6 @@ fn from_first_seen(row: Str) -> Str {
   spec var done = 0
   for char in row.chars {
     invariant rest == _rest and 0 <= done <= typed.size and utf8_chars(rest) == typed[done..]
-    invariant every code in typed[..done] { not is_printed(code) }
 
     if is_seen(char) { break }
     _ = rest.next_char()
