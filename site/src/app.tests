@@ -1,5 +1,6 @@
 import test_tabs { css, open_tab, role }
-import ./helpers { contents, long_line, open_pages, open_poems }
+import ./helpers { contents, open_pages, open_poems }
+import ./rules/typewriter { long_line }
 
 with test_tabs
 

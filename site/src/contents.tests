@@ -1,15 +1,17 @@
 import test_tabs { css }
-import ./helpers { contents, long_line, open_collection, open_pages, open_poems, rows_on }
-import ./rules/typewriter { made_up, stanzas_sized }
+import ./helpers {
+  contents, entry_named, open_collection, open_entry, open_pages, open_poems, rows_on,
+}
+import ./rules/typewriter { long_line, made_up, stanzas_sized }
 
 with test_tabs
 
 test "choosing a poem opens it and its pages, and typing changes no other" {
   tab = open_poems(["a", "b", "c"])
-  tab.click(css(".entry .name", text: "C"))
+  open_entry(tab, "C")
   expect tab.value("Verse") == "c" and open_pages(tab) == "Page 6 of 6"
   tab.type("Verse", "changed")
-  tab.click(css(".entry .name", text: "A"))
+  open_entry(tab, "A")
   expect tab.value("Verse") == "a" and tab.value("Poem title") == "A"
 }
 
@@ -24,13 +26,13 @@ test "a new poem comes after the open one, and goes by its first line until it h
 test "moving a poem can save a blank page" {
   tab = open_poems(["a", stanzas_sized([6, 6])])
   expect contents(tab) == "A 4 B 6"
-  tab.drag(css(".entry .name", text: "A"), css(".entry .name", text: "B"))
+  tab.drag(entry_named("A"), entry_named("B"))
   expect contents(tab) == "B 4 A 6" and tab.value("Verse") == "a"
 }
 
 test "a removed poem can be brought back to its place" {
   tab = open_poems(["a", "b", "c"])
-  tab.click(css(".entry .name", text: "B"))
+  open_entry(tab, "B")
   tab.click("Remove this poem")
   expect contents(tab) == "A 4 C 5" and tab.value("Verse") == "c"
   tab.click("Undo")

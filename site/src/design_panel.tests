@@ -1,6 +1,6 @@
 import test_tabs { css }
-import ./helpers { long_line, on_page, open_pages, open_poems, rows_on }
-import ./rules/typewriter { stanzas_sized }
+import ./helpers { on_page, open_pages, open_poems, rows_on }
+import ./rules/typewriter { long_line, stanzas_sized }
 
 with test_tabs
 

@@ -1,6 +1,6 @@
 import test_tabs { css, open_tab }
-import ./helpers { long_line, on_page, open_in_b_format, open_pages, open_poems, rows_on }
-import ./rules/typewriter { stanzas_sized }
+import ./helpers { on_page, open_in_b_format, open_pages, open_poems, paste_over, rows_on }
+import ./rules/typewriter { long_line, stanzas_sized }
 
 with test_tabs
 
@@ -92,8 +92,7 @@ test "a pasted page break or next-line character parts two lines, and adds no bl
 
 test "a paste from a word processor can be undone, like any other" {
   tab = open_poems(["first\nlast"])
-  tab.press_in("Verse", "ctrl+a")
-  tab.paste("Verse", "one{each("\u{b}", "\u{2028}", "\n")}two")
+  paste_over(tab, "one{each("\u{b}", "\u{2028}", "\n")}two")
   expect tab.value("Verse") == "one\ntwo"
   tab.press("ctrl+z")
   expect tab.value("Verse") == "first\nlast" and rows_on(tab, 4) == ["A", "first", "last"]

@@ -5,7 +5,8 @@ import ./rules/collection { Collection }
 import ./rules/design { Design }
 import ./rules/typewriter { collection_of }
 
-pub const long_line = "the quick brown fox jumps over the dog"
+// The text of the open entry, whatever its form.
+pub const field = css("#text-field")
 
 pub fn open_collection(collection: Collection) -> BrowserTab {
   tab = open_tab("/")
@@ -28,6 +29,16 @@ pub fn lines(from: Int, to: Int) -> List<Text> {
 }
 
 pub fn open_rows(rows: [Text]) -> BrowserTab { open_in_b_format(rows.join("\n")) }
+
+// An entry's name, in the list beside the editor.
+pub fn entry_named(name: Str) -> Text { css(".entry .name", text: name) }
+
+pub fn open_entry(tab: BrowserTab, name: Str) { tab.click(entry_named(name)) }
+
+pub fn paste_over(tab: BrowserTab, text: Str) {
+  tab.press_in(field, "ctrl+a")
+  tab.paste(field, text)
+}
 
 pub fn on_page(folio: Int, selector: Str) -> Text {
   css(".spread [aria-label='Page {folio}'] {selector}")

@@ -1,8 +1,8 @@
 // Pages that are turned by hand, in the usual design, which has 30 rows to a page.
 import test_tabs { BrowserTab, css }
 import ./helpers {
-  grid, lines, notes, on_page, open_collection, open_file, open_in_b_format, open_pages, open_rows,
-  rows_on, sheets,
+  grid, lines, notes, on_page, open_collection, open_entry, open_file, open_in_b_format, open_pages,
+  open_rows, paste_over, rows_on, sheets,
 }
 import ./rules/collection { Collection }
 import ./rules/design { Design }
@@ -12,11 +12,6 @@ with test_tabs
 
 const mark = "[new page]"
 const turned_on_4 = "Page 4: This page of A was turned by hand."
-
-fn paste_over(tab: BrowserTab, rows: [Text]) {
-  tab.press_in("Verse", "ctrl+a")
-  tab.paste("Verse", rows.join("\n"))
-}
 
 fn continuations(tab: BrowserTab, folio: Int) -> List<Text> {
   tab.texts(on_page(folio, ".continuation"))
@@ -29,7 +24,7 @@ test "a mark between stanzas turns the page there, however it's typed" {
   expect rows_on(tab, 5) == lines(27, 28)
 
   for between in ["\n{mark}", "{mark}\n", "\n  {mark} ", "\n{mark}\n{mark}"] {
-    paste_over(tab, first + [between] + rest)
+    paste_over(tab, (first + [between] + rest).join("\n"))
     expect grid(tab, 4) == ["A", ""] + first and grid(tab, 5) == rest
     expect tab.count(css(".continuation")) == 0 and notes(tab) == [turned_on_4]
   }
@@ -38,7 +33,7 @@ test "a mark between stanzas turns the page there, however it's typed" {
 test "a reload, a saved file and the printed sheets all have the turn" {
   set_time_limit(120s)
   tab = open_in_b_format("")
-  paste_over(tab, lines(1, 14) + ["", mark] + lines(15, 26) + [""] + lines(27, 28))
+  paste_over(tab, (lines(1, 14) + ["", mark] + lines(15, 26) + [""] + lines(27, 28)).join("\n"))
   pages = sheets(tab)
   expect pages.size - 1 == 5
   expect pages[4].starts_with("A line 1 ") and pages[4].ends_with("line 14 4")
@@ -60,7 +55,7 @@ test "the spreads and the contents follow a mark, in and out" {
 
   before = sheets(tab)
   expect before[3] == "Contents A 4 B 5 C 6"
-  tab.click(css(".entry .name", text: "B"))
+  open_entry(tab, "B")
   tab.type("Verse", plain.replace("\n\n", "\n\n{mark}\n"))
   expect sheets(tab)[3..] == [
     "Contents A 4 B 6 C 8", "A a 4", "", "B line 1 line 2 line 3 line 4 6",
@@ -74,7 +69,7 @@ test "the spreads and the contents follow a mark, in and out" {
 test "a mark in a long stanza moves its split, which has continuation marks" {
   tab = open_rows(lines(1, 40))
   expect rows_on(tab, 5) == lines(29, 40)
-  paste_over(tab, lines(1, 20) + [mark] + lines(21, 40))
+  paste_over(tab, (lines(1, 20) + [mark] + lines(21, 40)).join("\n"))
   expect grid(tab, 4) == ["A", ""] + lines(1, 20) and grid(tab, 5) == lines(21, 40)
   expect continuations(tab, 4) == ["[stanza continues]"]
   expect continuations(tab, 5) == ["[stanza continued]"]
@@ -93,7 +88,7 @@ test "the pages after a mark fill as usual" {
 test "a mark where the page would have turned anyway makes one turn" {
   tab = open_rows(lines(1, 28) + [""] + lines(29, 32))
   before = sheets(tab)
-  paste_over(tab, lines(1, 28) + ["", mark] + lines(29, 32))
+  paste_over(tab, (lines(1, 28) + ["", mark] + lines(29, 32)).join("\n"))
   expect sheets(tab) == before and open_pages(tab) == "Pages 4–5 of 5"
   expect notes(tab) == [turned_on_4]
 }
@@ -110,7 +105,7 @@ test "marks at a poem's two ends move nothing, and each says why" {
 test "a heading stays on its own side of a mark" {
   tab = open_rows(lines(1, 4) + ["", mark, "# II"] + lines(5, 8))
   expect grid(tab, 5) == ["II"] + lines(5, 8) and notes(tab) == [turned_on_4]
-  paste_over(tab, lines(1, 4) + ["", "# II", mark] + lines(5, 8))
+  paste_over(tab, (lines(1, 4) + ["", "# II", mark] + lines(5, 8)).join("\n"))
   expect grid(tab, 4) == ["A", ""] + lines(1, 4) + ["", "II"] and grid(tab, 5) == lines(5, 8)
   expect notes(tab) == [turned_on_4]
 }
@@ -156,6 +151,6 @@ test "a mark has no number beside it, and a click under it finds the right row" 
 test "the legend has the mark under verse, and not under prose" {
   tab = open_collection(made_up([(:poem, "A", "a"), (:prose, "Notes", "b")]))
   expect tab.texts(css(".legend div:last-child > *")) == [mark, "page turn"]
-  tab.click(css(".entry .name", text: "Notes"))
+  open_entry(tab, "Notes")
   expect not tab.texts(css(".legend dt")).has(mark)
 }

@@ -1,6 +1,6 @@
 import test_tabs { css, wait }
-import ./helpers { long_line, on_page, open_collection, open_pages, open_poems, rows_on }
-import ./rules/typewriter { made_up, stanzas_sized }
+import ./helpers { on_page, open_collection, open_pages, open_poems, rows_on }
+import ./rules/typewriter { long_line, made_up, stanzas_sized }
 
 with test_tabs
 

@@ -1,7 +1,7 @@
 // Typing prose, and finding one's place in it.
 import test_tabs { BrowserTab, css }
-import ./helpers { contents, long_line, on_page, open_collection, open_pages, open_poems, rows_on }
-import ./rules/typewriter { made_up }
+import ./helpers { contents, on_page, open_collection, open_pages, open_poems, rows_on }
+import ./rules/typewriter { long_line, made_up }
 
 with test_tabs
 

@@ -1,8 +1,8 @@
 // Reads printed pages with a ruler, to see that each mark is beside what it's about.
 import test_tabs { BrowserTab, css }
-import ./helpers { long_line, open_collection }
+import ./helpers { open_collection }
 import ./rules/collection { Collection, Entry }
-import ./rules/typewriter { collection_of, made_up, stanzas_sized, typewriter }
+import ./rules/typewriter { collection_of, long_line, made_up, stanzas_sized, typewriter }
 
 with test_tabs
 

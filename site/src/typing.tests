@@ -1,14 +1,12 @@
 // What Enter and a paste put in a field.
 import random
 import test_tabs { BrowserTab, css, role }
-import ./helpers { on_page, open_collection, open_in_b_format, rows_on }
+import ./helpers { field, on_page, open_collection, open_in_b_format, rows_on }
 import ./rules/collection { Form }
 import ./rules/design { Design }
 import ./rules/typewriter { made_up }
 
 with test_tabs
-
-const field = css("#text-field")
 
 // Presses a key for each character, wherever the focus is.
 fn key_in(tab: BrowserTab, text: Str) {

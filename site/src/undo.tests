@@ -2,26 +2,17 @@
 import json
 import random
 import test_tabs { BrowserTab, css, role }
-import ./helpers { open_collection, open_poems, rows_on }
+import ./helpers { field, open_collection, open_entry, open_poems, paste_over, rows_on }
 import ./rules/collection { Form, read_collection }
 import ./rules/design { Design }
 import ./rules/typewriter { made_up }
 
 with test_tabs
 
-const field = css("#text-field")
-
 // The text of each entry in the book that the browser keeps.
 fn kept(tab: BrowserTab) -> List<Text> {
   book = read_collection(tab.stored(:unsent, "collection") else "") else panic("a book is kept")
   book.entries.map(entry => entry.text)
-}
-
-fn open_entry(tab: BrowserTab, name: Str) { tab.click(css(".entry .name", text: name)) }
-
-fn paste_over(tab: BrowserTab, text: Str) {
-  tab.press_in(field, "ctrl+a")
-  tab.paste(field, text)
 }
 
 fn visit_design(tab: BrowserTab) {

@@ -1,6 +1,8 @@
 // Whole books in the usual design, which has 30 rows to a page and 28 to a page of contents.
 import test_tabs { BrowserTab, css, open_tab }
-import ./helpers { notes, open_collection, open_file, printed_on, sheets }
+import ./helpers {
+  entry_named, notes, open_collection, open_entry, open_file, paste_over, printed_on, sheets,
+}
 import ./rules/collection { Form }
 import ./rules/design { Design }
 import ./rules/typewriter { made_up, stanzas_sized }
@@ -30,8 +32,6 @@ fn blanks(pages: [Text]) -> List<Int> {
   List.filled_by(pages.size, folio => folio).filter(folio => folio > 0 and pages[folio].is_empty())
 }
 
-fn entry(name: Str) -> Text { css(".entry .name", text: name) }
-
 test "parts are on right pages, and the contents give each entry's first page" {
   tab = open_tides()
   pages = sheets(tab)
@@ -43,7 +43,7 @@ test "parts are on right pages, and the contents give each entry's first page" {
     "Page 6: Left blank, as the back of Tides.",
   ]
 
-  tab.click(entry("Land"))
+  open_entry(tab, "Land")
   tab.type("Part title", "")
   untitled = sheets(tab)
   expect untitled[9] == "Part 2" and untitled[3].contains("B 8 Part 2 9 C 10")
@@ -84,14 +84,14 @@ test "one note says what a multiple added, and what must go to reach the one bel
 
   tab.type("Pages in multiples of", "4")
   tab.click("Poems")
-  tab.click(entry("Notes"))
+  open_entry(tab, "Notes")
   tab.click("Remove this prose")
   expect sheets(tab).size - 1 == 12 and notes(tab).size == 2
 }
 
 test "moving or removing a part leaves its poems in place" {
   tab = open_tides()
-  tab.drag(entry("Land"), entry("B"))
+  tab.drag(entry_named("Land"), entry_named("B"))
   moved = sheets(tab)
   expect moved[3] == "Contents Tides 5 A 7 Land 9 B 11 C 12 D 14 Notes 15"
   expect blanks(moved) == [2, 4, 6, 8, 10]
@@ -110,11 +110,6 @@ fn starts_on(tab: BrowserTab, folio: Int) -> List<Text> {
   })
 }
 
-fn paste_over(tab: BrowserTab, text: Str) {
-  tab.press_in("Paragraphs", "ctrl+a")
-  tab.paste("Paragraphs", text)
-}
-
 test "a paragraph runs over a page with no row left alone, and no marks" {
   set_time_limit(120s)
   tab = open_book([(:poem, "A", "a"), (:prose, "Notes", wide_words(87))])
@@ -126,7 +121,7 @@ test "a paragraph runs over a page with no row left alone, and no marks" {
   expect tab.count(css(".wrap, .wrap-arrow, .line-number, .continuation")) == 0
   tab.set_printing(false)
 
-  tab.click(entry("Notes"))
+  open_entry(tab, "Notes")
   paste_over(tab, wide_words(84))
   expect sheets(tab)[5..] == ["Notes {wide_words(84)} 5"]
   paste_over(tab, "{wide_words(81)}\n{wide_words(12)}")
@@ -164,7 +159,7 @@ test "prose is in the contents only once it has a title" {
   expect pages[3].starts_with("Contents A 4 A 5") and pages[3].ends_with("A 30 A 31")
   expect pages[4] == "A a 4" and pages[32..] == ["Thanks. 32"]
 
-  tab.click(entry("‘Thanks.’"))
+  open_entry(tab, "‘Thanks.’")
   tab.type("Prose title", "Notes")
   titled = sheets(tab)
   expect titled[3].starts_with("Contents A 5 A 6") and titled[4] == "Contents Notes 33"

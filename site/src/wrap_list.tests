@@ -1,6 +1,6 @@
 import test_tabs { becomes_true, css, open_tab }
-import ./helpers { long_line, open_pages, open_poems, rows_on }
-import ./rules/typewriter { stanzas_sized }
+import ./helpers { open_pages, open_poems, rows_on }
+import ./rules/typewriter { long_line, stanzas_sized }
 
 with test_tabs
 

@@ -1,8 +1,6 @@
 import ./setting { set_lines }
-import ./typewriter { typewriter }
+import ./typewriter { long_line, typewriter }
 import ./verse { read_lines }
-
-const long_line = "the quick brown fox jumps over the dog"
 
 fn keeps(title: Str, text: Str) -> Bool {
   design = Design { ..typewriter(), has_wrap_arrows: false }

@@ -1,5 +1,6 @@
-import ./typewriter { Few, Letters, Sketch, collection_of, made_up, stanzas_sized, typed }
-import ./words { plain_text }
+import ./typewriter {
+  Few, Letters, Sketch, collection_of, long_line, made_up, stanzas_sized, text_in, typed,
+}
 
 fn outline(book: Book) -> Text {
   names = book.pages.map(page => match page {
@@ -92,7 +93,7 @@ fn read_back(book: Book) -> List<List<Text>> {
       if not continues and end != piece.at.row { stanzas.push([]) }
       edit lines = stanzas[stanzas.size - 1]
       for row in piece.rows {
-        words = plain_text(row.segment.words.map(sized => sized.word))
+        words = text_in(row.segment)
         if row.segment.is_wrap {
           expect not lines.is_empty()
           lines[lines.size - 1].add(" {words}")
@@ -148,10 +149,10 @@ test "any text at all can be set" (title: Text, text: Text, design: Design) {
 
 table Typed  | row: Str {
   line       | "a"
-  wrapping   | "the quick brown fox jumps over the dog"
+  wrapping   | long_line
   step       | "> a"
   tilde      | "~ a"
-  long_tilde | "~ the quick brown fox jumps over the dog"
+  long_tilde | "~ {long_line}"
   heading    | "# a"
   blank      | ""
 }

@@ -1,9 +1,8 @@
-import ./typewriter { typewriter }
-import ./words { plain_text }
+import ./typewriter { long_line, text_in, typewriter, words_on }
 
 // Each row's distance from the top edge, in tenths of a millimeter, and its words.
 fn layout(rows: [CenteredRow]) -> List<Text> {
-  rows.map(row => "{row.top / 100}: {plain_text(row.segment.words.map(sized => sized.word))}")
+  rows.map(row => "{row.top / 100}: {text_in(row.segment)}")
 }
 
 // The margins are 15 and 80 mm from the top. A row takes 6.35 mm, or 5.08 in the notice.
@@ -12,7 +11,7 @@ test "the notice ends at the bottom margin, and keeps its blank rows" {
 }
 
 test "a dedication is in the middle, and its long rows turn" {
-  rows = dedication_rows("> for\n  the quick brown fox jumps over the dog", typewriter())
+  rows = dedication_rows("> for\n  {long_line}", typewriter())
   expect layout(rows) == ["379: > for", "443: the quick brown fox jumps over", "506: the dog"]
   expect rows.map(row => row.segment.x / 100) == [321, 4, 296]
 }
@@ -51,6 +50,6 @@ test "any text fits between the margins, with all its words in order" (
   }
 
   expect above <= design.page_height() - design.bottom * millimeter
-  expect rows.flat_map(row => row.segment.words.map(sized => sized.word))
+  expect rows.flat_map(row => words_on(row.segment))
     == text.lines().filter(row => shows_anything(row)).flat_map(row => read_words(row))
 }

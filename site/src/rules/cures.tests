@@ -1,4 +1,4 @@
-import ./typewriter { collection_of, made_up, typewriter }
+import ./typewriter { collection_of, long_line, made_up, typewriter }
 
 // Each entry's line and cure, on a page of this width.
 fn listed(texts: [Text], width: PageSide) -> List<Text> {
@@ -23,8 +23,8 @@ test "a step that fits after a wrap isn't listed until that wrap is cured" {
 
 // An epigraph's characters take 2.286 mm, and a heading's take 2.54.
 test "a heading and an epigraph are each cured in their own size of type" {
-  words = "the quick brown fox jumps over the dog"
-  expect listed(["# {words}", "~ {words}"], 97) == ["A, section heading: 117", "B, epigraph: 107"]
+  expect listed(["# {long_line}", "~ {long_line}"], 97)
+    == ["A, section heading: 117", "B, epigraph: 107"]
 }
 
 test "prose and parts are never listed, and don't count toward a cure" {

@@ -1,5 +1,6 @@
 import ./book { Book, set_book }
 import ./collection { Collection, Entry }
+import ./typewriter { words_on }
 import ./words { Word, joined, plain_text, read_words }
 
 // The words of the only poem's entry in the contents, however many rows and pages they take.
@@ -7,7 +8,7 @@ fn entry(book: Book) -> List<Word> {
   var words = List<Word>()
   for page in book.pages {
     :contents(rows) = page else continue
-    words.append(rows.flat_map(row => row.segment.words).map(sized => sized.word))
+    words.append(rows.flat_map(row => words_on(row.segment)))
   }
 
   words
@@ -54,6 +55,6 @@ test "any title and author fit their page, with all their words" (
   (above, below) = title_page(title.join(" "), author, design)
   expect below.foot() <= design.page_height() - design.bottom * millimeter
   for (set, typed) in [(above, title.join(" ")), (below, author)] {
-    expect set.segments.flat_map(row => row.words).map(sized => sized.word) == read_words(typed)
+    expect set.segments.flat_map(words_on) == read_words(typed)
   }
 }

@@ -3,8 +3,7 @@ import ./book { Book, set_book }
 import ./collection { Collection, Form }
 import ./design { Design, Multiple }
 import ./page_notes { page_notes }
-import ./typewriter { Few, made_up, stanzas_sized, typewriter }
-import ./words { plain_text }
+import ./typewriter { Few, made_up, stanzas_sized, text_in, typewriter }
 
 // A poem or prose takes one page, and `more` after it.
 data Item { form: Form, is_titled: Bool, more: Few }
@@ -80,7 +79,7 @@ test "the contents give each name with its first page" (plan: Plan) {
   for page in book.pages {
     :contents(rows) = page else continue
     for row in rows {
-      name = plain_text(row.segment.words.map(sized => sized.word))
+      name = text_in(row.segment)
       listed.push("{name} {book.folios[row.position]}")
     }
   }

@@ -1,6 +1,6 @@
 import ./setting { set_lines }
 import ./stanzas { rows_of, stanzas_of }
-import ./typewriter { stanzas_sized, typewriter }
+import ./typewriter { long_line, stanzas_sized, typewriter }
 import ./verse { read_lines }
 
 // Each piece as "page:row+rows" on pages of ten rows, with "…" on the side where it's marked.
@@ -36,7 +36,7 @@ test "a split leaves no line alone, at the foot or at the head" {
 }
 
 test "a split parts no line from its wrap or its step" {
-  tenth = each("the quick brown fox jumps over the dog\n", "down\n> a step\n")
+  tenth = each("{long_line}\n", "down\n> a step\n")
   expect pieces(lines(9) + tenth + lines(3)) == "0:0+9… …1:0+5"
 }
 
@@ -59,7 +59,7 @@ test "a heading or a date doesn't make a stanza too long to keep whole" {
 test "a date stays only if all its rows fit, and a heading under it is then placed by itself" {
   expect pieces("{lines(8)}~ a\n~ b\n# II\n{lines(3)}") == "0:0+8 0:8+2 1:0+1 1:1+3"
   expect pieces("{lines(9)}~ a\n~ b\n# II\n{lines(3)}") == "0:0+9 1:0+3 1:3+3"
-  expect pieces("{lines(9)}~ the quick brown fox jumps over the dog\n\na") == "0:0+9 1:0+2 1:3+1"
+  expect pieces("{lines(9)}~ {long_line}\n\na") == "0:0+9 1:0+2 1:3+1"
   expect pieces("{lines(2)}~ a\n# II\n{lines(3)}") == "0:0+2 0:2+1 0:3+1 0:4+3"
 }
 

@@ -1,16 +1,16 @@
 import ./setting { set_lines }
-import ./typewriter { typewriter }
+import ./typewriter { long_line, text_in, typewriter }
 import ./verse { read_lines }
-import ./words { joined, plain_text }
+import ./words { joined }
 
 // Each row's distance from the margin, in half ems, and its words.
 fn layout(text: Str) -> List<Text> {
   rows = read_paragraphs("", text).flat_map(paragraph => rows_of(paragraph, typewriter()))
-  rows.map(row => "{row.segment.x / 2116}: {plain_text(row.segment.words.map(it => it.word))}")
+  rows.map(row => "{row.segment.x / 2116}: {text_in(row.segment)}")
 }
 
 test "spaces indent a paragraph's first row alone" {
-  expect layout("\t  the quick brown fox jumps over the dog\nand on")
+  expect layout("\t  {long_line}\nand on")
     == ["4: the quick brown fox jumps", "0: over the dog", "0: and on"]
 }
 

@@ -1,55 +1,47 @@
 import ./design { PageSide }
 import ./length { Tenths }
-import ./typewriter { Sketch, typed, typewriter }
+import ./typewriter { Sketch, long_line, set_rows, typed, typewriter }
 import ./verse { read_lines }
-import ./words { plain_text }
 
 fn set(text: Str, design: Design) -> List<SetLine> { set_lines(read_lines("", text), design) }
 
-// Each row, after where it begins in tenths of a millimeter. An em is 42, and a character is 25.4.
-fn rows(text: Str) -> List<Text> {
-  set(text, typewriter()).flat_map(line => line.segments).map(segment => {
-    words = plain_text(segment.words.map(sized => sized.word))
-    "{(segment.x + 50) / 100} {if segment.is_wrap { "↪" } else { "" }}{words}"
-  })
+test "two spaces indent by an em" {
+  expect set_rows("a\n  b\n     c") == ["0 a", "42 b", "106 c"]
 }
 
-test "two spaces indent by an em" { expect rows("a\n  b\n     c") == ["0 a", "42 b", "106 c"] }
-
 test "each step begins where the last ended, even after a stanza break" {
-  expect rows("down\n> the hall\n\n    > stairs") == ["0 down", "127 the hall", "356 stairs"]
+  expect set_rows("down\n> the hall\n\n    > stairs") == ["0 down", "127 the hall", "356 stairs"]
 }
 
 test "a wrap hangs two ems in from its line" {
-  expect rows("the quick brown fox jumps over the dog")
-    == ["0 the quick brown fox jumps over", "85 ↪the dog"]
+  expect set_rows(long_line) == ["0 the quick brown fox jumps over", "85 ↪the dog"]
 }
 
 test "a wrap keeps clear of an indent that the poet uses" {
-  expect rows("the quick brown fox jumps over the dog\n    asleep")
+  expect set_rows("{long_line}\n    asleep")
     == ["0 the quick brown fox jumps over", "127 ↪the dog", "85 asleep"]
 }
 
 test "an epigraph's wrap keeps clear of the epigraph's own indents" {
-  expect rows("~ the quick brown fox jumps over the dog\n    ~ asleep")
+  expect set_rows("~ {long_line}\n    ~ asleep")
     == ["0 the quick brown fox jumps over", "127 ↪the dog", "85 asleep"]
 }
 
 test "a wrap hangs at its limit if the poet's indents leave it no clear place" {
   stairs = [3, 6, 9, 12, 15, 18, 21, 24].map(indent => "\n{" ".repeat(indent)}a").join("")
-  expect rows("the quick brown fox jumps over the dog{stairs}")[1] == "513 ↪the dog"
+  expect set_rows("{long_line}{stairs}")[1] == "513 ↪the dog"
 }
 
 test "a step after a wrap begins where the wrap ended" {
-  expect rows("the quick brown fox jumps over it\n> twice")[1..] == ["85 ↪it", "161 twice"]
+  expect set_rows("the quick brown fox jumps over it\n> twice")[1..] == ["85 ↪it", "161 twice"]
 }
 
 test "a step with no room to hang wraps from the margin" {
-  expect rows("the quick brown fox jumps\n> over it")[1..] == ["660 over", "85 ↪it"]
+  expect set_rows("the quick brown fox jumps\n> over it")[1..] == ["660 over", "85 ↪it"]
 }
 
 test "a step after a moved line begins where its last row ended" {
-  expect rows("the quick brown fox jumps over\n> the dog\n> twice")[1..]
+  expect set_rows("the quick brown fox jumps over\n> the dog\n> twice")[1..]
     == ["694 the", "85 ↪dog", "186 twice"]
 }
 

@@ -1,5 +1,5 @@
 import ./setting { set_lines }
-import ./typewriter { typewriter }
+import ./typewriter { long_line, typewriter }
 import ./verse { read_lines }
 
 // The gap before each stanza, and its count of rows.
@@ -16,9 +16,7 @@ test "a title stands a row above its poem" {
   expect shape("A title that is too long for the page", "a") == [(0, 2), (1, 1)]
 }
 
-test "wraps and steps don't part a stanza" {
-  expect shape("", "the quick brown fox jumps over the dog\n> a\nb") == [(0, 4)]
-}
+test "wraps and steps don't part a stanza" { expect shape("", "{long_line}\n> a\nb") == [(0, 4)] }
 
 test "a heading or a note that's typed against a stanza is no part of it" {
   expect shape("", "# II\na\nb\n~ 1923") == [(0, 1), (0, 2), (0, 1)]

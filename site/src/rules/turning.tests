@@ -5,18 +5,18 @@ import ./collection { Entry }
 import ./design { Design }
 import ./page_notes { page_notes }
 import ./poem { SetPoem, set_poem }
-import ./typewriter { Few, Sketch, made_up, typed, typewriter }
+import ./typewriter { Few, Sketch, long_line, made_up, typed, typewriter }
 
 const depth = 10
 
-table Typed | row: Str                                 | height: Int | is_verse: Bool {
-  line      | "a"                                      | 1           | true
-  wrapping  | "the quick brown fox jumps over the dog" | 2           | true
-  step      | "> a"                                    | 1           | true
-  tilde     | "~ a"                                    | 1           | false
-  heading   | "# a"                                    | 1           | false
-  blank     | ""                                       | 0           | false
-  mark      | "[new page]"                             | 0           | false
+table Typed | row: Str     | height: Int | is_verse: Bool {
+  line      | "a"          | 1           | true
+  wrapping  | long_line    | 2           | true
+  step      | "> a"        | 1           | true
+  tilde     | "~ a"        | 1           | false
+  heading   | "# a"        | 1           | false
+  blank     | ""           | 0           | false
+  mark      | "[new page]" | 0           | false
 }
 
 // Verse comes in longer runs, so that some stanzas are deeper than a page.

@@ -1,6 +1,10 @@
-// A design whose sums can be done by hand, and poems to try on it.
+// A design whose sums can be done by hand, poems to try on it, and ways to read them back.
 import ./collection { Collection, Form }
 import ./design { Design, PageSide }
+import ./setting { set_lines }
+import ./verse { read_lines }
+import ./words { Word, plain_text }
+import ./wrapping { Segment }
 
 // Each character is 2.54 mm wide, and each row is 6.35 mm deep. At its usual width, the page holds
 // 30 characters across and 10 rows down.
@@ -17,6 +21,9 @@ pub fn typewriter(width: PageSide = 97) -> Design {
     spacing: 150,
   }
 }
+
+// On that page, its last two words wrap.
+pub const long_line = "the quick brown fox jumps over the dog"
 
 pub type Letters = Int where 1 <= it <= 34
 pub type Few = Int where 0 <= it <= 2
@@ -74,4 +81,16 @@ pub fn made_up(entries: [(Form, Str, Text)], design: Design = typewriter()) -> C
   var collection = Collection { title: "Trials", design, entries: [] }
   for at, (form, title, text) in entries { _ = collection.insert(at, form, title, text) }
   collection
+}
+
+pub fn words_on(segment: Segment) -> List<Word> { segment.words.map(sized => sized.word) }
+
+pub fn text_in(segment: Segment) -> Text { plain_text(words_on(segment)) }
+
+// Each row of a poem, after where it begins in tenths of a millimeter. An em is 42, and a character
+// is 25.4.
+pub fn set_rows(text: Str) -> List<Text> {
+  set_lines(read_lines("", text), typewriter()).flat_map(line => line.segments).map(segment => {
+    "{(segment.x + 50) / 100} {if segment.is_wrap { "↪" } else { "" }}{text_in(segment)}"
+  })
 }
