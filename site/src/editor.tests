@@ -1,5 +1,5 @@
 import test_tabs { css, open_tab }
-import ./helpers { on_page, open_in_b_format, open_pages, open_poems, paste_over, rows_on }
+import ./helpers { on_page, open_in_b_format, open_pages, open_poems, rows_on }
 import ./rules/typewriter { long_line, stanzas_sized }
 
 with test_tabs
@@ -74,28 +74,6 @@ test "two tabs that edit one poem each see the other's work" {
   second.type("Poem title", "From the second")
   expect second.value("Verse") == "from the first"
   expect rows_on(first, 4) == ["From the second", "from the first"]
-}
-
-test "a word processor's line breaks and invisible blank rows survive a paste" {
-  tab = open_poems([""])
-  tab.paste("Verse", "one\u{2028}two\u{b}three\n\u{200b}\nfour")
-  expect rows_on(tab, 4) == ["A", "one", "two", "three", "four"]
-  expect tab.count(on_page(4, ".stanza")) == 3
-}
-
-test "a pasted page break or next-line character parts two lines, and adds no blank row" {
-  tab = open_poems([""])
-  tab.paste("Verse", "one\u{85}two\u{c}three\n\u{c}four")
-  expect rows_on(tab, 4) == ["A", "one", "two", "three", "four"]
-  expect tab.value("Verse") == "one\ntwo\nthree\nfour"
-}
-
-test "a paste from a word processor can be undone, like any other" {
-  tab = open_poems(["first\nlast"])
-  paste_over(tab, "one{each("\u{b}", "\u{2028}", "\n")}two")
-  expect tab.value("Verse") == "one\ntwo"
-  tab.press("ctrl+z")
-  expect tab.value("Verse") == "first\nlast" and rows_on(tab, 4) == ["A", "first", "last"]
 }
 
 test "the field is wide enough for a long line of capitals, so the caret stays on its letter" {

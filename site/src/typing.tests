@@ -1,7 +1,7 @@
 // What Enter and a paste put in a field.
 import random
 import test_tabs { BrowserTab, css, role }
-import ./helpers { field, on_page, open_collection, open_in_b_format, rows_on }
+import ./helpers { field, on_page, open_collection, open_in_b_format, open_poems, rows_on }
 import ./rules/collection { Form }
 import ./rules/design { Design }
 import ./rules/typewriter { made_up }
@@ -71,6 +71,20 @@ test "wherever a row is parted, the new row gets just the indent that's before t
     expect tab.value(field) == "    above\n{parted}\n      below"
     tab.press("ctrl+z")
   }
+}
+
+test "a word processor's line breaks and invisible blank rows survive a paste" {
+  tab = open_poems([""])
+  tab.paste("Verse", "one\u{2028}two\u{b}three\n\u{200b}\nfour")
+  expect rows_on(tab, 4) == ["A", "one", "two", "three", "four"]
+  expect tab.count(on_page(4, ".stanza")) == 3
+}
+
+test "a pasted page break or next-line character parts two lines, and adds no blank row" {
+  tab = open_poems([""])
+  tab.paste("Verse", "one\u{85}two\u{c}three\n\u{c}four")
+  expect rows_on(tab, 4) == ["A", "one", "two", "three", "four"]
+  expect tab.value("Verse") == "one\ntwo\nthree\nfour"
 }
 
 const page_break = "\u{c}"

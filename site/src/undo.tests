@@ -166,6 +166,14 @@ test "indenting many rows is one change, and so is a paste of many" {
   expect undone(tab, 2) == ["  a\n  b\n  c", "a\nb\nc", ""]
 }
 
+test "a paste from a word processor can be undone, like any other" {
+  tab = open_poems(["first\nlast"])
+  paste_over(tab, "one{each("\u{b}", "\u{2028}", "\n")}two")
+  expect tab.value("Verse") == "one\ntwo"
+  tab.press("ctrl+z")
+  expect tab.value("Verse") == "first\nlast" and rows_on(tab, 4) == ["A", "first", "last"]
+}
+
 test "undo leaves the caret where the change was, and brings that into sight" {
   rows = "a\n".repeat(80)
   tab = open_collection(made_up([(each(Form.poem, Form.prose), "A", "{rows}é夜\nz")]))

@@ -1,6 +1,5 @@
-import ./typewriter {
-  Few, Letters, Sketch, collection_of, long_line, made_up, stanzas_sized, text_in, typed,
-}
+import ./typed_rows { Typed, text_of }
+import ./typewriter { Few, Letters, Sketch, collection_of, made_up, stanzas_sized, text_in, typed }
 
 fn outline(book: Book) -> Text {
   names = book.pages.map(page => match page {
@@ -147,24 +146,12 @@ test "any text at all can be set" (title: Text, text: Text, design: Design) {
   expect book.pages.size >= 4
 }
 
-table Typed  | row: Str {
-  line       | "a"
-  wrapping   | long_line
-  step       | "> a"
-  tilde      | "~ a"
-  long_tilde | "~ {long_line}"
-  heading    | "# a"
-  blank      | ""
-}
-
 // The first and last rows of the stanza that has this one. A stanza is all that lies between two
 // lines of verse with no blank row or heading between them.
 fn stanza_around(rows: [Typed], at: Int) -> (Int, Int)? {
   from = (rows[..at + 1].find_last_where(row => row is :blank | :heading) else -1) + 1
   to = at + (rows[at..].find_where(row => row is :blank | :heading) else rows.size - at)
-  verse = List
-    .filled_by(rows.size, i => i)
-    .filter(i => { from <= i < to and rows[i] is :line | :wrapping | :step })
+  verse = List.filled_by(rows.size, i => i).filter(i => { from <= i < to and rows[i].is_verse })
 
   (first, last) = (try verse.first(), try verse.last())
   if first <= at <= last { (first, last) } else { none }
@@ -174,8 +161,7 @@ test "a page turns inside a stanza only if it's too long, and is marked just the
   stretches: List<(Typed, Few)>,
 ) {
   rows = stretches.flat_map(((row, more)) => List.filled(1 + more, row))
-  text = rows.map(it => it.row).join("\n")
-  pieces = set_book(collection_of([text])).entries[0].pieces()
+  pieces = set_book(collection_of([text_of(rows)])).entries[0].pieces()
 
   // The first piece is the title.
   set = pieces[1..].flat_map(piece => piece.rows)

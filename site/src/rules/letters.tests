@@ -65,6 +65,13 @@ test "every short line of stars, backslashes and spaces reads as it does the slo
   }
 }
 
+type Key = letter | space | star | backslash
+
+test "a long line of them reads as it does the slow way too" (keys: List<Key>) {
+  line = keys.map(key => ["a", " ", "*", `\`][Int(key)]).join("")
+  expect reading(line) == plain_reading(line)
+}
+
 test "two stars are both kept between letters or digits, unless those are Chinese or Japanese" {
   for code in 0x80..0x40000 {
     char = Char.of(u32(code)) else continue
@@ -85,11 +92,4 @@ test "an accent counts with its letter, and a Japanese mark or an emoji's doesn'
   for other in ["ー", "々", "ｰ", "か\u{3099}", "葛\u{e0100}", "❤\u{fe0f}", "-", "_", "’"] {
     expect reading("{other}*a*a") == "{other}(a)a"
   }
-}
-
-type Key = letter | space | star | backslash
-
-test "so does a long one" (keys: List<Key>) {
-  line = keys.map(key => ["a", " ", "*", `\`][Int(key)]).join("")
-  expect reading(line) == plain_reading(line)
 }

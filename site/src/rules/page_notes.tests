@@ -1,6 +1,9 @@
 import ./book { set_book }
 import ./collection { Collection }
 import ./design { Design, Multiple }
+import ./typed_rows {
+  Stretch, Typed, page_depth, positions, printed_above, rows_in, set, spots, text_of,
+}
 import ./typewriter { Sketch, collection_of, made_up, stanzas_sized, typed }
 
 // The first line takes eight rows, and the title two, so a second line would be left alone.
@@ -49,6 +52,38 @@ test "each split has a note, and each note is true of the page after it" (sketch
     if said.contains("stays whole") { expect next.kind.is_verse and not below.continues }
     if said.contains("long stanza") { expect next.kind.is_verse and below.continues }
   }
+}
+
+type Blanks = Int where 0 <= it <= 12
+
+test "a note blames blank rows just when those under a heading fill its page" (
+  above: List<Stretch>,
+  blanks: Blanks,
+  below: List<Stretch>,
+) {
+  top = rows_in(above) + each(List<Typed>(), [Typed.heading], [Typed.blank, Typed.tilde])
+  rows = (top + List.filled(blanks, Typed.blank) + rows_in(below)).filter(row => row != :mark)
+  placed = spots(set("A", rows), first: 4)
+  notes = page_notes(set_book(made_up([(:poem, "A", text_of(rows))])))
+  var expected = List<Int>()
+  for at in positions(rows) {
+    if rows[at] == :blank { continue }
+
+    // With nothing above but the title, that has a blank row of its own.
+    last = rows[..at].find_last_where(row => row != :blank)
+    gap = if last is some(it) { at - it - 1 } else { at + 1 }
+    (page, row) = placed[printed_above("A", rows, at) - 1]
+    is_heading = last is not some(it) or not (rows[it].is_verse or ends_kept_date(rows, placed, it))
+    if is_heading and gap > 0 and row + 1 + gap >= page_depth { expected.push(page) }
+  }
+
+  expect notes.filter(note => note.text.contains("blank rows")).map(note => note.folio) == expected
+}
+
+fn ends_kept_date(rows: [Typed], placed: [(Int, Int)], at: Int) -> Bool {
+  verse = rows[..at + 1].find_last_where(row => not row.is_tilde) else return false
+  (verse_page, _) = placed[max(0, printed_above("A", rows, verse + 1) - 1)]
+  rows[verse].is_verse and verse_page == placed[printed_above("A", rows, at + 1) - 1].0
 }
 
 // With the title page, its back and the contents, that many poems take three pages more.

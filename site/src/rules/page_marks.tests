@@ -4,40 +4,11 @@ import ./book { set_book }
 import ./collection { Entry }
 import ./design { Design }
 import ./page_notes { page_notes }
-import ./poem { SetPoem, set_poem }
-import ./typewriter { Few, Sketch, long_line, made_up, typed, typewriter }
-
-const depth = 10
-
-table Typed | row: Str     | height: Int | is_verse: Bool {
-  line      | "a"          | 1           | true
-  wrapping  | long_line    | 2           | true
-  step      | "> a"        | 1           | true
-  tilde     | "~ a"        | 1           | false
-  heading   | "# a"        | 1           | false
-  blank     | ""           | 0           | false
-  mark      | "[new page]" | 0           | false
+import ./poem { set_poem }
+import ./typed_rows {
+  Stretch, Typed, page_depth, positions, printed_above, rows_in, set, spots, text_of,
 }
-
-// Verse comes in longer runs, so that some stanzas are deeper than a page.
-data Stretch { row: Typed, more: Few }
-
-fn rows_in(stretches: [Stretch]) -> List<Typed> {
-  stretches.flat_map(it => List.filled(1 + it.more * (if it.row.is_verse { 3 } else { 1 }), it.row))
-}
-
-fn text_of(rows: [Typed]) -> Text { rows.map(it => it.row).join("\n") }
-
-fn set(title: Str, rows: [Typed]) -> SetPoem {
-  set_poem(Entry { id: 1, title, text: text_of(rows) }, typewriter())
-}
-
-// The page and the row of it that each printed row is on, counting pages from `first`.
-fn spots(poem: SetPoem, first: Int = 0) -> List<(Int, Int)> {
-  poem.pieces.flat_map(piece => {
-    List.filled_by(piece.rows.size, at => (first + piece.at.page, Int(piece.at.row) + at))
-  })
-}
+import ./typewriter { Few, Sketch, made_up, typed }
 
 type Outcome = none_above | none_below | in_short_stanza | in_long_stanza | between_stanzas
 
@@ -51,21 +22,14 @@ fn outcome_of(rows: [Typed], at: Int) -> Outcome {
   first = rows[from..at].find_where(row => row.is_verse) else return :between_stanzas
   last = rows[at..to].find_last_where(row => row.is_verse) else return :between_stanzas
   height = rows[from + first..at + last + 1].sum(row => row.height)
-  if height <= depth { :in_short_stanza } else { :in_long_stanza }
+  if height <= page_depth { :in_short_stanza } else { :in_long_stanza }
 }
-
-fn positions(rows: [Typed]) -> List<Int> { List.filled_by(rows.size, at => at) }
 
 // Of several marks with only blank rows between them, this has the first.
 fn marks_in(rows: [Typed]) -> List<Int> {
   positions(rows).filter(at => {
     rows[at] == :mark and rows[..at].last_where(row => row != :blank) != :mark
   })
-}
-
-// How many rows are printed above this one.
-fn printed_above(title: Str, rows: [Typed], at: Int) -> Int {
-  title.size + rows[..at].sum(row => row.height)
 }
 
 test "a mark turns the page just when it may, and no page is empty" (stretches: List<Stretch>) {
@@ -144,59 +108,4 @@ test "a mark changes no word, line number or wrap" (
   }) else panic("there are two")
 
   expect with_marks == without
-}
-
-// How many rows from this one on are a date: `~` lines that are directly under verse, and that no
-// more of its stanza follows.
-fn date_size(rows: [Typed], at: Int) -> Int {
-  if at == 0 or not rows[at - 1].is_verse { return 0 }
-  if rows[at..].first_where(row => row is not :tilde | :mark)?.is_verse == true { return 0 }
-  rows[at..].find_where(row => row != :tilde) else rows.size - at
-}
-
-test "a date stays under its stanza if there's room, whatever follows it" (
-  above: List<Stretch>,
-  more: Few,
-  below: List<Stretch>,
-) {
-  rows = rows_in(above + [Stretch { row: :line, more }, Stretch { row: :tilde, more }] + below)
-  placed = spots(set("A", rows))
-  for at in positions(rows) {
-    (size, next) = (date_size(rows, at), printed_above("A", rows, at))
-    (page, row) = placed[next - 1]
-    if row + size >= depth { continue }
-    expect placed[next..next + size] == List.filled_by(size, it => (page, row + 1 + it))
-  }
-}
-
-type Blanks = Int where 0 <= it <= 12
-
-test "a note blames blank rows just when those under a heading fill its page" (
-  above: List<Stretch>,
-  blanks: Blanks,
-  below: List<Stretch>,
-) {
-  top = rows_in(above) + each(List<Typed>(), [Typed.heading], [Typed.blank, Typed.tilde])
-  rows = (top + List.filled(blanks, Typed.blank) + rows_in(below)).filter(row => row != :mark)
-  placed = spots(set("A", rows), first: 4)
-  notes = page_notes(set_book(made_up([(:poem, "A", text_of(rows))])))
-  var expected = List<Int>()
-  for at in positions(rows) {
-    if rows[at] == :blank { continue }
-
-    // With nothing above but the title, that has a blank row of its own.
-    last = rows[..at].find_last_where(row => row != :blank)
-    gap = if last is some(it) { at - it - 1 } else { at + 1 }
-    (page, row) = placed[printed_above("A", rows, at) - 1]
-    is_heading = last is not some(it) or not (rows[it].is_verse or ends_kept_date(rows, placed, it))
-    if is_heading and gap > 0 and row + 1 + gap >= depth { expected.push(page) }
-  }
-
-  expect notes.filter(note => note.text.contains("blank rows")).map(note => note.folio) == expected
-}
-
-fn ends_kept_date(rows: [Typed], placed: [(Int, Int)], at: Int) -> Bool {
-  verse = rows[..at + 1].find_last_where(row => row != :tilde) else return false
-  (verse_page, _) = placed[max(0, printed_above("A", rows, verse + 1) - 1)]
-  rows[verse].is_verse and verse_page == placed[printed_above("A", rows, at)].0
 }
