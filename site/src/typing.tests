@@ -36,6 +36,15 @@ test "Enter after a bracket keeps the indent that the row has" {
   expect tab.value(field) == "  and the moon [\n  rose"
 }
 
+test "in prose, Enter carries no indent, and what's typed after it is undone by itself" {
+  tab = open_collection(made_up([(:prose, "A", "  one")], design: Design {}))
+  tab.press_in(field, "ctrl+end")
+  key_in(tab, "\ntwo")
+  expect tab.value(field) == "  one\ntwo"
+  tab.press("ctrl+z")
+  expect tab.value(field) == "  one\n"
+}
+
 test "Enter between two brackets makes two rows" {
   tab = open_in_b_format("moon []")
   tab.press_in(field, "ctrl+end")
@@ -168,4 +177,15 @@ test "a second Enter after a pasted page break makes a stanza break" {
   tab.paste(field, "one{page_break}")
   key_in(tab, "\n\ntwo")
   expect tab.value(field) == "one\n\ntwo"
+}
+
+test "once a paste that ended a page is undone, Enter opens a row as usual" {
+  tab = open_in_b_format("one")
+  tab.press_in(field, "ctrl+end")
+  tab.paste(field, "{page_break}two{page_break}")
+  expect tab.value(field) == "one\ntwo\n"
+  tab.press("ctrl+z")
+  expect tab.value(field) == "one"
+  tab.press("enter")
+  expect tab.value(field) == "one\n"
 }

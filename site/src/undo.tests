@@ -2,7 +2,9 @@
 import json
 import random
 import test_tabs { BrowserTab, css, role }
-import ./helpers { field, open_collection, open_entry, open_poems, paste_over, rows_on }
+import ./helpers {
+  entry_named, field, open_collection, open_entry, open_poems, paste_over, rows_on,
+}
 import ./rules/collection { Form, read_collection }
 import ./rules/design { Design }
 import ./rules/typewriter { made_up }
@@ -189,6 +191,23 @@ test "undo leaves the caret where the change was, and brings that into sight" {
   expect tab.texts(css(".marked .words")) == ["é夜"]
   tab.press("s")
   expect tab.value(field) == "{rows}é夜s\nz"
+}
+
+test "a poem's undo outlasts a move in the list, but not its removal" {
+  tab = open_poems(["a", "b"])
+  paste_over(tab, "one")
+  tab.drag(entry_named("A"), entry_named("B"))
+  tab.press_in(field, "ctrl+z")
+  expect kept(tab) == ["b", "a"] and tab.value(field) == "a"
+  tab.press("ctrl+y")
+  expect kept(tab) == ["b", "one"] and tab.value(field) == "one"
+
+  tab.click("Remove this poem")
+  expect tab.is_visible("Removed A.")
+  tab.click("Undo")
+  expect tab.value(field) == "one"
+  tab.press_in(field, "ctrl+z")
+  expect kept(tab) == ["b", "one"] and tab.value(field) == "one"
 }
 
 test "a new entry doesn't get the undo of one that was removed" {

@@ -3,7 +3,7 @@ import test_tabs { BrowserTab, css, open_tab }
 import ./helpers {
   entry_named, notes, open_collection, open_entry, open_file, paste_over, printed_on, sheets,
 }
-import ./rules/collection { Form }
+import ./rules/collection { Collection, Form }
 import ./rules/design { Design }
 import ./rules/typewriter { made_up, stanzas_sized }
 
@@ -69,6 +69,39 @@ test "a notice moves nothing, a dedication takes a leaf, and both are kept and s
   tab.click("File")
   tab.click("Save a copy of the book")
   expect sheets(open_file(tab.downloads()[0].body)) == pages
+}
+
+// The size of each row's type on a printed page, in points.
+fn sizes_on(tab: BrowserTab, folio: Int) -> List<Text> {
+  List.filled_by(tab.count(printed_on(folio, ".words")), at => {
+    tab.attribute(printed_on(folio, ".words:nth-of-type({at + 1})"), "font-size")
+      else panic("it has one")
+  })
+}
+
+fn print_front(title: Str, dedication_rows: Size) -> BrowserTab {
+  book = made_up([(:poem, "A", "a")], design: Design {})
+  dedication = "a\n".repeat(dedication_rows)
+  tab = open_collection(Collection { ..book, title, author: "Ann Lee", dedication })
+  tab.set_printing(true)
+  tab
+}
+
+test "a title page and a dedication that fit are in their usual type" {
+  tab = print_front("Salt", 30)
+  expect sizes_on(tab, 1) == ["24.20", "13.20"]
+  expect sizes_on(tab, 3).join(" ") == "11.00 ".repeat(30).trim()
+}
+
+test "a title page or a dedication that wouldn't fit is set smaller" {
+  tab = print_front(wide_words(14), 31)
+  expect sizes_on(tab, 1).join(" ") == "17.77 ".repeat(14) + "9.69"
+  expect sizes_on(tab, 3).join(" ") == "10.45 ".repeat(31).trim()
+}
+
+test "an untitled poem is listed by its first line of verse, and not by a heading or an epigraph" {
+  tab = open_book([(:poem, "", "~ for Ann\n# I"), (:poem, "", "# I\n> down\nnext")])
+  expect sheets(tab)[3] == "Contents Untitled 4 ‘down’ 5"
 }
 
 test "one note says what a multiple added, and what must go to reach the one below" {
