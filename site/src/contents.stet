@@ -3,8 +3,8 @@ import icons { Icon }
 import extra/sortable { Sortable }
 import widgets/toasts
 import ./desk
-import ./rules/collection { Form, Place }
-import ./rules/verse { title_source }
+import ./rules/collection { Form }
+import ./rules/place { Place, title_source }
 
 data Item { id: Int, form: Form, name: Text, folio: Int, is_open: Bool }
 

@@ -5,8 +5,8 @@ import ./rules/design { Design, Numbering, Trim, multiples }
 import ./rules/dimensions { Dimension }
 import ./rules/forced_wraps { width_without_wraps }
 import ./rules/length { Tenths, millimeter, tenths_text, whole }
+import ./rules/line_breaks { with_plain_breaks }
 import ./rules/typeface { Typeface }
-import ./rules/verse { with_plain_breaks }
 import ./typing { paste_plainly }
 
 live chosen = desk.collection.design

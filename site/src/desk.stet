@@ -3,10 +3,10 @@ import storage
 import extra/sortable
 import extra/undo
 import ./rules/book { set_book }
-import ./rules/collection { Collection, Form, Place, read_collection }
+import ./rules/collection { Collection, Form, read_collection }
 import ./rules/design { Design }
+import ./rules/place { Place, title_source }
 import ./rules/spreads { spread_of }
-import ./rules/verse { title_source }
 import ./sample { sample_collection }
 import ./workspace
 

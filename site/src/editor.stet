@@ -4,8 +4,10 @@ import icons { Icon }
 import extra/code_view
 import widgets/shortcuts
 import ./desk { Direction }
-import ./rules/collection { Entry, Form, Place }
-import ./rules/verse { is_counted, page_mark, title_source, with_plain_breaks }
+import ./rules/collection { Entry, Form }
+import ./rules/line_breaks { with_plain_breaks }
+import ./rules/place { Place, title_source }
+import ./rules/verse { is_counted, page_mark }
 import ./typing { around_selection, open_row, paste_plainly }
 
 pub view Editor() {

@@ -8,7 +8,8 @@ import widgets/menus
 import widgets/toasts
 import ./desk
 import ./rules/collection { Collection, Entry, read_collection }
-import ./rules/verse { shows_anything, with_plain_breaks }
+import ./rules/line_breaks { with_plain_breaks }
+import ./rules/unseen { shows_anything }
 import ./sample { sample_collection }
 import ./workspace
 

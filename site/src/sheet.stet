@@ -2,12 +2,12 @@
 import ./lettering { Words, WrapArrow, points, view_box }
 import ./rules/book { Book }
 import ./rules/centered { CenteredRow }
-import ./rules/collection { Place }
 import ./rules/design { Design }
 import ./rules/front_matter { ContentsRow, Display, heading_rows }
 import ./rules/length { Length, millimeter }
 import ./rules/paging { Piece }
 import ./rules/paragraphs { prose_font }
+import ./rules/place { Place }
 import ./rules/prose { PlacedRow }
 import ./rules/spreads { is_left }
 import ./rules/stanzas { Row }

@@ -1,9 +1,10 @@
 // Sets the pages whose rows are centered: the copyright notice, the dedication and each part.
 import ./design { Design }
 import ./length { Length, millimeter }
+import ./place { title_source }
 import ./setting { size_word }
 import ./typeface { Font }
-import ./verse { shows_anything, title_source }
+import ./unseen { shows_anything }
 import ./words { Word, read_words }
 import ./wrapping { Segment, wrap }
 

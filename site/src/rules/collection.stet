@@ -1,7 +1,9 @@
 // All that an editor types and chooses. This is what's saved, and the book is worked out from it.
 import json { Json }
 import ./design { Design }
-import ./verse { has_plain_breaks, read_lines, shows_anything, with_plain_breaks }
+import ./line_breaks { has_plain_breaks, with_plain_breaks }
+import ./unseen { shows_anything }
+import ./verse { read_lines }
 import ./words { Run, Word, read_words }
 
 // Prose without a title goes by this many of its first words.
@@ -48,9 +50,6 @@ pub fn read_collection(saved: Str) -> Collection? {
   dedication = with_plain_breaks(collection.dedication)
   Collection { ..collection, notice, dedication, entries }
 }
-
-// An entry's id, and a row of its text, counted as `Line.source` is.
-pub data Place { entry: Int, source: Int }
 
 // `parts` counts the book's parts as far as this entry, and including it.
 pub fn Entry.name_words(self, parts: Int) -> List<Word> {

@@ -7,7 +7,7 @@ import ./poem { SetPoem, set_poem }
 import ./prose { PlacedRow, SetProse, set_prose }
 import ./setting { SetLine }
 import ./spelling { has_print }
-import ./verse { shows_anything }
+import ./unseen { shows_anything }
 import ./words { Word, plain_text }
 
 pub type Body = poem(SetPoem) | part(List<CenteredRow>) | prose(SetProse)

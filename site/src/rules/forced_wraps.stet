@@ -1,8 +1,8 @@
 // Lists the lines that the page wrapped, moved or squeezed, and the width that would cure each.
 import fields
 import ./book { Book }
-import ./collection { Place }
 import ./entry { SetEntry }
+import ./place { Place }
 import ./setting { SetLine }
 import ./words { plain_text }
 import ./wrapping { Segment, exact_span }

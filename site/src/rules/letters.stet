@@ -160,7 +160,7 @@ fn with_italics(letters: [Letter]) -> List<Letter> {
 
     if is_lone_star(letters, at) {
       if opening is some(start)
-          and shows_at(letters, at - 1)
+          and is_non_space_at(letters, at - 1)
           and not (is_in_word(styled, start) and is_in_word(letters, at)) {
         spec before = styled
         _ = styled.remove(start)
@@ -172,7 +172,7 @@ fn with_italics(letters: [Letter]) -> List<Letter> {
         continue
       }
 
-      if shows_at(letters, at + 1) { opening = styled.size }
+      if is_non_space_at(letters, at + 1) { opening = styled.size }
     }
 
     styled.push(letter)
@@ -182,8 +182,8 @@ fn with_italics(letters: [Letter]) -> List<Letter> {
   styled
 }
 
-// Whether there's a letter there, and not a space.
-pub fn shows_at(letters: [Letter], at: Int) -> Bool {
+// Any character but a space will do, even one that doesn't show.
+pub fn is_non_space_at(letters: [Letter], at: Int) -> Bool {
   letters.get(at) is some(letter) and space_of(letter.char) is none
 }
 

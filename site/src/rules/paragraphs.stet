@@ -1,10 +1,12 @@
 // Reads prose into its paragraphs, and sets each across the page.
 import ./design { Design }
 import ./hanging { hanging_indent }
+import ./place { title_source }
 import ./setting { size_word }
+import ./spaces { spaces_in, split_indent }
 import ./spelling { are_words_of, has_print }
 import ./typeface { Font }
-import ./verse { shows_anything, spaces_in, split_indent, title_source }
+import ./unseen { shows_anything }
 import ./words { Word, read_words }
 import ./wrapping { Segment, is_wrapped, wrap }
 

@@ -3,7 +3,7 @@ import ./collection { Entry }
 import ./design { Design }
 import ./paging { Spot }
 import ./paragraphs { ProseRow, is_between_margins, read_paragraphs, rows_of, words_in }
-import ./verse { title_source }
+import ./place { title_source }
 
 // A shorter page couldn't hold a paragraph of three rows, which has no good place for a turn.
 const least_careful_depth = 3

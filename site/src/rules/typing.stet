@@ -1,6 +1,7 @@
 // What Enter and a paste put in a field.
-import ./spaces { space_of }
-import ./verse { shows_anything, split_indent, with_plain_breaks }
+import ./line_breaks { with_plain_breaks }
+import ./spaces { space_of, split_indent }
+import ./unseen { shows_anything }
 
 const page_break = "\u{c}"
 

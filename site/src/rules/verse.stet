@@ -1,7 +1,8 @@
 // Reads a typed poem into the poet's lines, and numbers them.
-import unicode
-import ./spaces { is_space, space_of }
+import ./place { title_source }
+import ./spaces { is_space, spaces_in, split_indent }
 import ./spelling { are_words_of, has_print, is_printed }
+import ./unseen { from_first_seen, shows_anything }
 import ./words { Word, read_words }
 
 // A step is verse that carries on one row down from where the line before it ended. A note is a
@@ -27,52 +28,7 @@ pub data Line {
   words: List<Word>,
 } where page_marks <= source
 
-pub const title_source = 0
 pub const page_mark = "[new page]"
-
-// Word processors have other characters for a line break, and each one is the poet's.
-pub fn with_plain_breaks(text: Str) -> Text {
-  // It changes nothing but line breaks.
-  claim utf8_chars(result).filter(is_in_a_row) == utf8_chars(text).filter(is_in_a_row)
-  claim has_plain_breaks(result)
-
-  var plain = "", previous: Char = '\n', is_row_empty = true, is_page_turned = false
-  for char in text.chars {
-    invariant (utf8_chars(plain) + utf8_chars(_rest)).filter(is_in_a_row)
-      == utf8_chars(text).filter(is_in_a_row)
-    invariant has_plain_breaks(plain)
-
-    match char {
-      '\n' if previous == '\r' => {}
-      // A page break usually comes with a line break of its own, and mustn't make a blank row.
-      '\u{c}' => is_page_turned = not is_row_empty
-      '\n' | '\r' | '\u{b}' | '\u{85}' | '\u{2028}' | '\u{2029}' => {
-        proof utf8_push(plain, '\n')
-        plain.push_char('\n')
-        (is_row_empty, is_page_turned) = (true, false)
-      }
-      else => {
-        proof utf8_push(plain, '\n')
-        if is_page_turned { plain.push_char('\n') }
-        proof utf8_push(plain, Int(char))
-        plain.push_char(char)
-        (is_row_empty, is_page_turned) = (false, false)
-      }
-    }
-
-    previous = char
-  }
-
-  plain
-}
-
-// No line break is left that reading would take for a space.
-pub spec fn has_plain_breaks(text: Str) -> Bool {
-  every code in utf8_chars(text) { code == '\n' or is_in_a_row(code) }
-}
-
-// The others are the characters at which Unicode says that a line must break.
-spec fn is_in_a_row(code: Int) -> Bool { code is not '\n'..='\r' | 0x85 | 0x2028 | 0x2029 }
 
 // Blank rows and page marks give no line, so a stanza break shows as a jump in `source` that
 // `page_marks` doesn't account for.
@@ -158,23 +114,6 @@ pub fn is_page_mark(row: Str) -> Bool {
   not shows_anything(after)
 }
 
-fn from_first_seen(row: Str) -> Str {
-  spec typed = utf8_chars(row)
-  claim utf8_chars(result) == typed[typed.find_where(is_printed) else typed.size..]
-
-  var rest = row
-  spec var done = 0
-  for char in row.chars {
-    invariant rest == _rest and 0 <= done <= typed.size and utf8_chars(rest) == typed[done..]
-
-    if is_seen(char) { break }
-    _ = rest.next_char()
-    spec done += 1
-  }
-
-  rest
-}
-
 proof fn starts_as_its_chars_do(text: [u8], start: [u8]) {
   require is_utf8(text) and every byte in start { byte < 128 }
 
@@ -257,24 +196,6 @@ spec fn is_next_row(lines: [Line], at: Int) -> Bool {
       == lines[at].page_marks - lines[at - 1].page_marks
 }
 
-// Pasted rows can have direction marks and the like, and some sites hold one open with a blank
-// braille cell.
-pub fn shows_anything(row: Str) -> Bool {
-  claim result == has_print(utf8_chars(row))
-
-  for char in row.chars {
-    if is_seen(char) { return true }
-  }
-
-  false
-}
-
-fn is_seen(char: Char) -> Bool {
-  claim result == is_printed(Int(char))
-
-  space_of(char) is none and not unicode.is_default_ignorable(char) and char != '\u{2800}'
-}
-
 spec fn is_as_typed(line: Line, title: Str, rows: [Str], follows_verse: Bool) -> Bool {
   if line.words.is_empty() or line.source > rows.size { return false }
   if line.source > 0 {
@@ -297,15 +218,6 @@ spec fn is_line_of(line: Line, row: [Int], follows_verse: Bool) -> Bool {
     and are_words_of(line.words, if marked == :verse { rest } else { rest[2..] })
 }
 
-pub spec fn spaces_in(code: Int) -> Int? {
-  if not is_space(code) { return none }
-  match code {
-    '\t' | 0x2001 | 0x2003 | 0x3000 => 2
-    0x200b | 0x2060 | 0xfeff | '\n'..='\r' | 0x85 | 0x2028 | 0x2029 => 0
-    else => 1
-  }
-}
-
 spec fn kind_marked(rest: [Int]) -> Kind {
   if rest.size < 2 or rest[1] != ' ' or rest[2..].all(is_blank_char) { return :verse }
   match rest[0] {
@@ -325,29 +237,6 @@ fn read_line(row: Str, source: Size, page_marks: Size, follows_verse: Bool) -> L
   (marked, text) = split_mark(rest)
   kind = if marked == :step and not follows_verse { Kind.verse } else { marked }
   Line { source, page_marks, kind, indent, words: read_words(text) }
-}
-
-pub fn split_indent(row: Str) -> (Size, Str) {
-  spec typed = utf8_chars(row)
-  spec start = typed.find_where(code => spaces_in(code) is none) else typed.size
-  claim result.0 == typed[..start].sum(code => spaces_in(code) else 0)
-  claim utf8_chars(result.1) == typed[start..]
-
-  var indent: Size = 0, rest = row
-  spec var done = 0
-  for char in row.chars {
-    invariant rest == _rest
-      and 0 <= done <= utf8_chars(row).size
-      and utf8_chars(rest) == utf8_chars(row)[done..]
-    invariant every code in utf8_chars(row)[..done] { spaces_in(code) is not none }
-    invariant indent == utf8_chars(row)[..done].sum(code => spaces_in(code) else 0)
-
-    indent += space_of(char)?.indent else break
-    _ = rest.next_char()
-    spec done += 1
-  }
-
-  (indent, rest)
 }
 
 table mark_of(kind: Kind) -> Str {

@@ -1,5 +1,5 @@
 // Reads the words of one line, with their italics and the spaces between them.
-import ./letters { Letter, read_letters, shows_at }
+import ./letters { Letter, is_non_space_at, read_letters }
 import ./spaces { is_space, space_of }
 import ./spelling {
   are_whole, are_words_of, blanks, glyphs_at, glyphs_between, have_bare_ends, is_inked, run_glyphs,
@@ -87,7 +87,10 @@ fn words_of(letters: [Letter]) -> List<Word> {
 // How many plain spaces a letter is set as, or none if it's part of a word.
 fn gap_at(letters: [Letter], at: Int) -> Size? {
   space = try space_of(letters[at].char)
-  if space == :tie and shows_at(letters, at - 1) and shows_at(letters, at + 1) { return none }
+  if space == :tie and is_non_space_at(letters, at - 1) and is_non_space_at(letters, at + 1) {
+    return none
+  }
+
   space.gap
 }
 
