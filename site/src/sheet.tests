@@ -80,7 +80,7 @@ test "each kind of line is drawn in the size that it was measured in" {
   letters = "abcdefghij"
   tab = print_poem(letters, "~ {letters}\n# {letters}\n{letters}\n> {letters}")
   expected = [
-    ("title", "15.00", 31.75), ("note", "10.80", 22.86), ("section", "12.00", 25.4),
+    ("title", "15.00", 31.75), ("epigraph", "10.80", 22.86), ("section", "12.00", 25.4),
     ("verse", "12.00", 25.4), ("step", "12.00", 25.4),
   ]
   for (kind, points, width) in expected {

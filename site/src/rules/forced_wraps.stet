@@ -116,7 +116,7 @@ fn line_name(line: SetLine) -> Text {
   match line.kind {
     :title => "title"
     :section => "section heading"
-    :note | :direction => "epigraph"
+    :epigraph | :direction => "epigraph"
     :verse => "line {line.number}"
     :step => "line {line.number}, step"
   }

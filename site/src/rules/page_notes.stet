@@ -120,7 +120,7 @@ fn explain_padding(book: Book) -> PageNote {
 fn is_date_under(above: Piece, piece: Piece) -> Bool {
   piece.at == Spot { page: above.at.page, row: above.at.row + above.rows.size }
     and above.rows[0].kind.is_in_stanza
-    and piece.rows.all(row => row.kind == :note)
+    and piece.rows.all(row => row.kind == :epigraph)
 }
 
 // `above` ends a page, and `below` begins the next. A plain break after a stanza, or after its

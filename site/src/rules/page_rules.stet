@@ -41,7 +41,7 @@ pub spec fn are_neighbors(above: Piece, below: Piece, depth: Int) -> Bool {
   first = below.rows.first() else return false
 
   // A date that stays under its verse is parted from a heading under it, with no marks.
-  is_date_end = last.kind == :note and first.kind != :note and not above.continues
+  is_date_end = last.kind == :epigraph and first.kind != :epigraph and not above.continues
   is_split = is_same_stanza(last, first) and not is_date_end
   if above.continues != is_split or below.is_continued != is_split { return false }
 

@@ -162,7 +162,7 @@ spec fn is_on_same_page(above: Placed, below: Placed) -> Bool {
 // A date is the `~` lines that are directly under verse, with no blank row or page mark between.
 spec fn date_size(above: Stanza, below: Stanza) -> Int {
   if above.is_heading() or below.gap > 0 or below.opens_page { return 0 }
-  below.rows.find_where(row => row.kind != :note) else below.rows.size
+  below.rows.find_where(row => row.kind != :epigraph) else below.rows.size
 }
 
 spec fn is_kept_date(stanzas: [Stanza], placed: [Placed], i: Int, depth: Int) -> Bool {
@@ -190,8 +190,8 @@ spec fn is_rightly_parted(stanzas: [Stanza], placed: [Placed], i: Int, depth: In
 // A `~` line has a heading directly under it.
 spec fn is_date_end(above: Stanza, below: Stanza) -> Bool {
   (last, first) = (above.rows[above.rows.size - 1], below.rows[0])
-  last.kind == :note
-    and first.kind != :note
+  last.kind == :epigraph
+    and first.kind != :epigraph
     and is_unbroken([last, first])
     and below.gap == 0
     and not below.opens_page
@@ -282,7 +282,7 @@ fn date_rows(above: Stanza, below: Stanza) -> Int {
 
   is_under_verse = not above.is_heading() and below.gap == 0 and not below.opens_page
   var rows = 0
-  while is_under_verse and below.rows.get(rows)?.kind == :note { rows += 1 }
+  while is_under_verse and below.rows.get(rows)?.kind == :epigraph { rows += 1 }
   rows
 }
 

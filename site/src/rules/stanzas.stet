@@ -21,7 +21,7 @@ pub type Row {
 pub data Stanza { gap: Size, opens_page: Bool, rows: List<Row> } where rows.size > 0
 
 pub fn Stanza.is_heading(self) -> Bool {
-  claim result == every row in @rows { row.kind is :title | :section | :note }
+  claim result == every row in @rows { row.kind is :title | :section | :epigraph }
 
   not @rows.any(row => row.kind.is_in_stanza)
 }

@@ -18,7 +18,7 @@ test "a title stands a row above its poem" {
 
 test "wraps and steps don't part a stanza" { expect shape("", "{long_line}\n> a\nb") == [(0, 4)] }
 
-test "a heading or a note that's typed against a stanza is no part of it" {
+test "a heading or an epigraph that's typed against a stanza is no part of it" {
   expect shape("", "# II\na\nb\n~ 1923") == [(0, 1), (0, 2), (0, 1)]
 }
 

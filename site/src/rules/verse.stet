@@ -5,13 +5,13 @@ import ./spelling { are_words_of, has_print, is_printed }
 import ./unseen { from_first_seen, shows_anything }
 import ./words { Word, read_words }
 
-// A step is verse that carries on one row down from where the line before it ended. A note is a
-// dedication, an epigraph or a date. A direction is typed and set as a note is, but inside a
-// stanza.
+// A step is verse that carries on one row down from where the line before it ended. A `~` line is a
+// stage direction if it's inside a stanza. Any other is called an epigraph, as it is on the page,
+// though the poet may mean it as a dedication or a date.
 pub table Kind | is_verse: Bool | is_in_stanza: Bool {
   title        | false          | false
   section      | false          | false
-  note         | false          | false
+  epigraph     | false          | false
   direction    | false          | true
   verse        | true           | true
   step         | true           | true
@@ -132,22 +132,22 @@ fn with_directions(take typed: List<Line>) -> List<Line> {
   claim result.size == typed.size and every i, line in result { undirected(line) == typed[i] }
   claim has_true_directions(result)
 
-  // `above` is the last line of verse, so long as only notes have come directly under it.
+  // `above` is the last line of verse, so long as only epigraphs have come directly under it.
   var lines = List<Line>(), above: Int? = none
   spec before = typed
   for at, line in take typed {
     invariant lines.size == at and every i, it in lines { undirected(it) == before[i] }
     invariant has_true_directions(lines)
-    invariant if above is some(verse) { has_notes_under(lines, verse, at) }
+    invariant if above is some(verse) { has_epigraphs_under(lines, verse, at) }
     invariant every verse in 0..at {
-      if has_notes_under(lines, verse, at) { above == verse }
+      if has_epigraphs_under(lines, verse, at) { above == verse }
     }
 
     if at > 0 and unmarked_row(line) != unmarked_row(lines[at - 1]) + 1 { above = none }
     if line.kind.is_verse {
       for inside in (above else at) + 1..at { lines[inside].kind = :direction }
       above = at
-    } else if line.kind != :note {
+    } else if line.kind != :epigraph {
       above = none
     }
 
@@ -161,10 +161,10 @@ fn with_directions(take typed: List<Line>) -> List<Line> {
 fn unmarked_row(line: Line) -> Int { Int(line.source) - line.page_marks }
 
 spec fn undirected(line: Line) -> Line {
-  if line.kind == :direction { Line { ..line, kind: :note } } else { line }
+  if line.kind == :direction { Line { ..line, kind: :epigraph } } else { line }
 }
 
-// Each direction has more of its stanza directly above and below, and no notes have verse there.
+// Each direction has more of its stanza directly above and below, and no epigraph has verse there.
 spec fn has_true_directions(lines: [Line]) -> Bool {
   are_inside = every at, line in lines {
     if line.kind == :direction { goes_on(lines, at) and goes_on(lines, at + 1) }
@@ -173,7 +173,7 @@ spec fn has_true_directions(lines: [Line]) -> Bool {
   are_inside and every below in 0..lines.size {
     every above in 0..below - 1 {
       is_verse_next = lines[below].kind.is_verse and is_next_row(lines, below)
-      not (has_notes_under(lines, above, below) and is_verse_next)
+      not (has_epigraphs_under(lines, above, below) and is_verse_next)
     }
   }
 }
@@ -182,11 +182,11 @@ spec fn goes_on(lines: [Line], at: Int) -> Bool {
   is_next_row(lines, at) and lines[at - 1].kind.is_in_stanza and lines[at].kind.is_in_stanza
 }
 
-// It's a line of verse, and each row under it is a note, up to `end`.
-spec fn has_notes_under(lines: [Line], verse: Int, end: Int) -> Bool {
+// It's a line of verse, and each row under it is an epigraph, up to `end`.
+spec fn has_epigraphs_under(lines: [Line], verse: Int, end: Int) -> Bool {
   0 <= verse < end <= lines.size
     and lines[verse].kind.is_verse
-    and every at in verse + 1..end { lines[at].kind == :note and is_next_row(lines, at) }
+    and every at in verse + 1..end { lines[at].kind == :epigraph and is_next_row(lines, at) }
 }
 
 // Nothing but page marks was typed between this line and the one before.
@@ -223,7 +223,7 @@ spec fn kind_marked(rest: [Int]) -> Kind {
   match rest[0] {
     '>' => :step
     '#' => :section
-    '~' => :note
+    '~' => :epigraph
     else => :verse
   }
 }
@@ -240,10 +240,10 @@ fn read_line(row: Str, source: Size, page_marks: Size, follows_verse: Bool) -> L
 }
 
 table mark_of(kind: Kind) -> Str {
-  :step               => "> "
-  :section            => "# "
-  :note or :direction => "~ "
-  :title or :verse    => ""
+  :step                   => "> "
+  :section                => "# "
+  :epigraph or :direction => "~ "
+  :title or :verse        => ""
 }
 
 // A mark with no words after it is the poet's own character.
@@ -251,7 +251,7 @@ fn split_mark(text: Str) -> (Kind, Str) {
   claim result.0 == kind_marked(utf8_chars(text))
   claim utf8_chars(result.1) == utf8_chars(text)[if result.0 == :verse { 0 } else { 2 }..]
 
-  for kind in [Kind.step, Kind.section, Kind.note] {
+  for kind in [Kind.step, Kind.section, Kind.epigraph] {
     if text.strip_prefix(mark_of(kind)) is some(rest) and not rest.is_blank() {
       return (kind, rest)
     }

@@ -10,7 +10,7 @@ fn outline(text: Str, title: Str = "") -> List<Text> {
 test "each mark gives its kind of line" {
   expect outline("~ for Ann\n\n# I\nRain\n    on slate\n> and stone", title: "Roof") == [
     "0 title 0 Roof",
-    "1 note 0 for Ann",
+    "1 epigraph 0 for Ann",
     "3 section 0 I",
     "4 verse 0 Rain",
     "5 verse 4 on slate",
@@ -42,11 +42,11 @@ fn kinds(text: Str) -> Text {
 test kinds {
   "a\n~ b\nc"               => "verse direction verse"
   "a\n> b\n~ c\n  ~ d\n> e" => "verse step direction direction verse"
-  "~ a\nb\n~ c"             => "note verse note"
-  "a\n\n~ b\nc"             => "verse note verse"
-  "a\n~ b\n\u{200e}\nc"     => "verse note verse"
-  "a\n~ b\n\n~ c\nd"        => "verse note note verse"
-  "a\n~ b\n# c\n~ d\ne"     => "verse note section note verse"
+  "~ a\nb\n~ c"             => "epigraph verse epigraph"
+  "a\n\n~ b\nc"             => "verse epigraph verse"
+  "a\n~ b\n\u{200e}\nc"     => "verse epigraph verse"
+  "a\n~ b\n\n~ c\nd"        => "verse epigraph epigraph verse"
+  "a\n~ b\n# c\n~ d\ne"     => "verse epigraph section epigraph verse"
 }
 
 test "a page mark is no line, whatever spaces it has around it" {
@@ -76,7 +76,7 @@ test "a title, a heading, an epigraph or a step may read as a page mark does" {
   expect outline("# [new page]\n~ [new page]\n*[new page]*\n> [new page]", title: "[new page]") == [
     "0 title 0 [new page]",
     "1 section 0 [new page]",
-    "2 note 0 [new page]",
+    "2 epigraph 0 [new page]",
     "3 verse 0 [new page]",
     "4 step 0 [new page]",
   ]
@@ -85,7 +85,7 @@ test "a title, a heading, an epigraph or a step may read as a page mark does" {
 test "a page mark parts no step or direction from its verse" {
   expect kinds("a\n[new page]\n> b") == "verse step"
   expect kinds("a\n[new page]\n~ b\n[new page]\n[new page]\nc") == "verse direction verse"
-  expect kinds("a\n~ b\n[new page]\n\nc") == "verse note verse"
+  expect kinds("a\n~ b\n[new page]\n\nc") == "verse epigraph verse"
 }
 
 test "an empty poem has no lines" {

@@ -80,7 +80,7 @@ fn without_marks(text: Str) -> List<Char> {
   text.char_list().filter(char => char is not '*' | '\\' and not is_a_space(char))
 }
 
-type Key = letter | space | star | backslash | step | section | note | dash | ideograph
+type Key = letter | space | star | backslash | step | section | tilde | dash | ideograph
 
 // A stretch of a line as the poet means it, which may be in italics.
 data Phrase { keys: List<Key>, is_italic: Bool }
