@@ -5,8 +5,8 @@ import ./rules/centered { CenteredRow }
 import ./rules/design { Design }
 import ./rules/front_matter { ContentsRow, Display, heading_rows }
 import ./rules/length { Length, millimeter }
-import ./rules/paging { Piece }
 import ./rules/paragraphs { prose_font }
+import ./rules/piece { Piece }
 import ./rules/place { Place }
 import ./rules/prose { PlacedRow }
 import ./rules/spreads { is_left }

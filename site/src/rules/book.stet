@@ -7,7 +7,7 @@ import ./front_matter {
   ContentsRow, Display, contents_pages, listed_positions, numbered, title_page,
 }
 import ./page_rules { is_in_page_order, is_paged }
-import ./paging { Piece }
+import ./piece { Piece }
 import ./prose { PlacedRow, are_in_page_order }
 import ./spreads { Extent, first_folios, must_wait, spread_of }
 import ./stanzas { has_opening }

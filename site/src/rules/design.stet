@@ -110,12 +110,16 @@ pub fn Design.font(self, kind: Kind) -> Font {
   claim result.face == @face
   claim if kind.is_verse { result.em == @em() and not result.is_italic }
 
-  Font { face: @face, em: @em() * size_percent(kind) / 100, is_italic: kind is :epigraph | :direction }
+  Font {
+    face: @face,
+    em: @em() * size_percent(kind) / 100,
+    is_italic: kind is :epigraph | :direction,
+  }
 }
 
 table size_percent(kind: Kind) -> Int {
   :title                      => 125
-  :epigraph or :direction         => 90
+  :epigraph or :direction     => 90
   :section or :verse or :step => 100
 }
 

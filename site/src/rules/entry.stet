@@ -2,7 +2,7 @@
 import ./centered { CenteredRow, part_rows }
 import ./collection { Entry, Form }
 import ./design { Design }
-import ./paging { Piece }
+import ./piece { Piece }
 import ./poem { SetPoem, set_poem }
 import ./prose { PlacedRow, SetProse, set_prose }
 import ./setting { SetLine }

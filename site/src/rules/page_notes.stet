@@ -1,7 +1,7 @@
 // Explains each page that an editor might wonder about.
 import ./book { Book }
 import ./entry { SetEntry }
-import ./paging { Piece, Spot }
+import ./piece { Piece, Spot }
 import ./poem { SetPoem }
 import ./stanzas { Row, gap_between, is_turn_asked }
 import ./verse { page_mark }

@@ -1,6 +1,7 @@
 // What a reader may rely on in a poem's finished pages. It's stated from the rows alone, and takes
 // nobody's word for where the stanzas are.
-import ./paging { Piece, Spot, keeps_the_rules }
+import ./cutting { keeps_the_rules }
+import ./piece { Piece, Spot }
 import ./stanzas { Row, Stanza, is_in_typed_order, is_unbroken }
 
 part proofs/page_rules

@@ -1,11 +1,9 @@
 // Breaks a poem into pages around its stanzas. A page holds `depth` rows.
-import ./stanzas { Row, Stanza, is_parted, is_turn_asked, is_unbroken }
+import ./cutting { cut_up, is_well_cut, keeps_the_rules, opening_rows, room_alone }
+import ./piece { Piece, Spot }
+import ./stanzas { Stanza, is_parted, is_unbroken }
 
-// A page of the poem and a row of that page, both from 0.
-pub data Spot { page: Size, row: Size }
-
-// What a stanza has on one page.
-pub data Piece { at: Spot, rows: List<Row>, is_continued: Bool, continues: Bool }
+part specs/paging
 
 pub data Placed { pieces: List<Piece> } where pieces.size > 0
 
@@ -14,13 +12,6 @@ pub fn Placed.end(self) -> Spot {
 
   last = @pieces[@pieces.size - 1]
   Spot { page: last.at.page, row: last.at.row + last.rows.size }
-}
-
-spec fn Placed.last_page(self) -> Int { @pieces[@pieces.size - 1].at.page }
-
-spec fn Placed.end_row(self) -> Int {
-  last = @pieces[@pieces.size - 1]
-  last.at.row + last.rows.size
 }
 
 // A poem's stanzas, and where each is.
@@ -122,161 +113,6 @@ pub fn paginate(take typed: List<Stanza>, depth: Int) -> Paged {
   Paged { stanzas: parted, placed: laid }
 }
 
-pub spec fn keeps_the_rules(pieces: [Piece], stanza: Stanza, depth: Int) -> Bool {
-  has_every_row = pieces.flat_map(piece => piece.rows) == stanza.rows
-  is_whole_if_it_fits = stanza.rows.size > depth or pieces.size == 1
-  is_marked_where_split = every i, piece in pieces {
-    piece.is_continued == (i > 0) and piece.continues == (i < pieces.size - 1)
-  }
-
-  is_cut_at_marks = stanza.rows.size <= depth or every piece in pieces { has_no_mark(piece.rows) }
-  has_every_row
-    and is_whole_if_it_fits
-    and is_marked_where_split
-    and is_cut_at_marks
-    and fill_pages(pieces, depth)
-}
-
-spec fn has_no_mark(rows: [Row]) -> Bool {
-  every i in 1..rows.size { not is_turn_asked(rows[i - 1], rows[i]) }
-}
-
-// Each piece fits its page, and is at the top of the page after the last.
-spec fn fill_pages(pieces: [Piece], depth: Int) -> Bool {
-  every i, piece in pieces {
-    fits = piece.rows.size > 0 and piece.at.row + piece.rows.size <= depth
-    fits and (i == 0 or (piece.at.page == pieces[0].at.page + i and piece.at.row == 0))
-  }
-}
-
-// A stanza begins after its whole gap, or at the top of the next page.
-spec fn follows(start: Spot, above: Placed, gap: Int) -> Bool {
-  if start.page == above.last_page() { return start.row == above.end_row() + gap }
-  start.page == above.last_page() + 1 and start.row == 0
-}
-
-spec fn is_on_same_page(above: Placed, below: Placed) -> Bool {
-  below.pieces[0].at.page == above.last_page()
-}
-
-// A date is the `~` lines that are directly under verse, with no blank row or page mark between.
-spec fn date_size(above: Stanza, below: Stanza) -> Int {
-  if above.is_heading() or below.gap > 0 or below.opens_page { return 0 }
-  below.rows.find_where(row => row.kind != :epigraph) else below.rows.size
-}
-
-spec fn is_kept_date(stanzas: [Stanza], placed: [Placed], i: Int, depth: Int) -> Bool {
-  1 <= i < stanzas.size
-    and i <= placed.size
-    and date_size(stanzas[i - 1], stanzas[i]) == stanzas[i].rows.size
-    and placed[i - 1].end_row() + stanzas[i].rows.size <= depth
-}
-
-spec fn may_stay(stanzas: [Stanza], placed: [Placed], i: Int, depth: Int) -> Bool {
-  require 1 <= i < stanzas.size and i <= placed.size
-
-  has_room = placed[i - 1].end_row() + stanzas[i].gap + room_needed(stanzas[i..], depth) <= depth
-  (has_room and not stanzas[i].opens_page) or is_kept_date(stanzas, placed, i, depth)
-}
-
-spec fn is_rightly_parted(stanzas: [Stanza], placed: [Placed], i: Int, depth: Int) -> Bool {
-  require 1 <= i < stanzas.size
-
-  is_after_date = i <= placed.size and is_kept_date(stanzas, placed, i - 1, depth)
-  is_parted(stanzas[i - 1], stanzas[i])
-    or (is_after_date and is_date_end(stanzas[i - 1], stanzas[i]))
-}
-
-// A `~` line has a heading directly under it.
-spec fn is_date_end(above: Stanza, below: Stanza) -> Bool {
-  (last, first) = (above.rows[above.rows.size - 1], below.rows[0])
-  last.kind == :epigraph
-    and first.kind != :epigraph
-    and is_unbroken([last, first])
-    and below.gap == 0
-    and not below.opens_page
-}
-
-// The rows that the first of these stanzas needs at the foot of a page. A heading needs room for
-// what's under it too, unless no page could hold that much, or a page mark parts them.
-spec fn room_needed(stanzas: [Stanza], depth: Int) -> Int {
-  require stanzas.size > 0
-
-  together = room_together(stanzas, depth)
-  if together <= depth { together } else { room_alone(stanzas[0], depth) }
-}
-
-spec fn room_together(stanzas: [Stanza], depth: Int) -> Int {
-  require stanzas.size > 0
-  claim result >= room_alone(stanzas[0], depth)
-
-  alone = room_alone(stanzas[0], depth)
-  if stanzas.size == 1 or not stanzas[0].is_heading() or stanzas[1].opens_page { return alone }
-  alone + stanzas[1].gap + room_together(stanzas[1..], depth)
-}
-
-// The room that's needed doesn't depend on anything under the first verse.
-proof fn room_ends_at_verse(these: [Stanza], those: [Stanza], verse: Int, depth: Int) {
-  require 0 <= verse < min(these.size, those.size) and not these[verse].is_heading()
-  require every i in 0..=verse { these[i] == those[i] }
-  claim room_together(these, depth) == room_together(those, depth)
-
-  if verse > 0 { room_ends_at_verse(these[1..], those[1..], verse - 1, depth) }
-}
-
-// All of a stanza that fits a page. A longer one needs its rows as far as the first clean cut, or
-// just one if a page has no such cut.
-spec fn room_alone(stanza: Stanza, depth: Int) -> Int {
-  claim result >= 1
-
-  if stanza.rows.size <= depth { stanza.rows.size } else { first_clean_cut(stanza.rows, 1, depth) }
-}
-
-spec fn first_clean_cut(rows: [Row], from: Int, depth: Int) -> Int {
-  require from >= 1 and depth < rows.size
-  decreases depth + 1 - from
-  claim result >= 1
-
-  if from > depth { return 1 }
-  if harm_of_cut(rows, from) == 0 { from } else { first_clean_cut(rows, from + 1, depth) }
-}
-
-// But for a page mark, a page is turned only if the rest of the stanza won't fit, and then at the
-// best place on it.
-spec fn is_well_cut(pieces: [Piece], rows: [Row], depth: Int) -> Bool {
-  every i, piece in pieces {
-    done = pieces[..i].sum(it => it.rows.size)
-    if piece.continues {
-      0 <= done <= rows.size and is_good_cut(rows[done..], piece.rows.size, depth - piece.at.row)
-    }
-  }
-}
-
-spec fn is_good_cut(rows: [Row], cut: Int, room: Int) -> Bool {
-  is_at_mark = 1 <= cut < rows.size and is_turn_asked(rows[cut - 1], rows[cut])
-  is_at_mark or is_best_cut(rows, cut, room)
-}
-
-// Of the cuts that there's room for, it does the least harm, and of those it's the lowest.
-spec fn is_best_cut(rows: [Row], cut: Int, room: Int) -> Bool {
-  opaque
-  1 <= cut <= room < rows.size and every other in 1..=room {
-    (harm, other_harm) = (harm_of_cut(rows, cut), harm_of_cut(rows, other))
-    harm < other_harm or (harm == other_harm and cut >= other)
-  }
-}
-
-spec fn harm_of_cut(rows: [Row], at: Int) -> Int {
-  require 1 <= at < rows.size
-
-  is_line_alone =
-    rows[0].source == rows[at - 1].source or rows[at].source == rows[rows.size - 1].source
-  if is_turn_asked(rows[at - 1], rows[at]) { return 0 }
-  if rows[at].segment.is_wrap { return 3 }
-  if rows[at].kind == :step { return 2 }
-  if is_line_alone { 1 } else { 0 }
-}
-
 fn date_rows(above: Stanza, below: Stanza) -> Int {
   claim result == date_size(above, below)
 
@@ -335,95 +171,3 @@ fn rows_through_headings(stanzas: [Stanza], depth: Int) -> Int {
 
   rows
 }
-
-// The fewest rows of a stanza that may be left at the foot of a page.
-fn opening_rows(stanza: Stanza, depth: Int) -> Int {
-  claim result >= 1 and (stanza.rows.size > depth or result == stanza.rows.size)
-  claim result == room_alone(stanza, depth)
-
-  if stanza.rows.size <= depth { return stanza.rows.size }
-  for at in 1..=depth {
-    if cost_of_cut(stanza.rows, at) == 0 { return at }
-  }
-
-  1
-}
-
-fn cut_up(stanza: Stanza, start: Spot, depth: Int) -> List<Piece> {
-  require start.row < depth
-  require stanza.rows.size > depth or start.row + stanza.rows.size <= depth
-  claim result.size > 0 and result[0].at == start
-  claim keeps_the_rules(result, stanza, depth)
-  claim is_well_cut(result, stanza.rows, depth)
-
-  rows = stanza.rows
-  var pieces = List<Piece>(), at = start, done = 0
-
-  // A stanza that fits a page is never split, even at a page mark.
-  while rows.size > depth and next_cut(rows[done..], depth - at.row) is some(cut) {
-    invariant done == pieces.sum(piece => piece.rows.size) and is_well_cut(pieces, rows, depth)
-    invariant every piece in pieces { has_no_mark(piece.rows) }
-    invariant fill_pages(pieces, depth) and at.row < depth
-    invariant if pieces.is_empty() {
-      at == start
-    } else {
-      at.page == start.page + pieces.size
-        and at.row == 0
-        and pieces[0].at == start
-        and rows.size > depth
-    }
-
-    end = done + cut
-    pieces.push(Piece { at, rows: rows[done..end], is_continued: done > 0, continues: true })
-    (at, done) = (Spot { page: at.page + 1, row: 0 }, end)
-  }
-
-  pieces.push(Piece { at, rows: rows[done..], is_continued: done > 0, continues: false })
-  pieces
-}
-
-// How many rows come before the next turn, if they don't all go on this page.
-fn next_cut(rows: [Row], room: Int) -> Int? {
-  require room >= 1
-  claim if result is some(cut) {
-    1 <= cut <= room
-      and cut < rows.size
-      and has_no_mark(rows[..cut])
-      and is_good_cut(rows, cut, room)
-  } else {
-    rows.size <= room and has_no_mark(rows)
-  }
-
-  for at in 1..min(room + 1, rows.size) {
-    if is_turn_asked(rows[at - 1], rows[at]) { return at }
-  }
-
-  if rows.size > room { best_cut(rows, room) } else { none }
-}
-
-// How many rows to put on a page that can't hold them all.
-fn best_cut(rows: [Row], room: Int) -> Int {
-  require 1 <= room < rows.size
-  claim 1 <= result <= room and is_best_cut(rows, result, room)
-
-  var best = room
-  for at in reverse 1..room {
-    if cost_of_cut(rows, at) < cost_of_cut(rows, best) { best = at }
-  }
-
-  best
-}
-
-// It's worst to part a line from its wrap, then from its step, and then to leave a line alone.
-// A cut that a page mark asks for is clean, wherever it is.
-fn cost_of_cut(rows: [Row], at: Int) -> Int {
-  require 1 <= at < rows.size
-  claim result == harm_of_cut(rows, at)
-
-  if is_turn_asked(rows[at - 1], rows[at]) { return 0 }
-  if not rows[at].opens_line { return 3 }
-  if rows[at].kind == :step { return 2 }
-  if is_one_line(rows[..at]) or is_one_line(rows[at..]) { 1 } else { 0 }
-}
-
-fn is_one_line(rows: [Row]) -> Bool { rows[0].source == rows[rows.size - 1].source }

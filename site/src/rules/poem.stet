@@ -6,7 +6,8 @@ import ./page_rules {
   are_neighbors, has_no_empty_page, is_in_page_order, is_paged, opens_in_order, paged_is_in_order,
   paged_on, paged_skips_no_page, stanza_is_laid,
 }
-import ./paging { Paged, Piece, paginate }
+import ./paging { Paged, paginate }
+import ./piece { Piece }
 import ./setting { SetLine, set_lines }
 import ./stanzas { Row, all_rows, has_opening, is_in_typed_order, rows_of, stanzas_of }
 import ./verse { is_page_mark, marks_among, read_lines }

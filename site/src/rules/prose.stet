@@ -1,8 +1,8 @@
 // Takes a piece of prose from what was typed to its pages. A page holds `depth` rows.
 import ./collection { Entry }
 import ./design { Design }
-import ./paging { Spot }
 import ./paragraphs { ProseRow, is_between_margins, read_paragraphs, rows_of, words_in }
+import ./piece { Spot }
 import ./place { title_source }
 
 // A shorter page couldn't hold a paragraph of three rows, which has no good place for a turn.
