@@ -1,36 +1,36 @@
 // Cuts a stanza that's longer than a page, where that does least harm. A page holds `depth` rows.
 import ./piece { Piece, Spot }
-import ./stanzas { Row, Stanza, is_turn_asked }
+import ./stanzas { Row, is_turn_asked }
 
 part specs/cutting
 
 // The fewest rows of a stanza that may be left at the foot of a page.
-pub fn opening_rows(stanza: Stanza, depth: Int) -> Int {
-  claim result >= 1 and (stanza.rows.size > depth or result == stanza.rows.size)
-  claim result == room_alone(stanza, depth)
+pub fn opening_rows(rows: [Row], depth: Int) -> Int {
+  require rows.size > 0
+  claim result >= 1 and (rows.size > depth or result == rows.size)
+  claim result == room_alone(rows, depth)
 
-  if stanza.rows.size <= depth { return stanza.rows.size }
+  if rows.size <= depth { return rows.size }
   for at in 1..=depth {
-    if cost_of_cut(stanza.rows, at) == 0 { return at }
+    if cost_of_cut(rows, at) == 0 { return at }
   }
 
   1
 }
 
-pub fn cut_up(stanza: Stanza, start: Spot, depth: Int) -> List<Piece> {
-  require start.row < depth
-  require stanza.rows.size > depth or start.row + stanza.rows.size <= depth
+pub fn cut_up(rows: [Row], start: Spot, depth: Int) -> List<Piece> {
+  require rows.size > 0 and start.row < depth
+  require rows.size > depth or start.row + rows.size <= depth
   claim result.size > 0 and result[0].at == start
-  claim keeps_the_rules(result, stanza, depth)
-  claim is_well_cut(result, stanza.rows, depth)
+  claim keeps_the_rules(result, rows, depth)
+  claim is_well_cut(result, rows, depth)
 
-  rows = stanza.rows
   var pieces = List<Piece>(), at = start, done = 0
 
   // A stanza that fits a page is never split, even at a page mark.
   while rows.size > depth and next_cut(rows[done..], depth - at.row) is some(cut) {
     invariant done == pieces.sum(piece => piece.rows.size) and is_well_cut(pieces, rows, depth)
-    invariant every piece in pieces { has_no_mark(piece.rows) }
+    invariant every piece in pieces { has_no_mark(piece.rows) and not piece.is_date }
     invariant fill_pages(pieces, depth) and at.row < depth
     invariant if pieces.is_empty() {
       at == start
@@ -47,6 +47,8 @@ pub fn cut_up(stanza: Stanza, start: Spot, depth: Int) -> List<Piece> {
   }
 
   pieces.push(Piece { at, rows: rows[done..], is_continued: done > 0, continues: false })
+  prove fill_pages(pieces, depth)
+  prove pieces.flat_map(piece => piece.rows) == rows
   pieces
 }
 

@@ -1,7 +1,7 @@
 // Explains each page that an editor might wonder about.
 import ./book { Book }
 import ./entry { SetEntry }
-import ./piece { Piece, Spot }
+import ./piece { Piece }
 import ./poem { SetPoem }
 import ./stanzas { Row, gap_between, is_turn_asked }
 import ./verse { page_mark }
@@ -57,8 +57,7 @@ fn turns_in(poem: SetPoem, name: Str, first: Int, depth: Int) -> List<PageNote> 
     notes.extend(explain_inner_marks(piece, name).map(text => PageNote { folio, text }))
     below = poem.pieces.get(at + 1) else continue
     if below.at.page == piece.at.page { continue }
-    is_date = at > 0 and is_date_under(poem.pieces[at - 1], piece)
-    if explain_break(piece, below, is_date, name, depth) is some(text) {
+    if explain_break(piece, below, name, depth) is some(text) {
       notes.push(PageNote { folio, text })
     }
   }
@@ -117,15 +116,9 @@ fn explain_padding(book: Book) -> PageNote {
   PageNote { folio: used + 1, text }
 }
 
-fn is_date_under(above: Piece, piece: Piece) -> Bool {
-  piece.at == Spot { page: above.at.page, row: above.at.row + above.rows.size }
-    and above.rows[0].kind.is_in_stanza
-    and piece.rows.all(row => row.kind == :epigraph)
-}
-
 // `above` ends a page, and `below` begins the next. A plain break after a stanza, or after its
 // date, needs no note.
-fn explain_break(above: Piece, below: Piece, is_date: Bool, name: Str, depth: Int) -> Text? {
+fn explain_break(above: Piece, below: Piece, name: Str, depth: Int) -> Text? {
   (last, next) = (above.rows[above.rows.size - 1], below.rows[0])
   if is_turn_asked(last, next) { return "This page of {name} was turned by hand." }
   if above.continues {
@@ -136,7 +129,7 @@ fn explain_break(above: Piece, below: Piece, is_date: Bool, name: Str, depth: In
     return "A stanza of {name} is longer than a page, so it’s split {place_between(last, next)}."
   }
 
-  if last.kind.is_in_stanza or is_date { return none }
+  if last.kind.is_in_stanza or above.is_date { return none }
   gap = gap_between(last, next)
   reason = if gap > 0 and above.at.row + above.rows.size + gap >= depth {
     "since the blank rows under it leave no room for another row"

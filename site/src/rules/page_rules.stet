@@ -1,6 +1,8 @@
 // What a reader may rely on in a poem's finished pages. It's stated from the rows alone, and takes
 // nobody's word for where the stanzas are.
 import ./cutting { keeps_the_rules }
+import ./dates { staying_date_size }
+import ./paging { is_placed_under }
 import ./piece { Piece, Spot }
 import ./stanzas { Row, Stanza, is_in_typed_order, is_unbroken }
 
@@ -9,7 +11,7 @@ part proofs/page_rules
 pub spec fn is_paged(pieces: [Piece], depth: Int) -> Bool {
   opaque
   first = pieces.first() else return true
-  first.at == Spot { page: 0, row: 0 } and is_laid(pieces, depth)
+  first.at == Spot { page: 0, row: 0 } and not first.is_date and is_laid(pieces, depth)
 }
 
 // These pieces are whole stanzas, laid one after another.
@@ -41,8 +43,9 @@ pub spec fn are_neighbors(above: Piece, below: Piece, depth: Int) -> Bool {
   last = above.rows.last() else return false
   first = below.rows.first() else return false
 
-  // A date that stays under its verse is parted from a heading under it, with no marks.
-  is_date_end = last.kind == :epigraph and first.kind != :epigraph and not above.continues
+  // Only a date that stays under its verse is parted from a heading under it, with no marks.
+  if below.is_date != is_date_under(above, below) { return false }
+  is_date_end = above.is_date and first.kind != :epigraph
   is_split = is_same_stanza(last, first) and not is_date_end
   if above.continues != is_split or below.is_continued != is_split { return false }
 
@@ -56,6 +59,16 @@ pub spec fn are_neighbors(above: Piece, below: Piece, depth: Int) -> Bool {
   below.at.page == above.at.page + 1
     and below.at.row == 0
     and (is_by_hand or not is_whole_verse or row + below.rows.size > depth)
+}
+
+// It has only `~` lines, is directly under verse on the same page, and doesn't run on to the next.
+spec fn is_date_under(above: Piece, below: Piece) -> Bool {
+  last = above.rows.last() else return false
+  last.kind.is_in_stanza
+    and below.at.page == above.at.page
+    and below.at.row == above.at.row + above.rows.size
+    and not below.continues
+    and every row in below.rows { row.kind == :epigraph }
 }
 
 // From where a split stanza opens to where it closes, there's more than a page.

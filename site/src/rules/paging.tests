@@ -6,8 +6,7 @@ import ./verse { read_lines }
 // Each piece as "page:row+rows" on pages of ten rows, with "…" on the side where it's marked.
 fn pieces(text: Str, title: Str = "") -> Text {
   rows = set_lines(read_lines(title, text), typewriter()).flat_map(rows_of)
-  placed = paginate(stanzas_of(rows), 10).placed
-  placed.flat_map(stanza => stanza.pieces).map(describe).join(" ")
+  paginate(stanzas_of(rows), 10).flat_map(stanza => stanza.pieces).map(describe).join(" ")
 }
 
 fn describe(piece: Piece) -> Text {

@@ -4,9 +4,9 @@ import ./collection { Entry }
 import ./design { Design }
 import ./page_rules {
   are_neighbors, has_no_empty_page, is_in_page_order, is_paged, opens_in_order, paged_is_in_order,
-  paged_on, paged_skips_no_page, stanza_is_laid,
+  paged_on, paged_skips_no_page, placed_is_laid, stanza_is_laid,
 }
-import ./paging { Paged, paginate }
+import ./paging { paginate }
 import ./piece { Piece }
 import ./setting { SetLine, set_lines }
 import ./stanzas { Row, all_rows, has_opening, is_in_typed_order, rows_of, stanzas_of }
@@ -40,7 +40,7 @@ pub fn set_poem(poem: Entry, design: Design) -> SetPoem {
 
   // The pages are `paginate`'s, so its rules for headings and for where to cut hold here too.
   spec stanzas = stanzas_of(result.lines.flat_map(rows_of))
-  claim result.pieces == paginate(stanzas, design.depth()).placed.flat_map(placed => placed.pieces)
+  claim result.pieces == paginate(stanzas, design.depth()).flat_map(placed => placed.pieces)
 
   // Wraps go without arrows just when they're off, and none can be taken for the poet's break.
   claim result.has_arrows
@@ -58,18 +58,21 @@ pub fn set_poem(poem: Entry, design: Design) -> SetPoem {
 fn pieces_of(rows: [Row], depth: Int) -> List<Piece> {
   claim result.flat_map(piece => piece.rows) == rows
   claim is_paged(result, depth)
-  claim result == paginate(stanzas_of(rows), depth).placed.flat_map(placed => placed.pieces)
+  claim result == paginate(stanzas_of(rows), depth).flat_map(placed => placed.pieces)
 
-  Paged { stanzas, placed: placements } = paginate(stanzas_of(rows), depth)
+  stanzas = stanzas_of(rows)
+  placements = paginate(stanzas, depth)
   var pieces = List<Piece>()
   for at, placed in placements {
     invariant pieces.flat_map(piece => piece.rows) == stanzas[..at].flat_map(stanza => stanza.rows)
     invariant is_paged(pieces, depth) and pieces.is_empty() == (at == 0)
     invariant if at > 0 { pieces.last() == placements[at - 1].pieces.last() }
 
-    proof stanza_is_laid(placed.pieces, stanzas[at], depth)
-    prove if at > 0 {
-      are_neighbors(pieces[pieces.size - 1], placed.pieces[0], depth)
+    if pieces.last() is some(above) {
+      proof placed_is_laid(above, placed.pieces, stanzas[at..], depth)
+      prove are_neighbors(above, placed.pieces[0], depth)
+    } else {
+      proof stanza_is_laid(placed.pieces, stanzas[at].rows, depth)
     }
 
     proof paged_on(pieces, placed.pieces, depth)

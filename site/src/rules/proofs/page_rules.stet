@@ -11,11 +11,11 @@ pub proof fn paged_skips_no_page(pieces: [Piece], depth: Int) {
   claim has_no_empty_page(pieces)
 }
 
-pub proof fn stanza_is_laid(pieces: [Piece], stanza: Stanza, depth: Int) {
-  require keeps_the_rules(pieces, stanza, depth) and is_unbroken(stanza.rows)
+pub proof fn stanza_is_laid(pieces: [Piece], rows: [Row], depth: Int) {
+  require rows.size > 0 and keeps_the_rules(pieces, rows, depth) and is_unbroken(rows)
   claim is_laid(pieces, depth)
-  claim pieces[0].rows[0] == stanza.rows[0]
-  claim pieces[pieces.size - 1].rows.last() == stanza.rows.last()
+  claim pieces[0].rows[0] == rows[0]
+  claim pieces[pieces.size - 1].rows.last() == rows.last()
 
   is_slice(pieces, 0)
   prove every i in 0..pieces.size { is_sound(pieces[i], depth) } by { is_slice(pieces, i) }
@@ -23,6 +23,18 @@ pub proof fn stanza_is_laid(pieces: [Piece], stanza: Stanza, depth: Int) {
     is_slice(pieces, i - 1)
     is_slice(pieces, i)
   }
+}
+
+// A date that stays and the rest of its stanza are each laid as a whole stanza is.
+pub proof fn placed_is_laid(above: Piece, pieces: [Piece], stanzas: [Stanza], depth: Int) {
+  require stanzas.size > 0 and is_unbroken(stanzas[0].rows)
+  require is_placed_under(above, pieces, stanzas, depth)
+  claim is_laid(pieces, depth) and pieces.flat_map(piece => piece.rows) == stanzas[0].rows
+  claim pieces[0].rows[0] == stanzas[0].rows[0]
+  claim pieces[pieces.size - 1].rows.last() == stanzas[0].rows.last()
+
+  (rows, date) = (stanzas[0].rows, staying_date_size(above, stanzas[0], depth))
+  if date < rows.size { stanza_is_laid(pieces[min(date, 1)..], rows[date..], depth) }
 }
 
 proof fn is_slice(pieces: [Piece], at: Int) {
@@ -40,7 +52,7 @@ pub proof fn paged_on(pieces: [Piece], more: [Piece], depth: Int) {
   require if pieces.last() is some(last) {
     are_neighbors(last, more[0], depth)
   } else {
-    more[0].at == Spot { page: 0, row: 0 }
+    more[0].at == Spot { page: 0, row: 0 } and not more[0].is_date
   }
 
   claim is_paged(pieces + more, depth)

@@ -1,19 +1,20 @@
 // What the claims on cutting a stanza mean.
 part of cutting
 
-pub spec fn keeps_the_rules(pieces: [Piece], stanza: Stanza, depth: Int) -> Bool {
-  has_every_row = pieces.flat_map(piece => piece.rows) == stanza.rows
-  is_whole_if_it_fits = stanza.rows.size > depth or pieces.size == 1
+pub spec fn keeps_the_rules(pieces: [Piece], rows: [Row], depth: Int) -> Bool {
+  has_every_row = pieces.flat_map(piece => piece.rows) == rows
+  is_whole_if_it_fits = rows.size > depth or pieces.size == 1
   is_marked_where_split = every i, piece in pieces {
     piece.is_continued == (i > 0) and piece.continues == (i < pieces.size - 1)
   }
 
-  is_cut_at_marks = stanza.rows.size <= depth or every piece in pieces { has_no_mark(piece.rows) }
+  is_cut_at_marks = rows.size <= depth or every piece in pieces { has_no_mark(piece.rows) }
   has_every_row
     and is_whole_if_it_fits
     and is_marked_where_split
     and is_cut_at_marks
     and fill_pages(pieces, depth)
+    and every piece in pieces { not piece.is_date }
 }
 
 spec fn has_no_mark(rows: [Row]) -> Bool {
@@ -30,10 +31,10 @@ spec fn fill_pages(pieces: [Piece], depth: Int) -> Bool {
 
 // All of a stanza that fits a page. A longer one needs its rows as far as the first clean cut, or
 // just one if a page has no such cut.
-pub spec fn room_alone(stanza: Stanza, depth: Int) -> Int {
-  claim result >= 1
+pub spec fn room_alone(rows: [Row], depth: Int) -> Int {
+  claim result >= min(1, rows.size)
 
-  if stanza.rows.size <= depth { stanza.rows.size } else { first_clean_cut(stanza.rows, 1, depth) }
+  if rows.size <= depth { rows.size } else { first_clean_cut(rows, 1, depth) }
 }
 
 spec fn first_clean_cut(rows: [Row], from: Int, depth: Int) -> Int {

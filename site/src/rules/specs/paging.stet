@@ -1,84 +1,96 @@
 // What the claims on placing stanzas mean.
 part of paging
 
-spec fn Placed.last_page(self) -> Int { @pieces[@pieces.size - 1].at.page }
-
-spec fn Placed.end_row(self) -> Int {
-  last = @pieces[@pieces.size - 1]
-  last.at.row + last.rows.size
+spec fn opens_poem(pieces: [Piece], rows: [Row], depth: Int) -> Bool {
+  is_cut_up(pieces, rows, depth) and pieces[0].at == Spot { page: 0, row: 0 }
 }
 
-// A stanza begins after its whole gap, or at the top of the next page.
-spec fn follows(start: Spot, above: Placed, gap: Int) -> Bool {
-  if start.page == above.last_page() { return start.row == above.end_row() + gap }
-  start.page == above.last_page() + 1 and start.row == 0
+spec fn is_cut_up(pieces: [Piece], rows: [Row], depth: Int) -> Bool {
+  pieces.size > 0 and keeps_the_rules(pieces, rows, depth) and is_well_cut(pieces, rows, depth)
 }
 
-spec fn is_on_same_page(above: Placed, below: Placed) -> Bool {
-  below.pieces[0].at.page == above.last_page()
-}
-
-// A date is the `~` lines that are directly under verse, with no blank row or page mark between.
-spec fn date_size(above: Stanza, below: Stanza) -> Int {
-  if above.is_heading() or below.gap > 0 or below.opens_page { return 0 }
-  below.rows.find_where(row => row.kind != :epigraph) else below.rows.size
-}
-
-spec fn is_kept_date(stanzas: [Stanza], placed: [Placed], i: Int, depth: Int) -> Bool {
-  1 <= i < stanzas.size
-    and i <= placed.size
-    and date_size(stanzas[i - 1], stanzas[i]) == stanzas[i].rows.size
-    and placed[i - 1].end_row() + stanzas[i].rows.size <= depth
-}
-
-spec fn may_stay(stanzas: [Stanza], placed: [Placed], i: Int, depth: Int) -> Bool {
-  require 1 <= i < stanzas.size and i <= placed.size
-
-  has_room = placed[i - 1].end_row() + stanzas[i].gap + room_needed(stanzas[i..], depth) <= depth
-  (has_room and not stanzas[i].opens_page) or is_kept_date(stanzas, placed, i, depth)
-}
-
-spec fn is_rightly_parted(stanzas: [Stanza], placed: [Placed], i: Int, depth: Int) -> Bool {
-  require 1 <= i < stanzas.size
-
-  is_after_date = i <= placed.size and is_kept_date(stanzas, placed, i - 1, depth)
-  is_parted(stanzas[i - 1], stanzas[i])
-    or (is_after_date and is_date_end(stanzas[i - 1], stanzas[i]))
-}
-
-// A `~` line has a heading directly under it.
-spec fn is_date_end(above: Stanza, below: Stanza) -> Bool {
-  (last, first) = (above.rows[above.rows.size - 1], below.rows[0])
-  last.kind == :epigraph
-    and first.kind != :epigraph
-    and is_unbroken([last, first])
-    and below.gap == 0
-    and not below.opens_page
-}
-
-// The rows that the first of these stanzas needs at the foot of a page. A heading needs room for
-// what's under it too, unless no page could hold that much, or a page mark parts them.
-spec fn room_needed(stanzas: [Stanza], depth: Int) -> Int {
+// The first of these stanzas has these pieces. A date that stays is the first of them, and the
+// stanza's other rows follow it.
+pub spec fn is_placed_under(above: Piece, pieces: [Piece], stanzas: [Stanza], depth: Int) -> Bool {
   require stanzas.size > 0
 
-  together = room_together(stanzas, depth)
-  if together <= depth { together } else { room_alone(stanzas[0], depth) }
+  (rows, size) = (stanzas[0].rows, staying_date_size(above, stanzas[0], depth))
+  if size == 0 { return follows(above, pieces, rows, stanzas, depth) }
+
+  date = pieces.first() else return false
+  is_in_place = date.at.page == above.at.page and date.at.row == above.end_row()
+  is_whole =
+    date.is_date and date.rows == rows[..size] and not date.is_continued and not date.continues
+  if not is_in_place or not is_whole { return false }
+  if size == rows.size {
+    pieces.size == 1
+  } else {
+    follows(date, pieces[1..], rows[size..], stanzas, depth)
+  }
 }
 
-spec fn room_together(stanzas: [Stanza], depth: Int) -> Int {
+// The rows begin after their stanza's whole gap, if they have the room that they need and no page
+// mark is before them. Otherwise they begin at the top of the next page.
+spec fn follows(above: Piece, pieces: [Piece], rows: [Row], stanzas: [Stanza], depth: Int) -> Bool {
   require stanzas.size > 0
-  claim result >= room_alone(stanzas[0], depth)
 
-  alone = room_alone(stanzas[0], depth)
-  if stanzas.size == 1 or not stanzas[0].is_heading() or stanzas[1].opens_page { return alone }
-  alone + stanzas[1].gap + room_together(stanzas[1..], depth)
+  if not is_cut_up(pieces, rows, depth) { return false }
+  (start, row) = (pieces[0].at, above.end_row() + stanzas[0].gap)
+  if not stanzas[0].opens_page and row + room_needed(rows, stanzas, depth) <= depth {
+    start.page == above.at.page and start.row == row
+  } else {
+    start.page == above.at.page + 1 and start.row == 0
+  }
 }
 
-// The room that's needed doesn't depend on anything under the first verse.
-proof fn room_ends_at_verse(these: [Stanza], those: [Stanza], verse: Int, depth: Int) {
-  require 0 <= verse < min(these.size, those.size) and not these[verse].is_heading()
-  require every i in 0..=verse { these[i] == those[i] }
-  claim room_together(these, depth) == room_together(those, depth)
+// The room that these rows need at the foot of a page. A heading needs room for what's under it
+// too, unless no page could hold that much.
+spec fn room_needed(rows: [Row], stanzas: [Stanza], depth: Int) -> Int {
+  together = room_alone(rows, depth) + room_under(stanzas, depth)
+  if together <= depth { together } else { room_alone(rows, depth) }
+}
 
-  if verse > 0 { room_ends_at_verse(these[1..], those[1..], verse - 1, depth) }
+// What's kept with the first of these stanzas, as far as the first verse or page mark.
+spec fn room_under(stanzas: [Stanza], depth: Int) -> Int {
+  claim result >= 0
+
+  if stanzas.size <= 1 or not stanzas[0].is_heading() or stanzas[1].opens_page { return 0 }
+  stanzas[1].gap + room_alone(stanzas[1].rows, depth) + room_under(stanzas[1..], depth)
+}
+
+// Verse goes over the page with no mark to send it, though there's room for it.
+spec fn sends_verse_over(placed: [Placed], stanzas: [Stanza], i: Int, depth: Int) -> Bool {
+  require 1 <= i < stanzas.size and i < placed.size
+
+  has_room = placed[i - 1].last_piece().end_row() + stanzas[i].gap + stanzas[i].rows.size <= depth
+  has_room and not stanzas[i].is_heading() and not stanzas[i].opens_page and is_turned(placed, i)
+}
+
+// A heading is parted from the verse under it with no mark, though one page could hold both. A date
+// that stays is no part of a heading.
+spec fn strands_heading(placed: [Placed], stanzas: [Stanza], i: Int, depth: Int) -> Bool {
+  require 1 <= i < stanzas.size and i < placed.size
+
+  first = placed[i - 1].pieces[0]
+  size = stanzas[i - 1].rows.size - if first.is_date { first.rows.size } else { 0 }
+  is_over_verse = size > 0 and stanzas[i - 1].is_heading() and not stanzas[i].is_heading()
+  both_fit = size + stanzas[i].gap + stanzas[i].rows.size <= depth
+  is_over_verse and both_fit and not stanzas[i].opens_page and is_turned(placed, i)
+}
+
+// Some of a date leaves the verse above it, though there's room for it all there.
+spec fn sends_date_over(placed: [Placed], stanzas: [Stanza], i: Int, depth: Int) -> Bool {
+  require 1 <= i < stanzas.size and i < placed.size
+
+  above = placed[i - 1].last_piece()
+  size = date_size(above, stanzas[i])
+  has_room = size > 0 and above.end_row() + size <= depth
+  has_room and (is_turned(placed, i) or placed[i].pieces[0].rows.size < size)
+}
+
+// The page turns just before this stanza.
+spec fn is_turned(placed: [Placed], i: Int) -> Bool {
+  require 1 <= i < placed.size
+
+  placed[i].pieces[0].at.page != placed[i - 1].last_piece().at.page
 }
