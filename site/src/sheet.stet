@@ -1,9 +1,9 @@
 // Draws one page of the book, for the preview and for paper.
 import ./lettering { Words, WrapArrow, points, view_box }
 import ./rules/book { Book }
-import ./rules/centered { CenteredRow }
+import ./rules/centered { CenteredRow, TitlePage }
 import ./rules/design { Design }
-import ./rules/front_matter { ContentsRow, Display, heading_rows }
+import ./rules/front_matter { ContentsRow, heading_rows }
 import ./rules/length { Length, millimeter }
 import ./rules/paragraphs { prose_font }
 import ./rules/piece { Piece }
@@ -25,7 +25,7 @@ pub view Sheet(book: Book, folio: Int, marked: Place? = none, on.pick: Place) {
   >
     match page {
       :blank => {}
-      :title(title, author) => <TitlePage title={title} author={author} design={design}/>
+      :title(title) => <TitleAndAuthor page={title} design={design}/>
       :notice(rows) | :dedication(rows) => <CenteredRows rows={rows}/>
       :contents(rows) => <Contents rows={rows} book={book}/>
       :body(position, _) => {
@@ -56,10 +56,11 @@ view BodyPage(book: Book, folio: Int, position: Size, marked: Int?, on.pick: Int
       }
       <Folio folio={folio} design={book.design}/>
     }
+    // A part is an entry, so unlike a front page's rows, its own lead to the editor.
     :part(rows) => for at, row in rows key at {
       <g class.marked={row.source == marked} role="presentation" on.click={on.pick(row.source)}>
         <Band top={row.top} height={row.height} design={book.design}/>
-        <Words segment={row.segment} font={row.font} baseline={row.baseline()}/>
+        <Words segment={row.segment} font={row.font} baseline={row.baseline}/>
       </g>
     }
     :prose(_) => {
@@ -156,26 +157,18 @@ view Folio(folio: Int, design: Design) {
   </text>
 }
 
-view TitlePage(title: Display, author: Display, design: Design) {
-  rule = author.top - design.em()
-
-  <DisplayLines display={title}/>
+view TitleAndAuthor(page: TitlePage, design: Design) {
+  <CenteredRows rows={page.title}/>
   <path
     class="rule"
-    d="M{points(design.measure() / 2 - design.em())} {points(rule)} h{points(2 * design.em())}"
+    d="M{points(design.measure() / 2 - design.em())} {points(page.rule)} h{points(2 * design.em())}"
   />
-  <DisplayLines display={author}/>
-}
-
-view DisplayLines(display: Display) {
-  for at, segment in display.segments key at {
-    <Words segment={segment} font={display.font} baseline={display.baseline(at)}/>
-  }
+  <CenteredRows rows={page.author}/>
 }
 
 view CenteredRows(rows: [CenteredRow]) {
   for at, row in rows key at {
-    <Words segment={row.segment} font={row.font} baseline={row.baseline()}/>
+    <Words segment={row.segment} font={row.font} baseline={row.baseline}/>
   }
 }
 

@@ -50,8 +50,8 @@ fn strokes_on(book: Book, folio: Int) -> List<Stroke> {
   page = book.page(folio) else return []
   match page {
     :blank => []
-    :title(title, _) => strokes_from(design.depth() / 4, title.segments, design)
-    :notice(rows) | :dedication(rows) => rows.map(row => plain_stroke(row.segment, row.baseline()))
+    :title(set) => strokes_from(design.depth() / 4, set.title.map(row => row.segment), design)
+    :notice(rows) | :dedication(rows) => rows.map(row => plain_stroke(row.segment, row.baseline))
     :contents(rows) => List.filled_by(rows.size, at => Stroke {
       path: path_of(rows[at].segment, design.baseline(heading_rows + at)),
       is_wrap: rows[at].segment.is_wrap and book.entries[rows[at].position].form() == :poem,
@@ -60,7 +60,7 @@ fn strokes_on(book: Book, folio: Int) -> List<Stroke> {
       :poem(_) => book.pieces_on(folio).flat_map(piece => {
         strokes_from(piece.at.row, piece.rows.map(row => row.segment), design)
       })
-      :part(rows) => rows.map(row => plain_stroke(row.segment, row.baseline()))
+      :part(rows) => rows.map(row => plain_stroke(row.segment, row.baseline))
       :prose(_) => book.prose_on(folio).map(placed => {
         plain_stroke(placed.row.segment, design.baseline(placed.at.row))
       })

@@ -1,11 +1,9 @@
 // Puts a collection's pages in order.
-import ./centered { CenteredRow, dedication_rows, notice_rows }
+import ./centered { CenteredRow, TitlePage, dedication_rows, notice_rows, title_page }
 import ./collection { Collection }
 import ./design { Design }
 import ./entry { SetEntry, is_set_from, set_entries }
-import ./front_matter {
-  ContentsRow, Display, contents_pages, listed_positions, numbered, title_page,
-}
+import ./front_matter { ContentsRow, contents_pages, listed_positions, numbered }
 import ./page_rules { is_in_page_order, is_paged }
 import ./piece { Piece }
 import ./prose { PlacedRow, are_in_page_order }
@@ -14,7 +12,7 @@ import ./stanzas { has_opening }
 
 pub type Page =
   | blank
-  | title(title: Display, author: Display)
+  | title(page: TitlePage)
   | notice(rows: List<CenteredRow>)
   | dedication(rows: List<CenteredRow>)
   | contents(rows: List<ContentsRow>)
@@ -217,10 +215,9 @@ fn front_pages(collection: Collection, entries: [SetEntry]) -> List<Page> {
   claim result.flat_map(numbered_on) == listed_positions(entries)
 
   design = collection.design
-  (title, author) = title_page(collection.title, collection.author, design)
   notice = notice_rows(collection.notice, design)
   dedication = dedication_rows(collection.dedication, design)
-  var pages: List<Page> = [:title(title, author)]
+  var pages: List<Page> = [:title(title_page(collection.title, collection.author, design))]
   pages.push(if notice.is_empty() { :blank } else { :notice(notice) })
   if not dedication.is_empty() { pages.extend([:dedication(dedication), :blank]) }
 

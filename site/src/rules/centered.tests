@@ -53,3 +53,31 @@ test "any text fits between the margins, with all its words in order" (
   expect rows.flat_map(row => words_on(row.segment))
     == text.lines().filter(row => shows_anything(row)).flat_map(row => read_words(row))
 }
+
+// The title's rows take 11.2 mm, the author's 6.1, and the gap between them 12.7.
+test "the title hangs from a quarter of the way down, with a rule between it and the author" {
+  page = title_page("Salt and Other Weather", "Ann Lee", typewriter())
+  expect layout(page.title + page.author) == ["250: Salt and", "361: Other Weather", "600: Ann Lee"]
+  expect (page.title + page.author).map(row => row.baseline / 100) == [361, 473, 661]
+  expect page.rule / 100 == 558
+}
+
+test "a title that's left empty takes no room" {
+  page = title_page("", "Ann Lee", typewriter())
+  expect page.title.is_empty()
+    and layout(page.author) == ["376: Ann Lee"]
+    and page.rule / 100 == 334
+}
+
+test "any title and author fit their page, with all their words" (
+  title: List<Text>,
+  author: Text,
+  design: Design,
+) {
+  page = title_page(title.join(" "), author, design)
+  foot = page.author.last()?.baseline else page.rule + design.em()
+  expect foot <= design.page_height() - design.bottom * millimeter
+  for (rows, typed) in [(page.title, title.join(" ")), (page.author, author)] {
+    expect rows.flat_map(row => words_on(row.segment)) == read_words(typed)
+  }
+}

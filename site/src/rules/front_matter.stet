@@ -1,10 +1,7 @@
-// Sets the title page and the table of contents.
-import ./centered { centered, shown_words, wrap_words }
+// Sets the table of contents.
+import ./centered { wrap_words }
 import ./design { Design }
 import ./entry { SetEntry }
-import ./length { Length, millimeter }
-import ./typeface { Font }
-import ./words { Word }
 import ./wrapping { Segment }
 
 // The heading of the contents, and the blank row under it.
@@ -13,33 +10,6 @@ const folio_room_in_ems = 3
 
 // The last row of each entry has its folio.
 pub data ContentsRow { position: Size, segment: Segment, has_folio: Bool }
-
-// Centered rows, which begin at `top` from the page's top edge.
-pub data Display { font: Font, segments: List<Segment>, top: Length }
-
-pub fn Display.baseline(self, row: Int) -> Length { @top + (row + 1) * (@font.em * 6 / 5) }
-
-fn Display.foot(self) -> Length { @baseline(@segments.size - 1) }
-
-// Sets the title and the author, in smaller type if they'd otherwise pass the bottom margin.
-pub fn title_page(title: Str, author: Str, design: Design) -> (Display, Display) {
-  (title_words, author_words) = (shown_words(title), shown_words(author))
-  bottom = design.page_height() - design.bottom * millimeter
-
-  // This ends, since even the smallest page has room for the three ems between them.
-  var em = design.em()
-  loop {
-    above = display(title_words, em * 220 / 100, design.page_height() / 4, design)
-    below = display(author_words, em * 120 / 100, above.foot() + 3 * design.em(), design)
-    if below.foot() <= bottom { return (above, below) }
-    em = em * 95 / 100
-  }
-}
-
-fn display(words: [Word], em: Length, top: Length, design: Design) -> Display {
-  font = Font { face: design.face, em }
-  Display { font, segments: centered(words, font, design), top }
-}
 
 pub fn contents_pages(entries: [SetEntry], design: Design) -> List<List<ContentsRow>> {
   // Each listed entry has one number, in the book's order, and no other has any.

@@ -1,7 +1,7 @@
 import ./book { Book, set_book }
 import ./collection { Collection, Entry }
 import ./typewriter { words_on }
-import ./words { Word, joined, plain_text, read_words }
+import ./words { Word, joined, plain_text }
 
 // The words of the only poem's entry in the contents, however many rows and pages they take.
 fn entry(book: Book) -> List<Word> {
@@ -45,16 +45,4 @@ fn slants(words: [Word]) -> Text {
   }
 
   text
-}
-
-test "any title and author fit their page, with all their words" (
-  title: List<Text>,
-  author: Text,
-  design: Design,
-) {
-  (above, below) = title_page(title.join(" "), author, design)
-  expect below.foot() <= design.page_height() - design.bottom * millimeter
-  for (set, typed) in [(above, title.join(" ")), (below, author)] {
-    expect set.segments.flat_map(words_on) == read_words(typed)
-  }
 }
