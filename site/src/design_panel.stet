@@ -1,13 +1,13 @@
 // The book's title, size, margins and type. Each change shows in the preview at once.
 import widgets/toasts
 import ./desk { set_design }
+import ./enter_and_paste { paste_plainly }
 import ./rules/design { Design, Numbering, Trim, multiples }
 import ./rules/dimensions { Dimension }
 import ./rules/forced_wraps { width_without_wraps }
 import ./rules/length { Tenths, millimeter, tenths_text, whole }
 import ./rules/line_breaks { with_plain_breaks }
 import ./rules/typeface { Typeface }
-import ./typing { paste_plainly }
 
 live chosen = desk.collection.design
 

@@ -4,11 +4,11 @@ import icons { Icon }
 import extra/code_view
 import widgets/shortcuts
 import ./desk { Direction }
+import ./enter_and_paste { around_selection, open_row, paste_plainly }
 import ./rules/collection { Entry, Form }
 import ./rules/line_breaks { with_plain_breaks }
 import ./rules/place { Place, title_source }
 import ./rules/verse { is_counted, page_mark }
-import ./typing { around_selection, open_row, paste_plainly }
 
 pub view Editor() {
   entry = desk.collection.entries.get(desk.position)

@@ -1,7 +1,7 @@
 // All that an editor types and chooses. This is what's saved, and the book is worked out from it.
 import json { Json }
 import ./design { Design }
-import ./line_breaks { has_plain_breaks, with_plain_breaks }
+import ./line_breaks { has_plain_breaks, last_row, with_plain_breaks }
 import ./unseen { shows_anything }
 import ./verse { read_lines }
 import ./words { Run, Word, read_words }
@@ -100,7 +100,5 @@ pub fn Entry.text_through(self, source: Size) -> Text {
 
 // Takes the text before a caret, and counts the words of its paragraph. Only prose needs that.
 pub fn Entry.words_before(self, text: Str) -> Int {
-  if @form != :prose { return 0 }
-  (before, after) = text.cut_last('\n')
-  read_words(after else before).size
+  if @form == :prose { read_words(last_row(text)).size } else { 0 }
 }

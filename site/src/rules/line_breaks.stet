@@ -1,4 +1,4 @@
-// The line endings that a text may come with.
+// The line endings that a text may come with, and the rows between them.
 
 // Word processors have other characters for a line break, and each one is the poet's.
 pub fn with_plain_breaks(text: Str) -> Text {
@@ -43,3 +43,8 @@ pub spec fn has_plain_breaks(text: Str) -> Bool {
 
 // The others are the characters at which Unicode says that a line must break.
 spec fn is_in_a_row(code: Int) -> Bool { code is not '\n'..='\r' | 0x85 | 0x2028 | 0x2029 }
+
+pub fn last_row(text: Str) -> Str {
+  (first, last) = text.cut_last('\n')
+  last else first
+}

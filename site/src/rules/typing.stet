@@ -1,5 +1,5 @@
 // What Enter and a paste put in a field.
-import ./line_breaks { with_plain_breaks }
+import ./line_breaks { last_row, with_plain_breaks }
 import ./spaces { space_of, split_indent }
 import ./unseen { shows_anything }
 
@@ -8,13 +8,15 @@ const page_break = "\u{c}"
 // A field's text on each side of its selection.
 pub data Around { before: Text, after: Text }
 
-fn last_row(text: Str) -> Str {
-  (first, last) = text.cut_last('\n')
-  last else first
+// Enter `follows_page` if it comes just where a paste's page break ended a row. The two are then
+// one break, so it adds nothing if that paste has opened the next row already.
+pub fn enter_into(around: Around, keeps_indent: Bool, follows_page: Bool) -> Text {
+  if follows_page and not shows_anything(last_row(around.before)) { return "" }
+  if keeps_indent { new_row(around) } else { "\n" }
 }
 
 // A line break, and the row's own indent. Spaces of no width are left behind.
-pub fn new_row(around: Around) -> Text {
+fn new_row(around: Around) -> Text {
   row = last_row(around.before)
   var added = "\n"
   for char in row.trim_suffix(split_indent(row).1).chars {

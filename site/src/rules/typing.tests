@@ -47,6 +47,20 @@ test "a text has the same rows whether it's pasted in pieces or at once" (
   expect around.before + after == with_plain_breaks(before + texts.join("") + after)
 }
 
+test "after any pastes, Enter adds what a pasted line break would" (pastes: List<List<Pasted>>) {
+  var around = Around { before: each("", "  y", "y\n  "), after: each("", "z", "\nz") }
+  var follows_page = false
+  for text in pastes.map(joined) {
+    paste = paste_into(around, text, follows_page)
+    around.before.add(paste.text)
+    follows_page = paste.ends_page
+    for (keeps_indent, pasted) in [(true, new_row(around)), (false, "\n")] {
+      expect enter_into(around, keeps_indent, follows_page)
+        == paste_into(around, pasted, follows_page).text
+    }
+  }
+}
+
 fn pasted_between(before: Str, pasted: Str, after: Str) -> Text {
   before + paste_into(Around { before, after }, pasted, false).text + after
 }

@@ -1,4 +1,4 @@
-// What Enter and a paste put in a field.
+// Enter and pastes, in the page's own fields.
 import random
 import test_tabs { BrowserTab, css, role }
 import ./helpers { field, on_page, open_collection, open_in_b_format, open_poems, rows_on }

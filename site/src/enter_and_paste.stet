@@ -2,9 +2,10 @@
 import browser
 import widgets/shortcuts
 import ./rules/collection { Form }
-import ./rules/typing { Around, new_row, paste_into }
+import ./rules/typing { Around, enter_into, paste_into }
 
-// A field as it stood after a paste whose page break ended a row.
+// A field as it stood after a paste whose page break ended a row. What's put in next needs to know,
+// since the text doesn't show it.
 var page_end: Around? = none
 
 // Gives none unless a text area has the focus.
@@ -20,7 +21,8 @@ pub fn around_selection() -> Around? {
 pub fn open_row(press: KeyEvent, form: Form) {
   if (shortcuts.keys_of(press) else "") is not "enter" | "shift+enter" { return }
   around = around_selection() else return
-  added = fitted(if form == :poem { new_row(around) } else { "\n" }, around)
+  added = enter_into(around, keeps_indent: form == :poem, follows_page: @page_end == around)
+  @page_end = none
 
   // The code field's own Enter would indent after a bracket.
   if form != :poem and added == "\n" { return }
@@ -28,21 +30,16 @@ pub fn open_row(press: KeyEvent, form: Form) {
 }
 
 // Mending the breaks afterward would move the caret, so they're mended on the way in.
-pub fn paste_plainly(paste: TextEvent) {
-  plain = fitted(paste.text, around_selection() else return)
-
-  // The field takes care of Windows line endings itself.
-  if plain == paste.text.replace("\r\n", "\n") { return }
-  if document.exec_command(:insert_text, plain) { paste.prevent_default() }
-}
-
-fn fitted(text: Str, around: Around) -> Text {
-  paste = paste_into(around, text, follows_page: @page_end == around)
+pub fn paste_plainly(input: TextEvent) {
+  around = around_selection() else return
+  paste = paste_into(around, input.text, follows_page: @page_end == around)
   @page_end = if paste.ends_page {
     Around { ..around, before: around.before + paste.text }
   } else {
     none
   }
 
-  paste.text
+  // The field takes care of Windows line endings itself.
+  if paste.text == input.text.replace("\r\n", "\n") { return }
+  if document.exec_command(:insert_text, paste.text) { input.prevent_default() }
 }
