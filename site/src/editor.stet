@@ -3,8 +3,9 @@ import browser
 import icons { Icon }
 import extra/code_view
 import widgets/shortcuts
+import ./caret
 import ./desk { Direction }
-import ./enter_and_paste { around_selection, open_row, paste_plainly }
+import ./enter_and_paste { open_row, paste_plainly }
 import ./rules/collection { Entry, Form }
 import ./rules/line_breaks { with_plain_breaks }
 import ./rules/place { Place, title_source }
@@ -56,7 +57,7 @@ view EntryFields(entry: Entry) {
     if desk.text_of(entry.id) == @text { return }
     desk.rewrite_entry(entry.id, @text, runs_on: @is_typing and @typed_to is not none)
     @typed_to = if @is_typing { input.selection } else { none }
-    follow_caret()
+    caret.follow(entry)
   }
 
   fn hear_key(press: KeyEvent) {
@@ -73,19 +74,7 @@ view EntryFields(entry: Entry) {
     before = desk.text_of(entry.id) else return
     desk.retrace(entry.id, direction)
     (@text, @typed_to) = (desk.text_of(entry.id) else return, none)
-    if @text != before { show_caret(entry, through_change(before, @text)) }
-  }
-
-  fn follow_caret() {
-    (place, word) = caret_in(entry) else return
-    desk.move_to(place, words_before: word)
-  }
-
-  // A click in the preview puts the caret at a paragraph's end, and mustn't turn the pages to it.
-  fn hear_selection() {
-    if entry.form != :prose or caret_in(entry) != desk.place.map(place => (place, desk.word)) {
-      follow_caret()
-    }
+    if @text != before { caret.show_change(entry, before, @text) }
   }
 
   <input
@@ -100,7 +89,7 @@ view EntryFields(entry: Entry) {
   />
   <div
     class={if entry.form == :poem { "manuscript" } else { "running-text" }}
-    on.mount={document.on_selectionchange(_ => hear_selection())}
+    on.mount={document.on_selectionchange(_ => caret.hear_selection(entry))}
     on.keydown={hear_key(event)}
     on.beforeinput={expect_edit(event)}
     on.compositionstart={@typed_to = none}
@@ -148,28 +137,6 @@ view RowEnds(text: Str) {
       <div>{row}<span id="row-{at + 1}"></span></div>
     }
   </div>
-}
-
-// The start of `after`, up to the end of what differs from `before`.
-fn through_change(before: Str, after: Str) -> Text {
-  same = before.common_prefix(after).size
-  after.first_bytes(max(same, after.size - before[same..].common_suffix(after).size))
-}
-
-fn show_caret(entry: Entry, before: Str) {
-  Window.place_caret("text-field", before)
-
-  // A poem's blank rows have nothing to scroll to.
-  Window.scroll_into_view("row-{before.trim_end().count("\n") + 1}")
-  (place, word) = place_after(before, entry)
-  desk.move_to(place, words_before: word)
-}
-
-// Gives none unless the text has the focus.
-fn caret_in(entry: Entry) -> (Place, Int)? { place_after((try around_selection()).before, entry) }
-
-fn place_after(before: Str, entry: Entry) -> (Place, Int) {
-  (Place { entry: entry.id, source: before.count("\n") + 1 }, entry.words_before(before))
 }
 
 // These are the poet's line numbers, as in the book, and not a count of the editor's rows.
