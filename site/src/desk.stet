@@ -1,13 +1,13 @@
 // The page's state: the saved collection, the book that's set from it, and the editor's place.
 import storage
 import extra/sortable
-import extra/undo
 import ./rules/book { set_book }
 import ./rules/collection { Collection, Form, read_collection }
 import ./rules/design { Design }
 import ./rules/place { Place, title_source }
 import ./rules/spreads { spread_of }
 import ./sample { sample_collection }
+import ./undo
 import ./workspace
 
 pub const key = "collection"
@@ -15,12 +15,9 @@ pub const key = "collection"
 // This counts the changes that weren't typed in the editor, which then has to start afresh.
 pub var revision = 0
 
-// The earlier and later texts of each entry, by its id. The browser's own would go with the field.
-var histories = Map<Int, undo.History<Text>>()
-
 fn start_afresh() {
   @revision += 1
-  @histories = Map()
+  undo.forget_all()
 }
 
 live saved = storage.slot(
@@ -68,33 +65,13 @@ pub fn retitle_entry(id: Int, title: Str) {
   @saved.change(it => if it.position(id) is some(at) { it.entries[at].title = title })
 }
 
-// If it `runs_on` from the last change, the two are undone as one.
-pub fn rewrite_entry(id: Int, text: Str, runs_on: Bool) {
-  before = swap_text(id, text) else return
-  if not runs_on {
-    @histories.get_or_insert(id, undo.History<Text>.new()).record(before)
-  }
-}
-
-pub type Direction = undo | redo
-
-pub fn retrace(id: Int, direction: Direction) {
-  // A tab that was asleep may not have heard of another's change, which this mustn't erase.
-  @saved.read_again()
-  var text = copy (text_of(id) else return)
-  edit history = @histories.get(id) else return
-  has_step = match direction {
-    :undo => history.undo(edit text)
-    :redo => history.redo(edit text)
-  }
-
-  if has_step { _ = swap_text(id, text) }
-}
+// A tab that was asleep may not have heard of another's change.
+pub fn catch_up() { @saved.read_again() }
 
 pub fn text_of(id: Int) -> Text? { @collection.entries.first_where(it => it.id == id)?.text }
 
 // Gives the text that the entry had.
-fn swap_text(id: Int, text: Str) -> Text? {
+pub fn swap_text(id: Int, text: Str) -> Text? {
   @saved.change(it => {
     at = it.position(id) else return none
     replace(edit it.entries[at].text, text)
@@ -113,7 +90,7 @@ pub fn remove_entry(id: Int) {
   @saved.change(it => it.remove(id))
 
   // A new entry may be given the same id.
-  _ = @histories.swap_remove(id)
+  undo.forget(id)
   neighbor = @collection.entries.get(min(at, @collection.entries.size - 1)) else return
   move_to(Place { entry: neighbor.id, source: title_source })
 }

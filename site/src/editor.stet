@@ -2,14 +2,13 @@
 import browser
 import icons { Icon }
 import extra/code_view
-import widgets/shortcuts
 import ./caret
-import ./desk { Direction }
+import ./desk
 import ./enter_and_paste { open_row, paste_plainly }
 import ./rules/collection { Entry, Form }
-import ./rules/line_breaks { with_plain_breaks }
 import ./rules/place { Place, title_source }
 import ./rules/verse { is_counted, page_mark }
+import ./undo { Undoable }
 
 pub view Editor() {
   entry = desk.collection.entries.get(desk.position)
@@ -27,56 +26,24 @@ pub view Editor() {
 view EntryFields(entry: Entry) {
   var text = entry.text
 
-  // Characters that are typed one after another are undone together. These say whether the coming
-  // edit is one of those, and where the last left the caret.
-  var is_typing = false
-  var typed_to: (Int, Int)? = none
-
-  fn expect_edit(input: TextEvent) {
-    // An input method selects its unfinished word each time that it replaces it.
-    is_composing = input.input_type == "insertCompositionText"
-    @is_typing = is_composing or input.input_type == "insertText"
-    if not is_composing and input.selection != @typed_to { @typed_to = none }
-  }
-
-  fn hear_edit(input: TextEvent) {
-    // The browser's menus use its own history, whose text is set aside for the entry's.
-    match input.input_type {
-      "historyUndo" => retrace(:undo)
-      "historyRedo" => retrace(:redo)
-      else => save(input)
+  <TitleField entry={entry}/>
+  <Undoable
+    class={if entry.form == :poem { "manuscript" } else { "running-text" }}
+    entry={entry.id}
+    text={edit @text}
+    on.mount={document.on_selectionchange(_ => caret.hear_selection(entry))}
+    on.edit={caret.follow(entry)}
+    on.retrace={caret.show_change(entry, value, @text)}
+  >
+    if entry.form == :poem {
+      <VerseField text={edit @text}/>
+    } else {
+      <RunningField form={entry.form} text={edit @text}/>
     }
+  </Undoable>
+}
 
-    @is_typing = false
-  }
-
-  fn save(input: TextEvent) {
-    @text = with_plain_breaks(@text)
-
-    // One edit of many rows is reported once for each.
-    if desk.text_of(entry.id) == @text { return }
-    desk.rewrite_entry(entry.id, @text, runs_on: @is_typing and @typed_to is not none)
-    @typed_to = if @is_typing { input.selection } else { none }
-    caret.follow(entry)
-  }
-
-  fn hear_key(press: KeyEvent) {
-    match shortcuts.keys_of(press) else "" {
-      "mod+z" => retrace(:undo)
-      "mod+shift+z" | "mod+y" => retrace(:redo)
-      else => return
-    }
-
-    press.prevent_default()
-  }
-
-  fn retrace(direction: Direction) {
-    before = desk.text_of(entry.id) else return
-    desk.retrace(entry.id, direction)
-    (@text, @typed_to) = (desk.text_of(entry.id) else return, none)
-    if @text != before { caret.show_change(entry, before, @text) }
-  }
-
+view TitleField(entry: Entry) {
   <input
     id="title-field"
     class="title-field"
@@ -87,47 +54,38 @@ view EntryFields(entry: Entry) {
     on.input={desk.retitle_entry(entry.id, value)}
     on.focus={desk.move_to(Place { entry: entry.id, source: title_source })}
   />
-  <div
-    class={if entry.form == :poem { "manuscript" } else { "running-text" }}
-    on.mount={document.on_selectionchange(_ => caret.hear_selection(entry))}
-    on.keydown={hear_key(event)}
-    on.beforeinput={expect_edit(event)}
-    on.compositionstart={@typed_to = none}
-  >
-    if entry.form == :poem {
-      <Gutter/>
-      // A phone mustn't correct the poet's spelling or capitals.
-      <code_view.CodeField
-        id="text-field"
-        aria-label="Verse"
-        placeholder="Type or paste the poem here."
-        autocapitalize="off"
-        line_numbers={false}
-        value={edit @text}
-        on.keydown={open_row(event, entry.form)}
-        on.input={hear_edit(event)}
-        on.paste={paste_plainly(event)}
-      />
-    } else {
-      <RowEnds text={@text}/>
-      <textarea
-        id="text-field"
-        aria-label={if entry.form == :part { "Epigraph" } else { "Paragraphs" }}
-        placeholder={
-          if entry.form == :part {
-            "An epigraph, if it has one."
-          } else {
-            "Type or paste the prose here."
-          }
-        }
-        autocapitalize="off"
-        value={edit @text}
-        on.keydown={open_row(event, entry.form)}
-        on.input={hear_edit(event)}
-        on.paste={paste_plainly(event)}
-      ></textarea>
+}
+
+view VerseField(edit text: Text) {
+  <Gutter/>
+
+  // A phone mustn't correct the poet's spelling or capitals.
+  <code_view.CodeField
+    id="text-field"
+    aria-label="Verse"
+    placeholder="Type or paste the poem here."
+    autocapitalize="off"
+    line_numbers={false}
+    value={edit @text}
+    on.keydown={open_row(event, :poem)}
+    on.paste={paste_plainly(event)}
+  />
+}
+
+// Prose and a part's epigraph have a plain text area, since the code field doesn't wrap its rows.
+view RunningField(form: Form, edit text: Text) {
+  <RowEnds text={@text}/>
+  <textarea
+    id="text-field"
+    aria-label={if form == :part { "Epigraph" } else { "Paragraphs" }}
+    placeholder={
+      if form == :part { "An epigraph, if it has one." } else { "Type or paste the prose here." }
     }
-  </div>
+    autocapitalize="off"
+    value={edit @text}
+    on.keydown={open_row(event, form)}
+    on.paste={paste_plainly(event)}
+  ></textarea>
 }
 
 // An unseen copy of the text lies under its field, so that the end of a row can be scrolled to.
