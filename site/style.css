@@ -7,7 +7,7 @@
   --font-size: 14px;
   --font-heading: "Iowan Old Style", "Palatino Linotype", Palatino, "Times New Roman", serif;
   --radius: 6px;
-  --contents-width: clamp(11rem, 13.5vw, 15rem);
+  --entry-list-width: clamp(11rem, 13.5vw, 15rem);
   --desk: light-dark(#ddd6ca, #171513);
   --highlight: #e9b93a38;
 

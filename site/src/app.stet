@@ -3,10 +3,10 @@ import widgets/dialog
 import widgets/tabs
 import widgets/toasts
 import widgets/tooltips
-import ./contents { Contents }
 import ./design_panel { DesignPanel }
 import ./desk
 import ./editor { Editor }
+import ./entry_list { EntryList }
 import ./preview { Preview }
 import ./printout { Printout }
 import ./report { Report }
@@ -62,7 +62,7 @@ view Workbench() {
 view OpenTab() {
   <tabs.Panel id="work" class="open-tab">
     match workspace.tab {
-      :poems => <div class="poems"><Contents/><Editor/></div>
+      :poems => <div class="poems"><EntryList/><Editor/></div>
       :design => <DesignPanel/>
       :pages => <Preview/>
       :report => <Report/>

@@ -1,5 +1,5 @@
 import test_tabs { css, open_tab, role }
-import ./helpers { contents, open_pages, open_poems }
+import ./helpers { listed_entries, open_pages, open_poems }
 import ./rules/typewriter { long_line }
 
 with test_tabs
@@ -7,7 +7,7 @@ with test_tabs
 test "a first visit opens the sample at its first poem" {
   tab = open_tab("/")
   expect open_pages(tab) == "Pages 4–5 of 11" and tab.value("Poem title") == "To the Compositor"
-  expect contents(tab).ends_with("Pied Beauty 6 Dover Beach 8 My Last Duchess 10")
+  expect listed_entries(tab).ends_with("Pied Beauty 6 Dover Beach 8 My Last Duchess 10")
   expect tab.is_visible("Forced wraps 4") and tab.is_visible("Page notes 2")
 }
 

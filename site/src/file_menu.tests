@@ -1,5 +1,5 @@
 import test_tabs { css, open_tab }
-import ./helpers { contents, open_poems, rows_on }
+import ./helpers { listed_entries, open_poems, rows_on }
 
 with test_tabs
 
@@ -12,7 +12,7 @@ test "text files become poems at the end, and one that isn't text is named" {
   tab.add_file("old.txt", "text/plain", [0xff, 0xfe, 0x41])
   tab.click("File")
   tab.type(poem_chooser, "St. Ives.txt")
-  expect contents(tab) == "A 4 St. Ives 5" and tab.value("Verse") == "one\n\n  two\nthree"
+  expect listed_entries(tab) == "A 4 St. Ives 5" and tab.value("Verse") == "one\n\n  two\nthree"
   tab.click("File")
   tab.type(poem_chooser, "old.txt")
   expect tab.is_visible("old.txt wasn’t added, since it isn’t plain UTF-8 text.")
@@ -30,7 +30,7 @@ test "a saved copy opens in another browser, with its design" {
   other.click("File")
   other.type(book_chooser, "Trials.json")
   other.click("Replace")
-  expect contents(other) == "A 4 B 5" and other.value("Verse") == tab.value("Verse")
+  expect listed_entries(other) == "A 4 B 5" and other.value("Verse") == tab.value("Verse")
   expect rows_on(other, 4) == ["A", "the quick brown fox jumps over", "it"]
 }
 
@@ -56,7 +56,7 @@ test "a file that isn't a book changes nothing" {
   tab.click("File")
   tab.type(book_chooser, "package.json")
   expect tab.is_visible("package.json isn’t a book that was saved from this page.")
-  expect contents(tab) == "A 4"
+  expect listed_entries(tab) == "A 4"
 }
 
 test "starting an empty book asks first" {
@@ -65,7 +65,7 @@ test "starting an empty book asks first" {
     tab.click("File")
     tab.click("Start an empty book")
     tab.click(answer)
-    expect contents(tab) == listed and tab.value("Verse") == verse
+    expect listed_entries(tab) == listed and tab.value("Verse") == verse
   }
 }
 

@@ -64,7 +64,7 @@ pub fn grid(tab: BrowserTab, folio: Int) -> List<Text> {
 pub fn open_pages(tab: BrowserTab) -> Text { tab.texts(css(".page-turner output")).join("") }
 
 // Each poem's name and then its page, as the list beside the editor has them.
-pub fn contents(tab: BrowserTab) -> Text { tab.texts(css(".entry span")).join(" ") }
+pub fn listed_entries(tab: BrowserTab) -> Text { tab.texts(css(".entry span")).join(" ") }
 
 pub fn printed_on(folio: Int, selector: Str) -> Text {
   css(".printed [aria-label='Page {folio}'] {selector}")

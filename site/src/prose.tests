@@ -1,6 +1,6 @@
 // Typing prose, and finding one's place in it.
 import test_tabs { BrowserTab, css }
-import ./helpers { contents, on_page, open_collection, open_pages, open_poems, rows_on }
+import ./helpers { listed_entries, on_page, open_collection, open_pages, open_poems, rows_on }
 import ./rules/typewriter { long_line, made_up }
 
 with test_tabs
@@ -8,10 +8,10 @@ with test_tabs
 test "new prose is marked in the list, set as it's typed, and kept" {
   tab = open_poems(["a", "b"])
   tab.click("New prose")
-  expect tab.is_focused("Prose title") and contents(tab) == "A 4 Untitled 5 B 6"
+  expect tab.is_focused("Prose title") and listed_entries(tab) == "A 4 Untitled 5 B 6"
   expect tab.texts(css(".entry .form")) == ["Prose"]
   tab.type("Paragraphs", long_line)
-  expect contents(tab) == "A 4 ‘the quick brown fox…’ 5 B 6"
+  expect listed_entries(tab) == "A 4 ‘the quick brown fox…’ 5 B 6"
   tab.type("Prose title", "Notes")
   tab.reload()
   expect rows_on(tab, 5) == ["Notes", "the quick brown fox jumps over", "the dog"]
@@ -19,7 +19,7 @@ test "new prose is marked in the list, set as it's typed, and kept" {
   expect tab.is_focused("Prose title")
   tab.click("Remove this prose")
   tab.click("Undo")
-  expect contents(tab) == "A 4 Notes 5 B 6" and tab.value("Paragraphs") == long_line
+  expect listed_entries(tab) == "A 4 Notes 5 B 6" and tab.value("Paragraphs") == long_line
 }
 
 // The paragraph has a word to a row, and runs from page 4 to page 6.

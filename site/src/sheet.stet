@@ -2,8 +2,8 @@
 import ./lettering { Words, WrapArrow, points, view_box }
 import ./rules/book { Book }
 import ./rules/centered { CenteredRow, TitlePage }
+import ./rules/contents { ContentsRow, heading_rows }
 import ./rules/design { Design }
-import ./rules/front_matter { ContentsRow, heading_rows }
 import ./rules/length { Length, millimeter }
 import ./rules/paragraphs { prose_font }
 import ./rules/piece { Piece }
@@ -27,7 +27,7 @@ pub view Sheet(book: Book, folio: Int, marked: Place? = none, on.pick: Place) {
       :blank => {}
       :title(title) => <TitleAndAuthor page={title} design={design}/>
       :notice(rows) | :dedication(rows) => <CenteredRows rows={rows}/>
-      :contents(rows) => <Contents rows={rows} book={book}/>
+      :contents(rows) => <ContentsPage rows={rows} book={book}/>
       :body(position, _) => {
         entry = book.entries[position].id
         <BodyPage
@@ -172,7 +172,7 @@ view CenteredRows(rows: [CenteredRow]) {
   }
 }
 
-view Contents(rows: [ContentsRow], book: Book) {
+view ContentsPage(rows: [ContentsRow], book: Book) {
   design = book.design
 
   <text y={points(design.baseline(0))} font-size={points(design.font(:title).em)}>"Contents"</text>

@@ -2,8 +2,8 @@
 import ./desk
 import ./lettering { points, view_box }
 import ./rules/book { Book }
+import ./rules/contents { heading_rows }
 import ./rules/design { Design }
-import ./rules/front_matter { heading_rows }
 import ./rules/length { Length }
 import ./rules/spreads { is_left }
 import ./rules/wrapping { Segment }

@@ -7,7 +7,7 @@ header {
   border-bottom: 1px solid var(--border);
 }
 
-h1 { width: var(--contents-width); margin: 0; font: 1.25rem var(--font-heading); white-space: nowrap; }
+h1 { width: var(--entry-list-width); margin: 0; font: 1.25rem var(--font-heading); white-space: nowrap; }
 h1 span { position: relative; }
 h1 span:first-child { top: -0.3em; }
 h1 span:last-child { top: 0.3em; color: var(--primary-text); font-style: italic; }

@@ -1,7 +1,7 @@
 import json
 import random
 import test_tabs { BrowserTab, css, open_tab }
-import ./helpers { contents, open_poems }
+import ./helpers { listed_entries, open_poems }
 import ./rules/typewriter { collection_of }
 
 with test_tabs
@@ -21,7 +21,7 @@ test "a book that can't be read is offered as a file until that's been saved" {
   whole = json.encode(collection_of(["“Rain,”  she said\n\tשלום 🌧\n\nand the rest of the poem"]))
   cut = whole.first_bytes(whole.size - 20)
   tab = open_unreadable(cut)
-  expect warnings(tab) == 1 and contents(tab).starts_with("To the Compositor")
+  expect warnings(tab) == 1 and listed_entries(tab).starts_with("To the Compositor")
   tab.press_in("Verse", "s")
   expect warnings(tab) == 1
   typed = tab.value("Verse")
@@ -39,7 +39,7 @@ test "a warning can be answered before any change, and the same damage later get
   tab.click(each(save, "Dismiss"))
   expect warnings(tab) == 0 and tab.stored(:unsent, "collection.dismissed") == "["
   tab.reload()
-  expect warnings(tab) == 0 and contents(tab).starts_with("To the Compositor")
+  expect warnings(tab) == 0 and listed_entries(tab).starts_with("To the Compositor")
   tab.store(:unsent, "collection", "[")
   tab.reload()
   expect warnings(tab) == 1

@@ -1,13 +1,13 @@
 // Puts a collection's pages in order.
 import ./centered { CenteredRow, TitlePage, dedication_rows, notice_rows, title_page }
 import ./collection { Collection }
+import ./contents { ContentsRow, contents_pages, listed_positions, numbered }
 import ./design { Design }
 import ./entry { SetEntry, is_set_from, set_entries }
-import ./front_matter { ContentsRow, contents_pages, listed_positions, numbered }
 import ./page_rules { is_in_page_order, is_paged }
 import ./piece { Piece }
 import ./prose { PlacedRow, are_in_page_order }
-import ./spreads { Extent, first_folios, must_wait, spread_of }
+import ./spreads { Footprint, first_folios, must_wait, spread_of }
 import ./stanzas { has_opening }
 
 pub type Page =
@@ -86,8 +86,8 @@ pub fn set_book(collection: Collection) -> Book {
   design = collection.design
   entries = set_entries(collection.entries, design)
   var pages = front_pages(collection, entries)
-  extents = entries.map(entry => Extent { form: entry.form(), pages: entry.page_count() })
-  folios = first_folios(extents, pages.size + 1)
+  footprints = entries.map(entry => Footprint { form: entry.form(), pages: entry.page_count() })
+  folios = first_folios(footprints, pages.size + 1)
   spec opening = pages.size
   for position, entry in entries {
     invariant pages.size + 1 == free_after(entries[..position], folios, opening)

@@ -76,7 +76,8 @@ pub spec fn blanks(count: Int) -> [Glyph] {
   if count <= 0 { [] } else { blanks(count - 1) + [glyph(' ', false)] }
 }
 
-// A word has letters and no gap, and ends only at a space, after a dash or before an ideograph.
+// A word has letters and no gap. It ends only at a space, after a dash, or before a kana or an
+// ideograph.
 pub spec fn are_whole(words: [Word]) -> Bool {
   (every word in words { is_solid(word.runs.flat_map(run_glyphs)) }) and every i in 1..words.size {
     words[i].spaces > 0

@@ -11,35 +11,36 @@ pub fn is_left(folio: Int) -> Bool {
 }
 
 // An entry's form, and its count of pages.
-pub data Extent { form: Form, pages: Size }
+pub data Footprint { form: Form, pages: Size }
 
-pub fn Extent.is_one_spread(self) -> Bool { @form == :poem and @pages == 2 }
+pub fn Footprint.is_one_spread(self) -> Bool { @form == :poem and @pages == 2 }
 
 // `first` is the first folio that's free.
-pub fn first_folios(extents: [Extent], first: Size) -> List<Size> {
-  claim result.size == extents.size
+pub fn first_folios(footprints: [Footprint], first: Size) -> List<Size> {
+  claim result.size == footprints.size
 
   // The entries keep their order and share no page, and one waits a page only to change sides.
-  claim every i, extent in extents {
-    free = if i == 0 { first } else { result[i - 1] + extents[i - 1].pages }
-    follows_part = i > 0 and extents[i - 1].form == :part
-    result[i] == free + if must_wait(extent.form, extent.pages, follows_part, free) { 1 } else { 0 }
+  claim every i, footprint in footprints {
+    free = if i == 0 { first } else { result[i - 1] + footprints[i - 1].pages }
+    follows_part = i > 0 and footprints[i - 1].form == :part
+    result[i]
+      == free + if must_wait(footprint.form, footprint.pages, follows_part, free) { 1 } else { 0 }
   }
 
   var folios = List<Size>(), next = first, follows_part = false
-  for at, extent in extents {
-    invariant next == if at == 0 { first } else { folios[at - 1] + extents[at - 1].pages }
-    invariant follows_part == (at > 0 and extents[at - 1].form == :part)
+  for at, footprint in footprints {
+    invariant next == if at == 0 { first } else { folios[at - 1] + footprints[at - 1].pages }
+    invariant follows_part == (at > 0 and footprints[at - 1].form == :part)
 
-    if extent.is_one_spread() {
+    if footprint.is_one_spread() {
       if not is_left(next) { next += 1 }
-    } else if (extent.form == :part or follows_part) and is_left(next) {
+    } else if (footprint.form == :part or follows_part) and is_left(next) {
       next += 1
     }
 
     folios.push(next)
-    next += extent.pages
-    follows_part = extent.form == :part
+    next += footprint.pages
+    follows_part = footprint.form == :part
   }
 
   folios

@@ -151,11 +151,13 @@ fn add_text(edit runs: List<Run>, text: Str, is_italic: Bool) {
 // Chinese and Japanese have no spaces, and a dash is often typed without any.
 fn can_wrap_between(before: Char, after: Char) -> Bool {
   if before == '—' { return after is 'a'..='z' | 'A'..='Z' }
-  is_ideograph(after)
-    and (is_ideograph(before) or before is '、' | '。' | '，' | '\u{3099}'..='\u{309c}')
+  is_kana_or_ideograph(after)
+    and (is_kana_or_ideograph(before) or before is '、' | '。' | '，' | '\u{3099}'..='\u{309c}')
 }
 
-// The voicing marks, from U+3099 to U+309C, belong to the kana before them.
-fn is_ideograph(char: Char) -> Bool {
+// These may begin a row, so they're fewer than `is_chinese_or_japanese` takes in letters.stet. That
+// has the marks too, such as ー, 々 and the voicing marks from U+3099 to U+309C, which belong to
+// the character before them. It also has the rarer blocks, in which a line isn't wrapped.
+fn is_kana_or_ideograph(char: Char) -> Bool {
   char is '\u{3041}'..='\u{3096}' | '\u{309d}'..='\u{30fa}' | '\u{3400}'..='\u{9fff}'
 }

@@ -1,6 +1,6 @@
 import test_tabs { css }
 import ./helpers {
-  contents, entry_named, open_collection, open_entry, open_pages, open_poems, rows_on,
+  entry_named, listed_entries, open_collection, open_entry, open_pages, open_poems, rows_on,
 }
 import ./rules/typewriter { long_line, made_up, stanzas_sized }
 
@@ -18,25 +18,25 @@ test "choosing a poem opens it and its pages, and typing changes no other" {
 test "a new poem comes after the open one, and goes by its first line until it has a title" {
   tab = open_poems(["a", "b"])
   tab.click("New poem")
-  expect tab.is_focused("Poem title") and contents(tab) == "A 4 Untitled 5 B 6"
+  expect tab.is_focused("Poem title") and listed_entries(tab) == "A 4 Untitled 5 B 6"
   tab.type("Verse", "Hope is")
-  expect contents(tab) == "A 4 ‘Hope is’ 5 B 6"
+  expect listed_entries(tab) == "A 4 ‘Hope is’ 5 B 6"
 }
 
 test "moving a poem can save a blank page" {
   tab = open_poems(["a", stanzas_sized([6, 6])])
-  expect contents(tab) == "A 4 B 6"
+  expect listed_entries(tab) == "A 4 B 6"
   tab.drag(entry_named("A"), entry_named("B"))
-  expect contents(tab) == "B 4 A 6" and tab.value("Verse") == "a"
+  expect listed_entries(tab) == "B 4 A 6" and tab.value("Verse") == "a"
 }
 
 test "a removed poem can be brought back to its place" {
   tab = open_poems(["a", "b", "c"])
   open_entry(tab, "B")
   tab.click("Remove this poem")
-  expect contents(tab) == "A 4 C 5" and tab.value("Verse") == "c"
+  expect listed_entries(tab) == "A 4 C 5" and tab.value("Verse") == "c"
   tab.click("Undo")
-  expect contents(tab) == "A 4 B 5 C 6" and tab.value("Verse") == "b"
+  expect listed_entries(tab) == "A 4 B 5 C 6" and tab.value("Verse") == "b"
 }
 
 test "an emptied book says how to begin, and its next poem starts blank" {
@@ -47,7 +47,7 @@ test "an emptied book says how to begin, and its next poem starts blank" {
   tab.click("New poem")
   expect tab.value("Verse") == ""
   tab.click("Undo")
-  expect contents(tab) == "A 4 Untitled 5" and tab.value("Verse") == "a"
+  expect listed_entries(tab) == "A 4 Untitled 5" and tab.value("Verse") == "a"
 }
 
 test "in a long book, the list and the thumbnails scroll to the open poem" {
@@ -61,19 +61,19 @@ test "in a long book, the list and the thumbnails scroll to the open poem" {
 test "a new part comes after the open poem, is marked in the list, and is kept" {
   tab = open_poems(["a", "b"])
   tab.click("New part")
-  expect tab.is_focused("Part title") and contents(tab) == "A 4 Part 1 5 B 7"
+  expect tab.is_focused("Part title") and listed_entries(tab) == "A 4 Part 1 5 B 7"
   expect tab.texts(css(".entry .form")) == ["Part"]
   tab.type("Part title", "Tides")
   tab.type("Epigraph", "# ebb\n\nflow")
   tab.reload()
-  expect contents(tab) == "A 4 Tides 5 B 7" and rows_on(tab, 5) == ["Tides", "# ebb", "flow"]
+  expect listed_entries(tab) == "A 4 Tides 5 B 7" and rows_on(tab, 5) == ["Tides", "# ebb", "flow"]
 }
 
 test "a removed part leaves its poems, and comes back as a part" {
   tab = open_collection(made_up([(:part, "", "ebb"), (:poem, "A", "a"), (:part, "", "")]))
-  expect contents(tab) == "Part 1 5 A 7 Part 2 9"
+  expect listed_entries(tab) == "Part 1 5 A 7 Part 2 9"
   tab.click("Remove this part")
-  expect contents(tab) == "A 4 Part 1 5" and tab.is_visible("Removed Part 1.")
+  expect listed_entries(tab) == "A 4 Part 1 5" and tab.is_visible("Removed Part 1.")
   tab.click("Undo")
-  expect contents(tab) == "Part 1 5 A 7 Part 2 9" and tab.value("Epigraph") == "ebb"
+  expect listed_entries(tab) == "Part 1 5 A 7 Part 2 9" and tab.value("Epigraph") == "ebb"
 }

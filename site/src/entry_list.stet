@@ -35,14 +35,14 @@ action remove_open_entry() {
   }
 }
 
-pub view Contents() {
+pub view EntryList() {
   task keep_in_sight {
     restart on desk.position
 
     if @entries.get(desk.position) is some(entry) { Window.scroll_into_view("entry-{entry.id}") }
   }
 
-  <section class="contents" aria-label="Contents">
+  <section class="entry-list" aria-label="Contents">
     <Sortable
       class="entries"
       items={@entries}

@@ -1,4 +1,4 @@
-.contents { display: flex; flex-direction: column; min-height: 0; min-width: 0; border-right: 1px solid var(--border); }
+.entry-list { display: flex; flex-direction: column; min-height: 0; min-width: 0; border-right: 1px solid var(--border); }
 .entries { flex: 1; min-height: 0; gap: 1px; padding: 0.375rem; overflow-y: auto; }
 
 .entries :global(li) { gap: 0; padding: 0; border: 0; background: none; box-shadow: none; }
@@ -16,6 +16,6 @@ footer button:not(.icon) { padding-inline: 0.25rem; }
 footer .icon { justify-self: end; }
 
 @media (width < 600px) {
-  .contents { border-right: 0; border-bottom: 1px solid var(--border); }
+  .entry-list { border-right: 0; border-bottom: 1px solid var(--border); }
   footer { grid-template-columns: repeat(4, 1fr); }
 }
