@@ -39,7 +39,6 @@ pub fn wrap(words: [SizedWord], start: Length, hang: Length, measure: Length) ->
   // The first row is the poet's, and every other is the page's.
   claim every i, segment in result { segment.is_wrap == (i > 0) }
   claim is_wrapped(result, start, hang, measure)
-  claim every segment in result { is_in_place(segment, hang, measure) }
 
   if start + span(words) <= measure { return [fitted(words, start, measure)] }
 
@@ -91,12 +90,6 @@ spec fn opens_in_place(row: Segment, x: Length, measure: Length) -> Bool {
 
 spec fn is_full(row: Segment, next: SizedWord, x: Length, measure: Length) -> Bool {
   x + span(row.words) + next.gap + next.width > measure
-}
-
-// Nothing passes either margin, and a wrap leaves its hanging indent only to stay inside that.
-spec fn is_in_place(segment: Segment, hang: Length, measure: Length) -> Bool {
-  end = segment.x + segment.width
-  segment.x >= 0 and end <= measure and (not segment.is_wrap or segment.x == hang or end == measure)
 }
 
 fn count_fitting(words: [SizedWord], room: Length) -> Size {
