@@ -1,23 +1,12 @@
 // Enter and pastes, in the page's own fields.
 import random
 import test_tabs { BrowserTab, css, role }
-import ./helpers { field, on_page, open_collection, open_in_b_format, open_poems, rows_on }
+import ./helpers { field, key_in, on_page, open_collection, open_in_b_format, open_poems, rows_on }
 import ./rules/collection { Form }
 import ./rules/design { Design }
 import ./rules/typewriter { made_up }
 
 with test_tabs
-
-// Presses a key for each character, wherever the focus is.
-fn key_in(tab: BrowserTab, text: Str) {
-  for char in text.chars {
-    tab.press(match char {
-      '\n' => "enter"
-      ' ' => "space"
-      else => "{char}"
-    })
-  }
-}
 
 test "a bracket at the end of a line doesn't indent the next" {
   set_time_limit(120s)

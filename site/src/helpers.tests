@@ -35,6 +35,17 @@ pub fn entry_named(name: Str) -> Text { css(".entry .name", text: name) }
 
 pub fn open_entry(tab: BrowserTab, name: Str) { tab.click(entry_named(name)) }
 
+// Presses a key for each character, wherever the focus is.
+pub fn key_in(tab: BrowserTab, text: Str) {
+  for char in text.chars {
+    tab.press(match char {
+      '\n' => "enter"
+      ' ' => "space"
+      else => "{char}"
+    })
+  }
+}
+
 pub fn paste_over(tab: BrowserTab, text: Str) {
   tab.press_in(field, "ctrl+a")
   tab.paste(field, text)
