@@ -31,6 +31,8 @@ pub fn cut_up(rows: [Row], start: Spot, depth: Int) -> List<Piece> {
   while rows.size > depth and next_cut(rows[done..], depth - at.row) is some(cut) {
     invariant done == pieces.sum(piece => piece.rows.size) and is_well_cut(pieces, rows, depth)
     invariant every piece in pieces { has_no_mark(piece.rows) and not piece.is_date }
+
+    // The pieces so far each fit a page of their own, and there's room to begin the next.
     invariant fill_pages(pieces, depth) and at.row < depth
     invariant if pieces.is_empty() {
       at == start
